@@ -1,0 +1,3 @@
+# speech
+
+A Stet package that builds SSML, the XML used for speech, from typed pieces.
