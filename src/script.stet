@@ -1,0 +1,3 @@
+// The pieces that a script is made of.
+
+pub type Piece = | text(Text)

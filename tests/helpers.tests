@@ -1,0 +1,11 @@
+import speech { Engine, Piece }
+
+pub const roomy = Engine { has_bare_root: true }
+
+// Returns each request without its <speak> element.
+pub fn bodies(script: [Piece], engine: Engine = roomy) -> List<Text> {
+  speech.render(script, engine).map(request => {
+    rest = request.strip_prefix("<speak>") else panic("a request starts with its root")
+    Text(rest.strip_suffix("</speak>") else panic("a request ends with its root"))
+  })
+}

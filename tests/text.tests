@@ -1,0 +1,33 @@
+import speech { Engine }
+import ./helpers { bodies }
+
+test "a request has the standard root, in the engine's language" {
+  expect speech.render([:text("Bonjour")], Engine { language: "fr-FR" }) == [
+    `<speak version="1.1" xmlns="http://www.w3.org/2001/10/synthesis" xml:lang="fr-FR">`
+      + "Bonjour</speak>",
+  ]
+}
+
+test "a script with nothing to say needs no request" {
+  expect bodies([]).is_empty()
+  expect bodies([:text(""), :text(" \n")]).is_empty()
+}
+
+test "text is never taken for markup" {
+  expect bodies([:text("</speak> & <break/>")]) == ["&lt;/speak&gt; &amp; &lt;break/&gt;"]
+}
+
+test "pieces are separate words, but punctuation stays with the piece before it" {
+  expect bodies([:text("One"), :text("two"), :text(""), :text(", three")]) == ["One two, three"]
+  expect bodies([:text("(Ann"), :text("'s"), :text(").")]) == ["(Ann's)."]
+  expect bodies([:text("Use"), :text(".NET"), :text("& go")]) == ["Use .NET &amp; go"]
+}
+
+test "whitespace shrinks to a space or a blank line" {
+  expect bodies([:text("  a \t b\r\nc\r\n \r\n"), :text("d ")]) == ["a b c\n\nd"]
+  expect bodies([:text("10\u{a0}km")]) == ["10\u{a0}km"]
+}
+
+test "a control character in text counts as a space" {
+  expect bodies([:text("a\u{0}b\u{ffff}c")]) == ["a b c"]
+}
