@@ -10,11 +10,14 @@ import ./src/script as scripts
 pub type Engine = engines.Engine
 pub type Piece = scripts.Piece
 pub type Problem = problem.Problem
+pub type TooLarge = problem.TooLarge
 
 // Returns the requests that speak a script, in the order to play them. A script with nothing in it
 // needs none.
 pub fn render(script: [Piece], engine: Engine) -> List<Text> fails Problem {
-  body = composer.compose(script)
-  root = engines.root(engine)
-  if body.is_empty() { [] } else { ["{root.start_tag}{body}{root.end_tag}"] }
+  claim if succeeds {
+    every request in result { request.size <= engine.max_bytes }
+  }
+
+  composer.compose(script, engine).requests(engine.max_bytes)
 }

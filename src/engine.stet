@@ -2,6 +2,8 @@
 import ./xml { Element }
 
 pub data Engine {
+  // The size of the largest request, in bytes of UTF-8, with all of its tags.
+  max_bytes: Size,
   // A BCP 47 tag.
   language: Text = "en-US",
   // Some engines want a plain <speak>, without the attributes that the standard requires.

@@ -1,6 +1,11 @@
 import speech { Engine, Piece }
 
-pub const roomy = Engine { has_bare_root: true }
+pub const roomy = Engine { max_bytes: 10_000, has_bare_root: true }
+
+// Returns an engine that takes this many bytes inside <speak>.
+pub fn with_room(room: Size) -> Engine {
+  Engine { ..roomy, max_bytes: room + "<speak></speak>".size }
+}
 
 // Returns each request without its <speak> element.
 pub fn bodies(script: [Piece], engine: Engine = roomy) -> List<Text> {

@@ -2,7 +2,7 @@ import speech { Engine }
 import ./helpers { bodies }
 
 test "a request has the standard root, in the engine's language" {
-  expect speech.render([:text("Bonjour")], Engine { language: "fr-FR" }) == [
+  expect speech.render([:text("Bonjour")], Engine { max_bytes: 500, language: "fr-FR" }) == [
     `<speak version="1.1" xmlns="http://www.w3.org/2001/10/synthesis" xml:lang="fr-FR">`
       + "Bonjour</speak>",
   ]
