@@ -2,9 +2,9 @@
 import unicode
 import ./draft { Draft }
 import ./engine as engines { Engine }
-import ./prose { Gap }
+import ./prose { Gap, Token }
+import ./punctuation { Ending }
 import ./script { Piece }
-import ./splitter { Seam }
 import ./xml
 
 type Composer {
@@ -12,6 +12,7 @@ type Composer {
   draft: Draft,
   // The gap that goes before whatever is said next.
   gap: Gap = :closed,
+  ending: Ending = :word,
 }
 
 pub fn compose(script: [Piece], engine: Engine) -> Draft {
@@ -26,7 +27,7 @@ pub fn compose(script: [Piece], engine: Engine) -> Draft {
 }
 
 fn Composer.add_text(edit self, text: Str) {
-  if not prose.clings(text) { @widen_gap(:space) }
+  if not punctuation.clings(text) { @widen_gap(:space) }
 
   room = @engine.max_bytes - @draft.overhead()
   (tokens, last_gap) = prose.tokenize(text)
@@ -40,21 +41,24 @@ fn Composer.add_text(edit self, text: Str) {
 
 // A word is only split if it's too large for any request, and then between its characters.
 fn Composer.add_word(edit self, word: Str, room: Int) {
+  token = Token { gap: @gap, text: word }
   markup = xml.escape(word)
-  if markup.size <= room { return @say(markup) }
-
-  for at, character in unicode.graphemes(word).list() {
-    if at == 0 {
-      @say(xml.escape(character))
-    } else {
+  if markup.size <= room {
+    @say(word, markup)
+  } else {
+    var characters = unicode.graphemes(word)
+    @say(word, xml.escape(characters.next() else panic("a word isn't empty")))
+    while characters.next() is some(character) {
       @draft.add(:closed, :inside_word, xml.escape(character))
     }
   }
+
+  @ending = @ending.after(token)
 }
 
-fn Composer.say(edit self, markup: Str) {
-  seam: Seam = if @gap == :closed { :touching } else { :word }
-  @draft.add(@gap, seam, markup)
+// Adds the markup for something that's written as `written`.
+fn Composer.say(edit self, written: Str, markup: Str) {
+  @draft.add(@gap, @ending.seam_before(Token { gap: @gap, text: written }), markup)
   @gap = :closed
 }
 

@@ -34,13 +34,6 @@ pub fn tokenize(text: Str) -> (List<Token>, Gap) {
   }
 }
 
-// Whether a text begins with punctuation that belongs to the piece before it, as in ". Thanks".
-pub fn clings(text: Str) -> Bool {
-  (run, _) = unicode.split_prefix_where(text, c => not is_blank(c))
-  marks = run.trim_prefix("'s").trim_prefix("’s")
-  marks.char_list().all(c => is_closer(c) or c is '"' | '\'' or is_stop(c) or is_comma(c))
-}
-
 // A no-break space is kept, since it's there to hold two words together. A stray control character
 // has no sound, so it counts as a space and doesn't cost the listener a whole article.
 fn is_blank(c: Char) -> Bool {
@@ -51,16 +44,4 @@ fn is_blank(c: Char) -> Bool {
 fn gap_of(blank: Str) -> Gap {
   if blank.is_empty() { return :closed }
   if blank.count("\n") >= 2 or blank.contains("\u{2029}") { :blank_line } else { :space }
-}
-
-fn is_closer(c: Char) -> Bool {
-  unicode.category(c) is :close_punctuation | :final_punctuation
-}
-
-fn is_stop(c: Char) -> Bool {
-  c is '.' | '!' | '?' | '…' | '。' | '！' | '？' | '।' | '؟' | '۔' | '։' | '።'
-}
-
-fn is_comma(c: Char) -> Bool {
-  c is ',' | ';' | ':' | '—' | '،' | '؛' | '、' | '，' | '；' | '：'
 }

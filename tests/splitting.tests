@@ -24,3 +24,46 @@ test "a word that fits in no request is split between its characters" {
 test "a limit that leaves no room for a character is refused" {
   expect bodies([:text("&")], with_room(4)) fails :too_large(TooLarge { needed: 20, max_bytes: 19 })
 }
+
+test "a split falls at the last sentence end that's in reach" {
+  expect bodies([:text("One. Two! Three, four five? Six.")], with_room(22))
+    == ["One. Two!", "Three, four five? Six."]
+}
+
+test "a sentence that's too long is split at a clause" {
+  expect bodies([:text("One two, three four five")], with_room(20))
+    == ["One two,", "three four five"]
+}
+
+test "a sentence may end in a later piece" {
+  expect bodies([:text("Go"), :text("on"), :text(". Then stop")], with_room(12))
+    == ["Go on.", "Then stop"]
+}
+
+test "closing quotes and brackets stay with their sentence" {
+  first = each(`Say "no."`, "(Say no.)", "Say “no!”", "« Non ! »", "Say no?!")
+  escaped = first.replace("\"", "&quot;")
+  expect bodies([:text("{first} 'Go on now")], with_room(escaped.size + 5))
+    == [escaped, "'Go on now"]
+}
+
+test "a period or a mark that may not end a sentence loses to one that does" {
+  start =
+    each("See Dr. Lee", "See J. Lee", "The U.S. Army", "'Stop!' she", "Well... Yes", "Pay 3.50 or")
+  expect bodies([:text("Hi. {start} now.")], with_room(start.size + 5)) == ["Hi.", "{start} now."]
+}
+
+test "a possible sentence end beats a comma, but a title's period doesn't" {
+  expect bodies([:text("ok. well, go on")], with_room(12)) == ["ok.", "well, go on"]
+  expect bodies([:text("Well, Dr. Lee")], with_room(12)) == ["Well,", "Dr. Lee"]
+}
+
+test "a blank line ends a sentence, but a line break doesn't" {
+  expect bodies([:text("Title\n\nOne, two\nthree")], with_room(16)) == ["Title", "One, two three"]
+}
+
+test "Japanese is split at its sentence ends and commas, with no spaces to go by" {
+  expect bodies([:text("「はい。」今日は、晴れです。")], with_room(30))
+    == ["「はい。」", "今日は、晴れです。"]
+  expect bodies([:text("今日は、晴れです。")], with_room(21)) == ["今日は、", "晴れです。"]
+}

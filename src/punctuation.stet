@@ -1,0 +1,101 @@
+// Follows the punctuation of a script, to tell where its sentences and clauses end.
+import unicode
+import ./prose { Gap, Token }
+import ./splitter { Seam }
+
+// What the speech so far ends with, apart from closing quotes and brackets. The columns give the
+// seam if a space comes next, and if a word follows at once, as it does in Chinese and Japanese.
+pub table Ending | spaced: Seam       | unspaced: Seam | is_punctuated: Bool {
+  word           | :word              | :touching      | false
+  title          | :word              | :touching      | false
+  abbreviation   | :word              | :touching      | false
+  title_period   | :word              | :touching      | true
+  comma          | :clause            | :touching      | true
+  wide_comma     | :clause            | :clause        | true
+  possible_stop  | :possible_sentence | :touching      | true
+  stop           | :sentence          | :touching      | true
+  wide_stop      | :sentence          | :sentence      | true
+}
+
+// A period after one of these doesn't end a sentence, and after one of the others it may or may
+// not.
+const titles = Set<Text>.of(
+  "Mr Mrs Ms Mx Dr Prof Rev Gen Sen Capt Mt vs cf e.g i.e".words().map(word => Text(word))
+)
+
+const abbreviations =
+  Set<Text>.of("St Ave Jr Sr Inc Ltd Co Corp Fig Vol etc approx".words().map(word => Text(word)))
+
+// Returns the ending once this token has been said too.
+pub fn Ending.after(self, token: Token) -> Ending {
+  if is_closing(token) { return self }
+
+  match token.text {
+    "." => @after_period()
+    "…" => :possible_stop
+    "。" | "！" | "？" => :wide_stop
+    "、" | "，" | "；" | "：" => :wide_comma
+    text if starts_with(text, is_stop) => :stop
+    text if starts_with(text, is_comma) => :comma
+    text if titles.has(text) => :title
+    text if abbreviations.has(text) or is_initials(text) => :abbreviation
+    else => :word
+  }
+}
+
+fn Ending.after_period(self) -> Ending {
+  match self {
+    :title => :title_period
+    // A second period begins an ellipsis.
+    :abbreviation | :possible_stop | :stop => :possible_stop
+    :word | :title_period | :comma | :wide_comma | :wide_stop => :stop
+  }
+}
+
+// Says how good a place it is to split, between this ending and the next token.
+pub fn Ending.seam_before(self, next: Token) -> Seam {
+  is_mark = is_closing(next) or starts_with(next.text, c => is_stop(c) or is_comma(c))
+  match next.gap {
+    :blank_line => :sentence
+    :closed => if is_mark { :touching } else { @unspaced }
+    :space if is_mark => :word
+    // As in: "Stop!" she said.
+    :space if self == :stop and starts_with(next.text, unicode.is_lower) => :possible_sentence
+    :space => @spaced
+  }
+}
+
+// Whether a text begins with punctuation that belongs to the piece before it, as in ". Thanks".
+pub fn clings(text: Str) -> Bool {
+  (run, _) = unicode.split_prefix_where(text, c => not c.is_space())
+  marks = run.trim_prefix("'s").trim_prefix("’s")
+  marks.char_list().all(c => is_closer(c) or c is '"' | '\'' or is_stop(c) or is_comma(c))
+}
+
+// A straight quote closes a quotation if it touches what comes before it.
+fn is_closing(token: Token) -> Bool {
+  starts_with(token.text, is_closer) or (token.gap == :closed and token.text is "\"" | "'")
+}
+
+// Whether a word is like the "J" of "J. Smith", or like "U.S" or "p.m".
+fn is_initials(word: Str) -> Bool {
+  word.split('.').all(part => part.size == 1 and part[0].is_letter())
+    and (word.size > 1 or starts_with(word, unicode.is_upper))
+}
+
+fn starts_with(text: Str, matches: fn(Char) -> Bool) -> Bool {
+  var rest = text
+  rest.next_char() is some(c) and matches(c)
+}
+
+fn is_closer(c: Char) -> Bool {
+  unicode.category(c) is :close_punctuation | :final_punctuation
+}
+
+fn is_stop(c: Char) -> Bool {
+  c is '.' | '!' | '?' | '…' | '。' | '！' | '？' | '।' | '؟' | '۔' | '։' | '።'
+}
+
+fn is_comma(c: Char) -> Bool {
+  c is ',' | ';' | ':' | '—' | '،' | '؛' | '、' | '，' | '；' | '：'
+}
