@@ -5,11 +5,15 @@ pub module
 import ./src/composer
 import ./src/engine as engines
 import ./src/problem
+import ./src/rate
 import ./src/script as scripts
 
+pub type Emphasis = scripts.Emphasis
 pub type Engine = engines.Engine
+pub type Percent = rate.Percent
 pub type Piece = scripts.Piece
 pub type Problem = problem.Problem
+pub type Tag = engines.Tag
 pub type TooLarge = problem.TooLarge
 
 // Returns the requests that speak a script, in the order to play them. A script with nothing in it

@@ -1,10 +1,12 @@
 // Turns a script's pieces into a draft.
 import unicode
-import ./draft { Draft }
+import ./draft { Draft, Nesting }
 import ./engine as engines { Engine }
+import ./problem { Problem }
 import ./prose { Gap, Token }
 import ./punctuation { Ending }
 import ./script { Piece }
+import ./style { Style }
 import ./xml
 
 type Composer {
@@ -16,40 +18,47 @@ type Composer {
 }
 
 pub fn compose(script: [Piece], engine: Engine) -> Draft {
-  var composer = Composer { engine, draft: Draft(engines.root(engine)) }
-  for piece in script {
-    match piece {
-      :text(text) => composer.add_text(text)
-    }
-  }
-
+  var composer = Composer { engine, draft: Draft() }
+  composer.add_all(script, Style {})
   take composer.draft
 }
 
-fn Composer.add_text(edit self, text: Str) {
+fn Composer.add_all(edit self, pieces: [Piece], style: Style) {
+  nesting = Nesting([engines.root(@engine)] + style.elements(@engine))
+  for piece in pieces {
+    match piece {
+      :text(text) => @add_text(text, nesting)
+      :emphasis(level, inner) => @add_all(inner, Style { ..style, emphasis: level })
+      :voice(name, _) if name.is_blank() => fail Problem.blank_voice
+      :voice(name, inner) => @add_all(inner, Style { ..style, voice: name })
+      :rate(percent, inner) => @add_all(inner, Style { ..style, rate: style.rate.scaled(percent) })
+    }
+  }
+}
+
+fn Composer.add_text(edit self, text: Str, nesting: Nesting) {
   if not punctuation.clings(text) { @widen_gap(:space) }
 
-  room = @engine.max_bytes - @draft.overhead()
   (tokens, last_gap) = prose.tokenize(text)
   for token in tokens {
     @widen_gap(token.gap)
-    @add_word(token.text, room)
+    @add_word(token.text, nesting)
   }
 
   @widen_gap(last_gap)
 }
 
 // A word is only split if it's too large for any request, and then between its characters.
-fn Composer.add_word(edit self, word: Str, room: Int) {
+fn Composer.add_word(edit self, word: Str, nesting: Nesting) {
   token = Token { gap: @gap, text: word }
   markup = xml.escape(word)
-  if markup.size <= room {
-    @say(word, markup)
+  if nesting.overhead() + markup.size <= @engine.max_bytes {
+    @say(word, nesting, markup)
   } else {
     var characters = unicode.graphemes(word)
-    @say(word, xml.escape(characters.next() else panic("a word isn't empty")))
+    @say(word, nesting, xml.escape(characters.next() else panic("a word isn't empty")))
     while characters.next() is some(character) {
-      @draft.add(:closed, :inside_word, xml.escape(character))
+      @draft.add(:closed, :inside_word, nesting, xml.escape(character))
     }
   }
 
@@ -57,8 +66,8 @@ fn Composer.add_word(edit self, word: Str, room: Int) {
 }
 
 // Adds the markup for something that's written as `written`.
-fn Composer.say(edit self, written: Str, markup: Str) {
-  @draft.add(@gap, @ending.seam_before(Token { gap: @gap, text: written }), markup)
+fn Composer.say(edit self, written: Str, nesting: Nesting, markup: Str) {
+  @draft.add(@gap, @ending.seam_before(Token { gap: @gap, text: written }), nesting, markup)
   @gap = :closed
 }
 

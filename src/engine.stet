@@ -1,14 +1,27 @@
 // Describes what a speech engine can do.
+import ./rate { Percent }
 import ./xml { Element }
 
+// The tags that an engine may accept besides <speak>.
+pub type Tag =
+  | voice     // <voice name>
+  | rate      // <prosody rate>
+  | emphasis  // <emphasis level>
+
 pub data Engine {
+  tags: List<Tag>,
   // The size of the largest request, in bytes of UTF-8, with all of its tags.
   max_bytes: Size,
   // A BCP 47 tag.
   language: Text = "en-US",
+  // A rate outside this range is spoken at the nearer end of it.
+  slowest_rate: Percent = 20,
+  fastest_rate: Percent = 200,
   // Some engines want a plain <speak>, without the attributes that the standard requires.
   has_bare_root: Bool = false,
-}
+} where slowest_rate <= 100 <= fastest_rate
+
+pub fn Engine.accepts(self, tag: Tag) -> Bool { @tags.has(tag) }
 
 // Returns the element that encloses each request.
 pub fn root(engine: Engine) -> Element {

@@ -4,6 +4,7 @@ pub type Problem =
   // Something that can't be split, such as a typed value, doesn't fit in a request of its own.
   | too_large(TooLarge)
   | bad_character(Char)
+  | blank_voice
 
 pub data TooLarge { needed: Int, max_bytes: Int }
 
@@ -14,6 +15,7 @@ pub Problem is Shown {
       :too_large(size) => "a piece that can't be split needs a request of {size.needed} bytes, "
         + "but max_bytes is {size.max_bytes}"
       :bad_character(c) => "XML can't hold the character U+{Int(c).hex(4).upper_ascii()}"
+      :blank_voice => "a voice has no name"
     }
   }
 }

@@ -1,6 +1,8 @@
-import speech { Engine, Piece }
+import speech { Engine, Piece, Tag }
 
-pub const roomy = Engine { max_bytes: 10_000, has_bare_root: true }
+pub const roomy = Engine { tags: Tag.all, max_bytes: 10_000, has_bare_root: true }
+
+pub fn accepting(tags: [Tag]) -> Engine { Engine { ..roomy, tags } }
 
 // Returns an engine that takes this many bytes inside <speak>.
 pub fn with_room(room: Size) -> Engine {

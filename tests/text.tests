@@ -2,10 +2,11 @@ import speech { Engine }
 import ./helpers { bodies }
 
 test "a request has the standard root, in the engine's language" {
-  expect speech.render([:text("Bonjour")], Engine { max_bytes: 500, language: "fr-FR" }) == [
-    `<speak version="1.1" xmlns="http://www.w3.org/2001/10/synthesis" xml:lang="fr-FR">`
-      + "Bonjour</speak>",
-  ]
+  expect speech.render([:text("Bonjour")], Engine { tags: [], max_bytes: 500, language: "fr-FR" })
+    == [
+      `<speak version="1.1" xmlns="http://www.w3.org/2001/10/synthesis" xml:lang="fr-FR">`
+        + "Bonjour</speak>",
+    ]
 }
 
 test "a script with nothing to say needs no request" {
