@@ -1,0 +1,150 @@
+// Spells values out in American English, for engines that have no tag for them.
+import time { Date, TimeOfDay }
+import unicode
+
+const units: [Str; 20] = [
+  "zero", "one", "two", "three", "four", "five", "six", "seven", "eight", "nine", "ten", "eleven",
+  "twelve", "thirteen", "fourteen", "fifteen", "sixteen", "seventeen", "eighteen", "nineteen",
+]
+
+const tens: [Str; 8] = [
+  "twenty", "thirty", "forty", "fifty", "sixty", "seventy", "eighty", "ninety",
+]
+
+const scales: [(u64, Str); 7] = [
+  (1_000_000_000_000_000_000, "quintillion"),
+  (1_000_000_000_000_000, "quadrillion"),
+  (1_000_000_000_000, "trillion"),
+  (1_000_000_000, "billion"),
+  (1_000_000, "million"),
+  (1_000, "thousand"),
+  (100, "hundred"),
+]
+
+// Names each character of a code. The commas keep an engine from running letters into a word.
+pub fn code(characters: Str) -> Text {
+  unicode.graphemes(characters).map(character => character_name(character)).join(", ")
+}
+
+fn character_name(character: Str) -> Text {
+  if character.size > 1 { return character }
+
+  byte = character[0]
+  if byte.to_digit(10) is some(digit) { return units[digit] }
+
+  // An engine takes a lone "a" for the article.
+  if byte.is_letter() { return character.upper_ascii() }
+  symbol_name(byte) else character
+}
+
+// Engines skip most punctuation, so each mark is named.
+table symbol_name(symbol: u8) -> Str? {
+  ' '  => "space"
+  '!'  => "exclamation mark"
+  '"'  => "quotation mark"
+  '#'  => "number sign"
+  '$'  => "dollar sign"
+  '%'  => "percent sign"
+  '&'  => "ampersand"
+  '\'' => "apostrophe"
+  '('  => "left parenthesis"
+  ')'  => "right parenthesis"
+  '*'  => "star"
+  '+'  => "plus"
+  ','  => "comma"
+  '-'  => "dash"
+  '.'  => "dot"
+  '/'  => "slash"
+  ':'  => "colon"
+  ';'  => "semicolon"
+  '<'  => "less-than sign"
+  '='  => "equals sign"
+  '>'  => "greater-than sign"
+  '?'  => "question mark"
+  '@'  => "at sign"
+  '['  => "left bracket"
+  '\\' => "backslash"
+  ']'  => "right bracket"
+  '^'  => "caret"
+  '_'  => "underscore"
+  '`'  => "backtick"
+  '{'  => "left brace"
+  '|'  => "vertical bar"
+  '}'  => "right brace"
+  '~'  => "tilde"
+  else => none
+}
+
+// Spells a numeral such as "-12.50", whose whole part fits in an Int.
+pub fn number(numeral: Str) -> Text {
+  (whole, fraction) = numeral.trim_prefix("-").cut('.')
+  var words = if numeral.starts_with("-") { "minus " } else { "" }
+  words.add(cardinal(whole.to_u64() else panic("a numeral's whole part is digits")))
+  if fraction is some(digits) {
+    words.add(" point")
+    for digit in digits.bytes { words.add(" {units[digit - '0']}") }
+  }
+
+  words
+}
+
+fn cardinal(n: u64) -> Text {
+  for (scale, name) in scales {
+    if n < scale { continue }
+    words = "{cardinal(n / scale)} {name}"
+    return if n % scale == 0 { words } else { "{words} {cardinal(n % scale)}" }
+  }
+
+  if n < 20 { return units[n] }
+  if n % 10 == 0 { tens[n / 10 - 2] } else { "{tens[n / 10 - 2]}-{units[n % 10]}" }
+}
+
+pub fn ordinal(n: u64) -> Text {
+  words = cardinal(n)
+  for (ending, changed) in irregular_ordinals {
+    if words.strip_suffix(ending) is some(start) { return start + changed }
+  }
+
+  words + "th"
+}
+
+const irregular_ordinals: [(Str, Str); 8] = [
+  ("one", "first"),
+  ("two", "second"),
+  ("three", "third"),
+  ("five", "fifth"),
+  ("eight", "eighth"),
+  ("nine", "ninth"),
+  ("twelve", "twelfth"),
+  ("ty", "tieth"),
+]
+
+pub fn date(day: Date) -> Text {
+  "{time.month_names[day.month - 1]} {ordinal(u64(day.day))}, {year(u64(day.year))}"
+}
+
+// Most years are said as two pairs of digits, but not those like 85 and 2005.
+fn year(n: u64) -> Text {
+  if n < 100 or n % 1000 < 10 { return cardinal(n) }
+  "{cardinal(n / 100)} {if n % 100 == 0 { "hundred" } else { digit_pair(n % 100) }}"
+}
+
+pub fn clock_time(at: TimeOfDay) -> Text {
+  // Listeners disagree about which of these is twelve PM.
+  if at.minute == 0 and at.second == 0 and at.hour % 12 == 0 {
+    return if at.hour == 0 { "midnight" } else { "noon" }
+  }
+
+  var words = cardinal(u64((at.hour + 11) % 12 + 1))
+  if at.minute > 0 { words.add(" {digit_pair(u64(at.minute))}") }
+  words.add(if at.hour < 12 { " AM" } else { " PM" })
+  if at.second > 0 {
+    words.add(" and {cardinal(u64(at.second))} {if at.second == 1 { "second" } else { "seconds" }}")
+  }
+
+  words
+}
+
+fn digit_pair(n: u64) -> Text {
+  if n < 10 { "oh {cardinal(n)}" } else { cardinal(n) }
+}
