@@ -12,6 +12,7 @@ pub type Emphasis = scripts.Emphasis
 pub type Engine = engines.Engine
 pub type Percent = rate.Percent
 pub type Piece = scripts.Piece
+pub type Places = scripts.Places
 pub type Problem = problem.Problem
 pub type Tag = engines.Tag
 pub type TooLarge = problem.TooLarge
@@ -25,3 +26,6 @@ pub fn render(script: [Piece], engine: Engine) -> List<Text> fails Problem {
 
   composer.compose(script, engine).requests(engine.max_bytes)
 }
+
+// Returns the piece that speaks a Decimal as a quantity, with all of its places.
+pub fn decimal<D: Decimal>(value: D) -> Piece { :decimal(value.units, D.places) }

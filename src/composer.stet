@@ -7,6 +7,7 @@ import ./prose { Gap, Token }
 import ./punctuation { Ending }
 import ./script { Piece }
 import ./style { Style }
+import ./values
 import ./xml
 
 type Composer {
@@ -15,6 +16,7 @@ type Composer {
   // The gap that goes before whatever is said next.
   gap: Gap = :closed,
   ending: Ending = :word,
+  ends_with_value: Bool = false,
 }
 
 pub fn compose(script: [Piece], engine: Engine) -> Draft {
@@ -28,6 +30,12 @@ fn Composer.add_all(edit self, pieces: [Piece], style: Style) {
   for piece in pieces {
     match piece {
       :text(text) => @add_text(text, nesting)
+      :code(characters) => @add_value(values.code(characters, @engine), nesting)
+      :number(n) => @add_value(values.number(n, 0, @engine), nesting)
+      :decimal(units, places) => @add_value(values.number(units, places, @engine), nesting)
+      :ordinal(n) => @add_value(values.ordinal(n, @engine), nesting)
+      :date(day) => @add_value(values.date(day, @engine), nesting)
+      :time(at) => @add_value(values.clock_time(at, @engine), nesting)
       :emphasis(level, inner) => @add_all(inner, Style { ..style, emphasis: level })
       :voice(name, _) if name.is_blank() => fail Problem.blank_voice
       :voice(name, inner) => @add_all(inner, Style { ..style, voice: name })
@@ -65,10 +73,29 @@ fn Composer.add_word(edit self, word: Str, nesting: Nesting) {
   @ending = @ending.after(token)
 }
 
+// A value is one unit, even when it's spelled out, so no split can fall inside it.
+fn Composer.add_value(edit self, markup: Str, nesting: Nesting) {
+  // Without a comma, 20 and then 1 would be heard as 21.
+  if @ends_with_value { @add_mark(",") }
+
+  @widen_gap(:space)
+  @say("", nesting, markup)
+  @ending = :word
+  @ends_with_value = true
+}
+
+// Puts punctuation of our own right after what was last said.
+fn Composer.add_mark(edit self, mark: Str) {
+  @draft.attach(mark)
+  @ending = @ending.after(Token { gap: :closed, text: mark })
+  @ends_with_value = false
+}
+
 // Adds the markup for something that's written as `written`.
 fn Composer.say(edit self, written: Str, nesting: Nesting, markup: Str) {
   @draft.add(@gap, @ending.seam_before(Token { gap: @gap, text: written }), nesting, markup)
   @gap = :closed
+  @ends_with_value = false
 }
 
 fn Composer.widen_gap(edit self, gap: Gap) { @gap = @gap.wider(gap) }

@@ -29,13 +29,20 @@ pub fn Draft.add(edit self, gap: Gap, seam: Seam, nesting: Nesting, markup: Str)
     @open = nesting
   }
 
-  start = @markup.size
-  @markup.add(markup)
-  @units.push(Unit { start, end: @markup.size, seam, wrapping: @open.wrapping })
+  @push(seam, markup)
 }
+
+// Adds markup that touches the last unit, inside the same tags.
+pub fn Draft.attach(edit self, markup: Str) { @push(:touching, markup) }
 
 pub fn Draft.requests(self, max_bytes: Int) -> List<Text> {
   splitter.requests(@markup, @units, max_bytes)
+}
+
+fn Draft.push(edit self, seam: Seam, markup: Str) {
+  start = @markup.size
+  @markup.add(markup)
+  @units.push(Unit { start, end: @markup.size, seam, wrapping: @open.wrapping })
 }
 
 fn shared_depth(a: [Element], b: [Element]) -> Size {

@@ -7,6 +7,11 @@ pub type Tag =
   | voice     // <voice name>
   | rate      // <prosody rate>
   | emphasis  // <emphasis level>
+  | code      // <say-as interpret-as="characters">
+  | number    // <say-as interpret-as="cardinal">
+  | ordinal   // <say-as interpret-as="ordinal">
+  | date      // <say-as interpret-as="date">
+  | time      // <say-as interpret-as="time">
 
 pub data Engine {
   tags: List<Tag>,

@@ -1,9 +1,13 @@
 // The reasons that a script can be refused.
+import ./engine { Tag }
 
 pub type Problem =
   // Something that can't be split, such as a typed value, doesn't fit in a request of its own.
   | too_large(TooLarge)
+  // A value needs this tag, because it can't be spelled out in the engine's language.
+  | needs_tag(Tag)
   | bad_character(Char)
+  | bad_code
   | blank_voice
 
 pub data TooLarge { needed: Int, max_bytes: Int }
@@ -14,6 +18,9 @@ pub Problem is Shown {
     match self {
       :too_large(size) => "a piece that can't be split needs a request of {size.needed} bytes, "
         + "but max_bytes is {size.max_bytes}"
+      :needs_tag(tag) =>
+        "the engine has no `{tag.name}` tag, and values are only spelled in English"
+      :bad_code => "a code is blank, or has a control character"
       :bad_character(c) => "XML can't hold the character U+{Int(c).hex(4).upper_ascii()}"
       :blank_voice => "a voice has no name"
     }

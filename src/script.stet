@@ -1,9 +1,20 @@
 // The pieces that a script is made of.
+import time { Date, TimeOfDay }
 import ./rate { Percent }
 
 pub type Piece =
   // Ordinary words and punctuation.
   | text(Text)
+  // Spoken character by character.
+  | code(Text)
+  // Spoken as a quantity.
+  | number(Int)
+  // A quantity with this many decimal places, so that `:decimal(1250, 2)` is 12.50.
+  | decimal(Int, Places)
+  | ordinal(u64)
+  | date(Date)
+  // Spoken to the second, or to the minute if its seconds are 0.
+  | time(TimeOfDay)
   | emphasis(Emphasis, List<Piece>)
   // Pieces in the voice with this name.
   | voice(Text, List<Piece>)
@@ -11,3 +22,6 @@ pub type Piece =
   | rate(Percent, List<Piece>)
 
 pub type Emphasis = reduced | moderate | strong
+
+// As many places as a Decimal can have.
+pub type Places = Int where 0 <= it <= 18

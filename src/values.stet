@@ -1,0 +1,62 @@
+// Writes a typed value as a <say-as> element, or in words if the engine doesn't accept its kind.
+import time { Date, TimeOfDay }
+import ./engine { Engine, Tag }
+import ./english
+import ./problem { Problem }
+import ./script { Places }
+import ./xml { Element }
+
+pub fn code(characters: Str, engine: Engine) -> Text {
+  // A listener would hear nothing for these, and wouldn't know that anything was missing.
+  if characters.is_blank() or characters.bytes.any(byte => byte < ' ' or byte == 0x7f) {
+    fail Problem.bad_code
+  }
+
+  if engine.accepts(:code) { return say_as("characters", none, characters) }
+  in_words(english.code(characters), :code, engine)
+}
+
+pub fn number(units: Int, places: Places, engine: Engine) -> Text {
+  digits = numeral(units, places)
+  if not engine.accepts(:number) { return in_words(english.number(digits), :number, engine) }
+
+  // The format names the decimal point, since in many languages a period separates thousands.
+  say_as("cardinal", if places > 0 { "." } else { none }, digits)
+}
+
+pub fn ordinal(n: u64, engine: Engine) -> Text {
+  if engine.accepts(:ordinal) { return say_as("ordinal", none, "{n}") }
+  in_words(english.ordinal(n), :ordinal, engine)
+}
+
+pub fn date(day: Date, engine: Engine) -> Text {
+  if engine.accepts(:date) { return say_as("date", "ymd", "{day}") }
+  in_words(english.date(day), :date, engine)
+}
+
+pub fn clock_time(at: TimeOfDay, engine: Engine) -> Text {
+  if not engine.accepts(:time) { return in_words(english.clock_time(at), :time, engine) }
+
+  seconds = if at.second > 0 { ":{at.second.zero_pad(2)}" } else { "" }
+  say_as("time", "hms24", "{at.hour.zero_pad(2)}:{at.minute.zero_pad(2)}{seconds}")
+}
+
+fn say_as(kind: Str, format: Str?, content: Str) -> Text {
+  var attributes: List<(Str, Str)> = [("interpret-as", kind)]
+  if format is some(name) { attributes.push(("format", name)) }
+  Element("say-as", attributes).around(content)
+}
+
+// English words would be nonsense to someone who's listening in another language.
+fn in_words(words: Str, missing: Tag, engine: Engine) -> Text {
+  (primary_language, _) = engine.language.cut('-')
+  if not primary_language.equals_no_case_ascii("en") { fail Problem.needs_tag(missing) }
+  xml.escape(words)
+}
+
+// Writes -5 units with 2 places as "-0.05".
+fn numeral(units: Int, places: Places) -> Text {
+  var digits = "{units}".trim_prefix("-").pad_start(places + 1, '0')
+  if places > 0 { digits.insert(digits.size - places, ".") }
+  if units < 0 { "-{digits}" } else { digits }
+}
