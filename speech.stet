@@ -4,12 +4,14 @@ pub module
 
 import ./src/composer
 import ./src/engine as engines
+import ./src/pauses
 import ./src/problem
 import ./src/rate
 import ./src/script as scripts
 
 pub type Emphasis = scripts.Emphasis
 pub type Engine = engines.Engine
+pub type PauseLength = pauses.PauseLength
 pub type Percent = rate.Percent
 pub type Piece = scripts.Piece
 pub type Places = scripts.Places

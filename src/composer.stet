@@ -2,10 +2,12 @@
 import unicode
 import ./draft { Draft, Nesting }
 import ./engine as engines { Engine }
+import ./pauses { PauseLength }
 import ./problem { Problem }
 import ./prose { Gap, Token }
 import ./punctuation { Ending }
 import ./script { Piece }
+import ./splitter { Seam }
 import ./style { Style }
 import ./values
 import ./xml
@@ -17,11 +19,16 @@ type Composer {
   gap: Gap = :closed,
   ending: Ending = :word,
   ends_with_value: Bool = false,
+  // A pause waits here until something is said, so that its neighbors can join it.
+  pause: Pause? = none,
 }
+
+type Pause { length: PauseLength, nesting: Nesting }
 
 pub fn compose(script: [Piece], engine: Engine) -> Draft {
   var composer = Composer { engine, draft: Draft() }
   composer.add_all(script, Style {})
+  composer.write_pause(composer.ending.spaced)
   take composer.draft
 }
 
@@ -36,6 +43,7 @@ fn Composer.add_all(edit self, pieces: [Piece], style: Style) {
       :ordinal(n) => @add_value(values.ordinal(n, @engine), nesting)
       :date(day) => @add_value(values.date(day, @engine), nesting)
       :time(at) => @add_value(values.clock_time(at, @engine), nesting)
+      :pause(length) => @add_pause(length, nesting)
       :emphasis(level, inner) => @add_all(inner, Style { ..style, emphasis: level })
       :voice(name, _) if name.is_blank() => fail Problem.blank_voice
       :voice(name, inner) => @add_all(inner, Style { ..style, voice: name })
@@ -84,6 +92,22 @@ fn Composer.add_value(edit self, markup: Str, nesting: Nesting) {
   @ends_with_value = true
 }
 
+fn Composer.add_pause(edit self, length: PauseLength, nesting: Nesting) {
+  if edit @pause is some(pause) {
+    pause.length += length
+  } else if length > 0s {
+    @pause = Pause { length, nesting }
+  }
+}
+
+// Writes the pause that's waiting, if there is one and the engine has a tag for it.
+fn Composer.write_pause(edit self, seam: Seam) {
+  if @pause.take() is some(pause) and @engine.accepts(:pause) {
+    markup = pauses.breaks(pause.length, @engine, pause.nesting.overhead())
+    @draft.add(:space, seam, pause.nesting, markup)
+  }
+}
+
 // Puts punctuation of our own right after what was last said.
 fn Composer.add_mark(edit self, mark: Str) {
   @draft.attach(mark)
@@ -93,9 +117,20 @@ fn Composer.add_mark(edit self, mark: Str) {
 
 // Adds the markup for something that's written as `written`.
 fn Composer.say(edit self, written: Str, nesting: Nesting, markup: Str) {
-  @draft.add(@gap, @ending.seam_before(Token { gap: @gap, text: written }), nesting, markup)
+  seam = @ending.seam_before(Token { gap: @gap, text: written })
+  var last_seam = seam
+  if @pause is some(pause) and @gap != :closed {
+    // A split is hardly noticed at a pause, and the pause stays with the words that it follows.
+    last_seam = seam.better(:clause)
+    if not @engine.accepts(:pause) and @lacks_punctuation() { @add_mark(pauses.mark(pause.length)) }
+  }
+
+  @write_pause(seam)
+  @draft.add(@gap, last_seam, nesting, markup)
   @gap = :closed
   @ends_with_value = false
 }
+
+fn Composer.lacks_punctuation(self) -> Bool { not @draft.is_empty() and not @ending.is_punctuated }
 
 fn Composer.widen_gap(edit self, gap: Gap) { @gap = @gap.wider(gap) }

@@ -7,6 +7,7 @@ pub type Tag =
   | voice     // <voice name>
   | rate      // <prosody rate>
   | emphasis  // <emphasis level>
+  | pause     // <break time>
   | code      // <say-as interpret-as="characters">
   | number    // <say-as interpret-as="cardinal">
   | ordinal   // <say-as interpret-as="ordinal">
@@ -22,9 +23,11 @@ pub data Engine {
   // A rate outside this range is spoken at the nearer end of it.
   slowest_rate: Percent = 20,
   fastest_rate: Percent = 200,
+  // A pause that's longer than this is written as several breaks.
+  longest_break: Duration = 10s,
   // Some engines want a plain <speak>, without the attributes that the standard requires.
   has_bare_root: Bool = false,
-} where slowest_rate <= 100 <= fastest_rate
+} where slowest_rate <= 100 <= fastest_rate and longest_break >= 1ms
 
 pub fn Engine.accepts(self, tag: Tag) -> Bool { @tags.has(tag) }
 

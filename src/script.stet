@@ -1,5 +1,6 @@
 // The pieces that a script is made of.
 import time { Date, TimeOfDay }
+import ./pauses { PauseLength }
 import ./rate { Percent }
 
 pub type Piece =
@@ -15,6 +16,7 @@ pub type Piece =
   | date(Date)
   // Spoken to the second, or to the minute if its seconds are 0.
   | time(TimeOfDay)
+  | pause(PauseLength)
   | emphasis(Emphasis, List<Piece>)
   // Pieces in the voice with this name.
   | voice(Text, List<Piece>)

@@ -5,6 +5,10 @@ import ./xml { Element }
 // The places where a request may end, from the worst to the best.
 pub type Seam = inside_word | touching | word | clause | possible_sentence | sentence
 
+pub fn Seam.better(self, other: Seam) -> Seam {
+  if Int(other) > Int(self) { other } else { self }
+}
+
 // A stretch of the markup that's never split, such as a word or a typed value.
 pub data Unit {
   start: Size,

@@ -1,0 +1,28 @@
+// Writes a pause as <break> elements, or as punctuation if the engine has none.
+import ./engine { Engine }
+import ./problem { Problem, TooLarge }
+
+pub type PauseLength = Duration where it >= 0s
+
+// An engine would cut short a break that's longer than its limit, so a long pause takes several.
+// `overhead` is the size of the other tags that its request needs.
+pub fn breaks(length: PauseLength, engine: Engine, overhead: Int) -> Text {
+  ms = length.micros().ceil_div(1000)
+  longest = engine.longest_break.ms()
+  full = break_tag(longest)
+  rest = if ms % longest > 0 { break_tag(ms % longest) } else { "" }
+
+  // This comes before the tags are written, since those of an absurd pause wouldn't fit in memory.
+  needed = overhead + ms / longest * full.size + rest.size
+  if needed > engine.max_bytes {
+    fail Problem.too_large(TooLarge { needed, max_bytes: engine.max_bytes })
+  }
+
+  full.repeat(ms / longest) + rest
+}
+
+fn break_tag(ms: Int) -> Text { "<break time=\"{ms}ms\"/>" }
+
+pub fn mark(length: PauseLength) -> Str {
+  if length < 500ms { "," } else { "..." }
+}
