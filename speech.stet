@@ -4,6 +4,7 @@ pub module
 
 import ./src/composer
 import ./src/engine as engines
+import ./src/lexicon as lexicons
 import ./src/pauses
 import ./src/problem
 import ./src/rate
@@ -11,22 +12,25 @@ import ./src/script as scripts
 
 pub type Emphasis = scripts.Emphasis
 pub type Engine = engines.Engine
+pub type Lexicon = lexicons.Lexicon
 pub type PauseLength = pauses.PauseLength
 pub type Percent = rate.Percent
 pub type Piece = scripts.Piece
 pub type Places = scripts.Places
 pub type Problem = problem.Problem
+pub type Pronunciation = lexicons.Pronunciation
 pub type Tag = engines.Tag
 pub type TooLarge = problem.TooLarge
 
 // Returns the requests that speak a script, in the order to play them. A script with nothing in it
 // needs none.
-pub fn render(script: [Piece], engine: Engine) -> List<Text> fails Problem {
+pub fn render(script: [Piece], engine: Engine, lexicon: Lexicon = Lexicon.empty()) -> List<Text>
+    fails Problem {
   claim if succeeds {
     every request in result { request.size <= engine.max_bytes }
   }
 
-  composer.compose(script, engine).requests(engine.max_bytes)
+  composer.compose(script, engine, lexicon).requests(engine.max_bytes)
 }
 
 // Returns the piece that speaks a Decimal as a quantity, with all of its places.

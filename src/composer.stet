@@ -2,6 +2,7 @@
 import unicode
 import ./draft { Draft, Nesting }
 import ./engine as engines { Engine }
+import ./lexicon as lexicons { Lexicon, Match }
 import ./pauses { PauseLength }
 import ./problem { Problem }
 import ./prose { Gap, Token }
@@ -14,21 +15,25 @@ import ./xml
 
 type Composer {
   engine: read Engine,
+  lexicon: read Lexicon,
   draft: Draft,
   // The gap that goes before whatever is said next.
   gap: Gap = :closed,
   ending: Ending = :word,
   ends_with_value: Bool = false,
+  // Whether a sentence piece has begun or ended since anything was said.
+  is_between_sentences: Bool = false,
+  sentence_count: Int = 0,
   // A pause waits here until something is said, so that its neighbors can join it.
   pause: Pause? = none,
 }
 
 type Pause { length: PauseLength, nesting: Nesting }
 
-pub fn compose(script: [Piece], engine: Engine) -> Draft {
-  var composer = Composer { engine, draft: Draft() }
+pub fn compose(script: [Piece], engine: Engine, lexicon: Lexicon) -> Draft {
+  var composer = Composer { engine, lexicon, draft: Draft() }
   composer.add_all(script, Style {})
-  composer.write_pause(composer.ending.spaced)
+  composer.write_pause(composer.seam_before(Token { gap: :space, text: "" }))
   take composer.draft
 }
 
@@ -44,6 +49,7 @@ fn Composer.add_all(edit self, pieces: [Piece], style: Style) {
       :date(day) => @add_value(values.date(day, @engine), nesting)
       :time(at) => @add_value(values.clock_time(at, @engine), nesting)
       :pause(length) => @add_pause(length, nesting)
+      :sentence(inner) => @add_sentence(inner, style)
       :emphasis(level, inner) => @add_all(inner, Style { ..style, emphasis: level })
       :voice(name, _) if name.is_blank() => fail Problem.blank_voice
       :voice(name, inner) => @add_all(inner, Style { ..style, voice: name })
@@ -52,16 +58,45 @@ fn Composer.add_all(edit self, pieces: [Piece], style: Style) {
   }
 }
 
+fn Composer.add_sentence(edit self, pieces: [Piece], style: Style) {
+  @end_sentence()
+  @widen_gap(:space)
+  @sentence_count += 1
+  @add_all(pieces, Style { ..style, sentence_number: @sentence_count })
+  @end_sentence()
+}
+
+fn Composer.end_sentence(edit self) {
+  if not @engine.accepts(:sentence) and @lacks_punctuation() { @add_mark(".") }
+  @is_between_sentences = true
+  @ends_with_value = false
+}
+
 fn Composer.add_text(edit self, text: Str, nesting: Nesting) {
   if not punctuation.clings(text) { @widen_gap(:space) }
 
   (tokens, last_gap) = prose.tokenize(text)
-  for token in tokens {
-    @widen_gap(token.gap)
-    @add_word(token.text, nesting)
+  var at = 0
+  while at < tokens.size {
+    @widen_gap(tokens[at].gap)
+    if lexicons.longest_match(@lexicon, tokens[at..]) is some(found) {
+      @add_pronounced(found, tokens[at..at + found.token_count], nesting)
+      at += found.token_count
+    } else {
+      @add_word(tokens[at].text, nesting)
+      at += 1
+    }
   }
 
   @widen_gap(last_gap)
+}
+
+fn Composer.add_pronounced(edit self, found: Match, tokens: [Token], nesting: Nesting) {
+  @say(tokens[0].text, nesting, found.markup(@engine))
+  for token in tokens { @ending = @ending.after(token) }
+
+  // A listed word's own mark, as in "Blvd." or "Yahoo!", needn't end a sentence.
+  if @ending == :stop { @ending = :possible_stop }
 }
 
 // A word is only split if it's too large for any request, and then between its characters.
@@ -117,7 +152,7 @@ fn Composer.add_mark(edit self, mark: Str) {
 
 // Adds the markup for something that's written as `written`.
 fn Composer.say(edit self, written: Str, nesting: Nesting, markup: Str) {
-  seam = @ending.seam_before(Token { gap: @gap, text: written })
+  seam = @seam_before(Token { gap: @gap, text: written })
   var last_seam = seam
   if @pause is some(pause) and @gap != :closed {
     // A split is hardly noticed at a pause, and the pause stays with the words that it follows.
@@ -129,6 +164,11 @@ fn Composer.say(edit self, written: Str, nesting: Nesting, markup: Str) {
   @draft.add(@gap, last_seam, nesting, markup)
   @gap = :closed
   @ends_with_value = false
+  @is_between_sentences = false
+}
+
+fn Composer.seam_before(self, next: Token) -> Seam {
+  if @is_between_sentences and next.gap != :closed { :sentence } else { @ending.seam_before(next) }
 }
 
 fn Composer.lacks_punctuation(self) -> Bool { not @draft.is_empty() and not @ending.is_punctuated }

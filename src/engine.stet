@@ -4,10 +4,13 @@ import ./xml { Element }
 
 // The tags that an engine may accept besides <speak>.
 pub type Tag =
+  | sentence  // <s>
   | voice     // <voice name>
   | rate      // <prosody rate>
   | emphasis  // <emphasis level>
   | pause     // <break time>
+  | alias     // <sub alias>
+  | phoneme   // <phoneme alphabet="ipa">
   | code      // <say-as interpret-as="characters">
   | number    // <say-as interpret-as="cardinal">
   | ordinal   // <say-as interpret-as="ordinal">

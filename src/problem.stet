@@ -1,4 +1,4 @@
-// The reasons that a script can be refused.
+// The reasons that a script or a pronunciation list can be refused.
 import ./engine { Tag }
 
 pub type Problem =
@@ -9,6 +9,9 @@ pub type Problem =
   | bad_character(Char)
   | bad_code
   | blank_voice
+  // These two give the entry's index in its list.
+  | blank_pronunciation(Size)
+  | conflicting_pronunciation(Size)
 
 pub data TooLarge { needed: Int, max_bytes: Int }
 
@@ -23,6 +26,8 @@ pub Problem is Shown {
       :bad_code => "a code is blank, or has a control character"
       :bad_character(c) => "XML can't hold the character U+{Int(c).hex(4).upper_ascii()}"
       :blank_voice => "a voice has no name"
+      :blank_pronunciation(at) => "the pronunciation at index {at} has a blank field"
+      :conflicting_pronunciation(at) => "the pronunciation at index {at} contradicts an earlier one"
     }
   }
 }

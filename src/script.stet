@@ -17,6 +17,8 @@ pub type Piece =
   // Spoken to the second, or to the minute if its seconds are 0.
   | time(TimeOfDay)
   | pause(PauseLength)
+  // Pieces that make a sentence, whether or not they end with a period.
+  | sentence(List<Piece>)
   | emphasis(Emphasis, List<Piece>)
   // Pieces in the voice with this name.
   | voice(Text, List<Piece>)

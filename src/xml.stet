@@ -1,7 +1,12 @@
 // Writes XML. All of a caller's text reaches a request through `escape`.
 import ./problem { Problem }
 
-pub data Element { start_tag: Text, end_tag: Text }
+pub data Element {
+  start_tag: Text,
+  end_tag: Text,
+  // Tells apart neighbors that have the same tags but mustn't be joined into one.
+  serial: Int = 0,
+}
 
 pub fn Element.new(name: Str, attributes: [(Str, Str)] = []) -> Element {
   var start_tag = "<{name}"

@@ -1,0 +1,109 @@
+// A pronunciation list, and the search for its words in a text.
+import unicode
+import ./engine { Engine }
+import ./problem { Problem }
+import ./prose { Token }
+import ./xml { Element }
+
+pub data Pronunciation {
+  // A whole word or phrase.
+  written: Text,
+  // A respelling, such as "engine x" for "nginx". It works on every engine.
+  spoken: Text,
+  // This is used in place of the respelling if the engine accepts phonemes.
+  ipa: Text? = none,
+  ignores_case: Bool = false,
+}
+
+pub type Lexicon {
+  by_spelling: Map<Text, Pronunciation> = Map(),
+  by_folded_spelling: Map<Text, Pronunciation> = Map(),
+  // The folded start of each phrase, up to each of its tokens, so that a search knows when to stop.
+  phrase_starts: Set<Text> = Set(),
+}
+
+pub fn Lexicon.empty() -> Lexicon { Lexicon {} }
+
+pub fn Lexicon.new(pronunciations: [Pronunciation]) -> Lexicon fails Problem {
+  var lexicon = Lexicon {}
+  for at, pronunciation in pronunciations { lexicon.add(at, pronunciation) }
+  lexicon
+}
+
+fn Lexicon.add(edit self, at: Size, entry: Pronunciation) {
+  (tokens, _) = prose.tokenize(entry.written)
+  if tokens.is_empty() or entry.spoken.is_blank() or entry.ipa?.is_blank() == true {
+    fail Problem.blank_pronunciation(at)
+  }
+
+  var phrase = ""
+  for token in tokens {
+    if not phrase.is_empty() { @phrase_starts.add(unicode.fold_simple(spelling(phrase))) }
+    extend(edit phrase, token)
+  }
+
+  key = if entry.ignores_case { unicode.fold_simple(spelling(phrase)) } else { spelling(phrase) }
+  edit entries = if entry.ignores_case { @by_folded_spelling } else { @by_spelling }
+  if entries.get(key) is some(earlier)
+      and (earlier.spoken, earlier.ipa) != (entry.spoken, entry.ipa) {
+    fail Problem.conflicting_pronunciation(at)
+  }
+
+  entries[key] = entry
+}
+
+// A listed phrase that was found in a text.
+pub data Match {
+  token_count: Int where it >= 1,
+  written: Text,
+  // The "'s" that the last token has after the phrase, if any.
+  suffix: Text,
+  pronunciation: Pronunciation,
+}
+
+// Finds the longest listed phrase that these tokens begin with.
+pub fn longest_match(lexicon: Lexicon, tokens: [Token]) -> Match? {
+  if lexicon.by_spelling.is_empty() and lexicon.by_folded_spelling.is_empty() { return none }
+
+  var longest: Match? = none, phrase = ""
+  for at, token in tokens {
+    extend(edit phrase, token)
+    for suffix in ["", "'s", "’s"] {
+      if phrase.strip_suffix(suffix) is some(written)
+          and lexicon.get(written) is some(pronunciation) {
+        longest = Match { token_count: at + 1, written, suffix, pronunciation }
+        break
+      }
+    }
+
+    if not lexicon.phrase_starts.has(unicode.fold_simple(spelling(phrase))) { break }
+  }
+
+  longest
+}
+
+// Returns the best markup for a match that an engine accepts.
+pub fn Match.markup(self, engine: Engine) -> Text {
+  phrase = if engine.accepts(:phoneme) and @pronunciation.ipa is some(ipa) {
+    Element("phoneme", [("alphabet", "ipa"), ("ph", ipa)]).around(@written)
+  } else if engine.accepts(:alias) {
+    Element("sub", [("alias", @pronunciation.spoken)]).around(@written)
+  } else {
+    xml.escape(@pronunciation.spoken)
+  }
+
+  phrase + @suffix
+}
+
+fn Lexicon.get(self, phrase: Str) -> read Pronunciation? {
+  key = spelling(phrase)
+  @by_spelling.get(key) else @by_folded_spelling.get(unicode.fold_simple(key))
+}
+
+fn extend(edit phrase: Text, token: Token) {
+  if not phrase.is_empty() { phrase.add(token.gap.text) }
+  phrase.add(token.text)
+}
+
+// An accent or an apostrophe can be typed in two ways that nobody means to tell apart.
+fn spelling(phrase: Str) -> Text { unicode.nfc(phrase).replace("’", "'") }

@@ -1,0 +1,67 @@
+import speech { Engine, Lexicon, Piece, Pronunciation }
+import ./helpers { accepting, with_room }
+
+const listed: List<Pronunciation> = [
+  Pronunciation { written: "nginx", spoken: "engine x", ipa: "ˈɛndʒɪn ɛks", ignores_case: true },
+  Pronunciation { written: "US", spoken: "you ess" },
+  Pronunciation { written: "us", spoken: "uss", ignores_case: true },
+  Pronunciation { written: "SQL", spoken: "sequel" },
+  Pronunciation { written: "SQL Server Pro", spoken: "the database" },
+  Pronunciation { written: "R&D", spoken: "R & D" },
+  Pronunciation { written: "Blvd.", spoken: "Boulevard" },
+  Pronunciation { written: "Zoë O'Dea", spoken: "Zoey Oh Day" },
+  Pronunciation { written: "東京", spoken: "とうきょう" },
+]
+
+fn pronounced(piece: Piece, engine: Engine) -> Text {
+  speech.render([piece], engine, Lexicon(listed))
+    .join("|")
+    .replace("<speak>", "")
+    .replace("</speak>", "")
+}
+
+fn respelled(text: Str) -> Text { pronounced(:text(text), accepting([])) }
+
+test "a word gets the best form that the engine accepts" {
+  expect pronounced(:text("Nginx R&D"), accepting([:phoneme, :alias]))
+    == `<phoneme alphabet="ipa" ph="ˈɛndʒɪn ɛks">Nginx</phoneme> <sub alias="R &amp; D">R&amp;D</sub>`
+  expect pronounced(:text("nginx"), accepting([:alias])) == `<sub alias="engine x">nginx</sub>`
+  expect pronounced(:text("R&D"), accepting([:phoneme])) == "R &amp; D"
+}
+
+test "only whole words match, with or without a possessive" {
+  expect respelled("MySQL SQLite nginx.conf SQL'd") == "MySQL SQLite nginx.conf SQL'd"
+  expect respelled("(SQL), SQL-like SQL's SQL’s") == "(sequel), sequel-like sequel's sequel’s"
+  expect respelled("東京へ") == "とうきょうへ"
+}
+
+test "case counts unless the entry says otherwise, and an exact entry wins" {
+  expect respelled("sql NGINX US Us") == "sql engine x you ess uss"
+}
+
+test "the longest phrase wins, however it's spaced or typed" {
+  expect respelled("SQL\n Server Pro, SQL Server") == "the database, sequel Server"
+  expect respelled("Zoe\u{308} O’Dea's") == "Zoey Oh Day's"
+}
+
+test "a code is never respelled" {
+  expect pronounced(:code("US"), accepting([:alias])) == "U, S"
+}
+
+test "a listed phrase isn't split, and its period loses to a sentence end" {
+  narrow = Engine { ..with_room(17), tags: [] }
+  expect pronounced(:text("Go use the SQL Server Pro"), narrow) == "Go use the|the database"
+  expect pronounced(:text("Hi. Blvd. North"), narrow) == "Hi.|Boulevard North"
+}
+
+test "a list with a blank or contradictory entry is refused" {
+  entry = Pronunciation { written: "a b", spoken: "x" }
+  expect Lexicon([Pronunciation { ..entry, written: " " }]) fails :blank_pronunciation(0)
+  expect Lexicon([Pronunciation { ..entry, spoken: "" }]) fails :blank_pronunciation(0)
+  expect Lexicon([Pronunciation { ..entry, ipa: "" }]) fails :blank_pronunciation(0)
+  expect Lexicon([
+    entry,
+    Pronunciation { written: " a  b", spoken: "y" },
+  ]) fails :conflicting_pronunciation(1)
+  expect Lexicon([entry, entry]) succeeds
+}
