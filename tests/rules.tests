@@ -1,0 +1,225 @@
+// Tries the rules in NOTES.md on generated scripts and engines, by reading the requests back.
+import speech { Emphasis, Engine, Lexicon, Piece, Pronunciation, Tag }
+import time { Date, TimeOfDay }
+import ./helpers { accepting, bodies, roomy, with_room }
+import ./reader { Leaf }
+
+// Enough for every tag to be open around a word.
+type Room = Int where 170 <= it <= 500
+
+// One sound that a listener hears. A break is written as its length.
+data Sound { text: Text, voice: Text? = none, percent: Int = 100, emphasis: Text? = none }
+
+fn sound_of(leaf: Leaf, text: Str) -> Sound {
+  rate = leaf.attribute("prosody", "rate") else "100%"
+  Sound {
+    text,
+    voice: leaf.attribute("voice", "name"),
+    percent: rate.trim_suffix("%").to_int() else panic("a rate is a percentage"),
+    emphasis: leaf.attribute("emphasis", "level"),
+  }
+}
+
+// Returns the sounds of some requests, where `divide` says what counts as one in a text.
+fn heard(requests: [Text], divide: fn(Str) -> List<Text>) -> List<Sound> {
+  var sounds = List<Sound>()
+  for leaf in requests.flat_map(request => reader.leaves(request)) {
+    if leaf.attribute("break", "time") is some(length) { sounds.push(sound_of(leaf, length)) }
+    for part in divide(leaf.text) { sounds.push(sound_of(leaf, part)) }
+  }
+
+  sounds
+}
+
+fn characters(text: Str) -> List<Text> {
+  text.char_list().filter(c => not c.is_space()).map(c => "{c}")
+}
+
+fn words(text: Str) -> List<Text> { text.words().map(word => Text(word)) }
+
+// Returns what an engine has to accept for an element, or none if no request should have it.
+fn tag_for(element: reader.Tag) -> Tag? {
+  match (element.name[..], element.attributes.get("interpret-as") else "") {
+    ("s", _) => :sentence
+    ("voice", _) => :voice
+    ("prosody", _) => :rate
+    ("emphasis", _) => :emphasis
+    ("break", _) => :pause
+    ("sub", _) => :alias
+    ("phoneme", _) => :phoneme
+    ("say-as", "characters") => :code
+    ("say-as", "cardinal") => :number
+    ("say-as", "ordinal") => :ordinal
+    ("say-as", "date") => :date
+    ("say-as", "time") => :time
+    else => none
+  }
+}
+
+fn expect_valid(request: Str, engine: Engine) {
+  expect request.size <= engine.max_bytes
+  for leaf in reader.leaves(request) {
+    expect Set.of(leaf.path.map(element => element.name)).size == leaf.path.size
+    for element in leaf.path[1..] {
+      expect tag_for(element) is some(tag) and engine.tags.has(tag)
+    }
+  }
+}
+
+test "any script at all is refused or gives valid requests" (script: List<Piece>, engine: Engine) {
+  // The limit is kept to what a machine could hold, since a pause of centuries fills any request.
+  real = Engine {
+    ..engine,
+    max_bytes: each(engine.max_bytes % 400, 100_000),
+    language: each(engine.language, "en"),
+  }
+
+  requests = speech.render(script, real) catch _ { return }
+  for request in requests { expect_valid(request, real) }
+}
+
+test "any text is accepted, and all that's audible in it is kept" (text: Text, has_room: Bool) {
+  engine = if has_room { roomy } else { with_room(60) }
+  requests = speech.render([:text(text)], engine)
+  for request in requests { expect_valid(request, engine) }
+  expect heard(requests, characters).map(sound => sound.text)
+    == characters(text).filter(c => c >= " " and c is not "\u{fffe}" | "\u{ffff}")
+}
+
+// A script whose pieces are all valid, and so has to be accepted.
+type Node =
+  | words(u8)
+  | stop
+  | code(u8)
+  | number(u16)
+  | date(Date)
+  | time(TimeOfDay)
+  | pause(u8)
+  | sentence(List<Node>)
+  | emphasis(Emphasis, List<Node>)
+  | voice(Name, List<Node>)
+  | rate(Speed, List<Node>)
+
+type Name = ann | bob
+
+table Speed | percent: Int {
+  crawl     | 10
+  half      | 50
+  slow      | 75
+  same      | 100
+  fast      | 150
+  double    | 200
+}
+
+fn phrase(n: u8) -> Text { "w{n} SQL <&> né ".repeat(Int(n) % 9) }
+
+fn pieces(nodes: [Node]) -> List<Piece> {
+  nodes.map(node => match node {
+    :words(n) => Piece.text(phrase(n))
+    :stop => :text("end.")
+    :code(n) => :code("00{n}")
+    :number(n) => :number(n)
+    :date(day) => :date(day)
+    :time(at) => :time(at)
+    :pause(n) => :pause(Int(n) * 1ms)
+    :sentence(inner) => :sentence(pieces(inner))
+    :emphasis(level, inner) => :emphasis(level, pieces(inner))
+    :voice(name, inner) => :voice(name.name, pieces(inner))
+    :rate(speed, inner) => :rate(speed.percent, pieces(inner))
+  })
+}
+
+test "a split script sounds like the whole one" (
+  nodes: List<Node>,
+  lacking: List<Tag>,
+  room: Room,
+) {
+  lexicon = Lexicon([Pronunciation { written: "SQL", spoken: "sequel", ipa: "ˈsiːkwəl" }])
+  tags = each(lacking, Tag.all.filter(tag => not lacking.has(tag)))
+  engine = Engine { ..with_room(room), tags }
+  requests = speech.render(pieces(nodes), engine, lexicon)
+  whole = speech.render(pieces(nodes), Engine { ..engine, max_bytes: 1 << 40 }, lexicon)
+
+  for request in requests { expect_valid(request, engine) }
+  expect whole.size <= 1
+  expect heard(requests, characters) == heard(whole, characters)
+}
+
+// The model: what each piece should sound like on an engine that accepts every tag.
+fn add_expected(edit sounds: List<Sound>, nodes: [Node], style: Sound, speed: F64) {
+  here = Sound { ..style, percent: speed.round().to_int_clamped(20, 200) }
+  for node in nodes {
+    var said = ""
+    match node {
+      :words(n) => said = phrase(n)
+      :stop => said = "end."
+      :code(n) => said = "00{n}"
+      :number(n) => said = "{n}"
+      :date(day) => said = "{day}"
+      :time(at) => said = "{at}"[..if at.second == 0 { 5 } else { 8 }]
+      :pause(n) => if edit sounds.last() is some(last)
+          and last.text.strip_suffix("ms")?.to_int() is some(ms) {
+        last.text = "{ms + n}ms"
+      } else if n > 0 {
+        said = "{n}ms"
+      }
+      :sentence(inner) => add_expected(edit sounds, inner, style, speed)
+      :emphasis(level, inner) =>
+        add_expected(edit sounds, inner, Sound { ..style, emphasis: level.name }, speed)
+      :voice(name, inner) =>
+        add_expected(edit sounds, inner, Sound { ..style, voice: name.name }, speed)
+      :rate(by, inner) => add_expected(edit sounds, inner, style, speed * F64(by.percent) / 100.0)
+    }
+
+    for text in words(said) { sounds.push(Sound { ..here, text }) }
+  }
+}
+
+test "each word, value and pause is whole and in its own style" (nodes: List<Node>, room: Room) {
+  var expected = List<Sound>()
+  add_expected(edit expected, nodes, Sound { text: "" }, 100.0)
+
+  requests = speech.render(pieces(nodes), Engine { ..with_room(room), longest_break: 1h })
+
+  // The commas between values are the package's own.
+  expect heard(requests, text => words(text.replace(",", ""))) == expected
+}
+
+type WordCount = Int where 1 <= it <= 8
+
+test "sentences that fit are never split, and each request is filled" (
+  counts: List<WordCount>,
+  spare: u8,
+) {
+  sentences = counts.map(count => "Go" + ", and on".repeat(count - 1) + ".")
+  room = 59 + Int(spare)
+
+  var expected = List<Text>()
+  for sentence in sentences {
+    if edit expected.last() is some(last) and last.size + 1 + sentence.size <= room {
+      last.add(" {sentence}")
+    } else {
+      expected.push(sentence)
+    }
+  }
+
+  expect bodies([:text(sentences.join(" "))], with_room(room)) == expected
+}
+
+test "a spelled value is whole at every limit that it fits in" {
+  spelled = "zero, zero, dot, seven"
+  engine = Engine { ..with_room(each(22..70)), tags: [] }
+  requests = bodies([:text("Well, it is"), :code("00.7"), :text("or"), :code("00.7")], engine)
+  expect requests.sum(request => request.count(spelled)) == 2
+}
+
+type Digit = Int where 0 <= it <= 9
+
+test "a code is said digit by digit, whatever zeros lead it" (zeros: Digit, rest: List<Digit>) {
+  digits = List.filled(zeros + 1, 0) + rest.map(digit => Int(digit))
+  code = digits.map(digit => "{digit}").join("")
+  names = words("zero one two three four five six seven eight nine")
+
+  expect bodies([:code(code)], accepting([])) == [digits.map(digit => names[digit]).join(", ")]
+  expect bodies([:code(code)]) == ["<say-as interpret-as=\"characters\">{code}</say-as>"]
+}
