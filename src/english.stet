@@ -1,8 +1,9 @@
 // Spells values out in American English, for engines that have no tag for them.
 import time { Date, TimeOfDay }
 import unicode
+import ./script { Places }
 
-const units: [Str; 20] = [
+const small_numbers: [Str; 20] = [
   "zero", "one", "two", "three", "four", "five", "six", "seven", "eight", "nine", "ten", "eleven",
   "twelve", "thirteen", "fourteen", "fifteen", "sixteen", "seventeen", "eighteen", "nineteen",
 ]
@@ -30,7 +31,7 @@ fn character_name(character: Str) -> Text {
   if character.size > 1 { return character }
 
   byte = character[0]
-  if byte.to_digit(10) is some(digit) { return units[digit] }
+  if byte.to_digit(10) is some(digit) { return small_numbers[digit] }
 
   // An engine takes a lone "a" for the article.
   if byte.is_letter() { return character.upper_ascii() }
@@ -75,28 +76,31 @@ table symbol_name(symbol: u8) -> Str? {
   else => none
 }
 
-// Spells a numeral such as "-12.50", whose whole part fits in an Int.
-pub fn number(numeral: Str) -> Text {
-  (whole, fraction) = numeral.trim_prefix("-").cut('.')
-  var words = if numeral.starts_with("-") { "minus " } else { "" }
-  words.add(cardinal(whole.to_u64() else panic("a numeral's whole part is digits")))
-  if fraction is some(digits) {
-    words.add(" point")
-    for digit in digits.bytes { words.add(" {units[digit - '0']}") }
+// Spells -5 units with 2 places as "minus zero point zero five".
+pub fn number(units: Int, places: Places) -> Text {
+  magnitude = u64(if units < 0 { -i128(units) } else { i128(units) })
+  one = u64(10.pow(places))
+  var words = if units < 0 { "minus " } else { "" }
+  words.add(cardinal(magnitude / one))
+  if places > 0 { words.add(" point") }
+  for place in reverse 0..places {
+    words.add(" {small_numbers[magnitude / u64(10.pow(place)) % 10]}")
   }
 
   words
 }
 
 fn cardinal(n: u64) -> Text {
+  claim terminates
+
   for (scale, name) in scales {
     if n < scale { continue }
     words = "{cardinal(n / scale)} {name}"
     return if n % scale == 0 { words } else { "{words} {cardinal(n % scale)}" }
   }
 
-  if n < 20 { return units[n] }
-  if n % 10 == 0 { tens[n / 10 - 2] } else { "{tens[n / 10 - 2]}-{units[n % 10]}" }
+  if n < 20 { return small_numbers[n] }
+  if n % 10 == 0 { tens[n / 10 - 2] } else { "{tens[n / 10 - 2]}-{small_numbers[n % 10]}" }
 }
 
 pub fn ordinal(n: u64) -> Text {

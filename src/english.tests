@@ -11,17 +11,17 @@ test "each printable ASCII character has a name of its own, apart from a letter'
 }
 
 test number {
-  "0"       => "zero"
-  "13"      => "thirteen"
-  "40"      => "forty"
-  "-99"     => "minus ninety-nine"
-  "101"     => "one hundred one"
-  "1000012" => "one million twelve"
-  "-0.050"  => "minus zero point zero five zero"
+  0, 0       => "zero"
+  13, 0      => "thirteen"
+  40, 0      => "forty"
+  -99, 0     => "minus ninety-nine"
+  101, 0     => "one hundred one"
+  1000012, 0 => "one million twelve"
+  -50, 3     => "minus zero point zero five zero"
 }
 
 test "the smallest Int is spelled out" {
-  expect number("{Int.min_value()}")
+  expect number(Int.min_value(), 0)
     == "minus nine quintillion two hundred twenty-three quadrillion "
       + "three hundred seventy-two trillion thirty-six billion eight hundred fifty-four million "
       + "seven hundred seventy-five thousand eight hundred eight"

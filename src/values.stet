@@ -17,11 +17,12 @@ pub fn code(characters: Str, engine: Engine) -> Text {
 }
 
 pub fn number(units: Int, places: Places, engine: Engine) -> Text {
-  digits = numeral(units, places)
-  if not engine.accepts(:number) { return in_words(english.number(digits), :number, engine) }
+  if not engine.accepts(:number) {
+    return in_words(english.number(units, places), :number, engine)
+  }
 
   // The format names the decimal point, since in many languages a period separates thousands.
-  say_as("cardinal", if places > 0 { "." } else { none }, digits)
+  say_as("cardinal", if places > 0 { "." } else { none }, numeral(units, places))
 }
 
 pub fn ordinal(n: u64, engine: Engine) -> Text {
