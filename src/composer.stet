@@ -53,7 +53,8 @@ fn Composer.add_all(edit self, pieces: [Piece], style: Style) {
       :emphasis(level, inner) => @add_all(inner, Style { ..style, emphasis: level })
       :voice(name, _) if name.is_blank() => fail Problem.blank_voice
       :voice(name, inner) => @add_all(inner, Style { ..style, voice: name })
-      :rate(percent, inner) => @add_all(inner, Style { ..style, rate: style.rate.scaled(percent) })
+      :rate(percent, inner) =>
+        @add_all(inner, Style { ..style, rate: Frozen.of(style.rate.scaled(percent)) })
     }
   }
 }

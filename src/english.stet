@@ -19,7 +19,7 @@ const scales: [(u64, Str); 7] = [
   (1_000_000_000, "billion"),
   (1_000_000, "million"),
   (1_000, "thousand"),
-  (100, "hundred"),
+  (1, ""),
 ]
 
 // Names each character of a code. The commas keep an engine from running letters into a word.
@@ -91,14 +91,20 @@ pub fn number(units: Int, places: Places) -> Text {
 }
 
 fn cardinal(n: u64) -> Text {
-  claim terminates
+  if n == 0 { return "zero" }
 
+  var words = List<Text>()
   for (scale, name) in scales {
-    if n < scale { continue }
-    words = "{cardinal(n / scale)} {name}"
-    return if n % scale == 0 { words } else { "{words} {cardinal(n % scale)}" }
+    group = n / scale % 1000
+    if group >= 100 { words.push("{small_numbers[group / 100]} hundred") }
+    if group % 100 > 0 { words.push(below_hundred(group % 100)) }
+    if group > 0 and scale > 1 { words.push(name) }
   }
 
+  words.join(" ")
+}
+
+fn below_hundred(n: u64) -> Text {
   if n < 20 { return small_numbers[n] }
   if n % 10 == 0 { tens[n / 10 - 2] } else { "{tens[n / 10 - 2]}-{small_numbers[n % 10]}" }
 }

@@ -9,6 +9,8 @@ pub fn Seam.better(self, other: Seam) -> Seam {
   if Int(other) > Int(self) { other } else { self }
 }
 
+claim every seam: Seam { Int(seam) <= Int(Seam.sentence) }
+
 // A stretch of the markup that's never split, such as a word or a typed value.
 pub data Unit {
   start: Size,
@@ -43,8 +45,24 @@ fn request_size(first: Unit, last: Unit) -> Int {
 }
 
 fn split(units: [Unit], max_bytes: Int) -> List<Span> {
+  // Every unit is in exactly one request, and they stay in order.
+  claim if succeeds { tiles(result, units.size) }
+  claim if succeeds {
+    every span in result { is_best_span(units, span, max_bytes) }
+  }
+
+  // A script is never refused for its length, but only for a unit that can't fit even alone.
+  claim if fails {
+    any at in 0..units.size { not fits(units, at, at, max_bytes) }
+  }
+
+  claim terminates
+
   var spans = List<Span>(), first = 0
   while first < units.size {
+    invariant 0 <= first <= units.size and tiles(spans, first)
+    invariant every span in spans { is_best_span(units, span, max_bytes) }
+
     needed = request_size(units[first], units[first])
     if needed > max_bytes { fail Problem.too_large(TooLarge { needed, max_bytes }) }
 
@@ -60,9 +78,17 @@ fn split(units: [Unit], max_bytes: Int) -> List<Span> {
 // that's in reach, and the furthest if several are as good.
 fn best_last(units: [Unit], first: Size, max_bytes: Int) -> Size {
   require first < units.size
+  claim first <= result < units.size
+  claim if fits(units, first, first, max_bytes) {
+    is_best_span(units, Span { first, last: result }, max_bytes)
+  }
 
   var best = first
   for last in first + 1..units.size {
+    invariant first <= best < last
+    invariant best == first or fits(units, first, best, max_bytes)
+    invariant every other in first..last { is_no_better(units, other, best) }
+
     if request_size(units[first], units[last]) > max_bytes { break }
     if Int(seam_after(units, last)) >= Int(seam_after(units, best)) { best = last }
   }
@@ -73,4 +99,41 @@ fn best_last(units: [Unit], first: Size, max_bytes: Int) -> Size {
 // The end of the script is as good as the end of a sentence.
 fn seam_after(units: [Unit], at: Size) -> Seam {
   if at + 1 < units.size { units[at + 1].seam } else { :sentence }
+}
+
+// The claims above are written in these terms, which are never compiled.
+
+// Whether each span starts right after the one before it, and together they cover `count` units.
+spec fn tiles(spans: [Span], count: Int) -> Bool {
+  (every at, span in spans {
+    span.first <= span.last and span.first == if at == 0 { 0 } else { spans[at - 1].last + 1 }
+  }) and count == if spans.size == 0 { 0 } else { spans[spans.size - 1].last + 1 }
+}
+
+spec fn fits(units: [Unit], first: Int, last: Int, max_bytes: Int) -> Bool {
+  0 <= first <= last < units.size
+    and units[first].wrapping.start_tag.size
+        + units[last].end
+        - units[first].start
+        + units[last].wrapping.end_tag.size
+      <= max_bytes
+}
+
+// Whether a span fits, and couldn't have ended at a better seam before it ran out of room.
+spec fn is_best_span(units: [Unit], span: Span, max_bytes: Int) -> Bool {
+  fits(units, span.first, span.last, max_bytes) and every other in span.first..units.size {
+    if every at in span.first..=other { fits(units, span.first, at, max_bytes) } {
+      is_no_better(units, other, span.last)
+    }
+  }
+}
+
+// Of two seams that are as good, the later one is better, since it takes fewer requests.
+spec fn is_no_better(units: [Unit], other: Int, chosen: Int) -> Bool {
+  rank(units, other) < rank(units, chosen)
+    or (rank(units, other) == rank(units, chosen) and other <= chosen)
+}
+
+spec fn rank(units: [Unit], last: Int) -> Int {
+  if 0 <= last < units.size - 1 { Int(units[last + 1].seam) } else { Int(Seam.sentence) }
 }

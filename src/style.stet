@@ -7,7 +7,7 @@ import ./xml { Element }
 pub data Style {
   voice: Text? = none,
   sentence_number: Int? = none,
-  rate: Rate = Rate.normal(),
+  rate: Frozen<Rate> = Frozen.of(Rate.normal()),
   emphasis: Emphasis? = none,
 }
 

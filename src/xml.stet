@@ -24,6 +24,10 @@ pub fn is_forbidden(c: Char) -> Bool {
 
 // Makes text safe both as content and between an attribute's double quotes.
 pub fn escape(text: Str) -> Text {
+  claim if succeeds {
+    every byte in result.bytes { byte != '<' and byte != '>' and byte != '"' }
+  }
+
   var escaped = ""
   for c in text.chars {
     if is_forbidden(c) { fail Problem.bad_character(c) }
