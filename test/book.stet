@@ -1,0 +1,29 @@
+// Renders scripts the size of a long book, including shapes that could make splitting slow.
+import speech { Engine, Lexicon, Piece, Pronunciation, Tag }
+
+const engine = Engine { tags: Tag.all, max_bytes: 5000 }
+
+// Renders a script, and checks that the requests fit and hold `part` this many times.
+fn check(name: Str, script: [Piece], lexicon: Lexicon, part: Str, count: Int) {
+  start = Clock.monotonic()
+  requests = speech.render(script, engine, lexicon)
+  Console.print("{name}: {requests.size} requests in {(Clock.monotonic() - start).ms()} ms")
+
+  if requests.any(request => request.size > engine.max_bytes) { panic("a request is too large") }
+  if requests.sum(request => request.count(part)) != count { panic("something was lost") }
+}
+
+fn main() {
+  empty = Lexicon.empty()
+  large = Lexicon(List.filled_by(10_000, n => Pronunciation { written: "term{n}", spoken: "term" }))
+  book = "It was a bright, cold day in April, and term77 struck thirteen. ".repeat(50_000)
+  check("prose", [:text(book)], empty, "thirteen.", 50_000)
+  check("prose with a lexicon", [:text(book)], large, "</sub>", 50_000)
+  check("no sentence ends", [:text("word ".repeat(600_000))], empty, "word", 600_000)
+  check("one word", [:text("z".repeat(3_000_000))], empty, "z", 3_000_000)
+
+  lines = List.filled_by(50_000, n => Piece.voice("v{n % 3}", [
+    :sentence([:text("Code"), :rate(80, [:code(n.zero_pad(6))]), :pause(1s)]),
+  ]))
+  check("styled values", lines, empty, "</say-as>", 50_000)
+}

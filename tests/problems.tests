@@ -1,0 +1,11 @@
+import speech { Problem, TooLarge }
+
+fn message(problem: Problem) -> Text { "{problem}" }
+
+test "a refusal says what to change" {
+  expect message(:too_large(TooLarge { needed: 32, max_bytes: 31 }))
+    == "a piece that can't be split needs a request of 32 bytes, but max_bytes is 31"
+  expect message(:needs_tag(:date))
+    == "the engine has no `date` tag, and values are only spelled in English"
+  expect message(:bad_character('\u{1b}')) == "XML can't hold the character U+001B"
+}
