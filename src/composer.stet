@@ -163,9 +163,9 @@ fn Composer.say(edit self, written: Str, nesting: Nesting, markup: Str) {
 
   @write_pause(seam)
   @draft.add(@gap, last_seam, nesting, markup)
+  if @gap != :closed { @is_between_sentences = false }
   @gap = :closed
   @ends_with_value = false
-  @is_between_sentences = false
 }
 
 fn Composer.seam_before(self, next: Token) -> Seam {

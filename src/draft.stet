@@ -23,7 +23,8 @@ pub fn Draft.is_empty(self) -> Bool { @units.is_empty() }
 // Adds markup that won't be split. The tags and the gap that lead up to it belong to no unit, so
 // they're left out if a request ends at the seam.
 pub fn Draft.add(edit self, gap: Gap, seam: Seam, nesting: Nesting, markup: Str) {
-  if nesting.elements == @open.elements {
+  // Punctuation stays inside its word's tags, since an engine may read a lone period as "dot".
+  if (gap == :closed and not @is_empty()) or nesting.elements == @open.elements {
     @markup.add(gap.text)
   } else {
     kept = shared_depth(@open.elements, nesting.elements)

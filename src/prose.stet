@@ -36,7 +36,7 @@ pub fn tokenize(text: Str) -> (List<Token>, Gap) {
 
 // A no-break space is kept, since it's there to hold two words together. A stray control character
 // has no sound, so it counts as a space and doesn't cost the listener a whole article.
-fn is_blank(c: Char) -> Bool {
+pub fn is_blank(c: Char) -> Bool {
   (c.is_space() and c is not '\u{a0}' | '\u{2007}' | '\u{202f}') or xml.is_forbidden(c)
 }
 

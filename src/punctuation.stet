@@ -67,7 +67,7 @@ pub fn Ending.seam_before(self, next: Token) -> Seam {
 
 // Whether a text begins with punctuation that belongs to the piece before it, as in ". Thanks".
 pub fn clings(text: Str) -> Bool {
-  (run, _) = unicode.split_prefix_where(text, c => not c.is_space())
+  (run, _) = unicode.split_prefix_where(text, c => not prose.is_blank(c))
   marks = run.trim_prefix("'s").trim_prefix("’s")
   marks.char_list().all(c => is_closer(c) or c is '"' | '\'' or is_stop(c) or is_comma(c))
 }

@@ -43,3 +43,7 @@ test "a sentence that's split is closed and opened again" {
 test "a quote that opens a sentence doesn't stick to the one before" {
   expect bodies([sentence("a"), sentence("'")], accepting([])) == ["a. '."]
 }
+
+test "a bracket after a sentence doesn't hide its end" {
+  expect bodies([sentence("(a"), :text(") b c d")], with_room(12)) == ["<s>(a)</s>", "b c d"]
+}

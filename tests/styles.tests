@@ -51,7 +51,7 @@ test "the words are kept when the engine lacks their style" {
     :text("."),
   ]
   expect bodies(script, accepting([])) == ["a."]
-  expect bodies(script, accepting([:rate])) == [`<prosody rate="80%">a</prosody>.`]
+  expect bodies(script, accepting([:rate])) == [`<prosody rate="80%">a.</prosody>`]
 }
 
 test "each request resumes with the voice and rate then in force" {
@@ -70,4 +70,12 @@ test "each request resumes with the voice and rate then in force" {
 test "a voice needs a name that XML can hold" {
   expect bodies([:voice(" ", [:text("a")])]) fails :blank_voice
   expect bodies([:voice("A\u{1}", [:text("a")])]) fails :bad_character('\u{1}')
+}
+
+test "punctuation takes the style of its word, but the next word doesn't" {
+  expect bodies([:voice("Ann", [:text("a")]), :voice("Bob", [:text(". b")])])
+    == [`<voice name="Ann">a.</voice> <voice name="Bob">b</voice>`]
+  expect bodies([:voice("Ann", [:text("a")]), :text(".\u{a0}b")])
+    == ["<voice name=\"Ann\">a</voice> .\u{a0}b"]
+  expect bodies([:voice("Ann", [:text("?")])]) == [`<voice name="Ann">?</voice>`]
 }
