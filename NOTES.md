@@ -13,3 +13,20 @@
 5. A split never falls inside a typed value, and falls at a sentence end whenever one is in reach.
 6. A code is spoken character by character, leading zeros included.
 7. Neighboring pauses become one, and none of their time is lost.
+
+## Other rules
+- A script with no words, values or pauses gives no requests.
+- Whitespace shrinks to one space, or to a blank line, which ends a sentence. A no-break space is kept.
+- A character that XML forbids counts as a space in text. In a voice's name, a pronunciation or the language, it's refused if it would be written.
+- Sentence ends in text are guessed from punctuation. A period after a title such as "Dr" isn't one. An ellipsis, a period after an initial or a common abbreviation, and a stop before a lowercase word rank between a sentence end and a comma. The titles and abbreviations are English.
+- A word that fits in no request is split between its characters.
+- Punctuation or an "'s" that begins a text takes the style of what it follows.
+- A code that's blank or has an ASCII control character is refused. When a code is spelled out, its spaces and ASCII symbols are named, its case isn't announced, and other characters are left for the engine to read.
+- Two values in a row get a comma between them, so that 20 and 1 aren't heard as 21.
+- A time's milliseconds aren't spoken. When times are spelled out, 12:00 is "noon" and 0:00 is "midnight".
+- Nested rates are multiplied exactly, and then rounded to a whole percent, with halves going up. A rate carries on through a change of voice.
+- Pauses are neighbors if nothing is said between them. The merged pause has the style of the first, and is rounded up to a millisecond.
+- Without `<break>`, a pause under half a second is a comma and a longer one is an ellipsis. Nothing is added next to other punctuation, or at either end of the script.
+- A change of voice inside a `:sentence` starts a new `<s>`, since `<voice>` is always outermost.
+- A pronunciation also matches before a possessive "'s", and whichever way its accents and apostrophes are typed. An entry with the exact case beats one that ignores case. A list is refused if an entry has a blank field, or contradicts an earlier one.
+- No refusal's message quotes the script, since a code may be a secret.
