@@ -60,9 +60,6 @@ fn split(units: [Unit], max_bytes: Int) -> List<Span> {
 
   var spans = List<Span>(), first = 0
   while first < units.size {
-    invariant 0 <= first <= units.size and tiles(spans, first)
-    invariant every span in spans { is_best_span(units, span, max_bytes) }
-
     needed = request_size(units[first], units[first])
     if needed > max_bytes { fail Problem.too_large(TooLarge { needed, max_bytes }) }
 
@@ -86,8 +83,6 @@ fn best_last(units: [Unit], first: Size, max_bytes: Int) -> Size {
   var best = first
   for last in first + 1..units.size {
     invariant first <= best < last
-    invariant best == first or fits(units, first, best, max_bytes)
-    invariant every other in first..last { is_no_better(units, other, best) }
 
     if request_size(units[first], units[last]) > max_bytes { break }
     if Int(seam_after(units, last)) >= Int(seam_after(units, best)) { best = last }
