@@ -67,8 +67,8 @@ A request ends at the last sentence end that fits. If there's none, it ends at a
 ## What's proved and what's tested
 These are proved:
 - No request that `render` returns is larger than `max_bytes`.
-- Once a script is cut into units (words, marks, values and pauses), the splitter puts each unit in exactly one request, in order. It only refuses a script if some unit doesn't fit alone.
+- Once a script is cut into units (words, marks, values and pauses), the splitter assigns each unit to exactly one request, in order. It only refuses a script if some unit doesn't fit alone.
 - Each request ends at the best-ranked place that it reaches before it runs out of room, and no place outranks a sentence end.
 - Escaped text has no `<`, `>` or `"` in it.
 
-The rest is only tested: cutting a script into units and ranking the places between them, that requests are well-formed and use only the accepted tags, that each word keeps its voice and rate, merging pauses, pronunciations, and the wording of codes and other values. Most of that is tried on generated scripts, whose requests are read back by a separate XML reader. A 3 MB script takes about a quarter of a second. The output hasn't been tried on a real speech engine.
+The rest is only tested: cutting a script into units and ranking the places between them, writing out the units that a request was assigned, that requests are well-formed and use only the accepted tags, that each word keeps its voice and rate, merging pauses, pronunciations, and the wording of codes and other values. Most of that is tried on generated scripts, whose requests are read back by a separate XML reader. A 3 MB script takes about a quarter of a second. The output hasn't been tried on a real speech engine.
