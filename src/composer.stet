@@ -100,21 +100,39 @@ fn Composer.add_pronounced(edit self, found: Match, tokens: [Token], nesting: Ne
   if @ending == :stop { @ending = :possible_stop }
 }
 
-// A word is only split if it's too large for any request, and then between its characters.
+// A word is only split if it's too large for any request.
 fn Composer.add_word(edit self, word: Str, nesting: Nesting) {
   token = Token { gap: @gap, text: word }
+  room = @engine.max_bytes - nesting.overhead()
   markup = xml.escape(word)
-  if nesting.overhead() + markup.size <= @engine.max_bytes {
+  if markup.size <= room {
     @say(word, nesting, markup)
   } else {
-    var characters = unicode.graphemes(word)
-    @say(word, nesting, xml.escape(characters.next() else panic("a word isn't empty")))
-    while characters.next() is some(character) {
-      @draft.add(:closed, :inside_word, nesting, xml.escape(character))
+    for at, part in characters(word, room) {
+      if at == 0 {
+        @say(word, nesting, part)
+      } else {
+        @draft.add(:closed, :inside_word, nesting, part)
+      }
     }
   }
 
   @ending = @ending.after(token)
+}
+
+// Returns the markup of each character. Its accents stay with it, unless they can't fit in `room`.
+fn characters(word: Str, room: Int) -> List<Text> {
+  var parts = List<Text>()
+  for character in unicode.graphemes(word) {
+    markup = xml.escape(character)
+    if markup.size <= room {
+      parts.push(markup)
+    } else {
+      for c in character.chars { parts.push(xml.escape("{c}")) }
+    }
+  }
+
+  parts
 }
 
 // A value is one unit, even when it's spelled out, so no split can fall inside it.

@@ -21,6 +21,12 @@ test "a word that fits in no request is split between its characters" {
   expect bodies([:text("e\u{301}e\u{301}")], with_room(5)) == ["e\u{301}", "e\u{301}"]
 }
 
+test "a character with more marks than fit in a request doesn't get its text refused" {
+  joiner = "\u{200d}"
+  expect bodies([:text("a" + joiner.repeat(20))], with_room(60))
+    == ["a" + joiner.repeat(19), joiner]
+}
+
 test "a limit that leaves no room for a character is refused" {
   expect bodies([:text("&")], with_room(4)) fails :too_large(TooLarge { needed: 20, max_bytes: 19 })
 }
