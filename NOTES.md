@@ -19,6 +19,7 @@
 - Whitespace shrinks to one space, or to a blank line, which ends a sentence. A no-break space is kept.
 - A character that XML forbids counts as a space in text. In a voice's name, a pronunciation or the language, it's refused if it would be written.
 - Sentence ends in text are guessed from punctuation. A period after a title such as "Dr" isn't one. An ellipsis, a period after an initial or a common abbreviation, and a stop before a lowercase word rank between a sentence end and a comma. The titles and abbreviations are English.
+- In scripts that are written without spaces, such as Chinese, Japanese and Thai, each character counts as a word, for splits and for pronunciations.
 - A word that fits in no request is split between its characters, and a character that fits in none is split from its marks.
 - Punctuation or an "'s" that begins a text takes the style of what it follows.
 - A code that's blank or has an ASCII control character is refused. When a code is spelled out, its spaces and ASCII symbols are named, its case isn't announced, and other characters are left for the engine to read.

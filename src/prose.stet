@@ -1,6 +1,5 @@
 // Divides ordinary text into words, punctuation and the gaps between them.
 import unicode
-import extra/ucd/breaks
 import ./xml
 
 pub table Gap | text: Str {
@@ -21,17 +20,46 @@ pub fn tokenize(text: Str) -> (List<Token>, Gap) {
   var tokens = List<Token>(), rest = text
   loop {
     (blank, after_blank) = unicode.split_prefix_where(rest, is_blank)
-    var gap = gap_of(blank)
-    if after_blank.is_empty() { return (tokens, gap) }
+    if after_blank.is_empty() { return (tokens, gap_of(blank)) }
 
-    (run, after_run) = unicode.split_prefix_where(after_blank, c => not is_blank(c))
-    for word in breaks.split_word_bounds(run) {
-      tokens.push(Token { gap, text: word })
-      gap = :closed
-    }
-
-    rest = after_run
+    token = first_token(after_blank)
+    tokens.push(Token { gap: gap_of(blank), text: token })
+    rest = after_blank[token.size..]
   }
+}
+
+// Returns the word that a text begins with, or else its first character.
+fn first_token(text: Str) -> Str {
+  var (word, rest) = unicode.split_prefix_where(text, is_word_part)
+  if word.is_empty() { return unicode.first_graphemes(text, 1) }
+
+  while after_joiner(word, rest) is some(joined) {
+    (word, rest) = unicode.split_prefix_where(joined, is_word_part)
+  }
+
+  text[..text.size - rest.size]
+}
+
+// Skips a mark that's inside a word, as in "can't", "nginx.conf", "1,000" and "3:05".
+fn after_joiner(before: Str, text: Str) -> Str? {
+  var rest = text
+  mark = try rest.next_char()
+  var ahead = rest
+  next = try ahead.next_char()
+
+  is_in_number = before.bytes.last()?.is_digit() == true and next.is_digit()
+  joins = mark is '.' | '\'' | '’' or (mark is ',' | ':' and is_in_number)
+  if joins and is_word_part(next) { rest } else { none }
+}
+
+fn is_word_part(c: Char) -> Bool {
+  if unicode.is_letter(c) or unicode.is_digit(c) { return not is_written_without_spaces(c) }
+  c == '_' or unicode.category(c) is :nonspacing_mark | :spacing_mark | :enclosing_mark | :format
+}
+
+// It would take a dictionary to find the words of these scripts, so each character counts as one.
+fn is_written_without_spaces(c: Char) -> Bool {
+  c == 'ー' or unicode.script(c) is :han | :hiragana | :katakana | :thai | :lao | :khmer | :myanmar
 }
 
 // A no-break space is kept, since it's there to hold two words together. A stray control character

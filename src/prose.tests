@@ -1,0 +1,10 @@
+fn divided(text: Str) -> Text { tokenize(text).0.map(token => Text(token.text)).join("|") }
+
+test divided {
+  "(Can't, O’Dea's!)"      => "(|Can't|,|O’Dea's|!|)"
+  "a.b_c. 'd' e,f"         => "a.b_c|.|'|d|'|e|,|f"
+  "1,000.50 at 3:05, 6"    => "1,000.50|at|3:05|,|6"
+  "Zoe\u{308} नमस्ते 한국어" => "Zoe\u{308}|नमस्ते|한국어"
+  "サーバーSQLの"          => "サ|ー|バ|ー|SQL|の"
+  "hi👍🏽"                   => "hi|👍🏽"
+}
