@@ -71,4 +71,4 @@ These are proved:
 - Each request ends at the best-ranked place that it reaches before it runs out of room, and no place outranks a sentence end.
 - Escaped text has no `<`, `>` or `"` in it.
 
-The rest is only tested: cutting a script into units and ranking the places between them, writing out the units that a request was assigned, that requests are well-formed and use only the accepted tags, that each word keeps its voice and rate, merging pauses, pronunciations, and the wording of codes and other values. Most of that is tried on generated scripts, whose requests are read back by a separate XML reader. A 3 MB script takes about a quarter of a second. The output hasn't been tried on a real speech engine.
+The rest is only tested: cutting a script into units and ranking the places between them, writing out the units that a request was assigned, that requests are well-formed and use only the accepted tags, that each word keeps its voice and rate, merging pauses, pronunciations, and the wording of codes and other values. Most of that is tried on generated scripts, whose requests are read back by a separate XML reader. A 3 MB script takes well under a second. The output hasn't been tried on a real speech engine.
