@@ -1,10 +1,5 @@
 # Notes
 
-## Open questions about the spec
-- **Does merging pauses add them up, or keep the longest?** They're added up, so the listener gets all the silence that was asked for.
-- **Which languages are values spelled out in?** Only English, in the American style. In another language, a value that the engine has no tag for is refused, and isn't read out in English.
-- **What does the size limit count?** The UTF-8 bytes of the whole request, tags included. A request may be exactly that size. This is also safe for an engine that counts characters.
-
 ## Rules that must always hold
 1. Every request is well-formed XML with only the tags that my engine accepts, whatever is in my text.
 2. No request is over my size limit.
@@ -16,6 +11,7 @@
 
 ## Other rules
 - A script with no words, values or pauses gives no requests.
+- The size limit counts the UTF-8 bytes of the whole request, tags included. A request may be exactly that size.
 - Whitespace shrinks to one space, or to a blank line, which ends a sentence. A no-break space is kept.
 - A character that XML forbids counts as a space in text. In a voice's name, a pronunciation or the language, it's refused if it would be written.
 - Sentence ends in text are guessed from punctuation. A period after a title such as "Dr" isn't one. An ellipsis, a period after an initial or a common abbreviation, and a stop before a lowercase word rank between a sentence end and a comma. The titles and abbreviations are English.
@@ -23,10 +19,11 @@
 - A word that fits in no request is split between its characters, and a character that fits in none is split from its marks.
 - Punctuation or an "'s" that begins a text takes the style of what it follows.
 - A code that's blank or has an ASCII control character is refused. When a code is spelled out, its spaces and ASCII symbols are named, its case isn't announced, and other characters are left for the engine to read.
+- Values are only spelled out in English, in the American style. In another language, a value that the engine has no tag for is refused.
 - Two values in a row get a comma between them, so that 20 and 1 aren't heard as 21.
 - A time's milliseconds aren't spoken. When times are spelled out, 12:00 is "noon" and 0:00 is "midnight".
 - Nested rates are multiplied exactly, and then rounded to a whole percent, with halves going up. A rate carries on through a change of voice.
-- Pauses are neighbors if nothing is said between them. The merged pause has the style of the first, and is rounded up to a millisecond.
+- Pauses are neighbors if nothing is said between them. Their lengths add up. The merged pause has the style of the first, and is rounded up to a millisecond.
 - Without `<break>`, a pause under half a second is a comma and a longer one is an ellipsis. Nothing is added next to other punctuation, or at either end of the script.
 - A change of voice inside a `:sentence` starts a new `<s>`, since `<voice>` is always outermost.
 - A pronunciation also matches before a possessive "'s", and whichever way its accents and apostrophes are typed. An entry with the exact case beats one that ignores case. A list is refused if an entry has a blank field, or contradicts an earlier one.
