@@ -1,4 +1,4 @@
-import speech { Engine }
+import speech { Engine, Piece }
 import ./helpers { accepting, bodies, roomy, with_room }
 
 test "neighboring pauses are added up" {
@@ -45,4 +45,39 @@ test "a split prefers a pause to a space, and leaves it with the words before it
 test "a pause that doesn't fit after its sentence opens the next request" {
   expect bodies([:text("One two."), :pause(1s), :text("Go.")], with_room(26))
     == ["One two.", `<break time="1000ms"/> Go.`]
+}
+
+test "a long pause between two values is an ellipsis, and a short one is a single comma" {
+  plain = accepting([])
+  script: List<Piece> = [
+    :text("Your code is"),
+    :code("042"),
+    :pause(800ms),
+    :code("917"),
+    :text("."),
+  ]
+  expect bodies(script, plain) == ["Your code is zero, four, two... nine, one, seven."]
+  expect bodies([:number(20), :pause(250ms), :pause(250ms), :number(1)], plain) == ["twenty... one"]
+  expect bodies([:number(20), :pause(499ms), :number(1)], plain) == ["twenty, one"]
+  expect bodies([:code("042"), :pause(800ms), :code("917")], accepting([:code])) == [
+    `<say-as interpret-as="characters">042</say-as>... <say-as interpret-as="characters">917</say-as>`,
+  ]
+}
+
+test "two values keep their comma beside a break" {
+  expect bodies([:number(20), :pause(800ms), :number(1)], accepting([:pause]))
+    == [`twenty, <break time="800ms"/> one`]
+}
+
+test "the ellipsis between two values isn't taken for a sentence end" {
+  script: List<Piece> = [:text("Hi."), :number(20), :pause(1s), :number(1)]
+  expect bodies(script, Engine { ..with_room(14), tags: [] }) == ["Hi.", "twenty... one"]
+}
+
+test "a pause before a closing bracket, a quote or a possessive is marked after it" {
+  plain = accepting([])
+  expect bodies([:text("(a"), :pause(1s), :text(") b")], plain) == ["(a)... b"]
+  expect bodies([:text("“a"), :pause(1ms), :text("”"), :text("b")], plain) == ["“a”, b"]
+  expect bodies([:text("Ann"), :pause(1s), :text("'s turn")], plain) == ["Ann's... turn"]
+  expect bodies([:text("(a"), :pause(1s), :text("), b")], plain) == ["(a), b"]
 }

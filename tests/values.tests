@@ -59,6 +59,10 @@ test "two values in a row aren't heard as one" {
   expect bodies([:number(20), :text(";"), :number(1)], accepting([])) == ["twenty; one"]
 }
 
+test "an empty sentence, which gets no tag, doesn't let two values run together" {
+  expect bodies([:number(20), :sentence([]), :number(1)], accepting([:sentence])) == ["twenty, one"]
+}
+
 test "a spelled value moves to the next request whole" {
   expect bodies([:text("It is"), :code("007"), :text(".")], Engine { ..with_room(20), tags: [] })
     == ["It is", "zero, zero, seven."]
