@@ -81,3 +81,8 @@ test "a pause before a closing bracket, a quote or a possessive is marked after 
   expect bodies([:text("Ann"), :pause(1s), :text("'s turn")], plain) == ["Ann's... turn"]
   expect bodies([:text("(a"), :pause(1s), :text("), b")], plain) == ["(a), b"]
 }
+
+test "a short pause's comma doesn't stand in for a long pause after a spaced quote" {
+  script: List<Piece> = [:text("« a"), :pause(1ms), :text(" »"), :pause(1s), :text("b")]
+  expect bodies(script, accepting([])) == ["« a, »... b"]
+}
