@@ -1,5 +1,8 @@
 # Notes
 
+## Open questions about the spec
+- **Should an empty `:sentence` end the sentence before it?** An engine without `<s>` gets a period there. An engine with it gets nothing, since there are no words to enclose, though two values around it still get their comma.
+
 ## Rules that must always hold
 1. Every request is well-formed XML with only the tags that my engine accepts, whatever is in my text.
 2. No request is over my size limit.
@@ -8,6 +11,7 @@
 5. A split never falls inside a typed value, and falls at a sentence end whenever one is in reach.
 6. A code is spoken character by character, leading zeros included.
 7. Neighboring pauses become one, and none of their time is lost.
+8. A sentence end that I marked, or a pause between two things that are said, always leaves a tag or a mark that the engine acts on. A long pause never shrinks to a comma that I didn't write.
 
 ## Other rules
 - A script with no words, values or pauses gives no requests.
@@ -20,11 +24,11 @@
 - Punctuation or an "'s" that begins a text takes the style of what it follows.
 - A code that's blank or has an ASCII control character is refused. When a code is spelled out, its spaces and ASCII symbols are named, its case isn't announced, and other characters are left for the engine to read.
 - Values are only spelled out in English, in the American style. In another language, a value that the engine has no tag for is refused.
-- Two values in a row get a comma between them, so that 20 and 1 aren't heard as 21.
+- Two values in a row get a comma between them, so that 20 and 1 aren't heard as 21. If a pause between them is written as punctuation, it takes the comma's place.
 - A time's milliseconds aren't spoken. When times are spelled out, 12:00 is "noon" and 0:00 is "midnight".
 - Nested rates are multiplied exactly, and then rounded to a whole percent, with halves going up. A rate carries on through a change of voice.
 - Pauses are neighbors if nothing is said between them. Their lengths add up. The merged pause has the style of the first, and is rounded up to a millisecond.
-- Without `<break>`, a pause under half a second is a comma and a longer one is an ellipsis. Nothing is added next to other punctuation, or at either end of the script.
+- Without `<break>`, a merged pause under half a second is a comma, and any other is an ellipsis. Nothing is added next to a stop or a comma that I wrote, next to a marked sentence's period, or at either end of the script. A closing bracket, a closing quote or an "'s" doesn't count as punctuation, and the pause's mark comes after one that touches its word.
 - A change of voice inside a `:sentence` starts a new `<s>`, since `<voice>` is always outermost.
 - A pronunciation also matches before a possessive "'s", and whichever way its accents and apostrophes are typed. An entry with the exact case beats one that ignores case. A list is refused if an entry has a blank field, or contradicts an earlier one.
 - No refusal's message quotes the script, since a code may be a secret.

@@ -60,11 +60,17 @@ fn Composer.add_all(edit self, pieces: [Piece], style: Style) {
 }
 
 fn Composer.add_sentence(edit self, pieces: [Piece], style: Style) {
+  unit_count = @draft.unit_count()
+  follows_value = @ends_with_value
+
   @end_sentence()
   @widen_gap(:space)
   @sentence_count += 1
   @add_all(pieces, Style { ..style, sentence_number: @sentence_count })
   @end_sentence()
+
+  // An empty sentence gets no <s>, so the values around it still need their comma.
+  if @draft.unit_count() == unit_count { @ends_with_value = follows_value }
 }
 
 fn Composer.end_sentence(edit self) {
@@ -137,8 +143,8 @@ fn characters(word: Str, room: Int) -> List<Text> {
 
 // A value is one unit, even when it's spelled out, so no split can fall inside it.
 fn Composer.add_value(edit self, markup: Str, nesting: Nesting) {
-  // Without a comma, 20 and then 1 would be heard as 21.
-  if @ends_with_value { @add_mark(",") }
+  // Without a comma, 20 and then 1 would be heard as 21. A pause's own mark does as well.
+  if @ends_with_value and @pause_mark() is none { @add_mark(",") }
 
   @widen_gap(:space)
   @say("", nesting, markup)
@@ -154,9 +160,15 @@ fn Composer.add_pause(edit self, length: PauseLength, nesting: Nesting) {
   }
 }
 
+// Returns the punctuation for the pause that's waiting, if the engine has no tag for it.
+fn Composer.pause_mark(self) -> Text? {
+  pause = try @pause
+  if @engine.accepts(:pause) { none } else { pauses.mark(pause.length) }
+}
+
 // Writes the pause that's waiting, if there is one and the engine has a tag for it.
 fn Composer.write_pause(edit self, seam: Seam) {
-  if @pause.take() is some(pause) and @engine.accepts(:pause) {
+  if @engine.accepts(:pause) and @pause.take() is some(pause) {
     markup = pauses.breaks(pause.length, @engine, pause.nesting.overhead())
     @draft.add(:space, seam, pause.nesting, markup)
   }
@@ -173,15 +185,23 @@ fn Composer.add_mark(edit self, mark: Str) {
 fn Composer.say(edit self, written: Str, nesting: Nesting, markup: Str) {
   seam = @seam_before(Token { gap: @gap, text: written })
   var last_seam = seam
-  if @pause is some(pause) and @gap != :closed {
+  if @pause is not none and @gap != :closed {
     // A split is hardly noticed at a pause, and the pause stays with the words that it follows.
     last_seam = seam.better(:clause)
-    if not @engine.accepts(:pause) and @lacks_punctuation() { @add_mark(pauses.mark(pause.length)) }
+
+    // The ending is left alone, so that this mark can't stand in for a later one.
+    if @pause_mark() is some(mark) and @lacks_punctuation() { @draft.attach(mark) }
   }
 
   @write_pause(seam)
   @draft.add(@gap, last_seam, nesting, markup)
-  if @gap != :closed { @is_between_sentences = false }
+
+  // A bracket or an "'s" belongs to the word before it, so a pause's mark waits until after it.
+  if @gap != :closed {
+    @is_between_sentences = false
+    @pause = none
+  }
+
   @gap = :closed
   @ends_with_value = false
 }

@@ -20,6 +20,8 @@ pub fn Draft.new() -> Draft { Draft { markup: "", units: [], open: Nesting([]) }
 
 pub fn Draft.is_empty(self) -> Bool { @units.is_empty() }
 
+pub fn Draft.unit_count(self) -> Int { @units.size }
+
 // Adds markup that won't be split. The tags and the gap that lead up to it belong to no unit, so
 // they're left out if a request ends at the seam.
 pub fn Draft.add(edit self, gap: Gap, seam: Seam, nesting: Nesting, markup: Str) {
