@@ -1,4 +1,4 @@
-import speech { Engine, Piece, Tag }
+import speech { Engine, Lexicon, Piece, Tag }
 
 pub const roomy = Engine { tags: Tag.all, max_bytes: 10_000, has_bare_root: true }
 
@@ -10,8 +10,12 @@ pub fn with_room(room: Size) -> Engine {
 }
 
 // Returns each request without its <speak> element.
-pub fn bodies(script: [Piece], engine: Engine = roomy) -> List<Text> {
-  speech.render(script, engine).map(request => {
+pub fn bodies(
+  script: [Piece],
+  engine: Engine = roomy,
+  lexicon: Lexicon = Lexicon.empty(),
+) -> List<Text> {
+  speech.render(script, engine, lexicon).map(request => {
     rest = request.strip_prefix("<speak>") else panic("a request starts with its root")
     Text(rest.strip_suffix("</speak>") else panic("a request ends with its root"))
   })

@@ -1,0 +1,65 @@
+// Listed words that have a mark in them, or are one.
+import speech { Engine, Lexicon, Piece, Pronunciation, Tag }
+import ./helpers { accepting, bodies, with_room }
+
+const listed: List<Pronunciation> = [
+  Pronunciation { written: "Inc.", spoken: "Incorporated", ipa: "ɪŋk" },
+  Pronunciation { written: "Ave.", spoken: "Avenue" },
+  Pronunciation { written: "Yahoo!", spoken: "yah hoo!" },
+  Pronunciation { written: "USA", spoken: "U.S.A." },
+  Pronunciation { written: "?", spoken: "query" },
+]
+
+fn said(script: [Piece], tags: [Tag] = []) -> Text {
+  bodies(script, accepting(tags), Lexicon(listed)).join("|")
+}
+
+fn sentence(text: Str) -> Piece { :sentence([:text(text)]) }
+
+test "a marked sentence gets its period after a listed abbreviation" {
+  script: List<Piece> = [
+    sentence("Thank you for calling Acme Inc."),
+    :sentence([:text("Press"), :number(1)]),
+  ]
+  expect said(script) == "Thank you for calling Acme Incorporated. Press one."
+  expect said(script, [:alias])
+    == `Thank you for calling Acme <sub alias="Incorporated">Inc.</sub>. Press one.`
+  expect said([sentence("Inc.")], [:phoneme]) == `<phoneme alphabet="ipa" ph="ɪŋk">Inc.</phoneme>.`
+  expect said([sentence("(Acme Inc.)")]) == "(Acme Incorporated)."
+}
+
+test "a pause gets its mark after a listed abbreviation" {
+  expect said([:text("Go to Elm Ave."), :pause(800ms), :text("Then turn left.")])
+    == "Go to Elm Avenue... Then turn left."
+  expect said([:text("Ave."), :pause(499ms), :text("B")], [:alias])
+    == `<sub alias="Avenue">Ave.</sub>, B`
+}
+
+test "unmarked text gets no period after a listed abbreviation" {
+  expect said([:text("Elm Ave. is closed.")]) == "Elm Avenue is closed."
+  expect said([:text("Elm Ave. Then turn left")]) == "Elm Avenue Then turn left"
+}
+
+test "a plain respelling that ends in punctuation needs no more, but an alias does" {
+  script = [sentence("Try Yahoo!"), sentence("Goodbye")]
+  expect said(script) == "Try yah hoo! Goodbye."
+  expect said(script, [:alias]) == `Try <sub alias="yah hoo!">Yahoo!</sub>. Goodbye.`
+  expect said([sentence("USA"), sentence("USA's")]) == "U.S.A. U.S.A.'s."
+}
+
+test "punctuation that follows a listed word still counts" {
+  expect said([:text("Ave.,"), :pause(1s), sentence("Inc.!")]) == "Avenue, Incorporated!"
+}
+
+test "a pause before a listed mark is kept, since that mark is said" {
+  script: List<Piece> = [:text("a"), :pause(1s), :text("?")]
+  expect said(script) == "a... query"
+  expect said(script, [:alias]) == `a... <sub alias="query">?</sub>`
+  expect said(script, [:alias, :pause]) == `a <break time="1000ms"/><sub alias="query">?</sub>`
+}
+
+test "a listed word's period is still a better place to split than a comma" {
+  narrow = Engine { ..with_room(20), tags: [] }
+  expect bodies([:text("Elm Ave. Then, go left")], narrow, Lexicon(listed))
+    == ["Elm Avenue", "Then, go left"]
+}
