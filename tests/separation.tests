@@ -1,14 +1,33 @@
 // Checks that what a script keeps apart is heard apart, whichever tags the engine accepts.
-import speech { Engine, Piece, Tag }
+import speech { Engine, Lexicon, Piece, Pronunciation, Tag }
 import ./helpers { accepting }
 import ./reader
 
-// Each of these is heard as one word, and then as the mark in its column.
-table Thing | piece: Piece | mark: Str {
-  word      | :text("go")  | ""
-  stop      | :text("go!") | "!"
-  number    | :number(7)   | ""
-  code      | :code("4")   | ""
+const listed: List<Pronunciation> = [
+  Pronunciation { written: "Inc.", spoken: "Incorporated", ipa: "ɪŋk" },
+  Pronunciation { written: "Dr.", spoken: "Doctor" },
+  Pronunciation { written: "re:", spoken: "about" },
+  Pronunciation { written: "(etc.)", spoken: "etcetera" },
+  Pronunciation { written: "Yahoo!", spoken: "yahoo!" },
+  Pronunciation { written: "OK", spoken: "okay!" },
+]
+
+// Each of these is heard as one word. On an engine without aliases, `mark` is heard after it.
+table Thing    | piece: Piece    | mark: Str {
+  word         | :text("go")     | ""
+  stop         | :text("go!")    | "!"
+  number       | :number(7)      | ""
+  code         | :code("4")      | ""
+  abbreviation | :text("Inc.")   | ""
+  title        | :text("Dr.")    | ""
+  colon        | :text("re:")    | ""
+  bracketed    | :text("(etc.)") | ""
+  kept_mark    | :text("Yahoo!") | "!"
+  added_mark   | :text("OK")     | "!"
+}
+
+fn Thing.heard_mark(self, engine: Engine) -> Str {
+  if self != :stop and engine.tags.has(:alias) { "" } else { @mark }
 }
 
 table Length | duration: Duration {
@@ -75,7 +94,8 @@ fn expect_apart(step: Step, next: Step, heard: Heard, engine: Engine) {
   are_values = step.thing is :number | :code
     and next.thing is :number | :code
     and not step.after.any(filler => filler is :bracket | :spaced_bracket | :possessive)
-  own_marks = step.thing.mark + ",".repeat(step.after.count(filler => filler == :comma))
+  word_mark = step.thing.heard_mark(engine)
+  own_marks = word_mark + ",".repeat(step.after.count(filler => filler == :comma))
   needs_pause_mark = pause > 0 and not engine.tags.has(:pause)
 
   if ends_sentence or are_values { expect heard.marks != "" or heard.has_sentence_tag }
@@ -88,7 +108,7 @@ fn expect_apart(step: Step, next: Step, heard: Heard, engine: Engine) {
   if step.after.any(filler => filler is :spaced_bracket | :possessive | :empty_sentence) { return }
 
   if own_marks != "" {
-    if step.wrapper != :sentence or step.thing.mark != "" { expect heard.marks == own_marks }
+    if step.wrapper != :sentence or word_mark != "" { expect heard.marks == own_marks }
   } else if ends_sentence and not engine.tags.has(:sentence) {
     expect heard.marks == "."
   } else if needs_pause_mark {
@@ -105,7 +125,8 @@ test "each pause and sentence end leaves a tag or the right mark" (
   separating: List<Tag> = each([], [:pause], [:sentence], [:pause, :sentence])
   tags = separating + others.filter(tag => tag is not :pause | :sentence)
   engine = Engine { ..accepting(tags), max_bytes: 1 << 40 }
-  heard = speech.render(steps.flat_map(step => step.pieces()), engine).flat_map(listen)
+  script = steps.flat_map(step => step.pieces())
+  heard = speech.render(script, engine, Lexicon(listed)).flat_map(listen)
 
   expect heard.size == steps.size
   for at in 1..steps.size {
