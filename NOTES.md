@@ -31,4 +31,5 @@
 - Without `<break>`, a merged pause under half a second is a comma, and any other is an ellipsis. Nothing is added next to a stop or a comma that I wrote, next to a marked sentence's period, or at either end of the script. A closing bracket, a closing quote or an "'s" doesn't count as punctuation, and the pause's mark comes after one that touches its word.
 - A change of voice inside a `:sentence` starts a new `<s>`, since `<voice>` is always outermost.
 - A pronunciation also matches before a possessive "'s", and whichever way its accents and apostrophes are typed. An entry with the exact case beats one that ignores case. A list is refused if an entry has a blank field, or contradicts an earlier one.
+- A listed word that's only a mark, such as "?", counts as a word beside a pause.
 - No refusal's message quotes the script, since a code may be a secret.

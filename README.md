@@ -61,6 +61,10 @@ Neighboring pauses add up. Nested rates multiply, so 50% inside 150% is written 
 ## Pronunciations
 The lexicon is optional, and can be built once for many scripts. An entry matches a whole word or phrase within one `:text`, and the longest match wins. Case counts unless the entry has `ignores_case: true`. A match becomes a `<phoneme>` if it has an `ipa` and the engine accepts `:phoneme`, or else a `<sub>` if it accepts `:alias`, or else its `spoken` respelling.
 
+A mark that's part of a listed word, like the period of "Ave.", is never heard. So at a marked sentence's end or a pause, the word gets the period, comma or ellipsis that any other would, unless it's a plain respelling that ends in punctuation of its own.
+
+In unmarked text, nothing can tell whether that period also ends a sentence, so none is added: "Elm Ave. Then turn left" becomes "Elm Avenue Then turn left". To keep the end, mark the sentence, as in `[:sentence([:text("Go to Elm Ave.")]), :text("Then turn left.")]`, or put a `:pause` after it.
+
 ## Splits and refusals
 A request ends at the last sentence end that fits. If there's none, it ends at a comma or a pause, or failing that between words. A typed value, a pause or a listed phrase is never split, so if one can't fit in a request of its own, `render` fails with `:too_large` and the size that it needs. [src/problem.stet](src/problem.stet) lists the other refusals, such as a blank code, and [NOTES.md](NOTES.md) has the finer rules.
 

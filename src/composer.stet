@@ -20,6 +20,8 @@ type Composer {
   // The gap that goes before whatever is said next.
   gap: Gap = :closed,
   ending: Ending = :word,
+  // Whether the engine hears a mark last. After a listed word, `ending` can't tell.
+  is_punctuated: Bool = false,
   ends_with_value: Bool = false,
   // Whether a sentence piece has begun or ended since anything was said.
   is_between_sentences: Bool = false,
@@ -99,7 +101,18 @@ fn Composer.add_text(edit self, text: Str, nesting: Nesting) {
 }
 
 fn Composer.add_pronounced(edit self, found: Match, tokens: [Token], nesting: Nesting) {
-  @say(tokens[0].text, nesting, found.markup(@engine))
+  // A listed mark is said as a word, so a pause's punctuation goes before it.
+  if @pause_mark() is not none { @widen_gap(:space) }
+
+  if found.tagged(@engine) is some(markup) {
+    @say(tokens[0].text, nesting, markup)
+    @is_punctuated = false
+  } else {
+    respelling = found.respelling()
+    @say(tokens[0].text, nesting, xml.escape(respelling))
+    @is_punctuated = punctuation.ends_in_mark(respelling)
+  }
+
   for token in tokens { @ending = @ending.after(token) }
 
   // A listed word's own mark, as in "Blvd." or "Yahoo!", needn't end a sentence.
@@ -123,7 +136,7 @@ fn Composer.add_word(edit self, word: Str, nesting: Nesting) {
     }
   }
 
-  @ending = @ending.after(token)
+  @note_ending(token)
 }
 
 // Returns the markup of each character. Its accents stay with it, unless they can't fit in `room`.
@@ -149,6 +162,7 @@ fn Composer.add_value(edit self, markup: Str, nesting: Nesting) {
   @widen_gap(:space)
   @say("", nesting, markup)
   @ending = :word
+  @is_punctuated = false
   @ends_with_value = true
 }
 
@@ -177,8 +191,14 @@ fn Composer.write_pause(edit self, seam: Seam) {
 // Puts punctuation of our own right after what was last said.
 fn Composer.add_mark(edit self, mark: Str) {
   @draft.attach(mark)
-  @ending = @ending.after(Token { gap: :closed, text: mark })
+  @note_ending(Token { gap: :closed, text: mark })
   @ends_with_value = false
+}
+
+// Takes note of a token that's heard just as it's written.
+fn Composer.note_ending(edit self, token: Token) {
+  @ending = @ending.after(token)
+  @is_punctuated = punctuation.is_punctuated_after(@is_punctuated, token)
 }
 
 // Adds the markup for something that's written as `written`.
@@ -210,6 +230,6 @@ fn Composer.seam_before(self, next: Token) -> Seam {
   if @is_between_sentences and next.gap != :closed { :sentence } else { @ending.seam_before(next) }
 }
 
-fn Composer.lacks_punctuation(self) -> Bool { not @draft.is_empty() and not @ending.is_punctuated }
+fn Composer.lacks_punctuation(self) -> Bool { not @draft.is_empty() and not @is_punctuated }
 
 fn Composer.widen_gap(edit self, gap: Gap) { @gap = @gap.wider(gap) }

@@ -82,18 +82,20 @@ pub fn longest_match(lexicon: Lexicon, tokens: [Token]) -> Match? {
   longest
 }
 
-// Returns the best markup for a match that an engine accepts.
-pub fn Match.markup(self, engine: Engine) -> Text {
-  phrase = if engine.accepts(:phoneme) and @pronunciation.ipa is some(ipa) {
-    Element("phoneme", [("alphabet", "ipa"), ("ph", ipa)]).around(@written)
+// Returns a match as a phoneme or an alias, unless the engine needs a plain respelling.
+pub fn Match.tagged(self, engine: Engine) -> Text? {
+  element = if engine.accepts(:phoneme) and @pronunciation.ipa is some(ipa) {
+    Element("phoneme", [("alphabet", "ipa"), ("ph", ipa)])
   } else if engine.accepts(:alias) {
-    Element("sub", [("alias", @pronunciation.spoken)]).around(@written)
+    Element("sub", [("alias", @pronunciation.spoken)])
   } else {
-    xml.escape(@pronunciation.spoken)
+    return none
   }
 
-  phrase + @suffix
+  element.around(@written) + @suffix
 }
+
+pub fn Match.respelling(self) -> Text { @pronunciation.spoken + @suffix }
 
 fn Lexicon.get(self, phrase: Str) -> read Pronunciation? {
   key = spelling(phrase)

@@ -3,18 +3,19 @@ import unicode
 import ./prose { Gap, Token }
 import ./splitter { Seam }
 
-// What the speech so far ends with, apart from closing quotes and brackets. The columns give the
-// seam if a space comes next, and if a word follows at once, as it does in Chinese and Japanese.
-pub table Ending | spaced: Seam       | unspaced: Seam | is_punctuated: Bool {
-  word           | :word              | :touching      | false
-  title          | :word              | :touching      | false
-  abbreviation   | :word              | :touching      | false
-  title_period   | :word              | :touching      | true
-  comma          | :clause            | :touching      | true
-  wide_comma     | :clause            | :clause        | true
-  possible_stop  | :possible_sentence | :touching      | true
-  stop           | :sentence          | :touching      | true
-  wide_stop      | :sentence          | :sentence      | true
+// What the script so far ends with as it's written, apart from closing quotes and brackets. The
+// columns give the seam if a space comes next, and if a word follows at once, as it does in Chinese
+// and Japanese.
+pub table Ending | spaced: Seam       | unspaced: Seam {
+  word           | :word              | :touching
+  title          | :word              | :touching
+  abbreviation   | :word              | :touching
+  title_period   | :word              | :touching
+  comma          | :clause            | :touching
+  wide_comma     | :clause            | :clause
+  possible_stop  | :possible_sentence | :touching
+  stop           | :sentence          | :touching
+  wide_stop      | :sentence          | :sentence
 }
 
 // A period after one of these doesn't end a sentence, and after one of the others it may or may
@@ -63,6 +64,18 @@ pub fn Ending.seam_before(self, next: Token) -> Seam {
     :space if self == :stop and starts_with(next.text, unicode.is_lower) => :possible_sentence
     :space => @spaced
   }
+}
+
+// Whether the speech ends in a mark that an engine acts on, once this token has been heard too.
+pub fn is_punctuated_after(was_punctuated: Bool, token: Token) -> Bool {
+  if is_closing(token) { return was_punctuated }
+  starts_with(token.text, c => is_stop(c) or is_comma(c))
+}
+
+pub fn ends_in_mark(text: Str) -> Bool {
+  var is_punctuated = false
+  for token in prose.tokenize(text).0 { is_punctuated = is_punctuated_after(is_punctuated, token) }
+  is_punctuated
 }
 
 // Whether a text begins with punctuation that belongs to the piece before it, as in ". Thanks".
