@@ -8,6 +8,11 @@ const listed: List<Pronunciation> = [
   Pronunciation { written: "Yahoo!", spoken: "yah hoo!" },
   Pronunciation { written: "USA", spoken: "U.S.A." },
   Pronunciation { written: "?", spoken: "query" },
+  Pronunciation { written: "&", spoken: "and" },
+  Pronunciation { written: "%", spoken: "percent" },
+  Pronunciation { written: "#", spoken: "number" },
+  Pronunciation { written: "SQL", spoken: "sequel" },
+  Pronunciation { written: "東京", spoken: "とうきょう" },
 ]
 
 fn said(script: [Piece], tags: [Tag] = []) -> Text {
@@ -62,4 +67,33 @@ test "a listed word's period is still a better place to split than a comma" {
   narrow = Engine { ..with_room(20), tags: [] }
   expect bodies([:text("Elm Ave. Then, go left")], narrow, Lexicon(listed))
     == ["Elm Avenue", "Then, go left"]
+}
+
+test "a respelling is kept apart from the words and numbers that it would touch" {
+  expect said([:text("AT&T takes 5% off order #7.")])
+    == "AT and T takes 5 percent off order number 7."
+  expect said([:text("Inc.&Inc.")], [:phoneme])
+    == `<phoneme alphabet="ipa" ph="ɪŋk">Inc.</phoneme> and <phoneme alphabet="ipa" ph="ɪŋk">Inc.</phoneme>`
+  expect said([:number(5), :text("?")]) == "five query"
+  expect said([sentence("a"), :text("? b")]) == "a. query b"
+}
+
+test "a respelling gets no space beside punctuation, a possessive or a script without spaces" {
+  expect said([:text("(SQL), SQL's SQL&SQL 5%. 東京へ")])
+    == "(sequel), sequel's sequel and sequel 5 percent. とうきょうへ"
+  expect said([:text("Inc.'s"), :text("SQL"), :text("'s")]) == "Incorporated's sequel's"
+}
+
+test "an accent or an invisible mark doesn't hide the word beside a respelling" {
+  expect said([:text("Zoe\u{308}&\u{200e}Al")]) == "Zoe\u{308} and \u{200e}Al"
+  expect said([:text("5%\u{200e}& \u{200e}#")]) == "5 percent\u{200e} and \u{200e}number"
+}
+
+test "an alias among unlisted words gets no spaces" {
+  expect said([:text("AT&T")], [:alias]) == `AT<sub alias="and">&amp;</sub>T`
+}
+
+test "a split at an added space leaves it out" {
+  narrow = Engine { ..with_room(7), tags: [] }
+  expect bodies([:text("50%")], narrow, Lexicon(listed)) == ["50", "percent"]
 }
