@@ -12,6 +12,7 @@
 6. A code is spoken character by character, leading zeros included.
 7. Neighboring pauses become one, and none of their time is lost.
 8. A sentence end that I marked, or a pause between two things that are said, always leaves a tag or a mark that the engine acts on. A long pause never shrinks to a comma that I didn't write.
+9. A respelling never merges with the word next to it.
 
 ## Other rules
 - A script with no words, values or pauses gives no requests.
@@ -32,4 +33,5 @@
 - A change of voice inside a `:sentence` starts a new `<s>`, since `<voice>` is always outermost.
 - A pronunciation also matches before a possessive "'s", and whichever way its accents and apostrophes are typed. An entry with the exact case beats one that ignores case. A list is refused if an entry has a blank field, or contradicts an earlier one.
 - A listed word that's only a mark, such as "?", counts as a word beside a pause.
+- Whether a respelling needs a space goes by the characters that are sent. So none is added beside punctuation that the respelling itself begins or ends with, or beside an unlisted symbol such as "+". A request may end at an added space, as at any other.
 - No refusal's message quotes the script, since a code may be a secret.

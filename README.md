@@ -61,6 +61,8 @@ Neighboring pauses add up. Nested rates multiply, so 50% inside 150% is written 
 ## Pronunciations
 The lexicon is optional, and can be built once for many scripts. An entry matches a whole word or phrase within one `:text`, and the longest match wins. Case counts unless the entry has `ignores_case: true`. A match becomes a `<phoneme>` if it has an `ipa` and the engine accepts `:phoneme`, or else a `<sub>` if it accepts `:alias`, or else its `spoken` respelling.
 
+Where a plain respelling would touch another word or a number, one space goes between them, so that with "&" listed, "AT&T" becomes "AT and T". None is added beside punctuation, before a possessive "'s", or beside a character of a script that's written without spaces.
+
 A mark that's part of a listed word, like the period of "Ave.", is never heard. So at a marked sentence's end or a pause, the word gets the period, comma or ellipsis that any other would, unless it's a plain respelling that ends in punctuation of its own.
 
 In unmarked text, nothing can tell whether that period also ends a sentence, so none is added: "Elm Ave. Then turn left" becomes "Elm Avenue Then turn left". To keep the end, mark the sentence, as in `[:sentence([:text("Go to Elm Ave.")]), :text("Then turn left.")]`, or put a `:pause` after it.
@@ -75,4 +77,4 @@ These are proved:
 - Each request ends at the best-ranked place that it reaches before it runs out of room, and no place outranks a sentence end.
 - Escaped text has no `<`, `>` or `"` in it.
 
-The rest is only tested: cutting a script into units and ranking the places between them, writing out the units that a request was assigned, that requests are well-formed and use only the accepted tags, that each word keeps its voice and rate, merging pauses, pronunciations, and the wording of codes and other values. Most of that is tried on generated scripts, whose requests are read back by a separate XML reader. A 3 MB script takes well under a second. The output hasn't been tried on a real speech engine.
+The rest is only tested: cutting a script into units and ranking the places between them, writing out the units that a request was assigned, that requests are well-formed and use only the accepted tags, that each word keeps its voice and rate, merging pauses, that each pause and marked sentence end leaves a tag or a mark, pronunciations and the spaces around them, and the wording of codes and other values. Most of that is tried on generated scripts, whose requests are read back by a separate XML reader. A 3 MB script takes well under a second. The output hasn't been tried on a real speech engine.

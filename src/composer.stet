@@ -8,6 +8,7 @@ import ./problem { Problem }
 import ./prose { Gap, Token }
 import ./punctuation { Ending }
 import ./script { Piece }
+import ./spacing { Edge, Form }
 import ./splitter { Seam }
 import ./style { Style }
 import ./values
@@ -23,6 +24,8 @@ type Composer {
   // Whether the engine hears a mark last. After a listed word, `ending` can't tell.
   is_punctuated: Bool = false,
   ends_with_value: Bool = false,
+  // The end of what was last said, which the next thing touches if the gap stays closed.
+  edge: Edge? = none,
   // Whether a sentence piece has begun or ended since anything was said.
   is_between_sentences: Bool = false,
   sentence_count: Int = 0,
@@ -105,10 +108,12 @@ fn Composer.add_pronounced(edit self, found: Match, tokens: [Token], nesting: Ne
   if @pause_mark() is not none { @widen_gap(:space) }
 
   if found.tagged(@engine) is some(markup) {
+    @keep_apart(found.written + found.suffix, :whole)
     @say(tokens[0].text, nesting, markup)
     @is_punctuated = false
   } else {
     respelling = found.respelling()
+    @keep_apart(respelling, :respelled)
     @say(tokens[0].text, nesting, xml.escape(respelling))
     @is_punctuated = punctuation.ends_in_mark(respelling)
   }
@@ -121,6 +126,7 @@ fn Composer.add_pronounced(edit self, found: Match, tokens: [Token], nesting: Ne
 
 // A word is only split if it's too large for any request.
 fn Composer.add_word(edit self, word: Str, nesting: Nesting) {
+  @keep_apart(word, :as_written)
   token = Token { gap: @gap, text: word }
   room = @engine.max_bytes - nesting.overhead()
   markup = xml.escape(word)
@@ -160,6 +166,7 @@ fn Composer.add_value(edit self, markup: Str, nesting: Nesting) {
   if @ends_with_value and @pause_mark() is none { @add_mark(",") }
 
   @widen_gap(:space)
+  @keep_apart(markup, :whole)
   @say("", nesting, markup)
   @ending = :word
   @is_punctuated = false
@@ -199,6 +206,19 @@ fn Composer.add_mark(edit self, mark: Str) {
 fn Composer.note_ending(edit self, token: Token) {
   @ending = @ending.after(token)
   @is_punctuated = punctuation.is_punctuated_after(@is_punctuated, token)
+}
+
+// Widens the gap before what's said next, if a respelling would otherwise touch a word there.
+fn Composer.keep_apart(edit self, text: Str, form: Form) {
+  if @gap != :closed {
+    @edge = none
+  } else if @edge is some(left)
+      and spacing.first_edge(text, form) is some(right)
+      and spacing.needs_space(left, right) {
+    @gap = :space
+  }
+
+  if spacing.last_edge(text, form) is some(last) { @edge = last }
 }
 
 // Adds the markup for something that's written as `written`.

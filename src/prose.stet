@@ -52,13 +52,18 @@ fn after_joiner(before: Str, text: Str) -> Str? {
   if joins and is_word_part(next) { rest } else { none }
 }
 
-fn is_word_part(c: Char) -> Bool {
+pub fn is_word_part(c: Char) -> Bool {
   if unicode.is_letter(c) or unicode.is_digit(c) { return not is_written_without_spaces(c) }
-  c == '_' or unicode.category(c) is :nonspacing_mark | :spacing_mark | :enclosing_mark | :format
+  c == '_' or is_modifier(c)
+}
+
+// Whether a character only affects its neighbors, as an accent or a joiner does.
+pub fn is_modifier(c: Char) -> Bool {
+  unicode.category(c) is :nonspacing_mark | :spacing_mark | :enclosing_mark | :format
 }
 
 // It would take a dictionary to find the words of these scripts, so each character counts as one.
-fn is_written_without_spaces(c: Char) -> Bool {
+pub fn is_written_without_spaces(c: Char) -> Bool {
   c == 'ー' or unicode.script(c) is :han | :hiragana | :katakana | :thai | :lao | :khmer | :myanmar
 }
 

@@ -12,7 +12,7 @@ const listed: List<Pronunciation> = [
   Pronunciation { written: "%", spoken: "percent" },
   Pronunciation { written: "#", spoken: "number" },
   Pronunciation { written: "SQL", spoken: "sequel" },
-  Pronunciation { written: "東京", spoken: "とうきょう" },
+  Pronunciation { written: "東京", spoken: "とうきょう", ipa: "toːkʲoː" },
 ]
 
 fn said(script: [Piece], tags: [Tag] = []) -> Text {
@@ -82,6 +82,8 @@ test "a respelling gets no space beside punctuation, a possessive or a script wi
   expect said([:text("(SQL), SQL's SQL&SQL 5%. 東京へ")])
     == "(sequel), sequel's sequel and sequel 5 percent. とうきょうへ"
   expect said([:text("Inc.'s"), :text("SQL"), :text("'s")]) == "Incorporated's sequel's"
+  expect said([:text("東京&")], [:phoneme])
+    == `<phoneme alphabet="ipa" ph="toːkʲoː">東京</phoneme>and`
 }
 
 test "an accent or an invisible mark doesn't hide the word beside a respelling" {

@@ -1,5 +1,5 @@
 // Writes listed and unlisted things with no spaces, and checks where spaces are added.
-import speech { Lexicon, Pronunciation, Tag }
+import speech { Engine, Lexicon, Pronunciation, Tag }
 import ./helpers { accepting, bodies }
 
 // What a listener finds at one end of a thing.
@@ -80,5 +80,6 @@ test "one space goes wherever a respelling would touch a word, and nowhere else"
     expected.add(thing.markup(form))
   }
 
-  expect bodies([:text(text)], accepting(tags), lexicon()).join("") == expected
+  engine = Engine { ..accepting(tags), max_bytes: 1 << 40 }
+  expect bodies([:text(text)], engine, lexicon()).join("") == expected
 }
