@@ -1,10 +1,16 @@
 // Renders scripts the size of a long book, including shapes that could make splitting slow.
 import speech { Engine, Lexicon, Piece, Pronunciation, Tag }
 
-const engine = Engine { tags: Tag.all, max_bytes: 5000 }
-
 // Renders a script, and checks that the requests fit and hold `part` this many times.
-fn check(name: Str, script: [Piece], lexicon: Lexicon, part: Str, count: Int) {
+fn check(
+  name: Str,
+  script: [Piece],
+  lexicon: Lexicon,
+  part: Str,
+  count: Int,
+  tags: List<Tag> = Tag.all,
+) {
+  engine = Engine { tags, max_bytes: 5000 }
   start = Clock.monotonic()
   requests = speech.render(script, engine, lexicon)
   Console.print("{name}: {requests.size} requests in {(Clock.monotonic() - start).ms()} ms")
@@ -26,4 +32,20 @@ fn main() {
     :sentence([:text("Code"), :rate(80, [:code(n.zero_pad(6))]), :pause(1s)]),
   ]))
   check("styled values", lines, empty, "</say-as>", 50_000)
+
+  symbols = Lexicon([
+    Pronunciation { written: "&", spoken: "and" },
+    Pronunciation { written: "Ave.", spoken: "Avenue" },
+  ])
+  check("respellings with no spaces", [:text("word&".repeat(600_000))], symbols, "and", 600_000, [])
+
+  groups = List.filled_by(50_000, n => Piece.sentence([
+    :code(n.zero_pad(6)),
+    :pause(1s),
+    :number(n),
+    :text("Elm Ave."),
+    :pause(1s),
+    :text("Go"),
+  ]))
+  check("pauses with no tags", groups, symbols, "...", 100_000, [])
 }
