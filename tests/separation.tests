@@ -1,6 +1,6 @@
 // Checks that what a script keeps apart is heard apart, whichever tags the engine accepts.
 import speech { Engine, Lexicon, Piece, Pronunciation, Tag }
-import ./helpers { accepting }
+import ./helpers { with_room }
 import ./reader
 
 const listed: List<Pronunciation> = [
@@ -66,11 +66,17 @@ fn Step.pieces(self) -> List<Piece> {
 // What an engine acts on after a word.
 data Heard { marks: Text = "", has_break: Bool = false, has_sentence_tag: Bool = false }
 
-// Returns what follows each word of a request.
-fn listen(request: Str) -> List<Heard> {
+// Where there's no room for all of "go" or "'s", its last letter opens the next request.
+fn is_rest_of_word(text: Str) -> Bool { text[0] is 'o' | 's' and text.get(1)?.is_letter() != true }
+
+// Returns what follows each word, when these requests are played in order.
+fn listen(requests: [Text]) -> List<Heard> {
   // The first entry takes whatever comes before the first word.
   var heard: List<Heard> = [Heard {}], was_in_sentence = false
-  for leaf in reader.leaves(request) {
+
+  // No element is open between two requests.
+  between = reader.Leaf { path: [], text: "" }
+  for leaf in requests.flat_map(request => reader.leaves(request) + [between]) {
     names = leaf.path.map(element => element.name)
     if names.has("s") != was_in_sentence { heard[heard.size - 1].has_sentence_tag = true }
     if names.has("break") { heard[heard.size - 1].has_break = true }
@@ -80,7 +86,8 @@ fn listen(request: Str) -> List<Heard> {
     is_replaced = names.any(name => name is "say-as" | "sub" | "phoneme")
     text = if is_replaced { "word" } else { leaf.text.replace("'s", "") }
     for at, byte in text.bytes {
-      if byte.is_letter() and (at == 0 or not text[at - 1].is_letter()) { heard.push(Heard {}) }
+      follows_letter = if at == 0 { is_rest_of_word(text) } else { text[at - 1].is_letter() }
+      if byte.is_letter() and not follows_letter { heard.push(Heard {}) }
       if byte is '.' | ',' | '!' { heard[heard.size - 1].marks.push(byte) }
     }
   }
@@ -118,15 +125,34 @@ fn expect_apart(step: Step, next: Step, heard: Heard, engine: Engine) {
   }
 }
 
-test "each pause and sentence end leaves a tag or the right mark" (
+// Returns the least room that a script isn't refused for. Even a mark may be split from its word.
+fn least_room(script: [Piece], tags: [Tag]) -> Int {
+  var room = 0
+  loop {
+    _ = speech.render(
+      script,
+      Engine { ..with_room(room), tags },
+      Lexicon(listed),
+    ) catch :too_large(size) {
+      expect size.needed > size.max_bytes
+      room += size.needed - size.max_bytes
+      continue
+    }
+
+    return room
+  }
+}
+
+test "each pause and sentence end leaves a tag or the right mark, however it's split" (
   steps: List<Step>,
   others: List<Tag>,
+  spare: u8,
 ) {
   separating: List<Tag> = each([], [:pause], [:sentence], [:pause, :sentence])
   tags = separating + others.filter(tag => tag is not :pause | :sentence)
-  engine = Engine { ..accepting(tags), max_bytes: 1 << 40 }
   script = steps.flat_map(step => step.pieces())
-  heard = speech.render(script, engine, Lexicon(listed)).flat_map(listen)
+  engine = Engine { ..with_room(least_room(script, tags) + each(0, Int(spare), 1 << 40)), tags }
+  heard = listen(speech.render(script, engine, Lexicon(listed)))
 
   expect heard.size == steps.size
   for at in 1..steps.size {
