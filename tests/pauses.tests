@@ -1,5 +1,6 @@
 import speech { Engine, Piece }
 import ./helpers { accepting, bodies, roomy, with_room }
+import ./reader
 
 test "neighboring pauses are added up" {
   expect bodies([:text("a"), :pause(200ms), :pause(1s), :text("b"), :pause(5ms), :pause(5ms)])
@@ -85,4 +86,36 @@ test "a pause before a closing bracket, a quote or a possessive is marked after 
 test "a short pause's comma doesn't stand in for a long pause after a spaced quote" {
   script: List<Piece> = [:text("« a"), :pause(1ms), :text(" »"), :pause(1s), :text("b")]
   expect bodies(script, accepting([])) == ["« a, »... b"]
+}
+
+type Micros = Int where 0 <= it <= 20_000_000
+type Setting = bare | after_blank | voice | rate | sentence
+
+test "no time is lost from pauses, however they're nested and whatever the longest break" (
+  pauses: List<(Micros, Setting)>,
+  longest: Micros,
+) {
+  script = pauses.flat_map(((micros, setting)) => {
+    pause: List<Piece> = [:pause(micros * 1us)]
+    match setting {
+      :bare => pause
+      :after_blank => [Piece.text(" ")] + pause
+      :voice => [Piece.voice("Ann", pause)]
+      :rate => [Piece.rate(50, pause)]
+      :sentence => [Piece.sentence(pause)]
+    }
+  })
+
+  engine = Engine { ..roomy, max_bytes: 1 << 40, longest_break: 1ms + longest * 1us }
+  lengths = speech.render(script, engine).flat_map(reader.leaves).map(leaf => {
+    time = leaf.attribute("break", "time") else panic("nothing comes between the breaks")
+    (time.trim_suffix("ms").to_int() else panic("a break is in milliseconds")) * 1000
+  })
+
+  asked = pauses.sum(pause => pause.0)
+  expect asked <= lengths.sum() < asked + 1000
+  expect lengths.all(length => 0 < length <= engine.longest_break.micros())
+
+  // The pauses were merged, so only one break has room for another millisecond.
+  expect lengths.count(length => length + 1000 <= engine.longest_break.micros()) <= 1
 }
