@@ -78,6 +78,18 @@ test "any script at all is refused or gives valid requests" (script: List<Piece>
   for request in requests { expect_valid(request, real) }
 }
 
+test "any listed word gives valid requests" (entry: Pronunciation, tags: List<Tag>) {
+  lexicon = Lexicon([entry]) catch :blank_pronunciation(_) { return }
+  script: List<Piece> = [:text("go {entry.written}{each("", "'s")}")]
+  engine = Engine { ..accepting(tags), max_bytes: 1 << 40 }
+  requests = speech.render(script, engine, lexicon) catch :bad_character(c) {
+    expect "{entry.spoken}{entry.ipa else ""}".contains("{c}")
+    return
+  }
+
+  for request in requests { expect_valid(request, engine) }
+}
+
 test "any text is accepted, and all that's audible in it is kept" (text: Text, has_room: Bool) {
   engine = if has_room { roomy } else { with_room(60) }
   requests = speech.render([:text(text)], engine)
