@@ -1,4 +1,5 @@
 // Writes XML. All of a caller's text reaches a request through `escape`.
+import ./grammar
 import ./problem { Problem }
 
 pub data Element {
@@ -28,9 +29,22 @@ pub fn escape(text: Str) -> Text {
     every byte in result.bytes { byte != '<' and byte != '>' and byte != '"' }
   }
 
+  claim if succeeds { grammar.is_text(result) and result == grammar.escaped(text) }
+  claim if succeeds { grammar.unescaped(result) == text } by { grammar.reads_back(text) }
+  claim if grammar.is_writable(text) { succeeds }
+
   var escaped = ""
+  spec var done: List<u8> = []
   for c in text.chars {
+    invariant done + _rest == text
+    invariant escaped == grammar.escaped(done) and grammar.is_text(escaped)
+
+    prove appears_at(text, "{c}", done.size)
+    prove if is_forbidden(c) { grammar.is_forbidden_at(text, done.size) }
     if is_forbidden(c) { fail Problem.bad_character(c) }
+    proof grammar.character_is_text(c)
+    proof grammar.escaped_join(done, "{c}")
+    spec done = done + "{c}"
     match c {
       '&' => escaped.add("&amp;")
       '<' => escaped.add("&lt;")
@@ -40,5 +54,6 @@ pub fn escape(text: Str) -> Text {
     }
   }
 
+  prove done == text
   escaped
 }
