@@ -61,3 +61,57 @@ spec fn is_legal_at(source: [u8], at: Int) -> Bool {
 pub spec fn is_text(source: [u8]) -> Bool {
   is_legal(source) and every byte in source { byte != '<' and byte != '>' and byte != '"' }
 }
+
+// An element's name, and the name and the value of each of its attributes.
+pub spec data Heading { name: List<u8>, attributes: List<(List<u8>, List<u8>)> }
+
+// Whether these are the start and end tags of one element.
+pub spec fn is_element(start_tag: [u8], end_tag: [u8]) -> Bool {
+  opaque
+
+  any heading: Heading {
+    heading.is_valid()
+      and start_tag == "<" + heading.name + written(heading.attributes) + ">"
+      and end_tag == "</" + heading.name + ">"
+  }
+}
+
+pub spec fn is_empty_element(tag: [u8]) -> Bool {
+  opaque
+
+  any heading: Heading {
+    heading.is_valid() and tag == "<" + heading.name + written(heading.attributes) + "/>"
+  }
+}
+
+pub spec fn Heading.is_valid(self) -> Bool {
+  are_names(@name, @attributes) and every (_, value) in @attributes { is_text(escaped(value)) }
+}
+
+// Whether XML allows all of these names, and no attribute is given twice.
+pub spec fn are_names(name: [u8], attributes: [([u8], [u8])]) -> Bool {
+  is_name(name) and every at, (key, _) in attributes {
+    is_name(key) and every earlier in 0..at { attributes[earlier].0 != key }
+  }
+}
+
+// XML allows more names than these.
+spec fn is_name(name: [u8]) -> Bool {
+  name.size > 0 and name[0] is 'a'..='z' and every byte in name { byte is 'a'..='z' | '-' | ':' }
+}
+
+pub spec fn written(attributes: [([u8], [u8])]) -> List<u8> {
+  (key, value) = attributes.last() else return []
+  written(attributes[..attributes.size - 1]) + " " + key + "=\"" + escaped(value) + "\""
+}
+
+// Whether a reader would take all of this for one tag, which may or may not be well written.
+pub spec fn is_tag(tag: [u8]) -> Bool {
+  is_legal(tag)
+    and tag.size >= 2
+    and tag[0] == '<'
+    and every at, byte in tag { (byte == '>') == (at == tag.size - 1) }
+}
+
+pub spec fn is_end_tag(tag: [u8]) -> Bool { tag.size >= 2 and tag[1] == '/' }
+pub spec fn closes_itself(tag: [u8]) -> Bool { tag.size >= 2 and tag[tag.size - 2] == '/' }

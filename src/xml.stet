@@ -1,6 +1,7 @@
 // Writes XML. All of a caller's text reaches a request through `escape`.
 import ./grammar
 import ./problem { Problem }
+import ./reading
 
 pub data Element {
   start_tag: Text,
@@ -9,14 +10,40 @@ pub data Element {
   serial: Int = 0,
 }
 
+pub spec fn Element.is_valid(self) -> Bool { grammar.is_element(@start_tag, @end_tag) }
+
 pub fn Element.new(name: Str, attributes: [(Str, Str)] = []) -> Element {
+  proved require grammar.are_names(name, attributes)
+  claim if succeeds {
+    result.start_tag == "<" + name + grammar.written(attributes) + ">"
+      and result.end_tag == "</" + name + ">"
+  }
+
+  claim if succeeds { result.is_valid() }
+  claim if every (_, value) in attributes { grammar.is_writable(value) } { succeeds }
+
   var start_tag = "<{name}"
-  for (key, value) in attributes { start_tag.add(" {key}=\"{escape(value)}\"") }
+  for at, (key, value) in attributes {
+    invariant start_tag == "<" + name + grammar.written(attributes[..at])
+    invariant every (_, done) in attributes[..at] { grammar.is_text(grammar.escaped(done)) }
+
+    start_tag.add(" {key}=\"{escape(value)}\"")
+  }
+
+  proof grammar.heading_makes_element(grammar.Heading { name, attributes })
   Element { start_tag: start_tag + ">", end_tag: "</{name}>" }
 }
 
 // Returns the element with this text as its content.
-pub fn Element.around(self, text: Str) -> Text { "{@start_tag}{escape(text)}{@end_tag}" }
+pub fn Element.around(self, text: Str) -> Text {
+  proved require @is_valid()
+  claim if succeeds { result == @start_tag + grammar.escaped(text) + @end_tag }
+  claim if succeeds { reading.is_content(result) } by {
+    reading.element_is_content(@start_tag, grammar.escaped(text), @end_tag)
+  }
+
+  "{@start_tag}{escape(text)}{@end_tag}"
+}
 
 // XML 1.0 has no way to write these, even as character references.
 pub fn is_forbidden(c: Char) -> Bool {
@@ -31,6 +58,7 @@ pub fn escape(text: Str) -> Text {
 
   claim if succeeds { grammar.is_text(result) and result == grammar.escaped(text) }
   claim if succeeds { grammar.unescaped(result) == text } by { grammar.reads_back(text) }
+  claim if succeeds { reading.is_content(result) } by { reading.text_is_content(result) }
   claim if grammar.is_writable(text) { succeeds }
 
   var escaped = ""

@@ -60,3 +60,65 @@ pub proof fn character_is_text(c: Char) {
 
   if c is not '&' | '<' | '>' | '"' { needs_no_escaping("{c}") }
 }
+
+proof fn attributes_stay_in_tag(attributes: [([u8], [u8])]) {
+  require every (key, value) in attributes { is_name(key) and is_text(escaped(value)) }
+
+  spec source = written(attributes)
+  claim is_legal(source) and every byte in source { byte != '>' }
+  claim source.size == 0 or source[source.size - 1] == '"'
+
+  plain_is_legal("")
+  if attributes.last() is some((key, _)) {
+    attributes_stay_in_tag(attributes[..attributes.size - 1])
+    plain_is_legal(" ")
+    plain_is_legal(key)
+    plain_is_legal("=\"")
+    plain_is_legal("\"")
+  }
+}
+
+proof fn heading_has_tags(heading: Heading) {
+  require heading.is_valid()
+
+  spec start = "<" + heading.name + written(heading.attributes)
+  spec end_tag = "</" + heading.name + ">"
+  claim is_tag(start + ">") and not is_end_tag(start + ">") and not closes_itself(start + ">")
+  claim is_tag(start + "/>") and not is_end_tag(start + "/>") and closes_itself(start + "/>")
+  claim is_tag(end_tag) and is_end_tag(end_tag) and not closes_itself(end_tag)
+
+  attributes_stay_in_tag(heading.attributes)
+  plain_is_legal("<" + heading.name)
+  plain_is_legal(">")
+  plain_is_legal("/>")
+  plain_is_legal(end_tag)
+}
+
+pub proof fn element_has_tags(start_tag: [u8], end_tag: [u8]) {
+  require is_element(start_tag, end_tag)
+
+  spec are_tags = is_tag(start_tag)
+    and not is_end_tag(start_tag)
+    and not closes_itself(start_tag)
+    and is_tag(end_tag)
+    and is_end_tag(end_tag)
+    and not closes_itself(end_tag)
+  claim are_tags
+
+  prove every heading: Heading {
+    if heading.is_valid()
+        and start_tag == "<" + heading.name + written(heading.attributes) + ">"
+        and end_tag == "</" + heading.name + ">" {
+      are_tags
+    }
+  } by {
+    heading_has_tags(heading)
+  }
+}
+
+pub proof fn heading_makes_element(heading: Heading) {
+  require heading.is_valid()
+
+  spec start = "<" + heading.name + written(heading.attributes)
+  claim is_element(start + ">", "</" + heading.name + ">") and is_empty_element(start + "/>")
+}
