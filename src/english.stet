@@ -3,6 +3,8 @@ import time { Date, TimeOfDay }
 import unicode
 import ./script { Places }
 
+part spelling
+
 const small_numbers: [Str; 20] = [
   "zero", "one", "two", "three", "four", "five", "six", "seven", "eight", "nine", "ten", "eleven",
   "twelve", "thirteen", "fourteen", "fifteen", "sixteen", "seventeen", "eighteen", "nineteen",
@@ -24,10 +26,24 @@ const scales: [(u64, Str); 7] = [
 
 // Names each character of a code. The commas keep an engine from running letters into a word.
 pub fn code(characters: Str) -> Text {
-  unicode.graphemes(characters).map(character => character_name(character)).join(", ")
+  claim result == spelled(characters)
+
+  var names = List<Text>(), rest = characters
+  while not rest.is_empty() {
+    invariant names + names_of(characters_of(rest)) == names_of(characters_of(characters))
+
+    character = unicode.first_graphemes(rest, 1)
+    names.push(character_name(character))
+    rest = rest[character.size..]
+  }
+
+  prove names == names_of(characters_of(characters))
+  names.join(", ")
 }
 
 fn character_name(character: Str) -> Text {
+  claim result == name_of(character)
+
   if character.size > 1 { return character }
 
   byte = character[0]

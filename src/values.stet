@@ -2,11 +2,14 @@
 import time { Date, TimeOfDay }
 import ./engine { Engine, Tag }
 import ./english
+import ./grammar
 import ./problem { Problem }
 import ./script { Places }
 import ./xml { Element }
 
 pub fn code(characters: Str, engine: Engine) -> Text {
+  claim if succeeds { result == code_markup(characters, engine) }
+
   // A listener would hear nothing for these, and wouldn't know that anything was missing.
   if characters.is_blank() or characters.bytes.any(byte => byte < ' ' or byte == 0x7f) {
     fail Problem.bad_code
@@ -14,6 +17,11 @@ pub fn code(characters: Str, engine: Engine) -> Text {
 
   if engine.accepts(:code) { return say_as("characters", none, characters) }
   in_words(english.code(characters), :code, engine)
+}
+
+pub spec fn code_markup(characters: Str, engine: Engine) -> List<u8> {
+  if not engine.tags.has(:code) { return grammar.escaped(english.spelled(characters)) }
+  `<say-as interpret-as="characters">` + grammar.escaped(characters) + "</say-as>"
 }
 
 pub fn number(units: Int, places: Places, engine: Engine) -> Text {

@@ -1,0 +1,61 @@
+// Says how a code is spelled out. These terms are only for claims, and are never compiled.
+part of english
+
+pub spec fn spelled(characters: Str) -> List<u8> { names_of(characters_of(characters)).join(", ") }
+
+// Returns the characters that a person sees in a text.
+spec fn characters_of(text: Str) -> List<List<u8>> {
+  decreases text.size
+
+  size = unicode.first_grapheme_size(text)
+  if size == 0 { [] } else { [text.bytes[..size]] + characters_of(text[size..]) }
+}
+
+spec fn names_of(characters: [[u8]]) -> List<List<u8>> {
+  characters.map(character => name_of(character))
+}
+
+spec fn name_of(character: [u8]) -> List<u8> {
+  [byte] = character else return character
+  match byte {
+    '0' => "zero"
+    '1' => "one"
+    '2' => "two"
+    '3' => "three"
+    '4' => "four"
+    '5' => "five"
+    '6' => "six"
+    '7' => "seven"
+    '8' => "eight"
+    '9' => "nine"
+    'a'..='z' => [u8(byte - 32)]
+    else => if symbol_name(byte) is some(name) { name.bytes } else { character }
+  }
+}
+
+// None of a code is left out, and no two of its ASCII characters are taken for one.
+pub proof fn every_character_is_named(text: Str) {
+  spec characters = characters_of(text)
+
+  require text.size <= Size.max_items()
+  decreases text.size
+
+  claim characters.flat_map(character => character) == text
+  claim if every byte in text.bytes { byte is ' '..='~' } {
+    characters.size == text.size and every at, character in characters { character == [text[at]] }
+  }
+
+  size = unicode.first_grapheme_size(text)
+  if size > 0 {
+    every_character_is_named(text[size..])
+    flat_map_join([text.bytes[..size]], characters_of(text[size..]), character => character)
+  }
+}
+
+// Each name is made of words, which no engine skips, and only a letter's two cases share one.
+pub proof fn names_are_told_apart(a: u8, b: u8) {
+  require a is ' '..='~', b is ' '..='~'
+  claim name_of([a]).size > 0 and name_of([a])[0].is_letter()
+  claim every byte in name_of([a]) { byte.is_letter() or byte is ' ' | '-' }
+  claim if name_of([a]) == name_of([b]) { a.lower_ascii() == b.lower_ascii() }
+}
