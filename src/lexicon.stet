@@ -3,6 +3,7 @@ import unicode
 import ./engine { Engine }
 import ./problem { Problem }
 import ./prose { Token }
+import ./reading
 import ./xml { Element }
 
 pub data Pronunciation {
@@ -84,6 +85,8 @@ pub fn longest_match(lexicon: Lexicon, tokens: [Token]) -> Match? {
 
 // Returns a match as a phoneme or an alias, unless the engine needs a plain respelling.
 pub fn Match.tagged(self, engine: Engine) -> Text? {
+  claim if succeeds and result is some(markup) { reading.is_content(markup) }
+
   element = if engine.accepts(:phoneme) and @pronunciation.ipa is some(ipa) {
     Element("phoneme", [("alphabet", "ipa"), ("ph", ipa)])
   } else if engine.accepts(:alias) {
@@ -92,7 +95,7 @@ pub fn Match.tagged(self, engine: Engine) -> Text? {
     return none
   }
 
-  element.around(@written) + @suffix
+  element.around(@written) + xml.escape(@suffix)
 }
 
 pub fn Match.respelling(self) -> Text { @pronunciation.spoken + @suffix }

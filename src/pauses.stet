@@ -1,12 +1,16 @@
 // Writes a pause as <break> elements, or as punctuation if the engine has none.
 import ./engine { Engine }
+import ./grammar
 import ./problem { Problem, TooLarge }
+import ./reading
 
 pub type PauseLength = Duration where it >= 0s
 
 // An engine would cut short a break that's longer than its limit, so a long pause takes several.
 // `overhead` is the size of the other tags that its request needs.
 pub fn breaks(length: PauseLength, engine: Engine, overhead: Int) -> Text {
+  claim if succeeds { reading.is_content(result) }
+
   ms = length.micros().ceil_div(1000)
   longest = engine.longest_break.ms()
   full = break_tag(longest)
@@ -18,10 +22,16 @@ pub fn breaks(length: PauseLength, engine: Engine, overhead: Int) -> Text {
     fail Problem.too_large(TooLarge { needed, max_bytes: engine.max_bytes })
   }
 
+  proof reading.empty_elements_are_content(full, ms / longest)
+  proof if rest.size > 0 { reading.empty_elements_are_content(rest, 1) }
   full.repeat(ms / longest) + rest
 }
 
-fn break_tag(ms: Int) -> Text { "<break time=\"{ms}ms\"/>" }
+fn break_tag(ms: Int) -> Text {
+  claim grammar.is_empty_element(result) by { grammar.break_is_empty_element(ms) }
+
+  "<break time=\"{ms}ms\"/>"
+}
 
 pub fn mark(length: PauseLength) -> Str {
   if length < 500ms { "," } else { "..." }

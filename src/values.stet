@@ -4,11 +4,13 @@ import ./engine { Engine, Tag }
 import ./english
 import ./grammar
 import ./problem { Problem }
+import ./reading
 import ./script { Places }
 import ./xml { Element }
 
 pub fn code(characters: Str, engine: Engine) -> Text {
   claim if succeeds { result == code_markup(characters, engine) }
+  claim if succeeds { reading.is_content(result) }
 
   // A listener would hear nothing for these, and wouldn't know that anything was missing.
   if characters.is_blank() or characters.bytes.any(byte => byte < ' ' or byte == 0x7f) {
@@ -25,6 +27,8 @@ pub spec fn code_markup(characters: Str, engine: Engine) -> List<u8> {
 }
 
 pub fn number(units: Int, places: Places, engine: Engine) -> Text {
+  claim if succeeds { reading.is_content(result) }
+
   if not engine.accepts(:number) {
     return in_words(english.number(units, places), :number, engine)
   }
@@ -34,16 +38,22 @@ pub fn number(units: Int, places: Places, engine: Engine) -> Text {
 }
 
 pub fn ordinal(n: u64, engine: Engine) -> Text {
+  claim if succeeds { reading.is_content(result) }
+
   if engine.accepts(:ordinal) { return say_as("ordinal", none, "{n}") }
   in_words(english.ordinal(n), :ordinal, engine)
 }
 
 pub fn date(day: Date, engine: Engine) -> Text {
+  claim if succeeds { reading.is_content(result) }
+
   if engine.accepts(:date) { return say_as("date", "ymd", "{day}") }
   in_words(english.date(day), :date, engine)
 }
 
 pub fn clock_time(at: TimeOfDay, engine: Engine) -> Text {
+  claim if succeeds { reading.is_content(result) }
+
   if not engine.accepts(:time) { return in_words(english.clock_time(at), :time, engine) }
 
   seconds = if at.second > 0 { ":{at.second.zero_pad(2)}" } else { "" }

@@ -122,3 +122,27 @@ pub proof fn heading_makes_element(heading: Heading) {
   spec start = "<" + heading.name + written(heading.attributes)
   claim is_element(start + ">", "</" + heading.name + ">") and is_empty_element(start + "/>")
 }
+
+pub proof fn empty_element_is_tag(tag: [u8]) {
+  require is_empty_element(tag)
+  claim is_tag(tag) and not is_end_tag(tag) and closes_itself(tag)
+
+  prove every heading: Heading {
+    if heading.is_valid() and tag == "<" + heading.name + written(heading.attributes) + "/>" {
+      is_tag(tag) and not is_end_tag(tag) and closes_itself(tag)
+    }
+  } by {
+    heading_has_tags(heading)
+  }
+}
+
+pub proof fn break_is_empty_element(ms: Int) {
+  claim is_empty_element(`<break time="` + signed_decimal(ms) + `ms"/>`)
+
+  length = signed_decimal(ms) + "ms"
+  needs_no_escaping(length)
+  plain_is_legal(length)
+  heading_makes_element(Heading { name: "break", attributes: [("time", length)] })
+  prove "<" + "break" + written([("time", length)]) + "/>"
+    == `<break time="` + signed_decimal(ms) + `ms"/>`
+}

@@ -70,6 +70,8 @@ pub proof fn text_is_content(text: [u8]) {
 
 pub proof fn content_join(a: [u8], b: [u8]) {
   require is_content(a), is_content(b)
+
+  about is_content(a + b)
   claim is_content(a + b)
 
   prove every place: Place {
@@ -155,4 +157,31 @@ pub proof fn element_is_content(start_tag: [u8], text: [u8], end_tag: [u8]) {
   } by {
     if place is :inside(tags) { reads_around(tags, start_tag, text, end_tag) }
   }
+}
+
+pub proof fn reads_empty_element(tags: Tags, tag: [u8]) {
+  require grammar.is_empty_element(tag)
+  claim reads(:inside(tags), tag, :inside(tags), heard_in(tags, tag))
+  claim heard_in(tags, tag) == [Sound { byte: none, tags: tags + [tag] }]
+
+  grammar.empty_element_is_tag(tag)
+  reads_tag(:inside(tags), tag)
+  reads_as_heard(:inside(tags), tag, :inside(tags), sounds_of_tag(:inside(tags), tag))
+}
+
+pub proof fn empty_elements_are_content(tag: [u8], count: Int) {
+  require grammar.is_empty_element(tag), count >= 0
+  claim is_content(tag) and is_content(tag.repeat(count)) and is_content([])
+
+  prove every place: Place {
+    if place is :inside(tags) { reads(place, tag, place, heard_in(tags, tag)) }
+  } by {
+    if place is :inside(tags) { reads_empty_element(tags, tag) }
+  }
+
+  prove is_content(tag)
+
+  grammar.plain_is_legal([])
+  text_is_content([])
+  if count > 0 { empty_elements_are_content(tag, count - 1) }
 }
