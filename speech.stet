@@ -8,6 +8,7 @@ import ./src/lexicon as lexicons
 import ./src/pauses
 import ./src/problem
 import ./src/rate
+import ./src/reading
 import ./src/script as scripts
 
 pub type Emphasis = scripts.Emphasis
@@ -28,6 +29,10 @@ pub fn render(script: [Piece], engine: Engine, lexicon: Lexicon = Lexicon.empty(
     fails Problem {
   claim if succeeds {
     every request in result { request.size <= engine.max_bytes }
+  }
+
+  claim if succeeds {
+    every request in result { reading.is_well_formed(request) }
   }
 
   composer.compose(script, engine, lexicon).requests(engine.max_bytes)

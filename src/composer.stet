@@ -2,17 +2,21 @@
 import unicode
 import ./draft { Draft, Nesting }
 import ./engine as engines { Engine }
+import ./grammar
 import ./lexicon as lexicons { Lexicon, Match }
 import ./pauses { PauseLength }
 import ./problem { Problem }
 import ./prose { Gap, Token }
 import ./punctuation { Ending }
+import ./reading
 import ./script { Piece }
 import ./spacing { Edge, Form }
 import ./splitter { Seam }
 import ./style { Style }
 import ./values
 import ./xml
+
+part proofs/composer
 
 type Composer {
   engine: read Engine,
@@ -36,14 +40,14 @@ type Composer {
 type Pause { length: PauseLength, nesting: Nesting }
 
 pub fn compose(script: [Piece], engine: Engine, lexicon: Lexicon) -> Draft {
-  var composer = Composer { engine, lexicon, draft: Draft() }
+  var composer = Composer { engine, lexicon, draft: Draft(Nesting(engines.root(engine), [])) }
   composer.add_all(script, Style {})
   composer.write_pause(composer.seam_before(Token { gap: :space, text: "" }))
   take composer.draft
 }
 
 fn Composer.add_all(edit self, pieces: [Piece], style: Style) {
-  nesting = Nesting([engines.root(@engine)] + style.elements(@engine))
+  nesting = Nesting(engines.root(@engine), style.elements(@engine))
   for piece in pieces {
     match piece {
       :text(text) => @add_text(text, nesting)
@@ -147,6 +151,10 @@ fn Composer.add_word(edit self, word: Str, nesting: Nesting) {
 
 // Returns the markup of each character. Its accents stay with it, unless they can't fit in `room`.
 fn characters(word: Str, room: Int) -> List<Text> {
+  claim if succeeds {
+    every part in result { reading.is_content(part) }
+  }
+
   var parts = List<Text>()
   for character in unicode.graphemes(word) {
     markup = xml.escape(character)
@@ -162,6 +170,8 @@ fn characters(word: Str, room: Int) -> List<Text> {
 
 // A value is one unit, even when it's spelled out, so no split can fall inside it.
 fn Composer.add_value(edit self, markup: Str, nesting: Nesting) {
+  proved require reading.is_content(markup)
+
   // Without a comma, 20 and then 1 would be heard as 21. A pause's own mark does as well.
   if @ends_with_value and @pause_mark() is none { @add_mark(",") }
 
@@ -197,6 +207,9 @@ fn Composer.write_pause(edit self, seam: Seam) {
 
 // Puts punctuation of our own right after what was last said.
 fn Composer.add_mark(edit self, mark: Str) {
+  proved require is_own_mark(mark)
+
+  proof mark_is_content(mark)
   @draft.attach(mark)
   @note_ending(Token { gap: :closed, text: mark })
   @ends_with_value = false
@@ -223,6 +236,8 @@ fn Composer.keep_apart(edit self, text: Str, form: Form) {
 
 // Adds the markup for something that's written as `written`.
 fn Composer.say(edit self, written: Str, nesting: Nesting, markup: Str) {
+  proved require reading.is_content(markup)
+
   seam = @seam_before(Token { gap: @gap, text: written })
   var last_seam = seam
   if @pause is not none and @gap != :closed {
@@ -230,7 +245,10 @@ fn Composer.say(edit self, written: Str, nesting: Nesting, markup: Str) {
     last_seam = seam.better(:clause)
 
     // The ending is left alone, so that this mark can't stand in for a later one.
-    if @pause_mark() is some(mark) and @lacks_punctuation() { @draft.attach(mark) }
+    if @pause_mark() is some(mark) and @lacks_punctuation() {
+      proof mark_is_content(mark)
+      @draft.attach(mark)
+    }
   }
 
   @write_pause(seam)

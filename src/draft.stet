@@ -1,22 +1,49 @@
 // Holds the markup of a whole script, and where it may be split.
+import ./grammar
 import ./prose { Gap }
+import ./reading { Sound, Tags, heard_in, reads }
 import ./splitter { Seam, Unit }
 import ./xml { Element }
 
-// The elements that enclose a unit, from <speak> inward, and their tags joined together.
-pub type Nesting { elements: List<Element>, wrapping: Frozen<Element> }
+part proofs/draft
 
-pub fn Nesting.new(take elements: List<Element>) -> Nesting {
-  wrapping = Element { start_tag: start_tags(elements), end_tag: end_tags(elements) }
+// The elements that enclose a unit inside <speak>. `wrapping` joins their tags and the root's.
+pub type Nesting { elements: List<Element>, wrapping: Frozen<Element> }
+  claim are_valid(@elements) and splitter.wraps(@wrapping, tags_of(@elements))
+
+pub fn Nesting.new(root: Element, take elements: List<Element>) -> Nesting {
+  proved require root.is_valid() and root.end_tag == "</speak>" and are_valid(elements)
+  claim result.tags() == tags_of(elements)
+
+  proof root_wraps(root, elements)
+  wrapping = Element {
+    start_tag: root.start_tag + start_tags(elements),
+    end_tag: end_tags(elements) + root.end_tag,
+  }
+
   Nesting { elements, wrapping: Frozen.of(wrapping) }
 }
+
+pub spec fn Nesting.tags(self) -> Tags { tags_of(@elements) }
 
 // Returns the size of a request that holds these tags and nothing else.
 pub fn Nesting.overhead(self) -> Int { @wrapping.start_tag.size + @wrapping.end_tag.size }
 
 pub type Draft { markup: Text, units: List<Unit>, open: Nesting }
+  claim splitter.is_laid_out(@markup, @units)
+  claim if @units.last() is some(last) { last.end == @markup.size and last.tags == @open.tags() }
 
-pub fn Draft.new() -> Draft { Draft { markup: "", units: [], open: Nesting([]) } }
+pub fn Draft.new(take open: Nesting) -> Draft {
+  claim result.is_empty() and result.sounds() == []
+
+  Draft { markup: "", units: [], open }
+}
+
+// Returns all that the draft says, and the tags around each sound.
+pub spec fn Draft.sounds(self) -> List<Sound> { splitter.sounds_of(@units) }
+
+// Returns the tags around the last unit.
+pub spec fn Draft.tags(self) -> Tags { @open.tags() }
 
 pub fn Draft.is_empty(self) -> Bool { @units.is_empty() }
 
@@ -25,39 +52,105 @@ pub fn Draft.unit_count(self) -> Int { @units.size }
 // Adds markup that won't be split. The tags and the gap that lead up to it belong to no unit, so
 // they're left out if a request ends at the seam.
 pub fn Draft.add(edit self, gap: Gap, seam: Seam, nesting: Nesting, markup: Str) {
+  proved require reading.is_content(markup)
+  claim @tags() == if gap == :closed and not old @is_empty() { old @tags() } else { nesting.tags() }
+  claim @sounds() == old @sounds() + heard_in(@tags(), markup)
+  claim @unit_count() == old @unit_count() + 1
+
   // Punctuation stays inside its word's tags, since an engine may read a lone period as "dot".
   if (gap == :closed and not @is_empty()) or nesting.elements == @open.elements {
-    @markup.add(gap.text)
+    proof reads_gap(@tags(), gap)
+    push(edit @markup, edit @units, gap.text, seam, @open, markup)
   } else {
-    kept = shared_depth(@open.elements, nesting.elements)
-    @markup.add(end_tags(@open.elements[kept..]) + gap.text + start_tags(nesting.elements[kept..]))
+    between = change_of_tags(@open.elements, gap, nesting.elements)
+    push(edit @markup, edit @units, between, seam, nesting, markup)
     @open = nesting
   }
-
-  @push(seam, markup)
 }
 
 // Adds markup that touches the last unit, inside the same tags.
-pub fn Draft.attach(edit self, markup: Str) { @push(:touching, markup) }
+pub fn Draft.attach(edit self, markup: Str) {
+  proved require reading.is_content(markup)
+  claim @tags() == old @tags()
+  claim @sounds() == old @sounds() + heard_in(@tags(), markup)
+  claim @unit_count() == old @unit_count() + 1
+
+  proof reading.reads_nothing(:inside(@tags()))
+  push(edit @markup, edit @units, "", :touching, @open, markup)
+}
 
 pub fn Draft.requests(self, max_bytes: Int) -> List<Text> {
   splitter.requests(@markup, @units, max_bytes)
 }
 
-fn Draft.push(edit self, seam: Seam, markup: Str) {
-  start = @markup.size
-  @markup.add(markup)
-  @units.push(Unit { start, end: @markup.size, seam, wrapping: @open.wrapping })
+// Writes what comes between the last unit and a new one, and then the new one's own markup.
+fn push(
+  edit markup: Text,
+  edit units: List<Unit>,
+  between: Str,
+  seam: Seam,
+  nesting: Nesting,
+  own: Str,
+) {
+  proved require splitter.is_laid_out(markup, units) and reading.is_content(own)
+  proved require if units.last() is some(last) {
+    last.end == markup.size and reads(:inside(last.tags), between, :inside(nesting.tags()), [])
+  }
+
+  claim splitter.is_laid_out(markup, units)
+
+  spec before = markup
+  markup.add(between)
+  start = markup.size
+  markup.add(own)
+  unit = Unit {
+    start,
+    end: markup.size,
+    seam,
+    wrapping: nesting.wrapping,
+    tags: proof_only(nesting.tags()),
+    sounds: proof_only(heard_in(nesting.tags(), own)),
+  }
+
+  proof reading.reads_content(nesting.tags(), own)
+  proof splitter.one_more_unit(before, units, between, own, unit)
+  units.push(unit)
+}
+
+// Closes the elements that end and opens those that begin, with the gap between them.
+fn change_of_tags(from: [Element], gap: Gap, to: [Element]) -> Text {
+  proved require are_valid(from) and are_valid(to)
+  claim reads(:inside(tags_of(from)), result, :inside(tags_of(to)), [])
+
+  kept = shared_depth(from, to)
+  proof reads_change(from, gap, to, kept)
+  end_tags(from[kept..]) + gap.text + start_tags(to[kept..])
 }
 
 fn shared_depth(a: [Element], b: [Element]) -> Size {
+  claim result <= min(a.size, b.size) and a[..result] == b[..result]
+
   var depth = 0
   while depth < a.size and depth < b.size and a[depth] == b[depth] { depth += 1 }
   depth
 }
 
-fn start_tags(elements: [Element]) -> Text { elements.map(element => element.start_tag).join("") }
+fn start_tags(elements: [Element]) -> Text {
+  claim result == opening(elements) by { starts_are_joined(elements) }
+
+  elements.map(element => element.start_tag).join("")
+}
 
 fn end_tags(elements: [Element]) -> Text {
+  claim result == closing(elements) by { ends_are_joined(elements) }
+
   elements.reversed().map(element => element.end_tag).join("")
+}
+
+pub spec fn are_valid(elements: [Element]) -> Bool {
+  every element in elements { element.is_valid() }
+}
+
+pub spec fn tags_of(elements: [Element]) -> Tags {
+  elements.map(element => element.start_tag.bytes)
 }

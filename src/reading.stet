@@ -21,6 +21,8 @@ pub spec fn is_well_formed(request: [u8]) -> Bool {
 
 pub spec fn heard(request: [u8]) -> List<Sound> { Reader { place: :before }.sounds(request) }
 
+pub spec fn played(requests: [[u8]]) -> List<Sound> { requests.flat_map(request => heard(request)) }
+
 // Returns the sounds of some markup that stands inside these tags.
 pub spec fn heard_in(tags: Tags, markup: [u8]) -> List<Sound> {
   Reader { place: :inside(tags) }.sounds(markup)

@@ -1,6 +1,9 @@
 // Divides a script's markup into requests that fit a size limit.
 import ./problem { Problem, TooLarge }
+import ./reading { Sound, Tags, reads }
 import ./xml { Element }
+
+part proofs/splitter
 
 // The places where a request may end, from the worst to the best.
 pub type Seam = inside_word | touching | word | clause | possible_sentence | sentence
@@ -19,23 +22,38 @@ pub data Unit {
   seam: Seam,
   // All the tags that are open around the unit, with <speak> outermost.
   wrapping: Frozen<Element>,
+  // What an engine makes of those tags, and of the unit's own markup. See `is_laid_out`.
+  tags: ProofOnly<Tags>,
+  sounds: ProofOnly<List<Sound>>,
 }
 
 // The units that make one request.
 pub data Span { first: Size, last: Size }
 
 pub fn requests(markup: Str, units: [Unit], max_bytes: Int) -> List<Text> {
+  proved require is_laid_out(markup, units)
   claim if succeeds {
     every request in result { request.size <= max_bytes }
   }
 
-  split(units, max_bytes).map(span => request(markup, units[span.first], units[span.last]))
+  claim if succeeds {
+    every request in result { reading.is_well_formed(request) }
+  }
+
+  // Played in order, the requests have each unit's sounds, in the tags that were around it.
+  claim if succeeds { reading.played(result) == sounds_of(units) }
+
+  spans = split(units, max_bytes)
+  texts = spans.map(span => request(markup, units[span.first], units[span.last]))
+  proof spans_are_played(markup, units, spans, texts, units.size)
+  texts
 }
 
 // A request opens the tags that are in force at its first unit, and closes those at its last. The
 // markup between the two already has every change of tags.
 fn request(markup: Str, first: Unit, last: Unit) -> Text {
   claim result.size == request_size(first, last)
+  claim result == request_text(markup, first, last)
 
   first.wrapping.start_tag + markup[first.start..last.end] + last.wrapping.end_tag
 }
@@ -97,6 +115,45 @@ fn seam_after(units: [Unit], at: Size) -> Seam {
 }
 
 // The claims above are written in these terms, which are never compiled.
+
+pub spec fn sounds_of(units: [Unit]) -> List<Sound> { units.flat_map(unit => unit.sounds) }
+
+// Whether each unit describes its stretch of the markup, and only silence and tags lie between.
+pub spec fn is_laid_out(markup: [u8], units: [Unit]) -> Bool {
+  opaque
+
+  every at, unit in units {
+    describes(markup, unit) and (at == 0 or leads_to(markup, units[at - 1], unit))
+  }
+}
+
+spec fn describes(markup: [u8], unit: Unit) -> Bool {
+  unit.start <= unit.end <= markup.size
+    and wraps(unit.wrapping, unit.tags)
+    and reads(:inside(unit.tags), markup[unit.start..unit.end], :inside(unit.tags), unit.sounds)
+}
+
+spec fn leads_to(markup: [u8], unit: Unit, next: Unit) -> Bool {
+  unit.end <= next.start <= markup.size
+    and reads(:inside(unit.tags), markup[unit.end..next.start], :inside(next.tags), [])
+}
+
+pub spec fn wraps(wrapping: Element, tags: Tags) -> Bool {
+  reads(:before, wrapping.start_tag, :inside(tags), [])
+    and reads(:inside(tags), wrapping.end_tag, :after, [])
+}
+
+spec fn are_written(markup: [u8], units: [Unit], spans: [Span], texts: [[u8]]) -> Bool {
+  texts.size == spans.size and every at, span in spans {
+    span.first <= span.last < units.size
+      and texts[at] == request_text(markup, units[span.first], units[span.last])
+  }
+}
+
+spec fn request_text(markup: [u8], first: Unit, last: Unit) -> List<u8> {
+  body = if first.start <= last.end <= markup.size { markup[first.start..last.end] } else { [] }
+  first.wrapping.start_tag + body + last.wrapping.end_tag
+}
 
 // Whether each span starts right after the one before it, and together they cover `count` units.
 spec fn tiles(spans: [Span], count: Int) -> Bool {

@@ -1,0 +1,92 @@
+// Lemmas about how a request that's cut from the markup is read.
+part of splitter
+
+proof fn reads_units(markup: [u8], units: [Unit], first: Int, last: Int) {
+  require is_laid_out(markup, units), 0 <= first <= last < units.size
+  decreases last
+
+  spec from = units[first]
+  spec to = units[last]
+  claim from.start <= to.end <= markup.size
+    and reads(
+      :inside(from.tags),
+      markup[from.start..to.end],
+      :inside(to.tags),
+      sounds_of(units[first..last + 1]),
+    )
+
+  prove describes(markup, to)
+  prove units[first..last + 1] == units[first..last] + [to]
+  if first < last {
+    reads_units(markup, units, first, last - 1)
+    via = units[last - 1]
+    prove leads_to(markup, via, to)
+    done = markup[from.start..via.end]
+    between = markup[via.end..to.start]
+    own = markup[to.start..to.end]
+    sounds = sounds_of(units[first..last])
+    (start, end) = (reading.Place.inside(from.tags), reading.Place.inside(to.tags))
+    reading.reads_join(start, done, :inside(via.tags), sounds, between, end, [])
+    reading.reads_join(start, done + between, end, sounds, own, end, to.sounds)
+    prove done + between + own == markup[from.start..to.end]
+  }
+}
+
+proof fn reads_request(markup: [u8], units: [Unit], span: Span) {
+  require is_laid_out(markup, units), span.first <= span.last < units.size
+
+  spec first = units[span.first]
+  spec last = units[span.last]
+  spec text = request_text(markup, first, last)
+  spec sounds = sounds_of(units[span.first..span.last + 1])
+  claim reading.is_well_formed(text) and reading.heard(text) == sounds
+
+  reads_units(markup, units, span.first, span.last)
+  prove describes(markup, first) and describes(markup, last)
+  (start, end) = (reading.Place.inside(first.tags), reading.Place.inside(last.tags))
+  opening = first.wrapping.start_tag
+  body = markup[first.start..last.end]
+  reading.reads_join(:before, opening, start, [], body, end, sounds)
+  reading.reads_join(:before, opening + body, end, sounds, last.wrapping.end_tag, :after, [])
+  reading.reads_as_heard(:before, text, :after, sounds)
+}
+
+proof fn spans_are_played(markup: [u8], units: [Unit], spans: [Span], texts: [[u8]], count: Int) {
+  require is_laid_out(markup, units), 0 <= count <= units.size, tiles(spans, count)
+  require are_written(markup, units, spans, texts)
+  decreases spans.size
+  claim every text in texts { reading.is_well_formed(text) }
+  claim reading.played(texts) == sounds_of(units[..count])
+
+  if spans.last() is some(span) {
+    others = spans.size - 1
+    spans_are_played(markup, units, spans[..others], texts[..others], span.first)
+    reads_request(markup, units, span)
+    prove units[..count] == units[..span.first] + units[span.first..count]
+    flat_map_join(units[..span.first], units[span.first..count], unit => unit.sounds)
+  }
+}
+
+pub proof fn one_more_unit(markup: [u8], units: [Unit], between: [u8], own: [u8], unit: Unit) {
+  require is_laid_out(markup, units), wraps(unit.wrapping, unit.tags)
+  require unit.start == markup.size + between.size, unit.end == unit.start + own.size
+  require reads(:inside(unit.tags), own, :inside(unit.tags), unit.sounds)
+  require if units.last() is some(last) {
+    last.end == markup.size and reads(:inside(last.tags), between, :inside(unit.tags), [])
+  }
+
+  spec longer = markup + between + own
+  claim is_laid_out(longer, units + [unit])
+
+  prove every earlier in units { describes(longer, earlier) } by {
+    prove describes(markup, earlier)
+    prove longer[earlier.start..earlier.end] == markup[earlier.start..earlier.end]
+  }
+
+  prove every at in 1..units.size { leads_to(longer, units[at - 1], units[at]) } by {
+    prove leads_to(markup, units[at - 1], units[at])
+    prove longer[units[at - 1].end..units[at].start] == markup[units[at - 1].end..units[at].start]
+  }
+
+  prove longer[markup.size..unit.start] == between and longer[unit.start..unit.end] == own
+}
