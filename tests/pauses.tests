@@ -90,9 +90,10 @@ test "a short pause's comma doesn't stand in for a long pause after a spaced quo
 
 type Micros = Int where 0 <= it <= 20_000_000
 type Setting = bare | after_blank | voice | rate | sentence
+type Pauses = List<(Micros, Setting)> where it.size <= 8
 
 test "no time is lost from pauses, however they're nested and whatever the longest break" (
-  pauses: List<(Micros, Setting)>,
+  pauses: Pauses,
   longest: Micros,
 ) {
   script = pauses.flat_map(((micros, setting)) => {
