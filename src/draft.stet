@@ -3,7 +3,7 @@ import ./grammar
 import ./prose { Gap }
 import ./reading { Sound, Tags, heard_in, reads }
 import ./splitter { Seam, Unit }
-import ./xml { Element }
+import ./xml { Element, are_valid, tags_of }
 
 part proofs/draft
 
@@ -145,12 +145,4 @@ fn end_tags(elements: [Element]) -> Text {
   claim result == closing(elements) by { ends_are_joined(elements) }
 
   elements.reversed().map(element => element.end_tag).join("")
-}
-
-pub spec fn are_valid(elements: [Element]) -> Bool {
-  every element in elements { element.is_valid() }
-}
-
-pub spec fn tags_of(elements: [Element]) -> Tags {
-  elements.map(element => element.start_tag.bytes)
 }

@@ -1,7 +1,7 @@
 // Writes XML. All of a caller's text reaches a request through `escape`.
 import ./grammar
 import ./problem { Problem }
-import ./reading
+import ./reading { Tags }
 
 pub data Element {
   start_tag: Text,
@@ -9,8 +9,6 @@ pub data Element {
   // Tells apart neighbors that have the same tags but mustn't be joined into one.
   serial: Int = 0,
 }
-
-pub spec fn Element.is_valid(self) -> Bool { grammar.is_element(@start_tag, @end_tag) }
 
 pub fn Element.new(name: Str, attributes: [(Str, Str)] = []) -> Element {
   proved require grammar.are_names(name, attributes)
@@ -84,4 +82,16 @@ pub fn escape(text: Str) -> Text {
 
   prove done == text
   escaped
+}
+
+// Claims describe elements in these terms, which are never compiled.
+
+pub spec fn Element.is_valid(self) -> Bool { grammar.is_element(@start_tag, @end_tag) }
+
+pub spec fn are_valid(elements: [Element]) -> Bool {
+  every element in elements { element.is_valid() }
+}
+
+pub spec fn tags_of(elements: [Element]) -> Tags {
+  elements.map(element => element.start_tag.bytes)
 }
