@@ -5,6 +5,7 @@ pub module
 import ./src/composer
 import ./src/engine as engines
 import ./src/lexicon as lexicons
+import ./src/meaning
 import ./src/pauses
 import ./src/problem
 import ./src/rate
@@ -33,6 +34,10 @@ pub fn render(script: [Piece], engine: Engine, lexicon: Lexicon = Lexicon.empty(
 
   claim if succeeds {
     every request in result { reading.is_well_formed(request) }
+  }
+
+  claim if succeeds {
+    meaning.says(reading.played(result), script, engine, lexicon)
   }
 
   composer.compose(script, engine, lexicon).requests(engine.max_bytes)

@@ -4,15 +4,16 @@ import ./draft { Draft, Nesting }
 import ./engine as engines { Engine }
 import ./grammar
 import ./lexicon as lexicons { Lexicon, Match }
+import ./meaning { Asked }
 import ./pauses { PauseLength }
 import ./problem { Problem }
 import ./prose { Gap, Token }
 import ./punctuation { Ending }
-import ./reading
+import ./reading { Sound, Tags }
 import ./script { Piece }
 import ./spacing { Edge, Form }
 import ./splitter { Seam }
-import ./style { Style }
+import ./style { Manner, Style }
 import ./values
 import ./xml
 
@@ -36,10 +37,15 @@ type Composer {
   // A pause waits here until something is said, so that its neighbors can join it.
   pause: Pause? = none,
 }
+  claim every method {
+    identical(@engine, old @engine) and identical(@lexicon, old @lexicon)
+  }
 
 type Pause { length: PauseLength, nesting: Nesting }
 
 pub fn compose(script: [Piece], engine: Engine, lexicon: Lexicon) -> Draft {
+  claim if succeeds { meaning.says(result.sounds(), script, engine, lexicon) }
+
   var composer = Composer { engine, lexicon, draft: Draft(Nesting(engines.root(engine), [])) }
   composer.add_all(script, Style {})
   composer.write_pause(composer.seam_before(Token { gap: :space, text: "" }))
@@ -47,8 +53,16 @@ pub fn compose(script: [Piece], engine: Engine, lexicon: Lexicon) -> Draft {
 }
 
 fn Composer.add_all(edit self, pieces: [Piece], style: Style) {
+  claim if succeeds {
+    grows(old @words(), @words(), @asked(pieces, style.manner()))
+  }
+
   nesting = Nesting(engines.root(@engine), style.elements(@engine))
-  for piece in pieces {
+  for done, piece in pieces {
+    invariant identical(@engine, old @engine) and identical(@lexicon, old @lexicon)
+    invariant grows(old @words(), @words(), @asked(pieces[..done], style.manner()))
+
+    spec before = @words()
     match piece {
       :text(text) => @add_text(text, nesting)
       :code(characters) => @add_value(values.code(characters, @engine), nesting)
@@ -65,10 +79,15 @@ fn Composer.add_all(edit self, pieces: [Piece], style: Style) {
       :rate(percent, inner) =>
         @add_all(inner, Style { ..style, rate: Frozen.of(style.rate.scaled(percent)) })
     }
+
+    proof one_more_piece(old @words(), before, self, pieces, done, style.manner())
   }
 }
 
 fn Composer.add_sentence(edit self, pieces: [Piece], style: Style) {
+  spec manner = Manner { ..style.manner(), is_in_sentence: true }
+  claim if succeeds { grows(old @words(), @words(), @asked(pieces, manner)) }
+
   unit_count = @draft.unit_count()
   follows_value = @ends_with_value
 
@@ -83,17 +102,37 @@ fn Composer.add_sentence(edit self, pieces: [Piece], style: Style) {
 }
 
 fn Composer.end_sentence(edit self) {
+  claim @words() == old @words()
+
   if not @engine.accepts(:sentence) and @lacks_punctuation() { @add_mark(".") }
   @is_between_sentences = true
   @ends_with_value = false
 }
 
 fn Composer.add_text(edit self, text: Str, nesting: Nesting) {
+  claim if succeeds {
+    grows(old @words(), @words(), meaning.of_text(text, nesting.tags(), @engine, @lexicon))
+  }
+
   if not punctuation.clings(text) { @widen_gap(:space) }
 
   (tokens, last_gap) = prose.tokenize(text)
   var at = 0
+  spec var clings = punctuation.clings(text)
+  spec var said: List<Asked> = []
+  spec whole = meaning.of_tokens(tokens, nesting.tags(), clings, @engine, @lexicon)
   while at < tokens.size {
+    invariant identical(@engine, old @engine) and identical(@lexicon, old @lexicon)
+    invariant 0 <= at <= tokens.size and (clings or @is_ready_for(nesting))
+    invariant grows(old @words(), @words(), said)
+    invariant said + meaning.of_tokens(tokens[at..], nesting.tags(), clings, @engine, @lexicon)
+      == whole
+
+    spec before = @words()
+    spec rest = tokens[at..]
+    spec markup = meaning.first_markup(rest, @engine, @lexicon)
+    spec left = meaning.of_tokens(rest, nesting.tags(), clings, @engine, @lexicon)
+    spec clings = clings and tokens[at].gap == :closed
     @widen_gap(tokens[at].gap)
     if lexicons.longest_match(@lexicon, tokens[at..]) is some(found) {
       @add_pronounced(found, tokens[at..at + found.token_count], nesting)
@@ -102,12 +141,21 @@ fn Composer.add_text(edit self, text: Str, nesting: Nesting) {
       @add_word(tokens[at].text, nesting)
       at += 1
     }
+
+    spec next = meaning.of_markup(markup, nesting.tags(), clings)
+    prove rest[meaning.first_count(rest, @lexicon)..] == tokens[at..]
+    prove left == next + meaning.of_tokens(tokens[at..], nesting.tags(), clings, @engine, @lexicon)
+    proof grows_by_markup(before, @draft.tags(), markup, nesting.tags(), clings)
+    proof grows_twice(old @words(), before, @words(), said, next)
+    spec said = said + next
   }
 
   @widen_gap(last_gap)
 }
 
 fn Composer.add_pronounced(edit self, found: Match, tokens: [Token], nesting: Nesting) {
+  claim if succeeds { @has_said(old self, found.markup(@engine), nesting) }
+
   // A listed mark is said as a word, so a pause's punctuation goes before it.
   if @pause_mark() is not none { @widen_gap(:space) }
 
@@ -130,6 +178,9 @@ fn Composer.add_pronounced(edit self, found: Match, tokens: [Token], nesting: Ne
 
 // A word is only split if it's too large for any request.
 fn Composer.add_word(edit self, word: Str, nesting: Nesting) {
+  proved require word.size > 0
+  claim if succeeds { @has_said(old self, grammar.escaped(word), nesting) }
+
   @keep_apart(word, :as_written)
   token = Token { gap: @gap, text: word }
   room = @engine.max_bytes - nesting.overhead()
@@ -137,12 +188,23 @@ fn Composer.add_word(edit self, word: Str, nesting: Nesting) {
   if markup.size <= room {
     @say(word, nesting, markup)
   } else {
-    for at, part in characters(word, room) {
+    parts = characters(word, room)
+    prove parts.size > 0 by { grammar.reads_back(word) }
+    for at, part in parts {
+      invariant identical(@engine, old @engine) and identical(@lexicon, old @lexicon)
+      invariant if at == 0 {
+        @words() == old @words() and (@is_ready_for(nesting) or not old @is_ready_for(nesting))
+      } else {
+        @has_said(old self, joined(parts[..at]), nesting)
+      }
+
       if at == 0 {
         @say(word, nesting, part)
       } else {
         @draft.add(:closed, :inside_word, nesting, part)
       }
+
+      proof one_more_part(@draft.tags(), parts, at)
     }
   }
 
@@ -155,13 +217,26 @@ fn characters(word: Str, room: Int) -> List<Text> {
     every part in result { reading.is_content(part) }
   }
 
-  var parts = List<Text>()
-  for character in unicode.graphemes(word) {
+  claim if succeeds { joined(result) == grammar.escaped(word) }
+
+  var parts = List<Text>(), rest = word
+  while not rest.is_empty() {
+    invariant joined(parts) + grammar.escaped(rest) == grammar.escaped(word)
+
+    character = unicode.first_graphemes(rest, 1)
+    prove rest == character + rest[character.size..]
+    rest = rest[character.size..]
+    proof grammar.escaped_join(character, rest)
     markup = xml.escape(character)
     if markup.size <= room {
       parts.push(markup)
     } else {
-      for c in character.chars { parts.push(xml.escape("{c}")) }
+      for c in character.chars {
+        invariant joined(parts) + grammar.escaped(_rest) + grammar.escaped(rest)
+          == grammar.escaped(word)
+
+        parts.push(xml.escape("{c}"))
+      }
     }
   }
 
@@ -171,6 +246,11 @@ fn characters(word: Str, room: Int) -> List<Text> {
 // A value is one unit, even when it's spelled out, so no split can fall inside it.
 fn Composer.add_value(edit self, markup: Str, nesting: Nesting) {
   proved require reading.is_content(markup)
+  claim if succeeds {
+    grows(old @words(), @words(), meaning.of_markup(markup, nesting.tags(), false))
+  } by {
+    grows_by_markup(old @words(), nesting.tags(), markup, nesting.tags(), false)
+  }
 
   // Without a comma, 20 and then 1 would be heard as 21. A pause's own mark does as well.
   if @ends_with_value and @pause_mark() is none { @add_mark(",") }
@@ -199,6 +279,8 @@ fn Composer.pause_mark(self) -> Text? {
 
 // Writes the pause that's waiting, if there is one and the engine has a tag for it.
 fn Composer.write_pause(edit self, seam: Seam) {
+  claim @words() == old @words()
+
   if @engine.accepts(:pause) and @pause.take() is some(pause) {
     markup = pauses.breaks(pause.length, @engine, pause.nesting.overhead())
     @draft.add(:space, seam, pause.nesting, markup)
@@ -207,9 +289,8 @@ fn Composer.write_pause(edit self, seam: Seam) {
 
 // Puts punctuation of our own right after what was last said.
 fn Composer.add_mark(edit self, mark: Str) {
-  proved require is_own_mark(mark)
+  proved require mark is "." | ","
 
-  proof mark_is_content(mark)
   @draft.attach(mark)
   @note_ending(Token { gap: :closed, text: mark })
   @ends_with_value = false
@@ -237,6 +318,7 @@ fn Composer.keep_apart(edit self, text: Str, form: Form) {
 // Adds the markup for something that's written as `written`.
 fn Composer.say(edit self, written: Str, nesting: Nesting, markup: Str) {
   proved require reading.is_content(markup)
+  claim if succeeds { @has_said(old self, markup, nesting) }
 
   seam = @seam_before(Token { gap: @gap, text: written })
   var last_seam = seam
@@ -245,10 +327,7 @@ fn Composer.say(edit self, written: Str, nesting: Nesting, markup: Str) {
     last_seam = seam.better(:clause)
 
     // The ending is left alone, so that this mark can't stand in for a later one.
-    if @pause_mark() is some(mark) and @lacks_punctuation() {
-      proof mark_is_content(mark)
-      @draft.attach(mark)
-    }
+    if @pause_mark() is some(mark) and @lacks_punctuation() { @draft.attach(mark) }
   }
 
   @write_pause(seam)

@@ -68,15 +68,16 @@ pub fn Draft.add(edit self, gap: Gap, seam: Seam, nesting: Nesting, markup: Str)
   }
 }
 
-// Adds markup that touches the last unit, inside the same tags.
-pub fn Draft.attach(edit self, markup: Str) {
-  proved require reading.is_content(markup)
-  claim @tags() == old @tags()
-  claim @sounds() == old @sounds() + heard_in(@tags(), markup)
-  claim @unit_count() == old @unit_count() + 1
+// Adds a period, a comma or an ellipsis that touches the last unit, inside the same tags.
+pub fn Draft.attach(edit self, mark: Str) {
+  proved require every byte in mark.bytes { byte is '.' | ',' }
+  claim @tags() == old @tags() and @unit_count() == old @unit_count() + 1
+  claim @sounds() == old @sounds() + heard_in(@tags(), mark)
+  claim reading.words(@sounds()) == reading.words(old @sounds())
 
+  proof reading.marks_are_wordless(@tags(), mark)
   proof reading.reads_nothing(:inside(@tags()))
-  push(edit @markup, edit @units, "", :touching, @open, markup)
+  push(edit @markup, edit @units, "", :touching, @open, mark)
 }
 
 pub fn Draft.requests(self, max_bytes: Int) -> List<Text> {

@@ -1,6 +1,7 @@
 // A pronunciation list, and the search for its words in a text.
 import unicode
 import ./engine { Engine }
+import ./grammar
 import ./problem { Problem }
 import ./prose { Token }
 import ./reading
@@ -64,6 +65,8 @@ pub data Match {
 
 // Finds the longest listed phrase that these tokens begin with.
 pub fn longest_match(lexicon: Lexicon, tokens: [Token]) -> Match? {
+  claim if result is some(found) { found.token_count <= tokens.size }
+
   if lexicon.by_spelling.is_empty() and lexicon.by_folded_spelling.is_empty() { return none }
 
   var longest: Match? = none, phrase = ""
@@ -86,6 +89,14 @@ pub fn longest_match(lexicon: Lexicon, tokens: [Token]) -> Match? {
 // Returns a match as a phoneme or an alias, unless the engine needs a plain respelling.
 pub fn Match.tagged(self, engine: Engine) -> Text? {
   claim if succeeds and result is some(markup) { reading.is_content(markup) }
+  claim if succeeds {
+    @markup(engine)
+      == if result is some(markup) {
+        markup.bytes
+      } else {
+        grammar.escaped(@pronunciation.spoken + @suffix)
+      }
+  }
 
   element = if engine.accepts(:phoneme) and @pronunciation.ipa is some(ipa) {
     Element("phoneme", [("alphabet", "ipa"), ("ph", ipa)])
@@ -99,6 +110,20 @@ pub fn Match.tagged(self, engine: Engine) -> Text? {
 }
 
 pub fn Match.respelling(self) -> Text { @pronunciation.spoken + @suffix }
+
+// What a request has to hold for a match.
+pub spec fn Match.markup(self, engine: Engine) -> List<u8> {
+  opaque
+
+  (written, suffix) = (grammar.escaped(@written), grammar.escaped(@suffix))
+  if engine.tags.has(:phoneme) and @pronunciation.ipa is some(ipa) {
+    `<phoneme alphabet="ipa" ph="` + grammar.escaped(ipa) + `">` + written + "</phoneme>" + suffix
+  } else if engine.tags.has(:alias) {
+    `<sub alias="` + grammar.escaped(@pronunciation.spoken) + `">` + written + "</sub>" + suffix
+  } else {
+    grammar.escaped(@pronunciation.spoken + @suffix)
+  }
+}
 
 fn Lexicon.get(self, phrase: Str) -> read Pronunciation? {
   key = spelling(phrase)

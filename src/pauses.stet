@@ -9,7 +9,7 @@ pub type PauseLength = Duration where it >= 0s
 // An engine would cut short a break that's longer than its limit, so a long pause takes several.
 // `overhead` is the size of the other tags that its request needs.
 pub fn breaks(length: PauseLength, engine: Engine, overhead: Int) -> Text {
-  claim if succeeds { reading.is_content(result) }
+  claim if succeeds { reading.is_content(result) and reading.is_wordless(result) }
 
   ms = length.micros().ceil_div(1000)
   longest = engine.longest_break.ms()
@@ -22,8 +22,7 @@ pub fn breaks(length: PauseLength, engine: Engine, overhead: Int) -> Text {
     fail Problem.too_large(TooLarge { needed, max_bytes: engine.max_bytes })
   }
 
-  proof reading.empty_elements_are_content(full, ms / longest)
-  proof if rest.size > 0 { reading.empty_elements_are_content(rest, 1) }
+  proof reading.breaks_are_wordless(full, ms / longest, rest)
   full.repeat(ms / longest) + rest
 }
 

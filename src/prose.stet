@@ -17,6 +17,8 @@ pub data Token { gap: Gap, text: Str }
 
 // Returns the tokens of a text, and the gap after the last one.
 pub fn tokenize(text: Str) -> (List<Token>, Gap) {
+  claim every token in result.0 { token.text.size > 0 }
+
   var tokens = List<Token>(), rest = text
   loop {
     (blank, after_blank) = unicode.split_prefix_where(rest, is_blank)

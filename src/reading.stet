@@ -38,6 +38,19 @@ spec fn sound_of(tags: Tags, byte: u8) -> List<Sound> {
   if byte is ' ' | '\n' { [] } else { [Sound { byte, tags }] }
 }
 
+// Leaves out breaks, periods and commas, since the package merges pauses and adds marks of its own.
+pub spec fn words(sounds: [Sound]) -> List<Sound> {
+  sounds.filter(sound => sound.byte is some(byte) and byte is not '.' | ',')
+}
+
+pub spec fn is_wordless(markup: [u8]) -> Bool {
+  opaque
+
+  every place: Place {
+    if place is :inside(tags) { words(heard_in(tags, markup)) == [] }
+  }
+}
+
 // Whether some markup closes all that it opens and nothing else, so that it may stand anywhere.
 pub spec fn is_content(markup: [u8]) -> Bool {
   opaque

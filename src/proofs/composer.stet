@@ -1,14 +1,91 @@
-// Lemmas about what the composer adds to a draft.
+// Terms and lemmas about what the composer adds to its draft.
 part of composer
 
-spec fn is_own_mark(mark: [u8]) -> Bool {
-  every byte in mark { byte is '.' | ',' }
+spec fn Composer.words(self) -> List<Sound> { reading.words(@draft.sounds()) }
+
+spec fn Composer.asked(self, pieces: [Piece], manner: Manner) -> List<Asked> {
+  meaning.of_pieces(pieces, manner, @engine, @lexicon)
 }
 
-proof fn mark_is_content(mark: [u8]) {
-  require is_own_mark(mark)
-  claim reading.is_content(mark)
+// Whether what's said next would get these tags, and not those of something that it touches.
+spec fn Composer.is_ready_for(self, nesting: Nesting) -> Bool {
+  has_break_waiting = @engine.tags.has(:pause) and @pause is not none
+  @gap != :closed or (@draft.tags() == nesting.tags() and not has_break_waiting)
+}
 
-  grammar.plain_is_legal(mark)
-  reading.text_is_content(mark)
+// Whether this markup's words are all that has been added, and are in these tags if they could be.
+spec fn Composer.has_said(self, before: Composer, markup: [u8], nesting: Nesting) -> Bool {
+  @words() == before.words() + reading.words(reading.heard_in(@draft.tags(), markup))
+    and reading.is_content(markup)
+    and not @draft.is_empty()
+    and if before.is_ready_for(nesting) {
+      @draft.tags() == nesting.tags() and @is_ready_for(nesting)
+    }
+}
+
+// Whether `after` is `before` and then what was asked.
+spec fn grows(before: [Sound], after: [Sound], asked: [Asked]) -> Bool {
+  before.size <= after.size
+    and after[..before.size] == before
+    and meaning.are_alike(after[before.size..], asked)
+}
+
+proof fn grows_twice(a: [Sound], b: [Sound], c: [Sound], first: [Asked], second: [Asked]) {
+  require grows(a, b, first), grows(b, c, second)
+  claim grows(a, c, first + second)
+
+  prove c[a.size..] == b[a.size..] + c[b.size..]
+}
+
+proof fn grows_by_markup(
+  before: [Sound],
+  open: Tags,
+  markup: [u8],
+  asked: Tags,
+  is_attached: Bool,
+) {
+  require reading.is_content(markup), is_attached or open == asked
+  claim grows(
+    before,
+    before + reading.words(reading.heard_in(open, markup)),
+    meaning.of_markup(markup, asked, is_attached),
+  )
+
+  reading.words_ignore_tags(open, asked, markup)
+}
+
+proof fn one_more_piece(
+  start: [Sound],
+  before: [Sound],
+  composer: Composer,
+  pieces: [Piece],
+  at: Int,
+  manner: Manner,
+) {
+  require 0 <= at < pieces.size
+
+  spec next = meaning.of_piece(pieces[at], manner, composer.engine, composer.lexicon)
+
+  require grows(start, before, composer.asked(pieces[..at], manner))
+  require grows(before, composer.words(), next)
+
+  claim grows(start, composer.words(), composer.asked(pieces[..at + 1], manner))
+
+  grows_twice(start, before, composer.words(), composer.asked(pieces[..at], manner), next)
+}
+
+spec fn joined(parts: [[u8]]) -> List<u8> { parts.flat_map(part => part) }
+
+proof fn one_more_part(tags: Tags, parts: [[u8]], at: Int) {
+  require 0 <= at < parts.size, every part in parts { reading.is_content(part) }
+
+  spec done = joined(parts[..at])
+  claim joined(parts[..at + 1]) == done + parts[at] and reading.is_content(done + parts[at])
+  claim reading.heard_in(tags, done + parts[at])
+    == reading.heard_in(tags, done) + reading.heard_in(tags, parts[at])
+
+  if at > 0 {
+    one_more_part(tags, parts, at - 1)
+    reading.heard_join(tags, done, parts[at])
+  }
 }

@@ -2,6 +2,7 @@
 part of grammar
 
 pub proof fn escaped_join(a: [u8], b: [u8]) {
+  about escaped(a + b)
   claim escaped(a + b) == escaped(a) + escaped(b)
 
   flat_map_join(a, b, byte => escaped_byte(byte))

@@ -185,3 +185,90 @@ pub proof fn empty_elements_are_content(tag: [u8], count: Int) {
   text_is_content([])
   if count > 0 { empty_elements_are_content(tag, count - 1) }
 }
+
+pub proof fn words_join(a: [Sound], b: [Sound]) {
+  about words(a + b)
+  claim words(a + b) == words(a) + words(b)
+}
+
+pub proof fn has_no_words(tags: Tags, markup: [u8]) {
+  require is_wordless(markup)
+
+  about is_wordless(markup), heard_in(tags, markup)
+  claim words(heard_in(tags, markup)) == []
+
+  unfold is_wordless(markup)
+  reads_nothing(:inside(tags))
+}
+
+proof fn empty_elements_have_no_words(tags: Tags, tag: [u8], count: Int) {
+  require grammar.is_empty_element(tag), count >= 0
+  claim words(heard_in(tags, tag.repeat(count))) == []
+
+  if count > 0 {
+    empty_elements_have_no_words(tags, tag, count - 1)
+    empty_elements_are_content(tag, count - 1)
+    reads_empty_element(tags, tag)
+    heard_join(tags, tag.repeat(count - 1), tag)
+  }
+}
+
+pub proof fn breaks_are_wordless(full: [u8], count: Int, rest: [u8]) {
+  require grammar.is_empty_element(full), count >= 0, rest == [] or grammar.is_empty_element(rest)
+
+  spec markup = full.repeat(count) + rest
+  claim is_content(markup) and is_wordless(markup)
+
+  empty_elements_are_content(full, count)
+  if rest != [] { empty_elements_are_content(rest, 1) }
+  prove every place: Place {
+    if place is :inside(tags) { words(heard_in(tags, markup)) == [] }
+  } by {
+    if place is :inside(tags) {
+      empty_elements_have_no_words(tags, full, count)
+      if rest != [] { reads_empty_element(tags, rest) }
+      heard_join(tags, full.repeat(count), rest)
+    }
+  }
+}
+
+proof fn marks_have_no_words(tags: Tags, marks: [u8]) {
+  require every byte in marks { byte is '.' | ',' }
+  claim words(spoken(tags, marks)) == []
+
+  if marks.size > 0 { marks_have_no_words(tags, marks[..marks.size - 1]) }
+}
+
+pub proof fn marks_are_wordless(tags: Tags, marks: [u8]) {
+  require every byte in marks { byte is '.' | ',' }
+  claim is_content(marks) and words(heard_in(tags, marks)) == []
+
+  grammar.plain_is_legal(marks)
+  text_is_content(marks)
+  reads_text(tags, marks)
+  marks_have_no_words(tags, marks)
+}
+
+pub spec fn have_same_bytes(a: [Sound], b: [Sound]) -> Bool {
+  a.size == b.size and every at, sound in a { sound.byte == b[at].byte }
+}
+
+proof fn readers_keep_step(a: Tags, b: Tags, markup: [u8]) {
+  spec one = Reader { place: :inside(a) }.after(markup)
+  spec other = Reader { place: :inside(b) }.after(markup)
+  claim one.tag == other.tag and one.place != :before and other.place != :before
+  claim if one.place is :inside(_) and other.place is :inside(_) {
+    have_same_bytes(words(heard_in(a, markup)), words(heard_in(b, markup)))
+  }
+
+  if markup.size > 0 { readers_keep_step(a, b, markup[..markup.size - 1]) }
+}
+
+pub proof fn words_ignore_tags(a: Tags, b: Tags, markup: [u8]) {
+  require is_content(markup)
+  claim have_same_bytes(words(heard_in(a, markup)), words(heard_in(b, markup)))
+
+  reads_content(a, markup)
+  reads_content(b, markup)
+  readers_keep_step(a, b, markup)
+}
