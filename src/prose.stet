@@ -18,13 +18,19 @@ pub data Token { gap: Gap, text: Str }
 // Returns the tokens of a text, and the gap after the last one.
 pub fn tokenize(text: Str) -> (List<Token>, Gap) {
   claim every token in result.0 { token.text.size > 0 }
+  claim audible_in(result.0) == audible(text)
 
   var tokens = List<Token>(), rest = text
   loop {
+    invariant audible_in(tokens) + audible(rest) == audible(text)
+
     (blank, after_blank) = unicode.split_prefix_where(rest, is_blank)
+    prove audible(after_blank) == audible(rest)
     if after_blank.is_empty() { return (tokens, gap_of(blank)) }
 
     token = first_token(after_blank)
+    prove after_blank == token + after_blank[token.size..]
+    proof audible_join(token, after_blank[token.size..])
     tokens.push(Token { gap: gap_of(blank), text: token })
     rest = after_blank[token.size..]
   }
@@ -32,6 +38,8 @@ pub fn tokenize(text: Str) -> (List<Token>, Gap) {
 
 // Returns the word that a text begins with, or else its first character.
 fn first_token(text: Str) -> Str {
+  claim text.starts_with(result) and (result.size > 0 or text.size == 0)
+
   var (word, rest) = unicode.split_prefix_where(text, is_word_part)
   if word.is_empty() { return unicode.first_graphemes(text, 1) }
 
@@ -79,4 +87,23 @@ pub fn is_blank(c: Char) -> Bool {
 fn gap_of(blank: Str) -> Gap {
   if blank.is_empty() { return :closed }
   if blank.count("\n") >= 2 or blank.contains("\u{2029}") { :blank_line } else { :space }
+}
+
+// The claims above are written in these terms, which are never compiled.
+
+// Returns a text's code points, apart from whitespace and those that XML forbids.
+spec fn audible(text: [u8]) -> List<Int> { utf8_chars(text).filter(c => not is_silent(c)) }
+
+spec fn audible_in(tokens: [Token]) -> List<Int> { tokens.flat_map(token => audible(token.text)) }
+
+spec fn is_silent(c: Int) -> Bool {
+  c <= 0x20
+    or c is 0x85 | 0x1680 | 0x2000..=0x2006 | 0x2008..=0x200a | 0x2028 | 0x2029 | 0x205f | 0x3000
+    or c is 0xfffe | 0xffff
+}
+
+proof fn audible_join(a: Str, b: [u8]) {
+  claim audible(a.bytes + b) == audible(a) + audible(b)
+
+  utf8_chars_join(a, b)
 }
