@@ -40,6 +40,15 @@ pub fn render(script: [Piece], engine: Engine, lexicon: Lexicon = Lexicon.empty(
     meaning.says(reading.played(result), script, engine, lexicon)
   }
 
+  // Each request is a run of whole units, and ends at the best place that fits.
+  claim if composer.compose(script, engine, lexicon) returns draft {
+    if succeeds {
+      draft.is_best_divided_into(result, engine.max_bytes)
+    } else {
+      not draft.each_unit_fits(engine.max_bytes)
+    }
+  }
+
   composer.compose(script, engine, lexicon).requests(engine.max_bytes)
 }
 

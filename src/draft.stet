@@ -10,6 +10,7 @@ part proofs/draft
 // The elements that enclose a unit inside <speak>. `wrapping` joins their tags and the root's.
 pub type Nesting { elements: List<Element>, wrapping: Frozen<Element> }
   claim are_valid(@elements) and splitter.wraps(@wrapping, tags_of(@elements))
+  claim @wrapping.end_tag == closing(@elements) + "</speak>"
 
 pub fn Nesting.new(root: Element, take elements: List<Element>) -> Nesting {
   proved require root.is_valid() and root.end_tag == "</speak>" and are_valid(elements)
@@ -31,7 +32,9 @@ pub fn Nesting.overhead(self) -> Int { @wrapping.start_tag.size + @wrapping.end_
 
 pub type Draft { markup: Text, units: List<Unit>, open: Nesting }
   claim splitter.is_laid_out(@markup, @units)
-  claim if @units.last() is some(last) { last.end == @markup.size and last.tags == @open.tags() }
+  claim if @units.last() is some(last) {
+    last.end == @markup.size and last.tags == @open.tags() and last.wrapping == @open.wrapping
+  }
 
 pub fn Draft.new(take open: Nesting) -> Draft {
   claim result.is_empty() and result.sounds() == []
@@ -84,6 +87,14 @@ pub fn Draft.requests(self, max_bytes: Int) -> List<Text> {
   splitter.requests(@markup, @units, max_bytes)
 }
 
+pub spec fn Draft.is_best_divided_into(self, requests: [[u8]], max_bytes: Int) -> Bool {
+  splitter.is_best_division(@markup, @units, max_bytes, requests)
+}
+
+pub spec fn Draft.each_unit_fits(self, max_bytes: Int) -> Bool {
+  splitter.each_fits(@units, max_bytes)
+}
+
 // Writes what comes between the last unit and a new one, and then the new one's own markup.
 fn push(
   edit markup: Text,
@@ -95,7 +106,9 @@ fn push(
 ) {
   proved require splitter.is_laid_out(markup, units) and reading.is_content(own)
   proved require if units.last() is some(last) {
-    last.end == markup.size and reads(:inside(last.tags), between, :inside(nesting.tags()), [])
+    last.end == markup.size
+      and reads(:inside(last.tags), between, :inside(nesting.tags()), [])
+      and last.wrapping.end_tag.size <= between.size + nesting.wrapping.end_tag.size
   }
 
   claim splitter.is_laid_out(markup, units)
@@ -122,8 +135,11 @@ fn push(
 fn change_of_tags(from: [Element], gap: Gap, to: [Element]) -> Text {
   proved require are_valid(from) and are_valid(to)
   claim reads(:inside(tags_of(from)), result, :inside(tags_of(to)), [])
+  claim closing(from).size <= result.size + closing(to).size
 
   kept = shared_depth(from, to)
+  proof closing_in_parts(from, kept)
+  proof closing_in_parts(to, kept)
   proof reads_change(from, gap, to, kept)
   end_tags(from[kept..]) + gap.text + start_tags(to[kept..])
 }

@@ -42,10 +42,13 @@ pub fn requests(markup: Str, units: [Unit], max_bytes: Int) -> List<Text> {
 
   // Played in order, the requests have each unit's sounds, in the tags that were around it.
   claim if succeeds { reading.played(result) == sounds_of(units) }
+  claim if succeeds { is_best_division(markup, units, max_bytes, result) }
+  claim if each_fits(units, max_bytes) { succeeds }
 
   spans = split(units, max_bytes)
   texts = spans.map(span => request(markup, units[span.first], units[span.last]))
   proof spans_are_played(markup, units, spans, texts, units.size)
+  proof spans_are_best(markup, units, max_bytes, spans, texts)
   texts
 }
 
@@ -136,11 +139,33 @@ spec fn describes(markup: [u8], unit: Unit) -> Bool {
 spec fn leads_to(markup: [u8], unit: Unit, next: Unit) -> Bool {
   unit.end <= next.start <= markup.size
     and reads(:inside(unit.tags), markup[unit.end..next.start], :inside(next.tags), [])
+    and unit.end + unit.wrapping.end_tag.size <= next.start + next.wrapping.end_tag.size
 }
 
 pub spec fn wraps(wrapping: Element, tags: Tags) -> Bool {
   reads(:before, wrapping.start_tag, :inside(tags), [])
     and reads(:inside(tags), wrapping.end_tag, :after, [])
+}
+
+// Whether each text is a run of whole units, and no other end that fits would have been better.
+pub spec fn is_best_division(markup: [u8], units: [Unit], max_bytes: Int, texts: [[u8]]) -> Bool {
+  opaque
+
+  any spans: List<Span> {
+    tiles(spans, units.size)
+      and are_written(markup, units, spans, texts)
+      and every span in spans { has_best_end(units, span, max_bytes) }
+  }
+}
+
+spec fn has_best_end(units: [Unit], span: Span, max_bytes: Int) -> Bool {
+  every other in span.first..units.size {
+    if fits(units, span.first, other, max_bytes) { is_no_better(units, other, span.last) }
+  }
+}
+
+pub spec fn each_fits(units: [Unit], max_bytes: Int) -> Bool {
+  every at in 0..units.size { fits(units, at, at, max_bytes) }
 }
 
 spec fn are_written(markup: [u8], units: [Unit], spans: [Span], texts: [[u8]]) -> Bool {

@@ -126,3 +126,15 @@ proof fn root_wraps(root: Element, elements: [Element]) {
   reading.reads_join(:before, root.start_tag, :inside([]), [], opening(elements), inside, [])
   reading.reads_join(inside, closing(elements), :inside([]), [], root.end_tag, :after, [])
 }
+
+proof fn closing_in_parts(elements: [Element], depth: Int) {
+  require 0 <= depth <= elements.size
+  decreases depth
+  claim closing(elements).size == closing(elements[depth..]).size + closing(elements[..depth]).size
+
+  if depth > 0 {
+    closing_in_parts(elements[1..], depth - 1)
+    prove elements[1..][depth - 1..] == elements[depth..]
+    prove elements[1..][..depth - 1] == elements[..depth][1..]
+  }
+}

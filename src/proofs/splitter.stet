@@ -72,7 +72,9 @@ pub proof fn one_more_unit(markup: [u8], units: [Unit], between: [u8], own: [u8]
   require unit.start == markup.size + between.size, unit.end == unit.start + own.size
   require reads(:inside(unit.tags), own, :inside(unit.tags), unit.sounds)
   require if units.last() is some(last) {
-    last.end == markup.size and reads(:inside(last.tags), between, :inside(unit.tags), [])
+    last.end == markup.size
+      and reads(:inside(last.tags), between, :inside(unit.tags), [])
+      and last.wrapping.end_tag.size <= between.size + unit.wrapping.end_tag.size
   }
 
   spec longer = markup + between + own
@@ -89,4 +91,47 @@ pub proof fn one_more_unit(markup: [u8], units: [Unit], between: [u8], own: [u8]
   }
 
   prove longer[markup.size..unit.start] == between and longer[unit.start..unit.end] == own
+}
+
+// So once a request has run out of room, no later end fits either.
+proof fn requests_only_grow(markup: [u8], units: [Unit], earlier: Int, later: Int) {
+  require is_laid_out(markup, units), 0 <= earlier <= later < units.size
+  decreases later
+  claim units[earlier].end + units[earlier].wrapping.end_tag.size
+    <= units[later].end + units[later].wrapping.end_tag.size
+
+  if earlier < later {
+    requests_only_grow(markup, units, earlier, later - 1)
+    prove leads_to(markup, units[later - 1], units[later]) and describes(markup, units[later])
+  }
+}
+
+proof fn span_is_best(markup: [u8], units: [Unit], max_bytes: Int, span: Span) {
+  require is_laid_out(markup, units), is_best_span(units, span, max_bytes)
+  claim has_best_end(units, span, max_bytes)
+
+  prove every other in span.first..units.size {
+    if fits(units, span.first, other, max_bytes) { is_no_better(units, other, span.last) }
+  } by {
+    prove every at in span.first..=other { fits(units, span.first, at, max_bytes) } by {
+      requests_only_grow(markup, units, at, other)
+    }
+  }
+}
+
+proof fn spans_are_best(
+  markup: [u8],
+  units: [Unit],
+  max_bytes: Int,
+  spans: List<Span>,
+  texts: [[u8]],
+) {
+  require is_laid_out(markup, units), tiles(spans, units.size), spans.size <= Size.max_items()
+  require are_written(markup, units, spans, texts)
+  require every span in spans { is_best_span(units, span, max_bytes) }
+  claim is_best_division(markup, units, max_bytes, texts)
+
+  prove every span in spans { has_best_end(units, span, max_bytes) } by {
+    span_is_best(markup, units, max_bytes, span)
+  }
 }
