@@ -119,20 +119,13 @@ fn Composer.add_text(edit self, text: Str, nesting: Nesting) {
   (tokens, last_gap) = prose.tokenize(text)
   var at = 0
   spec var clings = punctuation.clings(text)
-  spec var said: List<Asked> = []
-  spec whole = meaning.of_tokens(tokens, nesting.tags(), clings, @engine, @lexicon)
+  spec whole = @asked_by(tokens, nesting, clings)
   while at < tokens.size {
     invariant identical(@engine, old @engine) and identical(@lexicon, old @lexicon)
     invariant 0 <= at <= tokens.size and (clings or @is_ready_for(nesting))
-    invariant grows(old @words(), @words(), said)
-    invariant said + meaning.of_tokens(tokens[at..], nesting.tags(), clings, @engine, @lexicon)
-      == whole
+    invariant is_partway(old @words(), @words(), whole, @asked_by(tokens[at..], nesting, clings))
 
-    spec before = @words()
-    spec rest = tokens[at..]
-    spec markup = meaning.first_markup(rest, @engine, @lexicon)
-    spec left = meaning.of_tokens(rest, nesting.tags(), clings, @engine, @lexicon)
-    spec clings = clings and tokens[at].gap == :closed
+    spec (before, start) = (@words(), at)
     @widen_gap(tokens[at].gap)
     if lexicons.longest_match(@lexicon, tokens[at..]) is some(found) {
       @add_pronounced(found, tokens[at..at + found.token_count], nesting)
@@ -142,12 +135,8 @@ fn Composer.add_text(edit self, text: Str, nesting: Nesting) {
       at += 1
     }
 
-    spec next = meaning.of_markup(markup, nesting.tags(), clings)
-    prove rest[meaning.first_count(rest, @lexicon)..] == tokens[at..]
-    prove left == next + meaning.of_tokens(tokens[at..], nesting.tags(), clings, @engine, @lexicon)
-    proof grows_by_markup(before, @draft.tags(), markup, nesting.tags(), clings)
-    proof grows_twice(old @words(), before, @words(), said, next)
-    spec said = said + next
+    proof one_more_phrase(old @words(), before, self, whole, tokens, start, nesting, clings)
+    spec clings = clings and tokens[start].gap == :closed
   }
 
   @widen_gap(last_gap)

@@ -7,6 +7,10 @@ spec fn Composer.asked(self, pieces: [Piece], manner: Manner) -> List<Asked> {
   meaning.of_pieces(pieces, manner, @engine, @lexicon)
 }
 
+spec fn Composer.asked_by(self, tokens: [Token], nesting: Nesting, clings: Bool) -> List<Asked> {
+  meaning.of_tokens(tokens, nesting.tags(), clings, @engine, @lexicon)
+}
+
 // Whether what's said next would get these tags, and not those of something that it touches.
 spec fn Composer.is_ready_for(self, nesting: Nesting) -> Bool {
   has_break_waiting = @engine.tags.has(:pause) and @pause is not none
@@ -72,6 +76,60 @@ proof fn one_more_piece(
   claim grows(start, composer.words(), composer.asked(pieces[..at + 1], manner))
 
   grows_twice(start, before, composer.words(), composer.asked(pieces[..at], manner), next)
+}
+
+// Whether all of `whole` but `left` has been said since the start.
+spec fn is_partway(start: [Sound], now: [Sound], whole: [Asked], left: [Asked]) -> Bool {
+  done = whole.size - left.size
+  done >= 0 and whole[done..] == left and grows(start, now, whole[..done])
+}
+
+proof fn goes_further(
+  start: [Sound],
+  before: [Sound],
+  now: [Sound],
+  whole: [Asked],
+  next: [Asked],
+  left: [Asked],
+) {
+  require is_partway(start, before, whole, next + left), grows(before, now, next)
+  claim is_partway(start, now, whole, left)
+
+  done = whole.size - left.size - next.size
+  grows_twice(start, before, now, whole[..done], next)
+  prove whole == whole[..done] + next + left
+}
+
+proof fn one_more_phrase(
+  start: [Sound],
+  before: [Sound],
+  composer: Composer,
+  whole: [Asked],
+  tokens: [Token],
+  at: Int,
+  nesting: Nesting,
+  clings: Bool,
+) {
+  require 0 <= at < tokens.size
+
+  spec rest = tokens[at..]
+  spec markup = meaning.first_markup(rest, composer.engine, composer.lexicon)
+  spec count = meaning.first_count(rest, composer.lexicon)
+  spec is_attached = clings and tokens[at].gap == :closed
+  spec open = composer.draft.tags()
+  spec left = composer.asked_by(tokens[at + count..], nesting, is_attached)
+
+  require is_partway(start, before, whole, composer.asked_by(rest, nesting, clings))
+  require reading.is_content(markup), is_attached or open == nesting.tags()
+  require composer.words() == before + reading.words(reading.heard_in(open, markup))
+
+  claim is_partway(start, composer.words(), whole, left)
+
+  next = meaning.of_markup(markup, nesting.tags(), is_attached)
+  prove rest[count..] == tokens[at + count..]
+  prove composer.asked_by(rest, nesting, clings) == next + left
+  grows_by_markup(before, open, markup, nesting.tags(), is_attached)
+  goes_further(start, before, composer.words(), whole, next, left)
 }
 
 spec fn joined(parts: [[u8]]) -> List<u8> { parts.flat_map(part => part) }
