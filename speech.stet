@@ -6,6 +6,7 @@ import ./src/composer
 import ./src/engine as engines
 import ./src/lexicon as lexicons
 import ./src/meaning
+import ./src/ordinary
 import ./src/pauses
 import ./src/problem
 import ./src/rate
@@ -48,6 +49,8 @@ pub fn render(script: [Piece], engine: Engine, lexicon: Lexicon = Lexicon.empty(
       not draft.each_unit_fits(engine.max_bytes)
     }
   }
+
+  claim if ordinary.is_ordinary(script, engine, lexicon) { succeeds }
 
   composer.compose(script, engine, lexicon).requests(engine.max_bytes)
 }

@@ -5,6 +5,7 @@ import ./engine as engines { Engine }
 import ./grammar
 import ./lexicon as lexicons { Lexicon, Match }
 import ./meaning { Asked }
+import ./ordinary
 import ./pauses { PauseLength }
 import ./problem { Problem }
 import ./prose { Gap, Token }
@@ -17,7 +18,7 @@ import ./style { Manner, Style }
 import ./values
 import ./xml
 
-part proofs/composer
+part proofs/composer, proofs/room
 
 type Composer {
   engine: read Engine,
@@ -45,6 +46,9 @@ type Pause { length: PauseLength, nesting: Nesting }
 
 pub fn compose(script: [Piece], engine: Engine, lexicon: Lexicon) -> Draft {
   claim if succeeds { meaning.says(result.sounds(), script, engine, lexicon) }
+  claim if ordinary.is_ordinary(script, engine, lexicon) {
+    succeeds and result.each_unit_fits(engine.max_bytes)
+  }
 
   var composer = Composer { engine, lexicon, draft: Draft(Nesting(engines.root(engine), [])) }
   composer.add_all(script, Style {})
@@ -57,12 +61,22 @@ fn Composer.add_all(edit self, pieces: [Piece], style: Style) {
     grows(old @words(), @words(), @asked(pieces, style.manner()))
   }
 
+  claim if old @has_room_for(pieces, style) { succeeds and @kept_room(old self, pieces) }
+
   nesting = Nesting(engines.root(@engine), style.elements(@engine))
   for done, piece in pieces {
     invariant identical(@engine, old @engine) and identical(@lexicon, old @lexicon)
     invariant grows(old @words(), @words(), @asked(pieces[..done], style.manner()))
+    invariant if old @has_room_for(pieces, style) { @kept_room(old self, pieces[..done]) }
 
     spec before = @words()
+    proof pauses_add_up(pieces, done)
+    prove if old @has_room_for(pieces, style) {
+      @has_room_in(nesting)
+        and @has_room(ordinary.pause_micros_of(piece))
+        and ordinary.is_ordinary_piece(piece, @engine, @lexicon)
+    }
+
     match piece {
       :text(text) => @add_text(text, nesting)
       :code(characters) => @add_value(values.code(characters, @engine), nesting)
@@ -87,6 +101,7 @@ fn Composer.add_all(edit self, pieces: [Piece], style: Style) {
 fn Composer.add_sentence(edit self, pieces: [Piece], style: Style) {
   spec manner = Manner { ..style.manner(), is_in_sentence: true }
   claim if succeeds { grows(old @words(), @words(), @asked(pieces, manner)) }
+  claim if old @has_room_for(pieces, style) { succeeds and @kept_room(old self, pieces) }
 
   unit_count = @draft.unit_count()
   follows_value = @ends_with_value
@@ -114,6 +129,10 @@ fn Composer.add_text(edit self, text: Str, nesting: Nesting) {
     grows(old @words(), @words(), meaning.of_text(text, nesting.tags(), @engine, @lexicon))
   }
 
+  claim if old @has_room_in(nesting) and ordinary.is_ordinary_text(text, @engine, @lexicon) {
+    succeeds and @kept_room(old self, [])
+  }
+
   if not punctuation.clings(text) { @widen_gap(:space) }
 
   (tokens, last_gap) = prose.tokenize(text)
@@ -124,6 +143,13 @@ fn Composer.add_text(edit self, text: Str, nesting: Nesting) {
     invariant identical(@engine, old @engine) and identical(@lexicon, old @lexicon)
     invariant 0 <= at <= tokens.size and (clings or @is_ready_for(nesting))
     invariant is_partway(old @words(), @words(), whole, @asked_by(tokens[at..], nesting, clings))
+    invariant if old @has_room_in(nesting) and ordinary.is_ordinary_text(text, @engine, @lexicon) {
+      @kept_room(old self, [])
+    }
+
+    prove if ordinary.is_ordinary_text(text, @engine, @lexicon) {
+      ordinary.has_ordinary_start(tokens[at..], @engine, @lexicon)
+    }
 
     spec (before, start) = (@words(), at)
     @widen_gap(tokens[at].gap)
@@ -144,6 +170,9 @@ fn Composer.add_text(edit self, text: Str, nesting: Nesting) {
 
 fn Composer.add_pronounced(edit self, found: Match, tokens: [Token], nesting: Nesting) {
   claim if succeeds { @has_said(old self, found.markup(@engine), nesting) }
+  claim if old @has_room_in(nesting) and ordinary.is_ordinary_match(found, @engine) {
+    succeeds and @kept_room(old self, [])
+  }
 
   // A listed mark is said as a word, so a pause's punctuation goes before it.
   if @pause_mark() is not none { @widen_gap(:space) }
@@ -169,6 +198,9 @@ fn Composer.add_pronounced(edit self, found: Match, tokens: [Token], nesting: Ne
 fn Composer.add_word(edit self, word: Str, nesting: Nesting) {
   proved require word.size > 0
   claim if succeeds { @has_said(old self, grammar.escaped(word), nesting) }
+  claim if old @has_room_in(nesting) and ordinary.is_ordinary_word(word, @engine) {
+    succeeds and @kept_room(old self, [])
+  }
 
   @keep_apart(word, :as_written)
   token = Token { gap: @gap, text: word }
@@ -241,6 +273,10 @@ fn Composer.add_value(edit self, markup: Str, nesting: Nesting) {
     grows_by_markup(old @words(), nesting.tags(), markup, nesting.tags(), false)
   }
 
+  claim if old @has_room_in(nesting) and ordinary.is_short(markup, @engine) {
+    succeeds and @kept_room(old self, [])
+  }
+
   // Without a comma, 20 and then 1 would be heard as 21. A pause's own mark does as well.
   if @ends_with_value and @pause_mark() is none { @add_mark(",") }
 
@@ -269,6 +305,7 @@ fn Composer.pause_mark(self) -> Text? {
 // Writes the pause that's waiting, if there is one and the engine has a tag for it.
 fn Composer.write_pause(edit self, seam: Seam) {
   claim @words() == old @words()
+  claim if old @has_room(0) { succeeds and @kept_room(old self, []) }
 
   if @engine.accepts(:pause) and @pause.take() is some(pause) {
     markup = pauses.breaks(pause.length, @engine, pause.nesting.overhead())
@@ -308,6 +345,9 @@ fn Composer.keep_apart(edit self, text: Str, form: Form) {
 fn Composer.say(edit self, written: Str, nesting: Nesting, markup: Str) {
   proved require reading.is_content(markup)
   claim if succeeds { @has_said(old self, markup, nesting) }
+  claim if old @has_room_in(nesting) and ordinary.is_short(markup, @engine) {
+    succeeds and @kept_room(old self, [])
+  }
 
   seam = @seam_before(Token { gap: @gap, text: written })
   var last_seam = seam

@@ -15,6 +15,7 @@ pub type Nesting { elements: List<Element>, wrapping: Frozen<Element> }
 pub fn Nesting.new(root: Element, take elements: List<Element>) -> Nesting {
   proved require root.is_valid() and root.end_tag == "</speak>" and are_valid(elements)
   claim result.tags() == tags_of(elements)
+  claim result.size() == root.size() + xml.size_of(elements) by { tags_add_up(elements) }
 
   proof root_wraps(root, elements)
   wrapping = Element {
@@ -26,6 +27,8 @@ pub fn Nesting.new(root: Element, take elements: List<Element>) -> Nesting {
 }
 
 pub spec fn Nesting.tags(self) -> Tags { tags_of(@elements) }
+
+pub spec fn Nesting.size(self) -> Int { @wrapping.size() }
 
 // Returns the size of a request that holds these tags and nothing else.
 pub fn Nesting.overhead(self) -> Int { @wrapping.start_tag.size + @wrapping.end_tag.size }
@@ -48,6 +51,8 @@ pub spec fn Draft.sounds(self) -> List<Sound> { splitter.sounds_of(@units) }
 // Returns the tags around the last unit.
 pub spec fn Draft.tags(self) -> Tags { @open.tags() }
 
+pub spec fn Draft.overhead(self) -> Int { @open.size() }
+
 pub fn Draft.is_empty(self) -> Bool { @units.is_empty() }
 
 pub fn Draft.unit_count(self) -> Int { @units.size }
@@ -59,6 +64,12 @@ pub fn Draft.add(edit self, gap: Gap, seam: Seam, nesting: Nesting, markup: Str)
   claim @tags() == if gap == :closed and not old @is_empty() { old @tags() } else { nesting.tags() }
   claim @sounds() == old @sounds() + heard_in(@tags(), markup)
   claim @unit_count() == old @unit_count() + 1
+  claim @overhead() == old @overhead() or @overhead() == nesting.size()
+  claim every limit: Int {
+    if (old self).each_unit_fits(limit) and @overhead() + markup.size <= limit {
+      @each_unit_fits(limit)
+    }
+  }
 
   // Punctuation stays inside its word's tags, since an engine may read a lone period as "dot".
   if (gap == :closed and not @is_empty()) or nesting.elements == @open.elements {
@@ -77,6 +88,12 @@ pub fn Draft.attach(edit self, mark: Str) {
   claim @tags() == old @tags() and @unit_count() == old @unit_count() + 1
   claim @sounds() == old @sounds() + heard_in(@tags(), mark)
   claim reading.words(@sounds()) == reading.words(old @sounds())
+  claim @overhead() == old @overhead()
+  claim every limit: Int {
+    if (old self).each_unit_fits(limit) and @overhead() + mark.size <= limit {
+      @each_unit_fits(limit)
+    }
+  }
 
   proof reading.marks_are_wordless(@tags(), mark)
   proof reading.reads_nothing(:inside(@tags()))

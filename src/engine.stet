@@ -1,4 +1,5 @@
 // Describes what a speech engine can do.
+import ./grammar
 import ./rate { Percent }
 import ./xml { Element }
 
@@ -36,8 +37,13 @@ pub fn Engine.accepts(self, tag: Tag) -> Bool { @tags.has(tag) }
 
 // Returns the element that encloses each request.
 pub fn root(engine: Engine) -> Element {
+  claim if grammar.is_writable(engine.language) { succeeds }
+  claim if succeeds { result.size() <= 100 + grammar.escaped(engine.language).size }
+
   if engine.has_bare_root { return Element("speak") }
 
   namespace = "http://www.w3.org/2001/10/synthesis"
+  proof grammar.needs_no_escaping(namespace)
+  proof grammar.needs_no_escaping("1.1")
   Element("speak", [("version", "1.1"), ("xmlns", namespace), ("xml:lang", engine.language)])
 }

@@ -98,6 +98,8 @@ pub fn Match.tagged(self, engine: Engine) -> Text? {
       }
   }
 
+  claim if @is_writable() { succeeds }
+
   element = if engine.accepts(:phoneme) and @pronunciation.ipa is some(ipa) {
     Element("phoneme", [("alphabet", "ipa"), ("ph", ipa)])
   } else if engine.accepts(:alias) {
@@ -123,6 +125,14 @@ pub spec fn Match.markup(self, engine: Engine) -> List<u8> {
   } else {
     grammar.escaped(@pronunciation.spoken + @suffix)
   }
+}
+
+pub spec fn Match.is_writable(self) -> Bool {
+  grammar.is_writable(@written)
+    and grammar.is_writable(@suffix)
+    and grammar.is_writable(@pronunciation.ipa else "")
+    and grammar.is_writable(@pronunciation.spoken)
+    and grammar.is_writable(@pronunciation.spoken + @suffix)
 }
 
 fn Lexicon.get(self, phrase: Str) -> read Pronunciation? {

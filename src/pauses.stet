@@ -10,6 +10,10 @@ pub type PauseLength = Duration where it >= 0s
 // `overhead` is the size of the other tags that its request needs.
 pub fn breaks(length: PauseLength, engine: Engine, overhead: Int) -> Text {
   claim if succeeds { reading.is_content(result) and reading.is_wordless(result) }
+  claim if length.micros() <= engine.longest_break.ms() * 1000
+      and overhead + 40 <= engine.max_bytes {
+    succeeds and result.size <= 40
+  }
 
   ms = length.micros().ceil_div(1000)
   longest = engine.longest_break.ms()

@@ -41,7 +41,7 @@ pub proof fn every_character_is_named(text: Str) {
   decreases text.size
 
   claim characters.flat_map(character => character) == text
-  claim if every byte in text.bytes { byte is ' '..='~' } {
+  claim if is_printable(text) {
     characters.size == text.size and every at, character in characters { character == [text[at]] }
   }
 
@@ -58,4 +58,28 @@ pub proof fn names_are_told_apart(a: u8, b: u8) {
   claim name_of([a]).size > 0 and name_of([a])[0].is_letter()
   claim every byte in name_of([a]) { byte.is_letter() or byte is ' ' | '-' }
   claim if name_of([a]) == name_of([b]) { a.lower_ascii() == b.lower_ascii() }
+}
+
+pub spec fn is_printable(text: [u8]) -> Bool {
+  every byte in text { byte is ' '..='~' }
+}
+
+pub proof fn spelled_is_printable(text: Str) {
+  require text.size <= Size.max_items(), is_printable(text)
+  claim is_printable(spelled(text))
+
+  every_character_is_named(text)
+  names = names_of(characters_of(text))
+  prove every at, name in names { is_printable(name) } by {
+    names_are_told_apart(text[at], text[at])
+  }
+
+  list_is_printable(names)
+}
+
+proof fn list_is_printable(names: [[u8]]) {
+  require every name in names { is_printable(name) }
+  claim is_printable(names.join(", "))
+
+  if names.size > 1 { list_is_printable(names[..names.size - 1]) }
 }

@@ -165,6 +165,8 @@ spec fn has_best_end(units: [Unit], span: Span, max_bytes: Int) -> Bool {
 }
 
 pub spec fn each_fits(units: [Unit], max_bytes: Int) -> Bool {
+  opaque
+
   every at in 0..units.size { fits(units, at, at, max_bytes) }
 }
 

@@ -20,6 +20,11 @@ pub fn Style.elements(self, engine: Engine) -> List<Element> {
     xml.are_valid(result) and xml.tags_of(result) == @manner().tags(engine)
   }
 
+  claim if grammar.is_writable(@voice else "") { succeeds }
+  claim if succeeds {
+    xml.size_of(result) <= 150 + grammar.escaped(@voice else "").size
+  }
+
   var elements = List<Element>()
   if engine.accepts(:voice) and @voice is some(name) {
     elements.push(Element("voice", [("name", name)]))

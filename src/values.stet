@@ -11,6 +11,7 @@ import ./xml { Element }
 pub fn code(characters: Str, engine: Engine) -> Text {
   claim if succeeds { result == code_markup(characters, engine) }
   claim if succeeds { reading.is_content(result) }
+  claim if is_plain_code(characters, engine) { succeeds }
 
   // A listener would hear nothing for these, and wouldn't know that anything was missing.
   if characters.is_blank() or characters.bytes.any(byte => byte < ' ' or byte == 0x7f) {
@@ -18,12 +19,19 @@ pub fn code(characters: Str, engine: Engine) -> Text {
   }
 
   if engine.accepts(:code) { return say_as("characters", none, characters) }
+  proof if is_plain_code(characters, engine) { english.spelled_is_printable(characters) }
   in_words(english.code(characters), :code, engine)
 }
 
 pub spec fn code_markup(characters: Str, engine: Engine) -> List<u8> {
   if not engine.tags.has(:code) { return grammar.escaped(english.spelled(characters)) }
   `<say-as interpret-as="characters">` + grammar.escaped(characters) + "</say-as>"
+}
+
+pub spec fn is_plain_code(characters: Str, engine: Engine) -> Bool {
+  (engine.tags.has(:code) or engine.language.starts_with("en-") or engine.language == "en")
+    and not characters.is_blank()
+    and english.is_printable(characters)
 }
 
 pub fn number(units: Int, places: Places, engine: Engine) -> Text {

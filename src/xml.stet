@@ -95,3 +95,7 @@ pub spec fn are_valid(elements: [Element]) -> Bool {
 pub spec fn tags_of(elements: [Element]) -> Tags {
   elements.map(element => element.start_tag.bytes)
 }
+
+pub spec fn Element.size(self) -> Int { @start_tag.size + @end_tag.size }
+
+pub spec fn size_of(elements: [Element]) -> Int { elements.sum(element => element.size()) }

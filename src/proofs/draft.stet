@@ -138,3 +138,12 @@ proof fn closing_in_parts(elements: [Element], depth: Int) {
     prove elements[1..][..depth - 1] == elements[..depth][1..]
   }
 }
+
+proof fn tags_add_up(elements: [Element]) {
+  claim opening(elements).size + closing(elements).size == xml.size_of(elements)
+
+  if elements.size > 0 {
+    tags_add_up(elements[..elements.size - 1])
+    closing_in_parts(elements, elements.size - 1)
+  }
+}
