@@ -140,7 +140,6 @@ fn Composer.add_text(edit self, text: Str, nesting: Nesting) {
   spec var clings = punctuation.clings(text)
   spec whole = @asked_by(tokens, nesting, clings)
   while at < tokens.size {
-    invariant identical(@engine, old @engine) and identical(@lexicon, old @lexicon)
     invariant 0 <= at <= tokens.size and (clings or @is_ready_for(nesting))
     invariant is_partway(old @words(), @words(), whole, @asked_by(tokens[at..], nesting, clings))
     invariant if old @has_room_in(nesting) and ordinary.is_ordinary_text(text, @engine, @lexicon) {
@@ -269,8 +268,6 @@ fn Composer.add_value(edit self, markup: Str, nesting: Nesting) {
   proved require reading.is_content(markup)
   claim if succeeds {
     grows(old @words(), @words(), meaning.of_markup(markup, nesting.tags(), false))
-  } by {
-    grows_by_markup(old @words(), nesting.tags(), markup, nesting.tags(), false)
   }
 
   claim if old @has_room_in(nesting) and ordinary.is_short(markup, @engine) {

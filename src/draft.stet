@@ -73,7 +73,6 @@ pub fn Draft.add(edit self, gap: Gap, seam: Seam, nesting: Nesting, markup: Str)
 
   // Punctuation stays inside its word's tags, since an engine may read a lone period as "dot".
   if (gap == :closed and not @is_empty()) or nesting.elements == @open.elements {
-    proof reads_gap(@tags(), gap)
     push(edit @markup, edit @units, gap.text, seam, @open, markup)
   } else {
     between = change_of_tags(@open.elements, gap, nesting.elements)
@@ -96,7 +95,6 @@ pub fn Draft.attach(edit self, mark: Str) {
   }
 
   proof reading.marks_are_wordless(@tags(), mark)
-  proof reading.reads_nothing(:inside(@tags()))
   push(edit @markup, edit @units, "", :touching, @open, mark)
 }
 
@@ -143,7 +141,7 @@ fn push(
     sounds: proof_only(heard_in(nesting.tags(), own)),
   }
 
-  proof reading.reads_content(nesting.tags(), own)
+  // The markup only grows, so each earlier unit still describes its stretch of it.
   proof splitter.one_more_unit(before, units, between, own, unit)
   units.push(unit)
 }

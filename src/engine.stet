@@ -43,7 +43,5 @@ pub fn root(engine: Engine) -> Element {
   if engine.has_bare_root { return Element("speak") }
 
   namespace = "http://www.w3.org/2001/10/synthesis"
-  proof grammar.needs_no_escaping(namespace)
-  proof grammar.needs_no_escaping("1.1")
   Element("speak", [("version", "1.1"), ("xmlns", namespace), ("xml:lang", engine.language)])
 }

@@ -37,7 +37,6 @@ pub fn code(characters: Str) -> Text {
     rest = rest[character.size..]
   }
 
-  prove names == names_of(characters_of(characters))
   names.join(", ")
 }
 

@@ -102,8 +102,4 @@ spec fn is_silent(c: Int) -> Bool {
     or c is 0xfffe | 0xffff
 }
 
-proof fn audible_join(a: Str, b: [u8]) {
-  claim audible(a.bytes + b) == audible(a) + audible(b)
-
-  utf8_chars_join(a, b)
-}
+proof fn audible_join(a: Str, b: [u8]) { claim audible(a.bytes + b) == audible(a) + audible(b) }

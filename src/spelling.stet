@@ -73,13 +73,4 @@ pub proof fn spelled_is_printable(text: Str) {
   prove every at, name in names { is_printable(name) } by {
     names_are_told_apart(text[at], text[at])
   }
-
-  list_is_printable(names)
-}
-
-proof fn list_is_printable(names: [[u8]]) {
-  require every name in names { is_printable(name) }
-  claim is_printable(names.join(", "))
-
-  if names.size > 1 { list_is_printable(names[..names.size - 1]) }
 }

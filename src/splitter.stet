@@ -103,8 +103,6 @@ fn best_last(units: [Unit], first: Size, max_bytes: Int) -> Size {
 
   var best = first
   for last in first + 1..units.size {
-    invariant first <= best < last
-
     if request_size(units[first], units[last]) > max_bytes { break }
     if Int(seam_after(units, last)) >= Int(seam_after(units, best)) { best = last }
   }

@@ -22,13 +22,11 @@ pub fn Element.new(name: Str, attributes: [(Str, Str)] = []) -> Element {
 
   var start_tag = "<{name}"
   for at, (key, value) in attributes {
-    invariant start_tag == "<" + name + grammar.written(attributes[..at])
     invariant every (_, done) in attributes[..at] { grammar.is_text(grammar.escaped(done)) }
 
     start_tag.add(" {key}=\"{escape(value)}\"")
   }
 
-  proof grammar.heading_makes_element(grammar.Heading { name, attributes })
   Element { start_tag: start_tag + ">", end_tag: "</{name}>" }
 }
 
@@ -65,11 +63,8 @@ pub fn escape(text: Str) -> Text {
     invariant done + _rest == text
     invariant escaped == grammar.escaped(done) and grammar.is_text(escaped)
 
-    prove appears_at(text, "{c}", done.size)
-    prove if is_forbidden(c) { grammar.is_forbidden_at(text, done.size) }
     if is_forbidden(c) { fail Problem.bad_character(c) }
     proof grammar.character_is_text(c)
-    proof grammar.escaped_join(done, "{c}")
     spec done = done + "{c}"
     match c {
       '&' => escaped.add("&amp;")

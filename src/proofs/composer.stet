@@ -34,13 +34,6 @@ spec fn grows(before: [Sound], after: [Sound], asked: [Asked]) -> Bool {
     and meaning.are_alike(after[before.size..], asked)
 }
 
-proof fn grows_twice(a: [Sound], b: [Sound], c: [Sound], first: [Asked], second: [Asked]) {
-  require grows(a, b, first), grows(b, c, second)
-  claim grows(a, c, first + second)
-
-  prove c[a.size..] == b[a.size..] + c[b.size..]
-}
-
 proof fn grows_by_markup(
   before: [Sound],
   open: Tags,
@@ -74,8 +67,6 @@ proof fn one_more_piece(
   require grows(before, composer.words(), next)
 
   claim grows(start, composer.words(), composer.asked(pieces[..at + 1], manner))
-
-  grows_twice(start, before, composer.words(), composer.asked(pieces[..at], manner), next)
 }
 
 // Whether all of `whole` but `left` has been said since the start.
@@ -94,10 +85,6 @@ proof fn goes_further(
 ) {
   require is_partway(start, before, whole, next + left), grows(before, now, next)
   claim is_partway(start, now, whole, left)
-
-  done = whole.size - left.size - next.size
-  grows_twice(start, before, now, whole[..done], next)
-  prove whole == whole[..done] + next + left
 }
 
 proof fn one_more_phrase(
@@ -126,8 +113,6 @@ proof fn one_more_phrase(
   claim is_partway(start, composer.words(), whole, left)
 
   next = meaning.of_markup(markup, nesting.tags(), is_attached)
-  prove rest[count..] == tokens[at + count..]
-  prove composer.asked_by(rest, nesting, clings) == next + left
   grows_by_markup(before, open, markup, nesting.tags(), is_attached)
   goes_further(start, before, composer.words(), whole, next, left)
 }

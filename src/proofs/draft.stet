@@ -20,11 +20,7 @@ proof fn starts_are_joined(elements: [Element]) {
 proof fn ends_are_joined(elements: [Element]) {
   claim elements.reversed().map(element => element.end_tag).join("") == closing(elements)
 
-  if elements.size > 0 {
-    ends_are_joined(elements[1..])
-    prove elements.reversed().map(element => element.end_tag)[..elements.size - 1]
-      == elements[1..].reversed().map(element => element.end_tag)
-  }
+  if elements.size > 0 { ends_are_joined(elements[1..]) }
 }
 
 proof fn reads_opening(elements: [Element], from: Int, to: Int) {
@@ -32,11 +28,9 @@ proof fn reads_opening(elements: [Element], from: Int, to: Int) {
   decreases to
   claim reads(at_depth(elements, from), opening(elements[from..to]), at_depth(elements, to), [])
 
-  reading.reads_nothing(at_depth(elements, from))
   if from < to {
     reads_opening(elements, from, to - 1)
     reads_one(elements, to - 1)
-    prove elements[from..to][..to - from - 1] == elements[from..to - 1]
     reading.reads_join(
       at_depth(elements, from),
       opening(elements[from..to - 1]),
@@ -56,11 +50,9 @@ proof fn reads_closing(elements: [Element], depth: Int) {
   spec innermost = at_depth(elements, elements.size)
   claim reads(innermost, closing(elements[depth..]), at_depth(elements, depth), [])
 
-  reading.reads_nothing(innermost)
   if depth < elements.size {
     reads_closing(elements, depth + 1)
     reads_one(elements, depth)
-    prove elements[depth..][1..] == elements[depth + 1..]
     reading.reads_join(
       innermost,
       closing(elements[depth + 1..]),
@@ -86,15 +78,6 @@ proof fn reads_one(elements: [Element], at: Int) {
   claim reads(at_depth(elements, at + 1), elements[at].end_tag, at_depth(elements, at), [])
 
   reading.reads_element(tags_of(elements[..at]), elements[at].start_tag, elements[at].end_tag)
-  prove tags_of(elements[..at + 1]) == tags_of(elements[..at]) + [elements[at].start_tag.bytes]
-}
-
-proof fn reads_gap(tags: Tags, gap: Gap) {
-  claim reads(:inside(tags), gap.text, :inside(tags), [])
-
-  grammar.plain_is_legal(gap.text)
-  reading.reads_text(tags, gap.text)
-  prove reading.spoken(tags, gap.text) == [] by { cases gap }
 }
 
 proof fn reads_change(from: [Element], gap: Gap, to: [Element], kept: Int) {
@@ -107,9 +90,7 @@ proof fn reads_change(from: [Element], gap: Gap, to: [Element], kept: Int) {
 
   (start, shared, end) = (at_depth(from, from.size), at_depth(from, kept), at_depth(to, to.size))
   reads_closing(from, kept)
-  reads_gap(tags_of(from[..kept]), gap)
   reads_opening(to, kept, to.size)
-  reading.reads_join(start, ends, shared, [], gap.text, shared, [])
   reading.reads_join(start, ends + gap.text, shared, [], starts, end, [])
 }
 
@@ -132,18 +113,11 @@ proof fn closing_in_parts(elements: [Element], depth: Int) {
   decreases depth
   claim closing(elements).size == closing(elements[depth..]).size + closing(elements[..depth]).size
 
-  if depth > 0 {
-    closing_in_parts(elements[1..], depth - 1)
-    prove elements[1..][depth - 1..] == elements[depth..]
-    prove elements[1..][..depth - 1] == elements[..depth][1..]
-  }
+  if depth > 0 { closing_in_parts(elements[1..], depth - 1) }
 }
 
 proof fn tags_add_up(elements: [Element]) {
   claim opening(elements).size + closing(elements).size == xml.size_of(elements)
 
-  if elements.size > 0 {
-    tags_add_up(elements[..elements.size - 1])
-    closing_in_parts(elements, elements.size - 1)
-  }
+  if elements.size > 0 { tags_add_up(elements[..elements.size - 1]) }
 }

@@ -4,8 +4,6 @@ part of grammar
 pub proof fn escaped_join(a: [u8], b: [u8]) {
   about escaped(a + b)
   claim escaped(a + b) == escaped(a) + escaped(b)
-
-  flat_map_join(a, b, byte => escaped_byte(byte))
 }
 
 pub proof fn needs_no_escaping(text: [u8]) {
@@ -19,16 +17,12 @@ pub proof fn reads_back(text: [u8]) {
   if text.size > 0 {
     reads_back(text[1..])
     prove text == [text[0]] + text[1..]
-    escaped_join([text[0]], text[1..])
     byte_reads_back(text[0], escaped(text[1..]))
   }
 }
 
 proof fn byte_reads_back(byte: u8, rest: [u8]) {
   claim unescaped(escaped([byte]) + rest) == [byte] + unescaped(rest)
-
-  prove escaped([byte]) == escaped_byte(byte)
-  prove (escaped_byte(byte) + rest)[escaped_byte(byte).size..] == rest
 }
 
 pub proof fn legal_join(a: [u8], b: [u8]) {
@@ -36,11 +30,6 @@ pub proof fn legal_join(a: [u8], b: [u8]) {
 
   about is_legal(a + b)
   claim is_legal(a + b)
-
-  prove every at in 0..a.size { is_legal_at(a + b, at) } by { prove is_legal_at(a, at) }
-  prove every at in a.size..a.size + b.size { is_legal_at(a + b, at) } by {
-    prove is_legal_at(b, at - a.size)
-  }
 }
 
 pub proof fn plain_is_legal(source: [u8]) {
@@ -69,13 +58,9 @@ proof fn attributes_stay_in_tag(attributes: [([u8], [u8])]) {
   claim is_legal(source) and every byte in source { byte != '>' }
   claim source.size == 0 or source[source.size - 1] == '"'
 
-  plain_is_legal("")
   if attributes.last() is some((key, _)) {
     attributes_stay_in_tag(attributes[..attributes.size - 1])
-    plain_is_legal(" ")
     plain_is_legal(key)
-    plain_is_legal("=\"")
-    plain_is_legal("\"")
   }
 }
 
@@ -89,10 +74,6 @@ proof fn heading_has_tags(heading: Heading) {
   claim is_tag(end_tag) and is_end_tag(end_tag) and not closes_itself(end_tag)
 
   attributes_stay_in_tag(heading.attributes)
-  plain_is_legal("<" + heading.name)
-  plain_is_legal(">")
-  plain_is_legal("/>")
-  plain_is_legal(end_tag)
 }
 
 pub proof fn element_has_tags(start_tag: [u8], end_tag: [u8]) {

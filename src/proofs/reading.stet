@@ -5,10 +5,7 @@ proof fn read_in_parts(reader: Reader, a: [u8], b: [u8]) {
   claim reader.after(a + b) == reader.after(a).after(b)
   claim reader.sounds(a + b) == reader.sounds(a) + reader.after(a).sounds(b)
 
-  if b.size > 0 {
-    read_in_parts(reader, a, b[..b.size - 1])
-    prove (a + b)[..a.size + b.size - 1] == a + b[..b.size - 1]
-  }
+  if b.size > 0 { read_in_parts(reader, a, b[..b.size - 1]) }
 }
 
 pub proof fn reads_join(
@@ -37,8 +34,6 @@ pub proof fn reads_as_heard(from: Place, markup: [u8], to: Place, sounds: [Sound
 pub proof fn reads_content(tags: Tags, markup: [u8]) {
   require is_content(markup)
   claim reads(:inside(tags), markup, :inside(tags), heard_in(tags, markup))
-
-  unfold is_content(markup)
 }
 
 proof fn text_stays_inside(tags: Tags, text: [u8]) {
@@ -87,10 +82,7 @@ pub proof fn heard_join(tags: Tags, a: [u8], b: [u8]) {
   claim heard_in(tags, a + b) == heard_in(tags, a) + heard_in(tags, b)
 
   place = Place.inside(tags)
-  reads_content(tags, a)
-  reads_content(tags, b)
   reads_join(place, a, place, heard_in(tags, a), b, place, heard_in(tags, b))
-  reads_as_heard(place, a + b, place, heard_in(tags, a) + heard_in(tags, b))
 }
 
 proof fn tag_is_collected(place: Place, start: [u8]) {
@@ -106,7 +98,6 @@ proof fn reads_tag(place: Place, tag: [u8]) {
   claim reads(place, tag, after_tag(place, tag), sounds_of_tag(place, tag))
 
   tag_is_collected(place, tag[..tag.size - 1])
-  prove tag[..tag.size - 1] + ">" == tag
 }
 
 pub proof fn reads_element(tags: Tags, start_tag: [u8], end_tag: [u8]) {
@@ -117,7 +108,6 @@ pub proof fn reads_element(tags: Tags, start_tag: [u8], end_tag: [u8]) {
   grammar.element_has_tags(start_tag, end_tag)
   reads_tag(:inside(tags), start_tag)
   reads_tag(:inside(tags + [start_tag]), end_tag)
-  prove (tags + [start_tag])[..tags.size] == tags
 }
 
 pub proof fn reads_root(start_tag: [u8]) {
@@ -127,7 +117,6 @@ pub proof fn reads_root(start_tag: [u8]) {
 
   grammar.element_has_tags(start_tag, "</speak>")
   reads_tag(:before, start_tag)
-  reads_tag(:inside([]), "</speak>")
 }
 
 pub proof fn reads_around(tags: Tags, start_tag: [u8], text: [u8], end_tag: [u8]) {
@@ -143,7 +132,6 @@ pub proof fn reads_around(tags: Tags, start_tag: [u8], text: [u8], end_tag: [u8]
   reads_text(tags + [start_tag], text)
   reads_join(outside, start_tag, inside, [], text, inside, sounds)
   reads_join(outside, start_tag + text, inside, sounds, end_tag, outside, [])
-  reads_as_heard(outside, markup, outside, sounds)
 }
 
 pub proof fn element_is_content(start_tag: [u8], text: [u8], end_tag: [u8]) {
@@ -166,7 +154,6 @@ pub proof fn reads_empty_element(tags: Tags, tag: [u8]) {
 
   grammar.empty_element_is_tag(tag)
   reads_tag(:inside(tags), tag)
-  reads_as_heard(:inside(tags), tag, :inside(tags), sounds_of_tag(:inside(tags), tag))
 }
 
 pub proof fn empty_elements_are_content(tag: [u8], count: Int) {
@@ -179,10 +166,6 @@ pub proof fn empty_elements_are_content(tag: [u8], count: Int) {
     if place is :inside(tags) { reads_empty_element(tags, tag) }
   }
 
-  prove is_content(tag)
-
-  grammar.plain_is_legal([])
-  text_is_content([])
   if count > 0 { empty_elements_are_content(tag, count - 1) }
 }
 
@@ -196,9 +179,6 @@ pub proof fn has_no_words(tags: Tags, markup: [u8]) {
 
   about is_wordless(markup), heard_in(tags, markup)
   claim words(heard_in(tags, markup)) == []
-
-  unfold is_wordless(markup)
-  reads_nothing(:inside(tags))
 }
 
 proof fn empty_elements_have_no_words(tags: Tags, tag: [u8], count: Int) {
@@ -219,34 +199,20 @@ pub proof fn breaks_are_wordless(full: [u8], count: Int, rest: [u8]) {
   spec markup = full.repeat(count) + rest
   claim is_content(markup) and is_wordless(markup)
 
-  empty_elements_are_content(full, count)
   if rest != [] { empty_elements_are_content(rest, 1) }
   prove every place: Place {
     if place is :inside(tags) { words(heard_in(tags, markup)) == [] }
   } by {
     if place is :inside(tags) {
       empty_elements_have_no_words(tags, full, count)
-      if rest != [] { reads_empty_element(tags, rest) }
       heard_join(tags, full.repeat(count), rest)
     }
   }
 }
 
-proof fn marks_have_no_words(tags: Tags, marks: [u8]) {
-  require every byte in marks { byte is '.' | ',' }
-  claim words(spoken(tags, marks)) == []
-
-  if marks.size > 0 { marks_have_no_words(tags, marks[..marks.size - 1]) }
-}
-
 pub proof fn marks_are_wordless(tags: Tags, marks: [u8]) {
   require every byte in marks { byte is '.' | ',' }
   claim is_content(marks) and words(heard_in(tags, marks)) == []
-
-  grammar.plain_is_legal(marks)
-  text_is_content(marks)
-  reads_text(tags, marks)
-  marks_have_no_words(tags, marks)
 }
 
 pub spec fn have_same_bytes(a: [Sound], b: [Sound]) -> Bool {

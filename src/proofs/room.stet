@@ -36,6 +36,4 @@ proof fn pauses_add_up(pieces: [Piece], at: Int) {
   spec through = ordinary.pause_micros(pieces[..at + 1])
   claim through == ordinary.pause_micros(pieces[..at]) + ordinary.pause_micros_of(pieces[at])
   claim through <= ordinary.pause_micros(pieces)
-
-  prove ordinary.pause_micros(pieces) == through + ordinary.pause_micros(pieces[at + 1..])
 }

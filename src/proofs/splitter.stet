@@ -15,12 +15,9 @@ proof fn reads_units(markup: [u8], units: [Unit], first: Int, last: Int) {
       sounds_of(units[first..last + 1]),
     )
 
-  prove describes(markup, to)
-  prove units[first..last + 1] == units[first..last] + [to]
   if first < last {
     reads_units(markup, units, first, last - 1)
     via = units[last - 1]
-    prove leads_to(markup, via, to)
     done = markup[from.start..via.end]
     between = markup[via.end..to.start]
     own = markup[to.start..to.end]
@@ -28,7 +25,6 @@ proof fn reads_units(markup: [u8], units: [Unit], first: Int, last: Int) {
     (start, end) = (reading.Place.inside(from.tags), reading.Place.inside(to.tags))
     reading.reads_join(start, done, :inside(via.tags), sounds, between, end, [])
     reading.reads_join(start, done + between, end, sounds, own, end, to.sounds)
-    prove done + between + own == markup[from.start..to.end]
   }
 }
 
@@ -42,13 +38,11 @@ proof fn reads_request(markup: [u8], units: [Unit], span: Span) {
   claim reading.is_well_formed(text) and reading.heard(text) == sounds
 
   reads_units(markup, units, span.first, span.last)
-  prove describes(markup, first) and describes(markup, last)
   (start, end) = (reading.Place.inside(first.tags), reading.Place.inside(last.tags))
   opening = first.wrapping.start_tag
   body = markup[first.start..last.end]
   reading.reads_join(:before, opening, start, [], body, end, sounds)
   reading.reads_join(:before, opening + body, end, sounds, last.wrapping.end_tag, :after, [])
-  reading.reads_as_heard(:before, text, :after, sounds)
 }
 
 proof fn spans_are_played(markup: [u8], units: [Unit], spans: [Span], texts: [[u8]], count: Int) {
@@ -62,8 +56,6 @@ proof fn spans_are_played(markup: [u8], units: [Unit], spans: [Span], texts: [[u
     others = spans.size - 1
     spans_are_played(markup, units, spans[..others], texts[..others], span.first)
     reads_request(markup, units, span)
-    prove units[..count] == units[..span.first] + units[span.first..count]
-    flat_map_join(units[..span.first], units[span.first..count], unit => unit.sounds)
   }
 }
 
@@ -79,18 +71,6 @@ pub proof fn one_more_unit(markup: [u8], units: [Unit], between: [u8], own: [u8]
 
   spec longer = markup + between + own
   claim is_laid_out(longer, units + [unit])
-
-  prove every earlier in units { describes(longer, earlier) } by {
-    prove describes(markup, earlier)
-    prove longer[earlier.start..earlier.end] == markup[earlier.start..earlier.end]
-  }
-
-  prove every at in 1..units.size { leads_to(longer, units[at - 1], units[at]) } by {
-    prove leads_to(markup, units[at - 1], units[at])
-    prove longer[units[at - 1].end..units[at].start] == markup[units[at - 1].end..units[at].start]
-  }
-
-  prove longer[markup.size..unit.start] == between and longer[unit.start..unit.end] == own
 }
 
 // So once a request has run out of room, no later end fits either.
@@ -100,10 +80,7 @@ proof fn requests_only_grow(markup: [u8], units: [Unit], earlier: Int, later: In
   claim units[earlier].end + units[earlier].wrapping.end_tag.size
     <= units[later].end + units[later].wrapping.end_tag.size
 
-  if earlier < later {
-    requests_only_grow(markup, units, earlier, later - 1)
-    prove leads_to(markup, units[later - 1], units[later]) and describes(markup, units[later])
-  }
+  if earlier < later { requests_only_grow(markup, units, earlier, later - 1) }
 }
 
 proof fn span_is_best(markup: [u8], units: [Unit], max_bytes: Int, span: Span) {
