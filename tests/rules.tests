@@ -218,6 +218,44 @@ test "sentences that fit are never split, and each request is filled" (
   expect bodies([:text(sentences.join(" "))], with_room(room)) == expected
 }
 
+type Part = word | comma | code | decimal | pause | listed | other_voice | slow
+type Parts = List<Part> where it.size <= 6
+
+data Sentence { parts: Parts, is_marked: Bool }
+
+fn Sentence.pieces(self) -> List<Piece> {
+  middle = @parts.map(part => match part {
+    :word => Piece.text("and")
+    :comma => :text(",")
+    :code => :code("0. A!")
+    :decimal => :decimal(25, 1)
+    :pause => :pause(600ms)
+    :listed => :text("Inc.")
+    :other_voice => :voice("Bob", [:text("Dr. Lee")])
+    :slow => :rate(50, [:number(7)])
+  })
+
+  said = [Piece.text("Begin")] + middle + [Piece.text("finish")]
+  if @is_marked { [:sentence(said)] } else { said + [Piece.text(".")] }
+}
+
+test "a sentence that fits is never split, whatever values, pauses and styles it has" (
+  sentences: List<Sentence>,
+  drawn: List<Tag>,
+  spare: u8,
+) {
+  lexicon = Lexicon([Pronunciation { written: "Inc.", spoken: "Incorporated" }])
+  wide = accepting(each(drawn, Tag.all.filter(tag => not drawn.has(tag))))
+  sizes = sentences.map(sentence => speech.render(sentence.pieces(), wide, lexicon)[0].size)
+  engine = Engine { ..wide, max_bytes: (sizes.max() else 0) + spare }
+
+  requests = speech.render(sentences.flat_map(sentence => sentence.pieces()), engine, lexicon)
+  expect requests.sum(request => request.count("Begin")) == sentences.size
+  for request in requests {
+    expect request.contains("Begin") and request.count("Begin") == request.count("finish")
+  }
+}
+
 test "a spelled value is whole at every limit that it fits in" {
   spelled = "zero, zero, dot, seven"
   engine = Engine { ..with_room(each(22..70)), tags: [] }
