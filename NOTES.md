@@ -2,6 +2,8 @@
 
 ## Open questions about the spec
 - **Should an empty `:sentence` end the sentence before it?** An engine without `<s>` gets a period there. An engine with it gets nothing, since there are no words to enclose, though two values around it still get their comma.
+- **Is a listed mark that begins a text a word or punctuation, for rule 4?** With "?" listed as "query", a plain respelling keeps its own voice and rate. An alias or a phoneme touches the word before it, and takes that word's.
+- **Is a mark that opens a request enough for rule 8?** If a word or a value and its mark fit in no request together, the mark goes in the next one, as in "seven" and then "... go". An engine may skip it there. The alternative is to refuse the script.
 
 ## Rules that must always hold
 1. Every request is well-formed XML with only the tags that my engine accepts, whatever is in my text.
@@ -19,6 +21,7 @@
 - The size limit counts the UTF-8 bytes of the whole request, tags included. A request may be exactly that size.
 - Whitespace shrinks to one space, or to a blank line, which ends a sentence. A no-break space is kept.
 - A character that XML forbids counts as a space in text. In a voice's name, a pronunciation or the language, it's refused if it would be written.
+- A tab or a line break in a voice's name, a pronunciation or the language is sent as it is. In an attribute, an XML parser reads it as a space.
 - Sentence ends in text are guessed from punctuation. A period after a title such as "Dr" isn't one. An ellipsis, a period after an initial or a common abbreviation, and a stop before a lowercase word rank between a sentence end and a comma. The titles and abbreviations are English.
 - In scripts that are written without spaces, such as Chinese, Japanese and Thai, each character counts as a word, for splits and for pronunciations.
 - A word that fits in no request is split between its characters, and a character that fits in none is split from its marks.

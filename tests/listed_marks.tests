@@ -99,3 +99,9 @@ test "a split at an added space leaves it out" {
   narrow = Engine { ..with_room(7), tags: [] }
   expect bodies([:text("50%")], narrow, Lexicon(listed)) == ["50", "percent"]
 }
+
+test "a listed mark that begins a text keeps its own voice only if it's set apart by a space" {
+  script: List<Piece> = [:text("a"), :voice("Bob", [:text("?")])]
+  expect said(script, [:voice]) == `a <voice name="Bob">query</voice>`
+  expect said(script, [:voice, :alias]) == `a<sub alias="query">?</sub>`
+}

@@ -120,3 +120,8 @@ test "no time is lost from pauses, however they're nested and whatever the longe
   // The pauses were merged, so only one break has room for another millisecond.
   expect lengths.count(length => length + 1000 <= engine.longest_break.micros()) <= 1
 }
+
+test "a pause's mark that doesn't fit after its value opens the next request" {
+  narrow = Engine { ..with_room(6), tags: [] }
+  expect bodies([:number(7), :pause(1s), :text("go")], narrow) == ["seven", "... go"]
+}
