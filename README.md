@@ -71,10 +71,26 @@ In unmarked text, nothing can tell whether that period also ends a sentence, so 
 A request ends at the last sentence end that fits. If there's none, it ends at a comma or a pause, or failing that between words. A typed value, a pause or a listed phrase is never split, so if one can't fit in a request of its own, `render` fails with `:too_large` and the size that it needs. [src/problem.stet](src/problem.stet) lists the other refusals, such as a blank code, and [NOTES.md](NOTES.md) has the finer rules.
 
 ## What's proved and what's tested
-These are proved:
-- No request that `render` returns is larger than `max_bytes`.
-- Once a script is cut into units (words, marks, values and pauses), the splitter assigns each unit to exactly one request, in order. It only refuses a script if some unit doesn't fit alone.
-- Each request ends at the best-ranked place that it reaches before it runs out of room, and no place outranks a sentence end.
-- Escaped text has no `<`, `>` or `"` in it.
+These are proved of the text that `render` returns, for any script, engine and pronunciation list:
+- **Size.** No request is larger than `max_bytes`.
+- **Well-formed XML.** Each request is one `<speak>` element. Its tags are well written and closed in order, each `&` begins an entity, and it has no character that XML forbids. Undoing the entities in escaped text gives back what was written.
+- **Words.** Played in order, the requests say what the script does, with nothing lost, added or moved. This leaves out whitespace, periods, commas and breaks, since the package adds or merges those.
+- **Voice and rate.** In whichever request it lands, each word and value is inside just the voice, `<s>`, rate and emphasis that the script gave it, of those that the engine accepts. The rate is the exact product of the rates around it, rounded and held to the engine's range. This leaves out punctuation or an "'s" that begins a text, and a listed phrase that begins there, which may take the style of what they touch.
+- **Codes.** A tagged code has all of its characters. A spelled code has a name for each, in order, leading zeros included. In a code of printable ASCII, each digit has its English name, and no two characters share a name, apart from a letter's two cases. Other characters are passed on as they are.
+- **Splits.** Once a script is cut into units (words, marks, values and pauses), each request is a run of whole units, and each unit is in exactly one. A request ends at the best-ranked place that fits, and no place outranks a sentence end. The splitter only refuses a script if some unit doesn't fit alone.
+- **Ordinary scripts aren't refused,** however long they are. That's proved where all of these hold:
+  - `max_bytes` is at least 1000, and no word, listed phrase, value, voice name or language takes more than a quarter of it, or has a character that XML forbids.
+  - No code or voice name is blank. Codes are printable ASCII, and the engine has their tag or its language is `en` or `en-…`. Each other value can be written for the engine.
+  - The engine has no `:pause` tag, or all the pauses together would fit in one break.
 
-The rest is only tested: cutting a script into units and ranking the places between them, writing out the units that a request was assigned, that requests are well-formed and use only the accepted tags, that each word keeps its voice and rate, merging pauses, that each pause and marked sentence end leaves a tag or a mark, pronunciations and the spaces around them, and the wording of codes and other values. Most of that is tried on generated scripts, whose requests are read back by a separate XML reader. A 3 MB script takes well under a second. The output hasn't been tried on a real speech engine.
+The claims are on `render` in [speech.stet](speech.stet). Their terms are in [src/reading.stet](src/reading.stet) and [src/grammar.stet](src/grammar.stet) (how a request is read), [src/meaning.stet](src/meaning.stet) (what a script asks for), [src/spelling.stet](src/spelling.stet) and [src/ordinary.stet](src/ordinary.stet). The lemmas are in src/proofs/. No proof relies on a check of the output at run time.
+
+The proofs stop short of these, which are only tested:
+- That a value, a pause or a listed phrase is one unit, and so is never split, and how the places between units are ranked.
+- Finding listed phrases, telling which punctuation belongs to the piece before it, and where spaces go.
+- The wording of numbers, ordinals, dates and times and when it's refused, and which name each symbol in a code gets.
+- Merging pauses, their lengths and styles, that your own periods and commas are kept, and that each pause and marked sentence end leaves a tag or a mark.
+- That a request has only the tags that the engine accepts, and the attributes of its root.
+- Which other scripts are accepted, and that `render` never panics or runs forever.
+
+Most of that is tried on generated scripts and engines, with limits small enough to split them, and the requests are read back by a separate XML reader. A 3 MB script takes well under a second. The output hasn't been tried on a real speech engine.

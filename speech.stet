@@ -37,6 +37,7 @@ pub fn render(script: [Piece], engine: Engine, lexicon: Lexicon = Lexicon.empty(
     every request in result { reading.is_well_formed(request) }
   }
 
+  // No word is lost, repeated or moved, and each has its voice and rate in whichever request it is.
   claim if succeeds {
     meaning.says(reading.played(result), script, engine, lexicon)
   }
@@ -50,6 +51,7 @@ pub fn render(script: [Piece], engine: Engine, lexicon: Lexicon = Lexicon.empty(
     }
   }
 
+  // Refusing every script would satisfy the claims above, but not this one.
   claim if ordinary.is_ordinary(script, engine, lexicon) { succeeds }
 
   composer.compose(script, engine, lexicon).requests(engine.max_bytes)

@@ -33,7 +33,7 @@ spec fn name_of(character: [u8]) -> List<u8> {
   }
 }
 
-// None of a code is left out, and no two of its ASCII characters are taken for one.
+// None of a code is left out, and in an ASCII code each byte is a character of its own.
 pub proof fn every_character_is_named(text: Str) {
   spec characters = characters_of(text)
 
