@@ -1,5 +1,5 @@
 import speech { Engine, Lexicon, Piece, Pronunciation }
-import ./helpers { accepting, with_room }
+import ./helpers { accepting, bodies, with_room }
 
 const listed: List<Pronunciation> = [
   Pronunciation { written: "nginx", spoken: "engine x", ipa: "ˈɛndʒɪn ɛks", ignores_case: true },
@@ -64,4 +64,12 @@ test "a list with a blank or contradictory entry is refused" {
     Pronunciation { written: " a  b", spoken: "y" },
   ]) fails :conflicting_pronunciation(1)
   expect Lexicon([entry, entry]) succeeds
+}
+
+test "the s of a possessive isn't a word of its own" {
+  units = Lexicon([Pronunciation { written: "s", spoken: "seconds" }])
+  expect bodies([:code("B"), :text("'s turn is in 5 s")], accepting([]), units)
+    == ["B's turn is in 5 seconds"]
+  expect bodies([:text("Acme Inc.’s turn")], accepting([]), units) == ["Acme Inc.’s turn"]
+  expect bodies([:text("Type 's' now")], accepting([]), units) == ["Type 'seconds' now"]
 }
