@@ -1,4 +1,4 @@
-import speech { Engine, Lexicon, Piece, Pronunciation }
+import speech { Engine, Lexicon, Piece, Pronunciation, Tag }
 import ./helpers { accepting, bodies, with_room }
 
 const listed: List<Pronunciation> = [
@@ -72,4 +72,31 @@ test "the s of a possessive isn't a word of its own" {
     == ["B's turn is in 5 seconds"]
   expect bodies([:text("Acme Inc.’s turn")], accepting([]), units) == ["Acme Inc.’s turn"]
   expect bodies([:text("Type 's' now")], accepting([]), units) == ["Type 'seconds' now"]
+}
+
+table Owner | piece: Piece {
+  word      | :text("Ann")
+  listed    | :text("SQL")
+  period    | :text("Blvd.")
+  symbol    | :text("C++")
+  bracket   | :text("(Ann)")
+  japanese  | :text("東京")
+  code      | :code("7B")
+  voiced    | :voice("Bob", [:text("Ann")])
+}
+
+test "listing a part of a possessive changes nothing, whatever it follows" (
+  owner: Owner,
+  is_one_text: Bool,
+  tags: List<Tag>,
+) {
+  rest = each("'s", "’s") + each("", " turn", ".", ")", "-ish")
+  script: List<Piece> = match owner.piece {
+    :text(written) if is_one_text => [:text(written + rest)]
+    else => [owner.piece, :text(rest)]
+  }
+
+  part = Pronunciation { written: each("s", "'"), spoken: "wrong" }
+  expect bodies(script, accepting(tags), Lexicon(listed + [part]))
+    == bodies(script, accepting(tags), Lexicon(listed))
 }
