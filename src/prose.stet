@@ -12,8 +12,10 @@ pub fn Gap.wider(self, other: Gap) -> Gap {
   if Int(other) > Int(self) { other } else { self }
 }
 
-// A word or a punctuation mark, and the gap before it.
+// A word, a punctuation mark or an "'s" with no word to join, and the gap before it.
 pub data Token { gap: Gap, text: Str }
+
+pub fn Token.is_possessive(self) -> Bool { @text is "'s" | "’s" }
 
 // Returns the tokens of a text, and the gap after the last one.
 pub fn tokenize(text: Str) -> (List<Token>, Gap) {
@@ -36,18 +38,26 @@ pub fn tokenize(text: Str) -> (List<Token>, Gap) {
   }
 }
 
-// Returns the word that a text begins with, or else its first character.
+// Returns the word or the possessive that a text begins with, or else its first character.
 fn first_token(text: Str) -> Str {
   claim text.starts_with(result) and (result.size > 0 or text.size == 0)
 
   var (word, rest) = unicode.split_prefix_where(text, is_word_part)
-  if word.is_empty() { return unicode.first_graphemes(text, 1) }
+  if word.is_empty() {
+    rest = after_possessive(text) else return unicode.first_graphemes(text, 1)
+  }
 
   while after_joiner(word, rest) is some(joined) {
     (word, rest) = unicode.split_prefix_where(joined, is_word_part)
   }
 
   text[..text.size - rest.size]
+}
+
+// Skips the "'s" of "Inc.'s", but not the start of a quotation such as 'so' or 's'.
+fn after_possessive(text: Str) -> Str? {
+  rest = try (text.strip_prefix("'s") else text.strip_prefix("’s"))
+  if starts_with(rest, c => is_word_part(c) or c is '\'' | '’') { none } else { rest }
 }
 
 // Skips a mark that's inside a word, as in "can't", "nginx.conf", "1,000" and "3:05".
@@ -60,6 +70,11 @@ fn after_joiner(before: Str, text: Str) -> Str? {
   is_in_number = before.bytes.last()?.is_digit() == true and next.is_digit()
   joins = mark is '.' | '\'' | '’' or (mark is ',' | ':' and is_in_number)
   if joins and is_word_part(next) { rest } else { none }
+}
+
+pub fn starts_with(text: Str, matches: fn(Char) -> Bool) -> Bool {
+  var rest = text
+  rest.next_char() is some(c) and matches(c)
 }
 
 pub fn is_word_part(c: Char) -> Bool {

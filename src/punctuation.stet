@@ -1,6 +1,6 @@
 // Follows the punctuation of a script, to tell where its sentences and clauses end.
 import unicode
-import ./prose { Gap, Token }
+import ./prose { Gap, Token, starts_with }
 import ./splitter { Seam }
 
 // What the script so far ends with as it's written, apart from closing quotes and brackets. The
@@ -87,6 +87,7 @@ pub fn clings(text: Str) -> Bool {
 
 // A straight quote closes a quotation if it touches what comes before it.
 fn is_closing(token: Token) -> Bool {
+  if token.is_possessive() { return false }
   starts_with(token.text, is_closer) or (token.gap == :closed and token.text is "\"" | "'")
 }
 
@@ -94,11 +95,6 @@ fn is_closing(token: Token) -> Bool {
 fn is_initials(word: Str) -> Bool {
   word.split('.').all(part => part.size == 1 and part[0].is_letter())
     and (word.size > 1 or starts_with(word, unicode.is_upper))
-}
-
-fn starts_with(text: Str, matches: fn(Char) -> Bool) -> Bool {
-  var rest = text
-  rest.next_char() is some(c) and matches(c)
 }
 
 fn is_closer(c: Char) -> Bool {
