@@ -100,8 +100,15 @@ test "a split at an added space leaves it out" {
   expect bodies([:text("50%")], narrow, Lexicon(listed)) == ["50", "percent"]
 }
 
-test "a listed mark that begins a text keeps its own voice only if it's set apart by a space" {
+test "a listed mark that begins a text keeps its own voice, however it's written" {
   script: List<Piece> = [:text("a"), :voice("Bob", [:text("?")])]
   expect said(script, [:voice]) == `a <voice name="Bob">query</voice>`
-  expect said(script, [:voice, :alias]) == `a<sub alias="query">?</sub>`
+  expect said(script, [:voice, :alias]) == `a<voice name="Bob"><sub alias="query">?</sub></voice>`
+}
+
+test "a listed phrase that begins with a mark keeps its own voice" {
+  lexicon = Lexicon([Pronunciation { written: "... and more", spoken: "...and lots more" }])
+  script: List<Piece> = [:voice("Ann", [:text("Tea")]), :voice("Bob", [:text("... and more!")])]
+  expect bodies(script, accepting([:voice]), lexicon)
+    == [`<voice name="Ann">Tea</voice><voice name="Bob">...and lots more!</voice>`]
 }
