@@ -161,7 +161,7 @@ fn Composer.add_text(edit self, text: Str, nesting: Nesting) {
     }
 
     proof one_more_phrase(old @words(), before, self, whole, tokens, start, nesting, clings)
-    spec clings = clings and tokens[start].gap == :closed
+    spec clings = clings and meaning.may_attach(tokens[start..], @lexicon)
   }
 
   @widen_gap(last_gap)

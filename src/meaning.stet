@@ -11,7 +11,7 @@ import ./style { Manner }
 import ./values
 
 // A sound that a script asks for. Punctuation or an "'s" that begins a text is attached to what it
-// follows, and so may be in the tags of that.
+// follows, and so may be in the tags of that. Nothing that's listed is, since it's said as a word.
 pub spec data Asked { sound: Sound, is_attached: Bool }
 
 // Whether these sounds have all that was asked, in order and in its tags, and no other words.
@@ -77,12 +77,18 @@ pub spec fn of_tokens(
   decreases tokens.size
 
   if tokens.size == 0 { return [] }
-  is_attached = clings and tokens[0].gap == :closed
+  is_attached = clings and may_attach(tokens, lexicon)
   of_markup(first_markup(tokens, engine, lexicon), tags, is_attached)
     + of_tokens(tokens[first_count(tokens, lexicon)..], tags, is_attached, engine, lexicon)
 }
 
-// These two are about the listed phrase that some tokens begin with, or else their first token.
+// These three are about the listed phrase that some tokens begin with, or else their first token.
+pub spec fn may_attach(tokens: [Token], lexicon: Lexicon) -> Bool {
+  require tokens.size > 0
+
+  tokens[0].gap == :closed and lexicons.longest_match(lexicon, tokens) is none
+}
+
 pub spec fn first_markup(tokens: [Token], engine: Engine, lexicon: Lexicon) -> List<u8> {
   require tokens.size > 0
 

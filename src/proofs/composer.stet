@@ -102,7 +102,7 @@ proof fn one_more_phrase(
   spec rest = tokens[at..]
   spec markup = meaning.first_markup(rest, composer.engine, composer.lexicon)
   spec count = meaning.first_count(rest, composer.lexicon)
-  spec is_attached = clings and tokens[at].gap == :closed
+  spec is_attached = clings and meaning.may_attach(rest, composer.lexicon)
   spec open = composer.draft.tags()
   spec left = composer.asked_by(tokens[at + count..], nesting, is_attached)
 
