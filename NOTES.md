@@ -2,7 +2,6 @@
 
 ## Open questions about the spec
 - **Should an empty `:sentence` end the sentence before it?** An engine without `<s>` gets a period there. An engine with it gets nothing, since there are no words to enclose, though two values around it still get their comma.
-- **Is a listed mark that begins a text a word or punctuation, for rule 4?** With "?" listed as "query", a plain respelling keeps its own voice and rate. An alias or a phoneme touches the word before it, and takes that word's.
 - **Is a mark that opens a request enough for rule 8?** If a word or a value and its mark fit in no request together, the mark goes in the next one, as in "seven" and then "... go". An engine may skip it there. The alternative is to refuse the script.
 
 ## Rules that must always hold
@@ -35,6 +34,6 @@
 - Without `<break>`, a merged pause under half a second is a comma, and any other is an ellipsis. Nothing is added next to a stop or a comma that I wrote, next to a marked sentence's period, or at either end of the script. A closing bracket, a closing quote or an "'s" doesn't count as punctuation, and the pause's mark comes after one that touches its word.
 - A change of voice inside a `:sentence` starts a new `<s>`, since `<voice>` is always outermost.
 - A pronunciation also matches before a possessive "'s", and whichever way its accents and apostrophes are typed. An entry with the exact case beats one that ignores case. A list is refused if an entry has a blank field, or contradicts an earlier one.
-- A listed word that's only a mark, such as "?", counts as a word beside a pause.
+- A listed word that's only a mark, such as "?", counts as a word: it has its own style, and a pause's mark goes before it.
 - Whether a respelling needs a space goes by the characters that are sent. So none is added beside punctuation that the respelling itself begins or ends with, or beside an unlisted symbol such as "+". A request may end at an added space, as at any other.
 - No refusal's message quotes the script, since a code may be a secret.

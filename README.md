@@ -75,7 +75,7 @@ These are proved of the text that `render` returns, for any script, engine and p
 - **Size.** No request is larger than `max_bytes`.
 - **Well-formed XML.** Each request is one `<speak>` element. Its tags are well written and closed in order, each `&` begins an entity, and it has no character that XML forbids. Undoing the entities in escaped text gives back what was written.
 - **Words.** Played in order, the requests say what the script does, with nothing lost, added or moved. This leaves out whitespace, periods, commas and breaks, since the package adds or merges those.
-- **Voice and rate.** In whichever request it lands, each word and value is inside just the voice, `<s>`, rate and emphasis that the script gave it, of those that the engine accepts. The rate is the exact product of the rates around it, rounded and held to the engine's range. This leaves out punctuation or an "'s" that begins a text, and a listed phrase that begins there, which may take the style of what they touch.
+- **Voice and rate.** In whichever request it lands, each word and value is inside just the voice, `<s>`, rate and emphasis that the script gave it, of those that the engine accepts. The rate is the exact product of the rates around it, rounded and held to the engine's range. This leaves out punctuation or an "'s" that begins a text and isn't listed, which may take the style of what it touches.
 - **Codes.** A tagged code has all of its characters. A spelled code has a name for each, in order, leading zeros included. In a code of printable ASCII, each digit has its English name, and no two characters share a name, apart from a letter's two cases. Other characters are passed on as they are.
 - **Splits.** Once a script is cut into units (words, marks, values and pauses), each request is a run of whole units, and each unit is in exactly one. A request ends at the best-ranked place that fits, and no place outranks a sentence end. The splitter only refuses a script if some unit doesn't fit alone.
 - **Ordinary scripts aren't refused,** however long they are. That's proved where all of these hold:

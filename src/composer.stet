@@ -133,14 +133,15 @@ fn Composer.add_text(edit self, text: Str, nesting: Nesting) {
     succeeds and @kept_room(old self, [])
   }
 
-  if not punctuation.clings(text) { @widen_gap(:space) }
+  // Whether all of the text so far belongs to the piece before it.
+  var clings = punctuation.clings(text)
+  if not clings { @widen_gap(:space) }
 
   (tokens, last_gap) = prose.tokenize(text)
   var at = 0
-  spec var clings = punctuation.clings(text)
   spec whole = @asked_by(tokens, nesting, clings)
   while at < tokens.size {
-    invariant 0 <= at <= tokens.size and (clings or @is_ready_for(nesting))
+    invariant 0 <= at <= tokens.size
     invariant is_partway(old @words(), @words(), whole, @asked_by(tokens[at..], nesting, clings))
     invariant if old @has_room_in(nesting) and ordinary.is_ordinary_text(text, @engine, @lexicon) {
       @kept_room(old self, [])
@@ -150,25 +151,26 @@ fn Composer.add_text(edit self, text: Str, nesting: Nesting) {
       ordinary.has_ordinary_start(tokens[at..], @engine, @lexicon)
     }
 
-    spec (before, start) = (@words(), at)
+    spec (before, start, clung) = (@words(), at, clings)
     @widen_gap(tokens[at].gap)
     if lexicons.longest_match(@lexicon, tokens[at..]) is some(found) {
+      clings = false
       @add_pronounced(found, tokens[at..at + found.token_count], nesting)
       at += found.token_count
     } else {
-      @add_word(tokens[at].text, nesting)
+      clings = clings and tokens[at].gap == :closed
+      @add_word(tokens[at].text, nesting, clings and @gap == :closed)
       at += 1
     }
 
-    proof one_more_phrase(old @words(), before, self, whole, tokens, start, nesting, clings)
-    spec clings = clings and meaning.may_attach(tokens[start..], @lexicon)
+    proof one_more_phrase(old @words(), before, self, whole, tokens, start, nesting, clung)
   }
 
   @widen_gap(last_gap)
 }
 
 fn Composer.add_pronounced(edit self, found: Match, tokens: [Token], nesting: Nesting) {
-  claim if succeeds { @has_said(old self, found.markup(@engine), nesting) }
+  claim if succeeds { @has_said(old self, found.markup(@engine), nesting, false) }
   claim if old @has_room_in(nesting) and ordinary.is_ordinary_match(found, @engine) {
     succeeds and @kept_room(old self, [])
   }
@@ -194,9 +196,9 @@ fn Composer.add_pronounced(edit self, found: Match, tokens: [Token], nesting: Ne
 }
 
 // A word is only split if it's too large for any request.
-fn Composer.add_word(edit self, word: Str, nesting: Nesting) {
+fn Composer.add_word(edit self, word: Str, nesting: Nesting, clings: Bool) {
   proved require word.size > 0
-  claim if succeeds { @has_said(old self, grammar.escaped(word), nesting) }
+  claim if succeeds { @has_said(old self, grammar.escaped(word), nesting, clings) }
   claim if old @has_room_in(nesting) and ordinary.is_ordinary_word(word, @engine) {
     succeeds and @kept_room(old self, [])
   }
@@ -206,22 +208,22 @@ fn Composer.add_word(edit self, word: Str, nesting: Nesting) {
   room = @engine.max_bytes - nesting.overhead()
   markup = xml.escape(word)
   if markup.size <= room {
-    @say(word, nesting, markup)
+    @say(word, nesting, markup, clings)
   } else {
     parts = characters(word, room)
     prove parts.size > 0 by { grammar.reads_back(word) }
     for at, part in parts {
       invariant identical(@engine, old @engine) and identical(@lexicon, old @lexicon)
       invariant if at == 0 {
-        @words() == old @words() and (@is_ready_for(nesting) or not old @is_ready_for(nesting))
+        @words() == old @words()
       } else {
-        @has_said(old self, joined(parts[..at]), nesting)
+        @has_said(old self, joined(parts[..at]), nesting, clings)
       }
 
       if at == 0 {
-        @say(word, nesting, part)
+        @say(word, nesting, part, clings)
       } else {
-        @draft.add(:closed, :inside_word, nesting, part)
+        @draft.add(:closed, :inside_word, nesting, part, clings: true)
       }
 
       proof one_more_part(@draft.tags(), parts, at)
@@ -338,17 +340,18 @@ fn Composer.keep_apart(edit self, text: Str, form: Form) {
   if spacing.last_edge(text, form) is some(last) { @edge = last }
 }
 
-// Adds the markup for something that's written as `written`.
-fn Composer.say(edit self, written: Str, nesting: Nesting, markup: Str) {
+// Adds the markup for something that's written as `written`. It `clings` if it's a mark or an "'s"
+// that belongs to the piece before it.
+fn Composer.say(edit self, written: Str, nesting: Nesting, markup: Str, clings: Bool = false) {
   proved require reading.is_content(markup)
-  claim if succeeds { @has_said(old self, markup, nesting) }
+  claim if succeeds { @has_said(old self, markup, nesting, clings) }
   claim if old @has_room_in(nesting) and ordinary.is_short(markup, @engine) {
     succeeds and @kept_room(old self, [])
   }
 
-  seam = @seam_before(Token { gap: @gap, text: written })
+  seam = @seam_before(Token { gap: @gap, text: written }, clings)
   var last_seam = seam
-  if @pause is not none and @gap != :closed {
+  if @pause is not none and not clings {
     // A split is hardly noticed at a pause, and the pause stays with the words that it follows.
     last_seam = seam.better(:clause)
 
@@ -357,10 +360,10 @@ fn Composer.say(edit self, written: Str, nesting: Nesting, markup: Str) {
   }
 
   @write_pause(seam)
-  @draft.add(@gap, last_seam, nesting, markup)
+  @draft.add(@gap, last_seam, nesting, markup, clings)
 
   // A bracket or an "'s" belongs to the word before it, so a pause's mark waits until after it.
-  if @gap != :closed {
+  if not clings {
     @is_between_sentences = false
     @pause = none
   }
@@ -369,8 +372,8 @@ fn Composer.say(edit self, written: Str, nesting: Nesting, markup: Str) {
   @ends_with_value = false
 }
 
-fn Composer.seam_before(self, next: Token) -> Seam {
-  if @is_between_sentences and next.gap != :closed { :sentence } else { @ending.seam_before(next) }
+fn Composer.seam_before(self, next: Token, clings: Bool = false) -> Seam {
+  if @is_between_sentences and not clings { :sentence } else { @ending.seam_before(next) }
 }
 
 fn Composer.lacks_punctuation(self) -> Bool { not @draft.is_empty() and not @is_punctuated }

@@ -58,10 +58,18 @@ pub fn Draft.is_empty(self) -> Bool { @units.is_empty() }
 pub fn Draft.unit_count(self) -> Int { @units.size }
 
 // Adds markup that won't be split. The tags and the gap that lead up to it belong to no unit, so
-// they're left out if a request ends at the seam.
-pub fn Draft.add(edit self, gap: Gap, seam: Seam, nesting: Nesting, markup: Str) {
+// they're left out if a request ends at the seam. What `clings` stays inside the last unit's tags,
+// since an engine may read a lone period as "dot".
+pub fn Draft.add(
+  edit self,
+  gap: Gap,
+  seam: Seam,
+  nesting: Nesting,
+  markup: Str,
+  clings: Bool = false,
+) {
   proved require reading.is_content(markup)
-  claim @tags() == if gap == :closed and not old @is_empty() { old @tags() } else { nesting.tags() }
+  claim @tags() == if clings and not old @is_empty() { old @tags() } else { nesting.tags() }
   claim @sounds() == old @sounds() + heard_in(@tags(), markup)
   claim @unit_count() == old @unit_count() + 1
   claim @overhead() == old @overhead() or @overhead() == nesting.size()
@@ -71,8 +79,7 @@ pub fn Draft.add(edit self, gap: Gap, seam: Seam, nesting: Nesting, markup: Str)
     }
   }
 
-  // Punctuation stays inside its word's tags, since an engine may read a lone period as "dot".
-  if (gap == :closed and not @is_empty()) or nesting.elements == @open.elements {
+  if (clings and not @is_empty()) or nesting.elements == @open.elements {
     push(edit @markup, edit @units, gap.text, seam, @open, markup)
   } else {
     between = change_of_tags(@open.elements, gap, nesting.elements)

@@ -11,20 +11,18 @@ spec fn Composer.asked_by(self, tokens: [Token], nesting: Nesting, clings: Bool)
   meaning.of_tokens(tokens, nesting.tags(), clings, @engine, @lexicon)
 }
 
-// Whether what's said next would get these tags, and not those of something that it touches.
-spec fn Composer.is_ready_for(self, nesting: Nesting) -> Bool {
-  has_break_waiting = @engine.tags.has(:pause) and @pause is not none
-  @gap != :closed or (@draft.tags() == nesting.tags() and not has_break_waiting)
-}
-
-// Whether this markup's words are all that has been added, and are in these tags if they could be.
-spec fn Composer.has_said(self, before: Composer, markup: [u8], nesting: Nesting) -> Bool {
+// Whether this markup's words are all that has been added, and are in these tags unless it clings.
+spec fn Composer.has_said(
+  self,
+  before: Composer,
+  markup: [u8],
+  nesting: Nesting,
+  clings: Bool,
+) -> Bool {
   @words() == before.words() + reading.words(reading.heard_in(@draft.tags(), markup))
     and reading.is_content(markup)
     and not @draft.is_empty()
-    and if before.is_ready_for(nesting) {
-      @draft.tags() == nesting.tags() and @is_ready_for(nesting)
-    }
+    and (clings or @draft.tags() == nesting.tags())
 }
 
 // Whether `after` is `before` and then what was asked.
