@@ -1,5 +1,5 @@
-import speech { Engine }
-import ./helpers { bodies }
+import speech { Engine, Piece }
+import ./helpers { accepting, bodies }
 
 test "a request has the standard root, in the engine's language" {
   expect speech.render([:text("Bonjour")], Engine { tags: [], max_bytes: 500, language: "fr-FR" })
@@ -22,6 +22,12 @@ test "pieces are separate words, but punctuation stays with the piece before it"
   expect bodies([:text("One"), :text("two"), :text(""), :text(", three")]) == ["One two, three"]
   expect bodies([:text("(Ann"), :text("'s"), :text(").")]) == ["(Ann's)."]
   expect bodies([:text("Use"), :text(".NET"), :text("& go")]) == ["Use .NET &amp; go"]
+}
+
+test "Chinese or Japanese punctuation stays with the piece before it, though no space follows" {
+  script: List<Piece> = [:text("验证码"), :rate(80, [:text("0042")]), :text("，请勿泄露。")]
+  expect bodies(script) == [`验证码 <prosody rate="80%">0042，</prosody>请勿泄露。`]
+  expect bodies([:text("はい"), :pause(1s), :text("。次です")], accepting([])) == ["はい。次です"]
 }
 
 test "whitespace shrinks to a space or a blank line" {
