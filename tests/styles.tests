@@ -79,3 +79,40 @@ test "punctuation takes the style of its word, but the next word doesn't" {
     == ["<voice name=\"Ann\">a</voice> .\u{a0}b"]
   expect bodies([:voice("Ann", [:text("?")])]) == [`<voice name="Ann">?</voice>`]
 }
+
+// Punctuation as it follows a word, with the words that may come next in its language.
+table Sequel | marks: Str | words: Str {
+  period     | "."        | " Then"
+  quoted     | "?”)"      | " then"
+  possessive | "'s,"      | " then"
+  last       | "!"        | ""
+  chinese    | "，"       | "请"
+  japanese   | "。"       | "つぎ"
+  bracket    | "」"       | "と"
+  opening    | "。"       | "「つぎ」"
+  latin      | "、"       | "SQL"
+  wide_quote | "”"        | "是"
+  narrow     | ","        | "请"
+  thai       | ")"        | "ครับ"
+}
+
+test "a text's first marks have the voice before it, and its words their own, in any script" {
+  (before, markup) =
+    each((Piece.text("Go"), "Go"), (Piece.text("東"), "東"), (Piece.number(7), "seven"))
+
+  sequel = each(Sequel.all)
+  script: List<Piece> = [
+    :voice("Ann", [before]),
+    :voice("Bob", [:text(sequel.marks + sequel.words)]),
+  ]
+  gap = if sequel.words.starts_with(" ") { " " } else { "" }
+  rest = if sequel == :last { "" } else { "{gap}<voice name=\"Bob\">{sequel.words.trim()}</voice>" }
+  expect bodies(script, accepting([:voice]))
+    == ["<voice name=\"Ann\">{markup}{sequel.marks}</voice>{rest}"]
+}
+
+test "a mark that opens a text's first word keeps that word's voice" {
+  text = each(".NET", "'Tis", "’90s", "»Nein«", "—Hola", "「はい」", "“是”", "'是'")
+  expect bodies([:text("Go"), :voice("Bob", [:text(text)])])
+    == ["Go <voice name=\"Bob\">{text}</voice>"]
+}
