@@ -24,7 +24,7 @@
 - Sentence ends in text are guessed from punctuation. A period after a title such as "Dr" isn't one. An ellipsis, a period after an initial or a common abbreviation, and a stop before a lowercase word rank between a sentence end and a comma. The titles and abbreviations are English.
 - In scripts that are written without spaces, such as Chinese, Japanese and Thai, each character counts as a word, for splits and for pronunciations.
 - A word that fits in no request is split between its characters, and a character that fits in none is split from its marks.
-- Punctuation or an "'s" that begins a text takes the style of the word, value or break that it touches. After a space, or at the start of a `:sentence`, it keeps its own.
+- Punctuation or an "'s" that begins a text takes the style of the word, value or break that it touches. After a space, or at the start of a `:sentence`, it keeps its own. So does a mark that opens a word, as in ".NET", which a wide mark such as "。" never does.
 - A code that's blank or has an ASCII control character is refused. When a code is spelled out, its spaces and ASCII symbols are named, its case isn't announced, and other characters are left for the engine to read.
 - Values are only spelled out in English, in the American style. In another language, a value that the engine has no tag for is refused.
 - Two values in a row get a comma between them, so that 20 and 1 aren't heard as 21. If a pause between them is written as punctuation, it takes the comma's place.

@@ -158,7 +158,7 @@ fn Composer.add_text(edit self, text: Str, nesting: Nesting) {
       @add_pronounced(found, tokens[at..at + found.token_count], nesting)
       at += found.token_count
     } else {
-      clings = clings and tokens[at].gap == :closed
+      clings = clings and punctuation.may_cling(tokens[at])
       @add_word(tokens[at].text, nesting, clings and @gap == :closed)
       at += 1
     }

@@ -86,7 +86,7 @@ pub spec fn of_tokens(
 pub spec fn may_attach(tokens: [Token], lexicon: Lexicon) -> Bool {
   require tokens.size > 0
 
-  tokens[0].gap == :closed and lexicons.longest_match(lexicon, tokens) is none
+  punctuation.may_cling(tokens[0]) and lexicons.longest_match(lexicon, tokens) is none
 }
 
 pub spec fn first_markup(tokens: [Token], engine: Engine, lexicon: Lexicon) -> List<u8> {

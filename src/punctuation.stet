@@ -80,10 +80,21 @@ pub fn ends_in_mark(text: Str) -> Bool {
 
 // Whether a text begins with punctuation that belongs to the piece before it, as in ". Thanks".
 pub fn clings(text: Str) -> Bool {
-  (run, _) = unicode.split_prefix_where(text, c => not prose.is_blank(c))
-  marks = run.trim_prefix("'s").trim_prefix("’s")
-  marks.char_list().all(c => is_closer(c) or c is '"' | '\'' or is_stop(c) or is_comma(c))
+  (marks, rest) = unicode.split_prefix_where(text.trim_prefix("'s").trim_prefix("’s"), is_trailing)
+  if rest.is_empty() or starts_with(rest, prose.is_blank) { return true }
+
+  // Marks that touch a word open it, as in ".NET", unless their script leaves no space after them.
+  marks.char_list().any(c => unicode.char_width(c) == 2)
+    or (starts_with(marks, c => c is not '"' | '\'')
+      and starts_with(rest, prose.is_written_without_spaces))
 }
+
+// Whether a token is one of those that can belong to the piece before them.
+pub fn may_cling(token: Token) -> Bool {
+  token.gap == :closed and starts_with(token.text, is_trailing)
+}
+
+fn is_trailing(c: Char) -> Bool { is_closer(c) or c is '"' | '\'' or is_stop(c) or is_comma(c) }
 
 // A straight quote closes a quotation if it touches what comes before it.
 fn is_closing(token: Token) -> Bool {
