@@ -38,3 +38,11 @@ test "whitespace shrinks to a space or a blank line" {
 test "a control character in text counts as a space" {
   expect bodies([:text("a\u{0}b\u{ffff}c")]) == ["a b c"]
 }
+
+test "a text of no-break spaces or invisible characters says nothing" {
+  blank = Piece.text(each("\u{a0}", "\u{feff}", " \u{200e}\n"))
+  expect bodies([:number(20), blank, :number(1)], accepting([])) == ["twenty, one"]
+  expect bodies([:text("a"), :pause(300ms), blank, :pause(300ms), :text("b")], accepting([]))
+    == ["a... b"]
+  expect bodies([:sentence([blank])]).is_empty()
+}
