@@ -18,7 +18,7 @@
 ## Other rules
 - A script with no words, values or pauses gives no requests.
 - The size limit counts the UTF-8 bytes of the whole request, tags included. A request may be exactly that size.
-- Whitespace shrinks to one space, or to a blank line, which ends a sentence. A no-break space is kept.
+- Whitespace shrinks to one space, or to a blank line, which ends a sentence. A no-break space is kept, but a text that has only spaces and invisible characters counts as whitespace.
 - A character that XML forbids counts as a space in text. In a voice's name, a pronunciation or the language, it's refused if it would be written.
 - A tab or a line break in a voice's name, a pronunciation or the language is sent as it is. In an attribute, an XML parser reads it as a space.
 - Sentence ends in text are guessed from punctuation. A period after a title such as "Dr" isn't one. An ellipsis, a period after an initial or a common abbreviation, and a stop before a lowercase word rank between a sentence end and a comma. The titles and abbreviations are English.

@@ -133,6 +133,12 @@ fn Composer.add_text(edit self, text: Str, nesting: Nesting) {
     succeeds and @kept_room(old self, [])
   }
 
+  // If this counted as a word, it would keep apart the values or the pauses on each side of it.
+  if prose.says_nothing(text) {
+    @widen_gap(prose.gap_of(text))
+    return
+  }
+
   // Whether all of the text so far belongs to the piece before it.
   var clings = punctuation.clings(text)
   if not clings { @widen_gap(:space) }

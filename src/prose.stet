@@ -98,8 +98,27 @@ pub fn is_blank(c: Char) -> Bool {
   (c.is_space() and c is not '\u{a0}' | '\u{2007}' | '\u{202f}') or xml.is_forbidden(c)
 }
 
+// Whether a text has nothing but spaces, no-break ones included, and invisible characters.
+pub fn says_nothing(text: Str) -> Bool {
+  claim if result {
+    every c in utf8_chars(text) {
+      is_silent(c) or c is 0xa0 | 0x2007 | 0x202f or unicode.is_default_ignorable_spec(c)
+    }
+  }
+
+  for c in text.chars {
+    if not is_unheard(c) { return false }
+  }
+
+  true
+}
+
+pub fn is_unheard(c: Char) -> Bool {
+  is_blank(c) or c.is_space() or unicode.is_default_ignorable(c)
+}
+
 // One line break is only a space, because text is often wrapped in the middle of a sentence.
-fn gap_of(blank: Str) -> Gap {
+pub fn gap_of(blank: Str) -> Gap {
   if blank.is_empty() { return :closed }
   if blank.count("\n") >= 2 or blank.contains("\u{2029}") { :blank_line } else { :space }
 }

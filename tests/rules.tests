@@ -1,6 +1,7 @@
 // Tries the rules in NOTES.md on generated scripts and engines, by reading the requests back.
 import speech { Emphasis, Engine, Lexicon, Piece, Pronunciation, Tag }
 import time { Date, TimeOfDay }
+import unicode
 import ./helpers { accepting, bodies, roomy, with_room }
 import ./reader { Leaf }
 
@@ -94,8 +95,13 @@ test "any text is accepted, and all that's audible in it is kept" (text: Text, h
   engine = if has_room { roomy } else { with_room(60) }
   requests = speech.render([:text(text)], engine)
   for request in requests { expect_valid(request, engine) }
-  expect heard(requests, characters).map(sound => sound.text)
-    == characters(text).filter(c => c >= " " and c is not "\u{fffe}" | "\u{ffff}")
+
+  kept = characters(text).filter(c => c >= " " and c is not "\u{fffe}" | "\u{ffff}")
+  if kept.all(c => c.char_list().all(unicode.is_default_ignorable)) {
+    expect requests.is_empty()
+  } else {
+    expect heard(requests, characters).map(sound => sound.text) == kept
+  }
 }
 
 // A script whose pieces are all valid, and so has to be accepted.

@@ -80,6 +80,9 @@ test "one space goes wherever a respelling would touch a word, and nowhere else"
     expected.add(thing.markup(form))
   }
 
+  // These are no script at all, so they get no request.
+  if things.all(thing => thing == :no_break_space) { expected = "" }
+
   engine = Engine { ..accepting(tags), max_bytes: 1 << 40 }
   expect bodies([:text(text)], engine, lexicon()).join("") == expected
 }
