@@ -68,7 +68,7 @@ fn after_joiner(before: Str, text: Str) -> Str? {
   next = try ahead.next_char()
 
   is_in_number = before.bytes.last()?.is_digit() == true and next.is_digit()
-  joins = mark is '.' | '\'' | '’' or (mark is ',' | ':' and is_in_number)
+  joins = mark is '.' | '．' | '\'' | '’' or (mark is ',' | ':' and is_in_number)
   if joins and is_word_part(next) { rest } else { none }
 }
 

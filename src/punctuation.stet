@@ -34,10 +34,16 @@ pub fn Ending.after(self, token: Token) -> Ending {
   match token.text {
     "." => @after_period()
     "…" => :possible_stop
-    "。" | "！" | "？" => :wide_stop
-    "、" | "，" | "；" | "：" => :wide_comma
-    text if starts_with(text, is_stop) => :stop
-    text if starts_with(text, is_comma) => :comma
+    text if starts_with(text, is_comma) => if starts_with(text, is_wide) {
+      :wide_comma
+    } else {
+      :comma
+    }
+    text if starts_with(text, is_stop) => if starts_with(text, is_wide) {
+      :wide_stop
+    } else {
+      :stop
+    }
     text if titles.has(text) => :title
     text if abbreviations.has(text) or is_initials(text) => :abbreviation
     else => :word
@@ -84,7 +90,7 @@ pub fn clings(text: Str) -> Bool {
   if rest.is_empty() or starts_with(rest, prose.is_blank) { return true }
 
   // Marks that touch a word open it, as in ".NET", unless their script leaves no space after them.
-  marks.char_list().any(c => unicode.char_width(c) == 2)
+  marks.char_list().any(is_wide)
     or (starts_with(marks, c => c is not '"' | '\'')
       and starts_with(rest, prose.is_written_without_spaces))
 }
@@ -112,10 +118,19 @@ fn is_closer(c: Char) -> Bool {
   unicode.category(c) is :close_punctuation | :final_punctuation
 }
 
+// Whether a mark is one of those that need no space after them.
+fn is_wide(c: Char) -> Bool {
+  unicode.char_width(c) == 2 or c is '｡' | '､' or prose.is_written_without_spaces(c)
+}
+
+// The first and last code point of each range, in order.
+const stop_ranges = unicode.property_ranges("Sentence_Terminal") else panic("Unicode defines it")
+
 fn is_stop(c: Char) -> Bool {
-  c is '.' | '!' | '?' | '…' | '。' | '！' | '？' | '।' | '؟' | '۔' | '։' | '።'
+  at = stop_ranges.partition_point(code => code < Int(c))
+  c == '…' or at % 2 == 1 or stop_ranges.get(at) == Int(c)
 }
 
 fn is_comma(c: Char) -> Bool {
-  c is ',' | ';' | ':' | '—' | '،' | '؛' | '、' | '，' | '；' | '：'
+  c is ',' | ';' | ':' | '—' | '،' | '؛' | '၊' | '、' | '､' | '，' | '；' | '：'
 }
