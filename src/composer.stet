@@ -52,7 +52,7 @@ pub fn compose(script: [Piece], engine: Engine, lexicon: Lexicon) -> Draft {
 
   var composer = Composer { engine, lexicon, draft: Draft(Nesting(engines.root(engine), [])) }
   composer.add_all(script, Style {})
-  composer.write_pause(composer.seam_before(Token { gap: :space, text: "" }))
+  composer.write_pause(composer.seam_before(:space, ""))
   take composer.draft
 }
 
@@ -165,7 +165,7 @@ fn Composer.add_text(edit self, text: Str, nesting: Nesting) {
       at += found.token_count
     } else {
       clings = clings and punctuation.may_cling(tokens[at])
-      @add_word(tokens[at].text, nesting, clings and @gap == :closed)
+      @add_word(tokens[at], nesting, clings and @gap == :closed)
       at += 1
     }
 
@@ -186,12 +186,12 @@ fn Composer.add_pronounced(edit self, found: Match, tokens: [Token], nesting: Ne
 
   if found.tagged(@engine) is some(markup) {
     @keep_apart(found.written + found.suffix, :whole)
-    @say(tokens[0].text, nesting, markup)
+    @say(found.written, nesting, markup)
     @is_punctuated = false
   } else {
     respelling = found.respelling()
     @keep_apart(respelling, :respelled)
-    @say(tokens[0].text, nesting, xml.escape(respelling))
+    @say(found.written, nesting, xml.escape(respelling))
     @is_punctuated = punctuation.ends_in_mark(respelling)
   }
 
@@ -202,19 +202,23 @@ fn Composer.add_pronounced(edit self, found: Match, tokens: [Token], nesting: Ne
 }
 
 // A word is only split if it's too large for any request.
-fn Composer.add_word(edit self, word: Str, nesting: Nesting, clings: Bool) {
-  proved require word.size > 0
-  claim if succeeds { @has_said(old self, grammar.escaped(word), nesting, clings) }
-  claim if old @has_room_in(nesting) and ordinary.is_ordinary_word(word, @engine) {
+fn Composer.add_word(edit self, written: Token, nesting: Nesting, clings: Bool) {
+  proved require written.text.size > 0
+  claim if succeeds {
+    @has_said(old self, grammar.escaped(written.text), nesting, clings)
+  }
+
+  claim if old @has_room_in(nesting) and ordinary.is_ordinary_word(written.text, @engine) {
     succeeds and @kept_room(old self, [])
   }
 
+  word = written.text
   @keep_apart(word, :as_written)
   token = Token { gap: @gap, text: word }
   room = @engine.max_bytes - nesting.overhead()
   markup = xml.escape(word)
   if markup.size <= room {
-    @say(word, nesting, markup, clings)
+    @say(written.onward, nesting, markup, clings)
   } else {
     parts = characters(word, room)
     prove parts.size > 0 by { grammar.reads_back(word) }
@@ -227,7 +231,7 @@ fn Composer.add_word(edit self, word: Str, nesting: Nesting, clings: Bool) {
       }
 
       if at == 0 {
-        @say(word, nesting, part, clings)
+        @say(written.onward, nesting, part, clings)
       } else {
         @draft.add(:closed, :inside_word, nesting, part, clings: true)
       }
@@ -346,16 +350,16 @@ fn Composer.keep_apart(edit self, text: Str, form: Form) {
   if spacing.last_edge(text, form) is some(last) { @edge = last }
 }
 
-// Adds the markup for something that's written as `written`. It `clings` if it's a mark or an "'s"
+// Adds the markup for what the text `onward` begins with. It `clings` if it's a mark or an "'s"
 // that belongs to the piece before it.
-fn Composer.say(edit self, written: Str, nesting: Nesting, markup: Str, clings: Bool = false) {
+fn Composer.say(edit self, onward: Str, nesting: Nesting, markup: Str, clings: Bool = false) {
   proved require reading.is_content(markup)
   claim if succeeds { @has_said(old self, markup, nesting, clings) }
   claim if old @has_room_in(nesting) and ordinary.is_short(markup, @engine) {
     succeeds and @kept_room(old self, [])
   }
 
-  seam = @seam_before(Token { gap: @gap, text: written }, clings)
+  seam = @seam_before(@gap, onward, clings)
   var last_seam = seam
   if @pause is not none and not clings {
     // A split is hardly noticed at a pause, and the pause stays with the words that it follows.
@@ -378,8 +382,8 @@ fn Composer.say(edit self, written: Str, nesting: Nesting, markup: Str, clings: 
   @ends_with_value = false
 }
 
-fn Composer.seam_before(self, next: Token, clings: Bool = false) -> Seam {
-  if @is_between_sentences and not clings { :sentence } else { @ending.seam_before(next) }
+fn Composer.seam_before(self, gap: Gap, next: Str, clings: Bool = false) -> Seam {
+  if @is_between_sentences and not clings { :sentence } else { @ending.seam_before(gap, next) }
 }
 
 fn Composer.lacks_punctuation(self) -> Bool { not @draft.is_empty() and not @is_punctuated }

@@ -13,7 +13,8 @@ pub fn Gap.wider(self, other: Gap) -> Gap {
 }
 
 // A word, a punctuation mark or an "'s" with no word to join, and the gap before it.
-pub data Token { gap: Gap, text: Str }
+// `onward` is the text from the token to the end.
+pub data Token { gap: Gap, text: Str, onward: Str = "" }
 
 pub fn Token.is_possessive(self) -> Bool { @text is "'s" | "’s" }
 
@@ -33,7 +34,7 @@ pub fn tokenize(text: Str) -> (List<Token>, Gap) {
     token = first_token(after_blank)
     prove after_blank == token + after_blank[token.size..]
     proof audible_join(token, after_blank[token.size..])
-    tokens.push(Token { gap: gap_of(blank), text: token })
+    tokens.push(Token { gap: gap_of(blank), text: token, onward: after_blank })
     rest = after_blank[token.size..]
   }
 }
@@ -64,7 +65,7 @@ fn after_possessive(text: Str) -> Str? {
 fn after_joiner(before: Str, text: Str) -> Str? {
   var rest = text
   mark = try rest.next_char()
-  var ahead = rest
+  var ahead = unicode.split_prefix_where(rest, is_modifier).1
   next = try ahead.next_char()
 
   is_in_number = before.bytes.last()?.is_digit() == true and next.is_digit()

@@ -29,9 +29,14 @@ const abbreviations =
 
 // Returns the ending once this token has been said too.
 pub fn Ending.after(self, token: Token) -> Ending {
-  if is_closing(token) { return self }
+  // In Chinese, the quote that touches a mark opens what comes next.
+  opens = self is :wide_stop | :wide_comma and starts_with(token.text, is_initial_quote)
+  if is_closing(token) and not opens { return self }
 
   match token.text {
+    // These begin the next sentence, as a dash does in a dialogue.
+    "—" if self is :stop | :wide_stop => self
+    "…" if self == :wide_stop => self
     "." => @after_period()
     "…" => :possible_stop
     text if starts_with(text, is_comma) => if starts_with(text, is_wide) {
@@ -59,16 +64,24 @@ fn Ending.after_period(self) -> Ending {
   }
 }
 
-// Says how good a place it is to split, between this ending and the next token.
-pub fn Ending.seam_before(self, next: Token) -> Seam {
-  is_mark = is_closing(next) or starts_with(next.text, c => is_stop(c) or is_comma(c))
-  match next.gap {
+// Says how good a place it is to split, between this ending and the text that comes next.
+pub fn Ending.seam_before(self, gap: Gap, next: Str) -> Seam {
+  match gap {
     :blank_line => :sentence
-    :closed => if is_mark { :touching } else { @unspaced }
-    :space if is_mark => :word
-    // As in: "Stop!" she said.
-    :space if self == :stop and starts_with(next.text, unicode.is_lower) => :possible_sentence
-    :space => @spaced
+    :closed => if starts_with(next, is_trailing) { :touching } else { @unspaced }
+    :space => {
+      (marks, rest) = split_marks(next)
+
+      // As in French: « Non ! »
+      if starts_with(marks, is_ending_mark) and is_at_gap(rest) { return :word }
+
+      // As in: "Stop!" she said.
+      if self == :stop and starts_with(rest, unicode.is_lower) {
+        :possible_sentence
+      } else {
+        @spaced
+      }
+    }
   }
 }
 
@@ -86,27 +99,46 @@ pub fn ends_in_mark(text: Str) -> Bool {
 
 // Whether a text begins with punctuation that belongs to the piece before it, as in ". Thanks".
 pub fn clings(text: Str) -> Bool {
-  (marks, rest) = unicode.split_prefix_where(text.trim_prefix("'s").trim_prefix("’s"), is_trailing)
-  if rest.is_empty() or starts_with(rest, prose.is_blank) { return true }
+  (marks, rest) = split_marks(text.trim_prefix("'s").trim_prefix("’s"))
 
   // Marks that touch a word open it, as in ".NET", unless their script leaves no space after them.
-  marks.char_list().any(is_wide)
-    or (starts_with(marks, c => c is not '"' | '\'')
-      and starts_with(rest, prose.is_written_without_spaces))
+  is_at_gap(rest)
+    or marks.char_list().any(is_wide)
+    or (starts_with(marks, is_ending_mark) and starts_with(rest, prose.is_written_without_spaces))
 }
 
 // Whether a token is one of those that can belong to the piece before them.
 pub fn may_cling(token: Token) -> Bool {
-  token.gap == :closed and starts_with(token.text, is_trailing)
+  token.gap == :closed and (starts_with(token.text, is_trailing) or prose.says_nothing(token.text))
 }
 
-fn is_trailing(c: Char) -> Bool { is_closer(c) or c is '"' | '\'' or is_stop(c) or is_comma(c) }
+// Returns the marks that a text begins with, if they're of a kind that follows a word, and the
+// rest.
+fn split_marks(text: Str) -> (Str, Str) {
+  unicode.split_prefix_where(
+    text,
+    c => is_trailing(c) or (prose.is_unheard(c) and not prose.is_blank(c)),
+  )
+}
 
-// A straight quote closes a quotation if it touches what comes before it.
+fn is_at_gap(text: Str) -> Bool { text.is_empty() or starts_with(text, prose.is_blank) }
+
+fn is_trailing(c: Char) -> Bool { is_ending_mark(c) or c is '"' | '\'' }
+
+fn is_ending_mark(c: Char) -> Bool { is_closer(c) or is_stop(c) or is_comma(c) }
+
+// Whether a token leaves the mark before it in force. Any quote closes a quotation if it touches
+// what comes before it, since German closes with the quotes that English and French open with.
 fn is_closing(token: Token) -> Bool {
   if token.is_possessive() { return false }
-  starts_with(token.text, is_closer) or (token.gap == :closed and token.text is "\"" | "'")
+
+  is_quote = starts_with(token.text, c => c is '"' | '\'' or is_initial_quote(c))
+  starts_with(token.text, is_closer)
+    or (is_quote and token.gap == :closed)
+    or prose.says_nothing(token.text)
 }
+
+fn is_initial_quote(c: Char) -> Bool { unicode.category(c) == :initial_punctuation }
 
 // Whether a word is like the "J" of "J. Smith", or like "U.S" or "p.m".
 fn is_initials(word: Str) -> Bool {
@@ -127,6 +159,8 @@ fn is_wide(c: Char) -> Bool {
 const stop_ranges = unicode.property_ranges("Sentence_Terminal") else panic("Unicode defines it")
 
 fn is_stop(c: Char) -> Bool {
+  if Int(c) < 0x80 { return c is '.' | '!' | '?' }
+
   at = stop_ranges.partition_point(code => code < Int(c))
   c == '…' or at % 2 == 1 or stop_ranges.get(at) == Int(c)
 }

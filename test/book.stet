@@ -39,6 +39,9 @@ fn main() {
   ])
   check("respellings with no spaces", [:text("word&".repeat(600_000))], symbols, "and", 600_000, [])
 
+  queries = Lexicon([Pronunciation { written: "?", spoken: "query" }])
+  check("a run of listed marks", [:text("?".repeat(300_000))], queries, "query", 300_000, [])
+
   groups = List.filled_by(50_000, n => Piece.sentence([
     :code(n.zero_pad(6)),
     :pause(1s),

@@ -69,6 +69,12 @@ test "a listed word's period is still a better place to split than a comma" {
     == ["Elm Avenue", "Then, go left"]
 }
 
+test "a listed word that begins with a period may begin a sentence" {
+  lexicon = Lexicon([Pronunciation { written: ".NET", spoken: "dot net" }])
+  expect bodies([:text("Hi. .NET, we hear")], Engine { ..with_room(16), tags: [] }, lexicon)
+    == ["Hi.", "dot net, we hear"]
+}
+
 test "a respelling is kept apart from the words and numbers that it would touch" {
   expect said([:text("AT&T takes 5% off order #7.")])
     == "AT and T takes 5 percent off order number 7."

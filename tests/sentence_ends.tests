@@ -22,6 +22,7 @@ test "a sentence may begin with a mark" {
   second = each("»Nein, sagte sie.«", "—Hola, dijo ella.", ".NET, we hear, is in.", "’Tis, it is.")
   expect halves("Done. {second}") == ["Done.", second]
   expect halves("Он ушёл. — Да, конечно.") == ["Он ушёл. —", "Да, конечно."]
+  expect halves("他走了。……好，再见。") == ["他走了。……", "好，再见。"]
 }
 
 test "each character that Unicode says ends a sentence does" {
