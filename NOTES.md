@@ -2,7 +2,13 @@
 
 ## Open questions about the spec
 - **Should an empty `:sentence` end the sentence before it?** An engine without `<s>` gets a period there. An engine with it gets nothing, since there are no words to enclose, though two values around it still get their comma.
-- **Is a mark that opens a request enough for rule 8?** If a word or a value and its mark fit in no request together, the mark goes in the next one, as in "seven" and then "... go". An engine may skip it there. The alternative is to refuse the script.
+- **Is a mark that opens a request enough for rule 8?** If a word or a value and its mark fit in no request together, the mark goes in the next one, as in "seven" and then "... go". An engine may skip it there. The alternative is to refuse the script. A "?" after a space, as in French, or a break can also end up alone in a request.
+- **Do two values need a comma if only a bracket, a quote or a hyphen parts them?** They get none, so 20, "-" and 1 are spelled "twenty - one", which may be heard as 21. The alternative is a comma wherever no word or stop lies between.
+- **Should a spelled code name or refuse a mark that isn't ASCII?** An en dash or a no-break space in a pasted code is passed on, and an engine may skip it, against rule 6.
+- **Should a pronunciation match through a no-break space or an invisible character?** It doesn't, so "St. John" with a no-break space is missed, as is a word that has a soft hyphen or touches a byte order mark.
+- **Should a marked sentence's period give way to punctuation just outside it?** Without `<s>`, the sentence "Ready" and then the text "?" give "Ready.?", and a quote that opens before a sentence gets a period of its own.
+- **Should a long pause be divided among requests?** It's refused if its breaks don't fit in one, as half an hour's don't in 3000 bytes.
+- **How far should guessing sentence ends go?** None is found in "done.[1] Then" or "\*\*done.\*\* Then", or at an ASCII "!" with no space in Chinese. One is wrongly found in "Jan. 5".
 
 ## Rules that must always hold
 1. Every request is well-formed XML with only the tags that my engine accepts, whatever is in my text.
