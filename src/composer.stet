@@ -147,7 +147,6 @@ fn Composer.add_text(edit self, text: Str, nesting: Nesting) {
   var at = 0
   spec whole = @asked_by(tokens, nesting, clings)
   while at < tokens.size {
-    invariant 0 <= at <= tokens.size
     invariant is_partway(old @words(), @words(), whole, @asked_by(tokens[at..], nesting, clings))
     invariant if old @has_room_in(nesting) and ordinary.is_ordinary_text(text, @engine, @lexicon) {
       @kept_room(old self, [])
@@ -221,7 +220,7 @@ fn Composer.add_word(edit self, written: Token, nesting: Nesting, clings: Bool) 
     @say(written.onward, nesting, markup, clings)
   } else {
     parts = characters(word, room)
-    prove parts.size > 0 by { grammar.reads_back(word) }
+    prove parts.size > 0
     for at, part in parts {
       invariant identical(@engine, old @engine) and identical(@lexicon, old @lexicon)
       invariant if at == 0 {
