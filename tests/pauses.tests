@@ -1,4 +1,4 @@
-import speech { Engine, Piece }
+import speech { Engine, Piece, TooLarge }
 import ./helpers { accepting, bodies, roomy, with_room }
 import ./reader
 
@@ -26,6 +26,12 @@ test "a pause that's too long for one break keeps its length" {
 
 test "a pause of thousands of years is refused before it's written" {
   expect bodies([:pause(Duration.from_seconds(Int.max_value()))]) fails :too_large(_)
+}
+
+test "short pauses are refused if their breaks together fit in no request" {
+  script: List<Piece> = [:sentence([Piece.pause(65ms)] + List.filled(282, Piece.pause(248ms)))]
+  expect bodies(script, with_room(170)) fails :too_large(TooLarge { needed: 202, max_bytes: 185 })
+  expect bodies(script, with_room(187)).size == 1
 }
 
 test "an engine without breaks gets punctuation, unless some is there already" {

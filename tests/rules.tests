@@ -1,5 +1,5 @@
 // Tries the rules in NOTES.md on generated scripts and engines, by reading the requests back.
-import speech { Emphasis, Engine, Lexicon, Piece, Pronunciation, Tag }
+import speech { Emphasis, Engine, Lexicon, Piece, Pronunciation, Tag, TooLarge }
 import time { Date, TimeOfDay }
 import unicode
 import ./helpers { accepting, bodies, roomy, with_room }
@@ -104,7 +104,7 @@ test "any text is accepted, and all that's audible in it is kept" (text: Text, h
   }
 }
 
-// A script whose pieces are all valid, and so has to be accepted.
+// A script whose pieces are all valid, and so has to be accepted unless a merged pause is too long.
 type Node =
   | words(u8)
   | stop
@@ -147,6 +147,28 @@ fn pieces(nodes: [Node]) -> List<Piece> {
   })
 }
 
+// Returns the size of a request that holds nothing but one pause, for each pause in these.
+fn pause_sizes(requests: [Text]) -> List<Int> {
+  var sizes = List<Int>(), is_in_pause = false
+  for leaf in requests.flat_map(reader.leaves) {
+    time = leaf.attribute("break", "time") else {
+      is_in_pause = false
+      continue
+    }
+
+    if not is_in_pause { sizes.push(leaf.path[..leaf.path.size - 1].sum(tags_size)) }
+    sizes[sizes.size - 1] += "<break time=\"{time}\"/>".size
+    is_in_pause = true
+  }
+
+  sizes
+}
+
+fn tags_size(element: reader.Tag) -> Int {
+  attributes = element.attributes.map((key, value) => " {key}=\"{value}\"").join("")
+  "<{element.name}{attributes}></{element.name}>".size
+}
+
 test "a split script sounds like the whole one" (
   nodes: List<Node>,
   lacking: List<Tag>,
@@ -155,9 +177,17 @@ test "a split script sounds like the whole one" (
   lexicon = Lexicon([Pronunciation { written: "SQL", spoken: "sequel", ipa: "ˈsiːkwəl" }])
   tags = each(lacking, Tag.all.filter(tag => not lacking.has(tag)))
   engine = Engine { ..with_room(room), tags }
-  requests = speech.render(pieces(nodes), engine, lexicon)
   whole = speech.render(pieces(nodes), Engine { ..engine, max_bytes: 1 << 40 }, lexicon)
+  if pause_sizes(whole).first_where(size => size > engine.max_bytes) is some(needed) {
+    _ = speech.render(pieces(nodes), engine, lexicon) catch :too_large(size) {
+      expect size == TooLarge { needed, max_bytes: engine.max_bytes }
+      return
+    }
 
+    panic("a pause that fits in no request is refused")
+  }
+
+  requests = speech.render(pieces(nodes), engine, lexicon)
   for request in requests { expect_valid(request, engine) }
   expect whole.size <= 1
   expect heard(requests, characters) == heard(whole, characters)
