@@ -100,3 +100,10 @@ test "listing a part of a possessive changes nothing, whatever it follows" (
   expect bodies(script, accepting(tags), Lexicon(listed + [part]))
     == bodies(script, accepting(tags), Lexicon(listed))
 }
+
+test "a listed phrase that ends in a possessive is found, whatever follows it" {
+  written = each("C++'s", "Inc.’s", "Ann's", `"'s"`.repeat(50) + `"'s`)
+  after = each("", "'", "’", "'s", ".", " go")
+  lexicon = Lexicon([Pronunciation { written, spoken: "found" }])
+  expect bodies([:text("a {written}{after}")], accepting([]), lexicon) == ["a found{after}"]
+}
