@@ -42,6 +42,11 @@ fn Lexicon.add(edit self, at: Size, entry: Pronunciation) {
   for token in tokens {
     if not phrase.is_empty() { @phrase_starts.add(unicode.fold_simple(spelling(phrase))) }
     extend(edit phrase, token)
+
+    // Before a quote, a text has this as two tokens.
+    if token.is_possessive() {
+      @phrase_starts.add(unicode.fold_simple(spelling(phrase.trim_suffix("s"))))
+    }
   }
 
   key = if entry.ignores_case { unicode.fold_simple(spelling(phrase)) } else { spelling(phrase) }
