@@ -169,13 +169,8 @@ fn tags_size(element: reader.Tag) -> Int {
   "<{element.name}{attributes}></{element.name}>".size
 }
 
-test "a split script sounds like the whole one" (
-  nodes: List<Node>,
-  lacking: List<Tag>,
-  room: Room,
-) {
+fn expect_same_when_split(nodes: [Node], tags: [Tag], room: Room) {
   lexicon = Lexicon([Pronunciation { written: "SQL", spoken: "sequel", ipa: "ˈsiːkwəl" }])
-  tags = each(lacking, Tag.all.filter(tag => not lacking.has(tag)))
   engine = Engine { ..with_room(room), tags }
   whole = speech.render(pieces(nodes), Engine { ..engine, max_bytes: 1 << 40 }, lexicon)
   if pause_sizes(whole).first_where(size => size > engine.max_bytes) is some(needed) {
@@ -191,6 +186,19 @@ test "a split script sounds like the whole one" (
   for request in requests { expect_valid(request, engine) }
   expect whole.size <= 1
   expect heard(requests, characters) == heard(whole, characters)
+}
+
+test "a split script sounds like the whole one" (
+  nodes: List<Node>,
+  lacking: List<Tag>,
+  room: Room,
+) {
+  expect_same_when_split(nodes, each(lacking, Tag.all.filter(tag => not lacking.has(tag))), room)
+}
+
+test "a pause is only refused once its breaks outgrow a request" {
+  pauses = [Node.pause(65)] + List.filled(282, Node.pause(248))
+  expect_same_when_split([:sentence(pauses)], Tag.all, each(170, 186, 187))
 }
 
 table Silent     | text: Str {
