@@ -2,12 +2,9 @@
 
 ## Open questions about the spec
 - **Should an empty `:sentence` end the sentence before it?** An engine without `<s>` gets a period there. An engine with it gets nothing, since there are no words to enclose, though two values around it still get their comma.
-- **Is a mark that opens a request enough for rule 8?** If a word or a value and its mark fit in no request together, the mark goes in the next one, as in "seven" and then "... go". An engine may skip it there. The alternative is to refuse the script. A "?" after a space, as in French, or a break can also end up alone in a request.
-- **Do two values need a comma if only a bracket, a quote or a hyphen parts them?** They get none, so 20, "-" and 1 are spelled "twenty - one", which may be heard as 21. The alternative is a comma wherever no word or stop lies between.
 - **Should a spelled code name or refuse a mark that isn't ASCII?** An en dash or a no-break space in a pasted code is passed on, and an engine may skip it, against rule 6.
 - **Should a pronunciation match through a no-break space or an invisible character?** It doesn't, so "St. John" with a no-break space is missed, as is a word that has a soft hyphen or touches a byte order mark.
 - **Should a marked sentence's period give way to punctuation just outside it?** Without `<s>`, the sentence "Ready" and then the text "?" give "Ready.?", and a quote that opens before a sentence gets a period of its own.
-- **Should a long pause be divided among requests?** It's refused if its breaks don't fit in one, as half an hour's don't in 3000 bytes.
 - **How far should guessing sentence ends go?** None is found in "done.[1] Then" or "\*\*done.\*\* Then", or at an ASCII "!" with no space in Chinese. One is wrongly found in "Jan. 5".
 
 ## Rules that must always hold
@@ -30,13 +27,15 @@
 - Sentence ends in text are guessed from punctuation, with the stops of every script in Unicode. A period after a title such as "Dr" isn't one. An ellipsis, a period after an initial or a common abbreviation, and a stop before a lowercase word rank between a sentence end and a comma. The titles and abbreviations are English. Quotes, closing brackets, no-break spaces and invisible characters that touch a stop don't hide it. A dash that stands alone after a stop ends the request with it.
 - In scripts that are written without spaces, such as Chinese, Japanese and Thai, each character counts as a word, for splits and for pronunciations.
 - A word that fits in no request is split between its characters, and a character that fits in none is split from its marks.
+- A mark that fits in no request with its word or value goes in the next one, as in "seven" and then "... go".
 - Punctuation or an "'s" that begins a text takes the style of the word, value or break that it touches. After a space, or at the start of a `:sentence`, it keeps its own. So does a mark that opens a word, as in ".NET", which a wide mark such as "。" never does.
 - A code that's blank or has an ASCII control character is refused. When a code is spelled out, its spaces and ASCII symbols are named, its case isn't announced, and other characters are left for the engine to read.
 - Values are only spelled out in English, in the American style. In another language, a value that the engine has no tag for is refused.
-- Two values in a row get a comma between them, so that 20 and 1 aren't heard as 21. If a pause between them is written as punctuation, it takes the comma's place.
+- Two values in a row get a comma between them, so that 20 and 1 aren't heard as 21. If a pause between them is written as punctuation, it takes the comma's place. They get no comma if a hyphen, a bracket or a quote of mine parts them.
 - A time's milliseconds aren't spoken. When times are spelled out, 12:00 is "noon" and 0:00 is "midnight".
 - Nested rates are multiplied exactly, and then rounded to a whole percent, with halves going up. A rate carries on through a change of voice.
 - Pauses are neighbors if nothing is said between them. Their lengths add up. The merged pause has the style of the first, and is rounded up to a millisecond.
+- A pause that's too long for one request is refused, as half an hour's is in 3000 bytes.
 - Without `<break>`, a merged pause under half a second is a comma, and any other is an ellipsis. Nothing is added next to a stop or a comma that I wrote, next to a marked sentence's period, or at either end of the script. A closing bracket, a closing quote or an "'s" doesn't count as punctuation, and the pause's mark comes after one that touches its word.
 - A change of voice inside a `:sentence` starts a new `<s>`, since `<voice>` is always outermost.
 - A pronunciation also matches before a possessive "'s", and whichever way its accents and apostrophes are typed. An entry with the exact case beats one that ignores case. A list is refused if an entry has a blank field, or contradicts an earlier one.

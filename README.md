@@ -48,6 +48,8 @@ Pieces are separate words, so they need no spaces around them. Punctuation at th
 
 Neighboring pauses add up. Nested rates multiply, so 50% inside 150% is written as one rate of 75%. The innermost voice and emphasis win.
 
+Two values in a row get a comma between them, but not if a hyphen, a bracket or a quote of yours parts them. So `:number(20), :text("-"), :number(1)` may be heard as 21. Put "to" or a `:pause` between them instead.
+
 ## Engines
 | Field | Default | Meaning |
 |-|-|-|

@@ -59,6 +59,11 @@ test "two values in a row aren't heard as one" {
   expect bodies([:number(20), :text(";"), :number(1)], accepting([])) == ["twenty; one"]
 }
 
+test "two values get no comma if a hyphen, a bracket or a quote parts them" {
+  (mark, sent) = each(("-", " - "), ("(", " ( "), (")", ") "), ("”", "” "))
+  expect bodies([:number(20), :text(mark), :number(1)], accepting([])) == ["twenty{sent}one"]
+}
+
 test "an empty sentence, which gets no tag, doesn't let two values run together" {
   expect bodies([:number(20), :sentence([]), :number(1)], accepting([:sentence])) == ["twenty, one"]
 }
