@@ -3,7 +3,6 @@
 ## Open questions about the spec
 - **Should an empty `:sentence` end the sentence before it?** An engine without `<s>` gets a period there. An engine with it gets nothing, since there are no words to enclose, though two values around it still get their comma.
 - **Should a spelled code name or refuse a mark that isn't ASCII?** An en dash or a no-break space in a pasted code is passed on, and an engine may skip it, against rule 6.
-- **Should a pronunciation match through a no-break space or an invisible character?** It doesn't, so "St. John" with a no-break space is missed, as is a word that has a soft hyphen or touches a byte order mark.
 - **Should a marked sentence's period give way to punctuation just outside it?** Without `<s>`, the sentence "Ready" and then the text "?" give "Ready.?", and a quote that opens before a sentence gets a period of its own.
 - **How far should guessing sentence ends go?** None is found in "done.[1] Then" or "\*\*done.\*\* Then", or at an ASCII "!" with no space in Chinese. One is wrongly found in "Jan. 5".
 
@@ -17,6 +16,7 @@
 7. Neighboring pauses become one, and none of their time is lost.
 8. A sentence end that I marked, or a pause between two things that are said, always leaves a tag or a mark that the engine acts on. A long pause never shrinks to a comma that I didn't write.
 9. A respelling never merges with the word next to it.
+10. Invisible characters and no-break spaces never change which pronunciations match.
 
 ## Other rules
 - A script with no words, values or pauses gives no requests.
@@ -39,6 +39,8 @@
 - Without `<break>`, a merged pause under half a second is a comma, and any other is an ellipsis. Nothing is added next to a stop or a comma that I wrote, next to a marked sentence's period, or at either end of the script. A closing bracket, a closing quote or an "'s" doesn't count as punctuation, and the pause's mark comes after one that touches its word.
 - A change of voice inside a `:sentence` starts a new `<s>`, since `<voice>` is always outermost.
 - A pronunciation also matches before a possessive "'s", and whichever way its accents and apostrophes are typed. An entry with the exact case beats one that ignores case. A list is refused if an entry has a blank field, or contradicts an earlier one.
+- Invisible characters are those that Unicode calls default ignorable. An emoji's joiner is one, so a listed emoji also matches as a part of a joined one. Those in or touching a listed word belong to it, so a plain respelling replaces them too.
+- An entry's written form is compared as a text is, so it's blank if it has only spaces and invisible characters, and two that differ only in those may contradict each other.
 - A listed word that's only a mark, such as "?", counts as a word: it has its own style, and a pause's mark goes before it.
 - Whether a respelling needs a space goes by the characters that are sent. So none is added beside punctuation that the respelling itself begins or ends with, or beside an unlisted symbol such as "+". A request may end at an added space, as at any other.
 - No refusal's message quotes the script, since a code may be a secret.

@@ -61,7 +61,7 @@ Two values in a row get a comma between them, but not if a hyphen, a bracket or 
 | `has_bare_root` | `false` | Writes a plain `<speak>` in place of the standard SSML 1.1 root. |
 
 ## Pronunciations
-The lexicon is optional, and can be built once for many scripts. An entry matches a whole word or phrase within one `:text`, and the longest match wins. Case counts unless the entry has `ignores_case: true`. A match becomes a `<phoneme>` if it has an `ipa` and the engine accepts `:phoneme`, or else a `<sub>` if it accepts `:alias`, or else its `spoken` respelling.
+The lexicon is optional, and can be built once for many scripts. An entry matches a whole word or phrase within one `:text`, and the longest match wins. Case counts unless the entry has `ignores_case: true`. A no-break space counts as a space, and invisible characters such as a soft hyphen or a byte order mark are ignored, both in the text and in `written`. They're still sent inside a `<sub>` or a `<phoneme>`, and wherever nothing matches. A match becomes a `<phoneme>` if it has an `ipa` and the engine accepts `:phoneme`, or else a `<sub>` if it accepts `:alias`, or else its `spoken` respelling.
 
 Where a plain respelling would touch another word or a number, one space goes between them, so that with "&" listed, "AT&T" becomes "AT and T". None is added beside punctuation, before a possessive "'s", or beside a character of a script that's written without spaces.
 

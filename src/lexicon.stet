@@ -33,15 +33,19 @@ pub fn Lexicon.new(pronunciations: [Pronunciation]) -> Lexicon fails Problem {
 }
 
 fn Lexicon.add(edit self, at: Size, entry: Pronunciation) {
-  (tokens, _) = prose.tokenize(entry.written)
+  tokens = prose.tokenize(entry.written).0.filter(token => not prose.says_nothing(token.text))
   if tokens.is_empty() or entry.spoken.is_blank() or entry.ipa?.is_blank() == true {
     fail Problem.blank_pronunciation(at)
   }
 
   var phrase = ""
-  for token in tokens {
-    if not phrase.is_empty() { @phrase_starts.add(unicode.fold_simple(spelling(phrase))) }
-    extend(edit phrase, token)
+  for index, token in tokens {
+    if index > 0 {
+      @phrase_starts.add(unicode.fold_simple(spelling(phrase)))
+      phrase.add(tokens[index - 1].gap_to(token).text)
+    }
+
+    phrase.add(prose.without_invisible(token.text))
 
     // Before a quote, a text has this as two tokens.
     if token.is_possessive() {
@@ -74,21 +78,40 @@ pub fn longest_match(lexicon: Lexicon, tokens: [Token]) -> Match? {
 
   if lexicon.by_spelling.is_empty() and lexicon.by_folded_spelling.is_empty() { return none }
 
-  var longest: Match? = none, phrase = ""
+  // `written` is what gets sent, and `phrase` is what gets looked up. It has plain spaces and no
+  // invisible characters.
+  var longest: Match? = none, written = "", phrase = "", last_heard = 0
   for at, token in tokens {
-    extend(edit phrase, token)
-    for suffix in ["", "'s", "’s"] {
-      if phrase.strip_suffix(suffix) is some(written)
-          and lexicon.get(written) is some(pronunciation) {
-        longest = Match { token_count: at + 1, written, suffix, pronunciation }
-        break
-      }
+    if at > 0 { written.add(token.gap.text) }
+    written.add(token.text)
+    if prose.says_nothing(token.text) {
+      if at == 0 { return none }
+      continue
     }
 
-    if not lexicon.phrase_starts.has(unicode.fold_simple(spelling(phrase))) { break }
+    if at > 0 { phrase.add(tokens[last_heard].gap_to(token).text) }
+    phrase.add(prose.without_invisible(token.text))
+    last_heard = at
+
+    key = spelling(phrase)
+    if lexicon.get(key) is some(pronunciation) {
+      longest = Match { token_count: at + 1, written, suffix: "", pronunciation }
+    } else if key.strip_suffix("'s") is some(owner) and lexicon.get(owner) is some(pronunciation) {
+      (name, suffix) = split_possessive(written)
+      longest = Match { token_count: at + 1, written: name, suffix, pronunciation }
+    }
+
+    if not lexicon.phrase_starts.has(unicode.fold_simple(key)) { break }
   }
 
   longest
+}
+
+// Splits a text before its last apostrophe.
+fn split_possessive(text: Str) -> (Str, Str) {
+  var name = unicode.split_suffix_where(text, c => not prose.is_apostrophe(c)).0
+  _ = name.next_back()
+  (name, text[name.size..])
 }
 
 // Returns a match as a phoneme or an alias, unless the engine needs a plain respelling.
@@ -140,14 +163,8 @@ pub spec fn Match.is_writable(self) -> Bool {
     and grammar.is_writable(@pronunciation.spoken + @suffix)
 }
 
-fn Lexicon.get(self, phrase: Str) -> read Pronunciation? {
-  key = spelling(phrase)
+fn Lexicon.get(self, key: Str) -> read Pronunciation? {
   @by_spelling.get(key) else @by_folded_spelling.get(unicode.fold_simple(key))
-}
-
-fn extend(edit phrase: Text, token: Token) {
-  if not phrase.is_empty() { phrase.add(token.gap.text) }
-  phrase.add(token.text)
 }
 
 // An accent or an apostrophe can be typed in two ways that nobody means to tell apart.

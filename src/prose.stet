@@ -16,14 +16,24 @@ pub fn Gap.wider(self, other: Gap) -> Gap {
 // `onward` is the text from the token to the end.
 pub data Token { gap: Gap, text: Str, onward: Str = "" }
 
-pub fn Token.is_possessive(self) -> Bool { @text is "'s" | "’s" }
+pub fn Token.is_possessive(self) -> Bool {
+  starts_with(@text, is_apostrophe) and without_invisible(@text) is "'s" | "’s"
+}
 
-// Returns the tokens of a text, and the gap after the last one.
+// Returns the gap up to a later token of the same text, if only spaces and invisible characters lie
+// between the two.
+pub fn Token.gap_to(self, later: Token) -> Gap {
+  gap_of(without_invisible(@onward[@text.size..@onward.size - later.onward.size]))
+}
+
+// Returns the tokens of a text, and the gap after the last one. Invisible characters have no say in
+// where a word ends.
 pub fn tokenize(text: Str) -> (List<Token>, Gap) {
   claim every token in result.0 { token.text.size > 0 }
   claim audible_in(result.0) == audible(text)
 
-  var tokens = List<Token>(), rest = text
+  visible = without_invisible(text)
+  var tokens = List<Token>(), rest = text, visible_at = 0
   loop {
     invariant audible_in(tokens) + audible(rest) == audible(text)
 
@@ -31,7 +41,9 @@ pub fn tokenize(text: Str) -> (List<Token>, Gap) {
     prove audible(after_blank) == audible(rest)
     if after_blank.is_empty() { return (tokens, gap_of(blank)) }
 
-    token = first_token(after_blank)
+    visible_at += blank.size
+    (token, visible_size) = first_token(after_blank, visible[visible_at..])
+    visible_at += visible_size
     prove after_blank == token + after_blank[token.size..]
     proof audible_join(token, after_blank[token.size..])
     tokens.push(Token { gap: gap_of(blank), text: token, onward: after_blank })
@@ -39,12 +51,41 @@ pub fn tokenize(text: Str) -> (List<Token>, Gap) {
   }
 }
 
+// Returns a text's first token, and how much that takes up of `visible`, which is the text without
+// its invisible characters. Those that touch a word are part of it, and so are those that modify a
+// character, as an emoji's selector does. Any others make a token of their own.
+fn first_token(text: Str, visible: Str) -> (Str, Int) {
+  from text
+  claim text.starts_with(result.0) and (result.0.size > 0 or text.size == 0)
+
+  if visible.size == text.size {
+    token = first_visible_token(text)
+    return (token, token.size)
+  }
+
+  var (leading, rest) = unicode.split_prefix_where(text, is_invisible)
+  is_word = starts_with(rest, is_word_part)
+  if not leading.is_empty() and not is_word { return (leading, 0) }
+
+  seen = first_visible_token(visible)
+  for _ in seen.chars {
+    rest = after_invisible(rest)
+    _ = rest.next_char()
+  }
+
+  whole = text[..text.size - after_invisible(rest).size]
+  if is_word { return (whole, seen.size) }
+  (text[..max(text.size - rest.size, unicode.first_graphemes(whole, 1).size)], seen.size)
+}
+
 // Returns the word or the possessive that a text begins with, or else its first character.
-fn first_token(text: Str) -> Str {
+fn first_visible_token(text: Str) -> Str {
   claim text.starts_with(result) and (result.size > 0 or text.size == 0)
 
   var (word, rest) = unicode.split_prefix_where(text, is_word_part)
   if word.is_empty() {
+    // A no-break space takes no accent, just as a space takes none.
+    if rest.next_char() is some(c) and c.is_space() { return text[..text.size - rest.size] }
     rest = after_possessive(text) else return unicode.first_graphemes(text, 1)
   }
 
@@ -58,7 +99,7 @@ fn first_token(text: Str) -> Str {
 // Skips the "'s" of "Inc.'s", but not the start of a quotation such as 'so' or 's'.
 fn after_possessive(text: Str) -> Str? {
   rest = try (text.strip_prefix("'s") else text.strip_prefix("’s"))
-  if starts_with(rest, c => is_word_part(c) or c is '\'' | '’') { none } else { rest }
+  if starts_with(rest, c => is_word_part(c) or is_apostrophe(c)) { none } else { rest }
 }
 
 // Skips a mark that's inside a word, as in "can't", "nginx.conf", "1,000" and "3:05".
@@ -77,6 +118,8 @@ pub fn starts_with(text: Str, matches: fn(Char) -> Bool) -> Bool {
   var rest = text
   rest.next_char() is some(c) and matches(c)
 }
+
+pub fn is_apostrophe(c: Char) -> Bool { c is '\'' | '’' }
 
 pub fn is_word_part(c: Char) -> Bool {
   if unicode.is_letter(c) or unicode.is_digit(c) { return not is_written_without_spaces(c) }
@@ -114,9 +157,23 @@ pub fn says_nothing(text: Str) -> Bool {
   true
 }
 
-pub fn is_unheard(c: Char) -> Bool {
-  is_blank(c) or c.is_space() or unicode.is_default_ignorable(c)
+pub fn is_unheard(c: Char) -> Bool { is_blank(c) or c.is_space() or is_invisible(c) }
+
+// Such as a byte order mark, a soft hyphen or a direction mark.
+pub fn is_invisible(c: Char) -> Bool { unicode.is_default_ignorable(c) }
+
+pub fn without_invisible(text: Str) -> Text {
+  if text.is_ascii() { return text }
+
+  var visible = ""
+  for c in text.chars {
+    if not is_invisible(c) { visible.push_char(c) }
+  }
+
+  visible
 }
+
+fn after_invisible(text: Str) -> Str { unicode.split_prefix_where(text, is_invisible).1 }
 
 // One line break is only a space, because text is often wrapped in the middle of a sentence.
 pub fn gap_of(blank: Str) -> Gap {

@@ -8,6 +8,7 @@ import ./splitter { Seam }
 // and Japanese.
 pub table Ending | spaced: Seam       | unspaced: Seam {
   word           | :word              | :touching
+  joiner         | :word              | :inside_word
   title          | :word              | :touching
   abbreviation   | :word              | :touching
   title_period   | :word              | :touching
@@ -49,6 +50,8 @@ pub fn Ending.after(self, token: Token) -> Ending {
     } else {
       :stop
     }
+    // The parts of an emoji such as 👩‍🚀 are tokens of their own, but it's one character.
+    text if text.ends_with("\u{200d}") => :joiner
     text if titles.has(text) => :title
     text if abbreviations.has(text) or is_initials(text) => :abbreviation
     else => :word
@@ -60,7 +63,7 @@ fn Ending.after_period(self) -> Ending {
     :title => :title_period
     // A second period begins an ellipsis.
     :abbreviation | :possible_stop | :stop => :possible_stop
-    :word | :title_period | :comma | :wide_comma | :wide_stop => :stop
+    :word | :joiner | :title_period | :comma | :wide_comma | :wide_stop => :stop
   }
 }
 

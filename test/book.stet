@@ -25,6 +25,8 @@ fn main() {
   book = "It was a bright, cold day in April, and term77 struck thirteen. ".repeat(50_000)
   check("prose", [:text(book)], empty, "thirteen.", 50_000)
   check("prose with a lexicon", [:text(book)], large, "</sub>", 50_000)
+  pasted = book.replace("term77 ", "\u{feff}te\u{ad}rm77\u{a0}")
+  check("pasted prose with a lexicon", [:text(pasted)], large, "</sub>", 50_000)
   check("no sentence ends", [:text("word ".repeat(600_000))], empty, "word", 600_000)
   check("one word", [:text("z".repeat(3_000_000))], empty, "z", 3_000_000)
 

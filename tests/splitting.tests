@@ -21,6 +21,11 @@ test "a word that fits in no request is split between its characters" {
   expect bodies([:text("e\u{301}e\u{301}")], with_room(5)) == ["e\u{301}", "e\u{301}"]
 }
 
+test "a split falls between two emoji before it falls inside one" {
+  astronaut = "👩\u{200d}🚀"
+  expect bodies([:text(astronaut.repeat(2))], with_room(each(11..22))) == [astronaut, astronaut]
+}
+
 test "a character with more marks than fit in a request doesn't get its text refused" {
   joiner = "\u{200d}"
   expect bodies([:text("a" + joiner.repeat(20))], with_room(60))
