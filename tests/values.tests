@@ -19,6 +19,24 @@ test "a code's symbols are escaped or named" {
   expect spelled(:code("<a&")) == "less-than sign, A, ampersand"
 }
 
+test "a pasted code's dashes, spaces and quotes are named, and what's invisible is left out" {
+  expect spelled(:code("AB\u{2013}12")) == "A, B, dash, one, two"
+  expect spelled(:code("12\u{a0}3\u{200b}4")) == "one, two, space, three, four"
+  expect spelled(:code("O’N")) == "O, apostrophe, N"
+  expect spelled(:code("É1€")) == "É, one, €"
+}
+
+test "a code with punctuation that has no name needs the tag" {
+  expect spelled(:code("••12")) fails :bad_code
+  expect tagged(:code("••12")) == `<say-as interpret-as="characters">••12</say-as>`
+  expect bodies([:code("••12")], Engine { ..accepting([]), language: "de" }) fails :needs_tag(:code)
+}
+
+test "a spelled code is blank if it has only spaces and invisible characters" {
+  expect spelled(:code(each("\u{ad}", "\u{200e}\u{a0}"))) fails :bad_code
+  expect tagged(:code("\u{ad}")) == "<say-as interpret-as=\"characters\">\u{ad}</say-as>"
+}
+
 test "a code that couldn't be heard in full is refused" {
   expect bodies(
     [:code(each("", "  ", "12\n", "1\u{0}2"))],
