@@ -1,5 +1,6 @@
 // Draws codes of letters, digits, symbols and spaces, and checks what's said for each character.
 import speech { Engine, Lexicon, Piece, Pronunciation, Tag }
+import unicode
 import ./helpers { accepting, bodies, with_room }
 import ./reader
 
@@ -88,5 +89,57 @@ test "any code that's accepted can be written down from what's said" (code: Text
     }
 
     expect noted.upper_ascii() == code.upper_ascii()
+  }
+}
+
+fn having(property: Str) -> List<Char> {
+  ranges = unicode.property_ranges(property) else panic("Unicode has this property")
+  var found = List<Char>()
+  for range in ranges.chunks(2) {
+    for code in range[0]..=range[1] {
+      found.push(Char.of(u32(code)) else panic("it's a character"))
+    }
+  }
+
+  found
+}
+
+// Returns what's said for a code, or none if it's refused as a bad one.
+fn spelling(code: Str) -> Text? {
+  engine = Engine { ..accepting([]), max_bytes: 1 << 40 }
+  requests = speech.render([:code(code)], engine) catch :bad_code { return none }
+  requests.flat_map(reader.leaves).map(leaf => leaf.text).join("")
+}
+
+test "each character outside ASCII is named, left out, refused or passed on, as its kind is" {
+  var expected = Map<Char, Text?>()
+  for c in having("Symbol") + having("Number") + having("Greek") { expected[c] = "{c}, one" }
+  for c in having("Punctuation") { expected[c] = none }
+  for c in having("Dash") { expected[c] = "dash, one" }
+  for c in having("White_Space") { expected[c] = "space, one" }
+  for c in "‘’‚‛".chars { expected[c] = "apostrophe, one" }
+  for c in "“”„\u{201f}".chars { expected[c] = "quotation mark, one" }
+  for c in having("Default_Ignorable_Code_Point") { expected[c] = "one" }
+
+  for c, said in expected {
+    if Int(c) > 0x7f { expect spelling("{c}1") == said }
+  }
+}
+
+// Each of these makes one character with what's next to it.
+const attachments = ["\u{301}", "\u{200d}", "\u{fe0f}\u{20e3}", "\u{600}"]
+
+test "no punctuation or space is passed on, even if something is attached to it" {
+  marks = Set.of(having("Punctuation") + having("White_Space"))
+  for mark in marks {
+    for attached in attachments {
+      for code in ["1{mark}{attached}", "1{attached}{mark}"] {
+        said = spelling(code)
+        expect (said is none) == (spelling("1{mark}") is none)
+        for name in (said else "").split_text(", ") {
+          expect names.has(name) or not name.char_list().any(c => marks.has(c))
+        }
+      }
+    }
   }
 }
