@@ -2,7 +2,6 @@
 
 ## Open questions about the spec
 - **Should an empty `:sentence` end the sentence before it?** An engine without `<s>` gets a period there. An engine with it gets nothing, since there are no words to enclose, though two values around it still get their comma.
-- **Should a spelled code name or refuse a mark that isn't ASCII?** An en dash or a no-break space in a pasted code is passed on, and an engine may skip it, against rule 6.
 - **Should a marked sentence's period give way to punctuation just outside it?** Without `<s>`, the sentence "Ready" and then the text "?" give "Ready.?", and a quote that opens before a sentence gets a period of its own.
 - **How far should guessing sentence ends go?** None is found in "done.[1] Then" or "\*\*done.\*\* Then", or at an ASCII "!" with no space in Chinese. One is wrongly found in "Jan. 5".
 
@@ -17,6 +16,7 @@
 8. A sentence end that I marked, or a pause between two things that are said, always leaves a tag or a mark that the engine acts on. A long pause never shrinks to a comma that I didn't write.
 9. A respelling never merges with the word next to it.
 10. Invisible characters and no-break spaces never change which pronunciations match.
+11. A spelled code never passes on punctuation or a space unnamed.
 
 ## Other rules
 - A script with no words, values or pauses gives no requests.
@@ -29,7 +29,8 @@
 - A word that fits in no request is split between its characters, and a character that fits in none is split from its marks.
 - A mark that fits in no request with its word or value goes in the next one, as in "seven" and then "... go".
 - Punctuation or an "'s" that begins a text takes the style of the word, value or break that it touches. After a space, or at the start of a `:sentence`, it keeps its own. So does a mark that opens a word, as in ".NET", which a wide mark such as "。" never does.
-- A code that's blank or has an ASCII control character is refused. When a code is spelled out, its spaces and ASCII symbols are named, its case isn't announced, and other characters are left for the engine to read.
+- A code that's blank or has an ASCII control character is refused. When a code is spelled out, its ASCII symbols are named, and its case isn't announced. It's blank if it has only spaces and invisible characters.
+- A mark in a spelled code is named even if an accent is attached to it, and the accent is then passed on by itself. An invisible character that modifies a letter, a digit or a symbol stays with it.
 - Values are only spelled out in English, in the American style. In another language, a value that the engine has no tag for is refused.
 - Two values in a row get a comma between them, so that 20 and 1 aren't heard as 21. If a pause between them is written as punctuation, it takes the comma's place. They get no comma if a hyphen, a bracket or a quote of mine parts them.
 - A time's milliseconds aren't spoken. When times are spelled out, 12:00 is "noon" and 0:00 is "midnight".

@@ -1,6 +1,7 @@
 // Spells values out in American English, for engines that have no tag for them.
 import time { Date, TimeOfDay }
 import unicode
+import ./prose
 import ./script { Places }
 
 part spelling
@@ -33,17 +34,30 @@ pub fn code(characters: Str) -> Text {
     invariant names + names_of(characters_of(rest)) == names_of(characters_of(characters))
 
     character = unicode.first_graphemes(rest, 1)
-    names.push(character_name(character))
+    if character.size == 1 {
+      names.push(ascii_name(character))
+    } else {
+      names.append(unicode_names(character))
+    }
+
     rest = rest[character.size..]
   }
 
   names.join(", ")
 }
 
-fn character_name(character: Str) -> Text {
-  claim result == name_of(character)
+// Whether a code has something to say, and a name for each of its marks.
+pub fn can_spell(characters: Str) -> Bool {
+  if characters.is_ascii() { return not characters.is_blank() }
 
-  if character.size > 1 { return character }
+  chars = characters.char_list()
+  chars.any(c => not c.is_space() and not prose.is_invisible(c))
+    and chars.all(c => not is_mark(c) or mark_name(c) is not none)
+}
+
+fn ascii_name(character: Str) -> Text {
+  proved require character.size == 1
+  claim result == name_of(character[0])
 
   byte = character[0]
   if byte.to_digit(10) is some(digit) { return small_numbers[digit] }
@@ -51,6 +65,35 @@ fn character_name(character: Str) -> Text {
   // An engine takes a lone "a" for the article.
   if byte.is_letter() { return character.upper_ascii() }
   symbol_name(byte) else character
+}
+
+// A letter, a digit or a symbol is left whole for the engine to read. A mark is named even if an
+// accent or a joiner is attached to it.
+fn unicode_names(character: Str) -> List<Text> {
+  claim result == names_for(character)
+
+  visible = character.char_list().filter(c => not prose.is_invisible(c))
+  if not visible.is_empty() and not visible.any(is_mark) { return [character] }
+  visible.map(c => if mark_name(c) is some(name) { Text(name) } else { "{c}" })
+}
+
+fn is_mark(c: Char) -> Bool { c.is_space() or prose.is_punctuation(c) or is_dash(c) }
+
+// Unicode counts a swung dash and three minus signs as dashes too.
+fn is_dash(c: Char) -> Bool {
+  unicode.category(c) == :dash_punctuation or c is '\u{2053}' | '\u{207b}' | '\u{208b}' | '\u{2212}'
+}
+
+// Outside ASCII, a mark has the name of the one that it's a kind of.
+fn mark_name(c: Char) -> Str? {
+  symbol_name(match c {
+    '\u{0}'..='\u{7f}' => u8(Int(c))
+    '\u{2018}'..='\u{201b}' => '\''
+    '\u{201c}'..='\u{201f}' => '"'
+    _ if c.is_space() => ' '
+    _ if is_dash(c) => '-'
+    else => return none
+  })
 }
 
 // Engines skip most punctuation, so each mark is named.

@@ -1,7 +1,9 @@
 test code {
-  "007"       => "zero, zero, seven"
-  "a-B 10"    => "A, dash, B, space, one, zero"
-  "e\u{301}ß" => "e\u{301}, ß"
+  "007"                => "zero, zero, seven"
+  "a-B 10"             => "A, dash, B, space, one, zero"
+  "e\u{301}ß"          => "e\u{301}, ß"
+  "❤\u{fe0f}-\u{200d}" => "❤\u{fe0f}, dash"
+  "#\u{fe0f}\u{20e3}"  => "number sign, \u{20e3}"
 }
 
 test "each printable ASCII character has a name of its own, apart from a letter's case" {

@@ -23,7 +23,8 @@ pub Problem is Shown {
         + "but max_bytes is {size.max_bytes}"
       :needs_tag(tag) =>
         "the engine has no `{tag.name}` tag, and values are only spelled in English"
-      :bad_code => "a code is blank, or has a control character"
+      :bad_code =>
+        "a code is blank, or has a control character or punctuation that can't be spelled out"
       :bad_character(c) => "XML can't hold the character U+{Int(c).hex(4).upper_ascii()}"
       :blank_voice => "a voice has no name"
       :blank_pronunciation(at) => "the pronunciation at index {at} has a blank field"

@@ -119,6 +119,8 @@ pub fn starts_with(text: Str, matches: fn(Char) -> Bool) -> Bool {
   rest.next_char() is some(c) and matches(c)
 }
 
+pub fn is_punctuation(c: Char) -> Bool { unicode.category(c).label.starts_with("P") }
+
 pub fn is_apostrophe(c: Char) -> Bool { c is '\'' | '’' }
 
 pub fn is_word_part(c: Char) -> Bool {

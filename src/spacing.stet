@@ -29,12 +29,10 @@ fn Edge.is_word(self) -> Bool {
 
   match @form {
     :as_written => prose.is_word_part(@character) or is_numeral(@character)
-    :respelled => not @character.is_space() and not is_punctuation(@character)
+    :respelled => not @character.is_space() and not prose.is_punctuation(@character)
     :whole => true
   }
 }
 
 // Such as "½" or "Ⅳ".
 fn is_numeral(c: Char) -> Bool { unicode.category(c) is :letter_number | :other_number }
-
-fn is_punctuation(c: Char) -> Bool { unicode.category(c).label.starts_with("P") }

@@ -4,19 +4,27 @@ part of english
 pub spec fn spelled(characters: Str) -> List<u8> { names_of(characters_of(characters)).join(", ") }
 
 // Returns the characters that a person sees in a text.
-spec fn characters_of(text: Str) -> List<List<u8>> {
+spec fn characters_of(text: Str) -> List<Str> {
   decreases text.size
 
   size = unicode.first_grapheme_size(text)
-  if size == 0 { [] } else { [text.bytes[..size]] + characters_of(text[size..]) }
+  if size == 0 { [] } else { [text[..size]] + characters_of(text[size..]) }
 }
 
-spec fn names_of(characters: [[u8]]) -> List<List<u8>> {
-  characters.map(character => name_of(character))
+spec fn names_of(characters: [Str]) -> List<List<u8>> {
+  characters.flat_map(character => {
+    if character.size == 1 { [name_of(character[0])] } else { names_for(character) }
+  })
 }
 
-spec fn name_of(character: [u8]) -> List<u8> {
-  [byte] = character else return character
+// A character outside ASCII is left out if it's invisible, and passed on unless it has a mark.
+spec fn names_for(character: Str) -> List<List<u8>> {
+  visible = character.char_list().filter(c => not unicode.is_default_ignorable_spec(Int(c)))
+  if visible.size > 0 and every c in visible { not is_mark(c) } { return [character.bytes] }
+  visible.map(c => if mark_name(c) is some(name) { name.bytes } else { "{c}".bytes })
+}
+
+spec fn name_of(byte: u8) -> List<u8> {
   match byte {
     '0' => "zero"
     '1' => "one"
@@ -29,7 +37,7 @@ spec fn name_of(character: [u8]) -> List<u8> {
     '8' => "eight"
     '9' => "nine"
     'a'..='z' => [u8(byte - 32)]
-    else => if symbol_name(byte) is some(name) { name.bytes } else { character }
+    else => if symbol_name(byte) is some(name) { name.bytes } else { [byte] }
   }
 }
 
@@ -40,24 +48,25 @@ pub proof fn every_character_is_named(text: Str) {
   require text.size <= Size.max_items()
   decreases text.size
 
-  claim characters.flat_map(character => character) == text
+  claim characters.flat_map(character => character.bytes) == text
   claim if is_printable(text) {
-    characters.size == text.size and every at, character in characters { character == [text[at]] }
+    characters.size == text.size
+      and every at, character in characters { character.bytes == [text[at]] }
   }
 
   size = unicode.first_grapheme_size(text)
   if size > 0 {
     every_character_is_named(text[size..])
-    flat_map_join([text.bytes[..size]], characters_of(text[size..]), character => character)
+    flat_map_join([text[..size]], characters_of(text[size..]), character => character.bytes)
   }
 }
 
 // Each name is made of words, which no engine skips, and only a letter's two cases share one.
 pub proof fn names_are_told_apart(a: u8, b: u8) {
   require a is ' '..='~', b is ' '..='~'
-  claim name_of([a]).size > 0 and name_of([a])[0].is_letter()
-  claim every byte in name_of([a]) { byte.is_letter() or byte is ' ' | '-' }
-  claim if name_of([a]) == name_of([b]) { a.lower_ascii() == b.lower_ascii() }
+  claim name_of(a).size > 0 and name_of(a)[0].is_letter()
+  claim every byte in name_of(a) { byte.is_letter() or byte is ' ' | '-' }
+  claim if name_of(a) == name_of(b) { a.lower_ascii() == b.lower_ascii() }
 }
 
 pub spec fn is_printable(text: [u8]) -> Bool {

@@ -20,7 +20,9 @@ pub fn code(characters: Str, engine: Engine) -> Text {
 
   if engine.accepts(:code) { return say_as("characters", none, characters) }
   proof if is_plain_code(characters, engine) { english.spelled_is_printable(characters) }
-  in_words(english.code(characters), :code, engine)
+  markup = in_words(english.code(characters), :code, engine)
+  if not english.can_spell(characters) { fail Problem.bad_code }
+  markup
 }
 
 pub spec fn code_markup(characters: Str, engine: Engine) -> List<u8> {

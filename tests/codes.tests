@@ -75,12 +75,41 @@ test "a tagged code reads back as it was written" (
   expect leaves[0].attribute("say-as", "interpret-as") == "characters"
 }
 
+const dashes = having("Dash")
+
+// Returns a code as a listener should write it down.
+fn dictated(code: Str) -> Text {
+  var noted = ""
+  for character in unicode.graphemes(code) {
+    visible = character.char_list().filter(c => not unicode.is_default_ignorable(c))
+    is_whole = not visible.is_empty()
+      and not visible.any(c => c.is_space() or dashes.has(c) or is_punctuation(c))
+
+    for c in if is_whole { character.char_list() } else { visible } {
+      noted.push_char(match c {
+        '‘' | '’' | '‚' | '‛' => '\''
+        '“' | '”' | '„' | '\u{201f}' => '"'
+        _ if c.is_space() => ' '
+        _ if dashes.has(c) => '-'
+        else => c
+      })
+    }
+  }
+
+  noted
+}
+
+fn is_punctuation(c: Char) -> Bool { unicode.category(c).label[0] == 'P' }
+
 test "any code that's accepted can be written down from what's said" (code: Text) {
   engine = Engine { ..accepting([]), max_bytes: 1 << 40 }
+  expected = dictated(code)
   if code.is_blank() or code.bytes.any(byte => byte < ' ' or byte == 0x7f) {
     expect bodies([:code(code)], engine) fails :bad_code
   } else if code.contains("\u{fffe}") or code.contains("\u{ffff}") {
     expect bodies([:code(code)], engine) fails :bad_character(_)
+  } else if expected.is_blank() or expected.char_list().any(c => c > '~' and is_punctuation(c)) {
+    expect bodies([:code(code)], engine) fails :bad_code
   } else {
     said = speech.render([:code(code)], engine).flat_map(reader.leaves).map(leaf => leaf.text)
     var noted = ""
@@ -88,7 +117,7 @@ test "any code that's accepted can be written down from what's said" (code: Text
       noted.add(if names.find(name) is some(at) { "{Char(u8(at + 32))}" } else { Text(name) })
     }
 
-    expect noted.upper_ascii() == code.upper_ascii()
+    expect noted.upper_ascii() == expected.upper_ascii()
   }
 }
 
