@@ -115,7 +115,7 @@ fn expect_apart(step: Step, next: Step, heard: Heard, engine: Engine) {
   if step.after.any(filler => filler is :spaced_bracket | :possessive | :empty_sentence) { return }
 
   if own_marks != "" {
-    if step.wrapper != :sentence or word_mark != "" { expect heard.marks == own_marks }
+    expect heard.marks == own_marks
   } else if ends_sentence and not engine.tags.has(:sentence) {
     expect heard.marks == "."
   } else if needs_pause_mark {
