@@ -2,7 +2,6 @@
 
 ## Open questions about the spec
 - **Should an empty `:sentence` end the sentence before it?** An engine without `<s>` gets a period there. An engine with it gets nothing, since there are no words to enclose, though two values around it still get their comma.
-- **Should a marked sentence's period give way to punctuation just outside it?** Without `<s>`, the sentence "Ready" and then the text "?" give "Ready.?", and a quote that opens before a sentence gets a period of its own.
 - **How far should guessing sentence ends go?** None is found in "done.[1] Then" or "\*\*done.\*\* Then", or at an ASCII "!" with no space in Chinese. One is wrongly found in "Jan. 5".
 
 ## Rules that must always hold
@@ -13,10 +12,11 @@
 5. A split never falls inside a typed value, and falls at a sentence end whenever one is in reach.
 6. A code is spoken character by character, leading zeros included.
 7. Neighboring pauses become one, and none of their time is lost.
-8. A sentence end that I marked, or a pause between two things that are said, always leaves a tag or a mark that the engine acts on. A long pause never shrinks to a comma that I didn't write.
+8. A sentence end that I marked, or a pause between two things that are said, always leaves a tag or a mark that the engine acts on. A sentence's start needs none after an opening quote or bracket. A long pause never shrinks to a comma that I didn't write.
 9. A respelling never merges with the word next to it.
 10. Invisible characters and no-break spaces never change which pronunciations match.
 11. A spelled code never passes on punctuation or a space unnamed.
+12. A marked sentence that my own stop or comma ends gets no added period.
 
 ## Other rules
 - A script with no words, values or pauses gives no requests.
@@ -38,6 +38,8 @@
 - Pauses are neighbors if nothing is said between them. Their lengths add up. The merged pause has the style of the first, and is rounded up to a millisecond.
 - A pause that's too long for one request is refused, as half an hour's is in 3000 bytes.
 - Without `<break>`, a merged pause under half a second is a comma, and any other is an ellipsis. Nothing is added next to a stop or a comma that I wrote, next to a marked sentence's period, or at either end of the script. A closing bracket, a closing quote or an "'s" doesn't count as punctuation, and the pause's mark comes after one that touches its word.
+- A stop or a comma ends a marked sentence even if pauses, or several texts of closing quotes and brackets, come first. It doesn't if it's listed, follows a space or an "'s", or opens a word, as in ".NET". A semicolon, a colon and an em dash count as commas. Marks that I wrote are all kept.
+- A straight quote opens if it's sent after a space, even a no-break one, or begins the script. A quote such as “ or « also opens after another opening mark, or after a character of a script without spaces. Anywhere else it closes, as in German. A listed quote or bracket is a word, and opens nothing.
 - A change of voice inside a `:sentence` starts a new `<s>`, since `<voice>` is always outermost.
 - A pronunciation also matches before a possessive "'s", and whichever way its accents and apostrophes are typed. An entry with the exact case beats one that ignores case. A list is refused if an entry has a blank field, or contradicts an earlier one.
 - Invisible characters are those that Unicode calls default ignorable. An emoji's joiner is one, so a listed emoji also matches as a part of a joined one. Those in or touching a listed word belong to it, so a plain respelling replaces them too.

@@ -48,6 +48,8 @@ Pieces are separate words, so they need no spaces around them. Punctuation at th
 
 Neighboring pauses add up. Nested rates multiply, so 50% inside 150% is written as one rate of 75%. The innermost voice and emphasis win.
 
+Without `<s>`, a marked sentence gets a period before it and one at its end, where there's no stop or comma already. None is added after an opening quote or bracket before it. Nor is one added at its end if the next text begins with a stop or a comma that stays with the sentence, even after closing quotes or brackets. So the sentence "Ready" and then the text "?" give "Ready?".
+
 When a code is spelled out, every Unicode dash, hyphen or minus sign is "dash", every kind of space is "space", and curly quotes have the names of the straight ones. An invisible character that stands alone is left out. Any other punctuation outside ASCII, such as "•", is refused with `:bad_code`. Other letters, digits and symbols are left for the engine to read.
 
 Two values in a row get a comma between them, but not if a hyphen, a bracket or a quote of yours parts them. So `:number(20), :text("-"), :number(1)` may be heard as 21. Put "to" or a `:pause` between them instead.

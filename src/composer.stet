@@ -29,6 +29,10 @@ type Composer {
   ending: Ending = :word,
   // Whether the engine hears a mark last. After a listed word, `ending` can't tell.
   is_punctuated: Bool = false,
+  // Whether an opening quote or bracket was heard last.
+  is_opened: Bool = false,
+  // Whether a sentence's added period was heard last, apart from closing marks that cling to it.
+  has_added_period: Bool = false,
   ends_with_value: Bool = false,
   // The end of what was last said, which the next thing touches if the gap stays closed.
   edge: Edge? = none,
@@ -106,20 +110,24 @@ fn Composer.add_sentence(edit self, pieces: [Piece], style: Style) {
   unit_count = @draft.unit_count()
   follows_value = @ends_with_value
 
-  @end_sentence()
+  @end_sentence(needs_mark: not @is_opened)
   @widen_gap(:space)
   @sentence_count += 1
   @add_all(pieces, Style { ..style, sentence_number: @sentence_count })
-  @end_sentence()
+  @end_sentence(needs_mark: true)
 
   // An empty sentence gets no <s>, so the values around it still need their comma.
   if @draft.unit_count() == unit_count { @ends_with_value = follows_value }
 }
 
-fn Composer.end_sentence(edit self) {
+fn Composer.end_sentence(edit self, needs_mark: Bool) {
   claim @words() == old @words()
 
-  if not @engine.accepts(:sentence) and @lacks_punctuation() { @add_mark(".") }
+  if needs_mark and not @engine.accepts(:sentence) and @lacks_punctuation() {
+    @add_mark(".")
+    @has_added_period = true
+  }
+
   @is_between_sentences = true
   @ends_with_value = false
 }
@@ -212,8 +220,12 @@ fn Composer.add_word(edit self, written: Token, nesting: Nesting, clings: Bool) 
   }
 
   word = written.text
+  touched = if @gap == :closed { @edge?.character } else { none }
+  is_opened = punctuation.is_opened_after(@is_opened, touched, written)
   @keep_apart(word, :as_written)
   token = Token { gap: @gap, text: word }
+  if clings { @settle_period(token) }
+
   room = @engine.max_bytes - nesting.overhead()
   markup = xml.escape(word)
   if markup.size <= room {
@@ -240,6 +252,19 @@ fn Composer.add_word(edit self, written: Token, nesting: Nesting, clings: Bool) 
   }
 
   @note_ending(token)
+  @is_opened = is_opened
+}
+
+// A sentence's added period gives way to a stop or a comma that clings to the sentence. That may
+// come several pieces later, after closing quotes, so the period is taken back.
+fn Composer.settle_period(edit self, token: Token) {
+  if not @has_added_period or punctuation.is_closing(token) { return }
+
+  @has_added_period = false
+  if punctuation.is_mark(token) {
+    @draft.detach()
+    @ending = :word
+  }
 }
 
 // Returns the markup of each character. Its accents stay with it, unless they can't fit in `room`.
@@ -374,10 +399,12 @@ fn Composer.say(edit self, onward: Str, nesting: Nesting, markup: Str, clings: B
   // A bracket or an "'s" belongs to the word before it, so a pause's mark waits until after it.
   if not clings {
     @is_between_sentences = false
+    @has_added_period = false
     @pause = none
   }
 
   @gap = :closed
+  @is_opened = false
   @ends_with_value = false
 }
 

@@ -33,7 +33,8 @@ pub spec fn Nesting.size(self) -> Int { @wrapping.size() }
 // Returns the size of a request that holds these tags and nothing else.
 pub fn Nesting.overhead(self) -> Int { @wrapping.start_tag.size + @wrapping.end_tag.size }
 
-pub type Draft { markup: Text, units: List<Unit>, open: Nesting }
+// `last_attached` is the index of the unit that `attach` added last, unless that's been taken back.
+pub type Draft { markup: Text, units: List<Unit>, open: Nesting, last_attached: Size? = none }
   claim splitter.is_laid_out(@markup, @units)
   claim if @units.last() is some(last) {
     last.end == @markup.size and last.tags == @open.tags() and last.wrapping == @open.wrapping
@@ -103,6 +104,20 @@ pub fn Draft.attach(edit self, mark: Str) {
 
   proof reading.marks_are_wordless(@tags(), mark)
   push(edit @markup, edit @units, "", :touching, @open, mark)
+  @last_attached = @units.size - 1
+}
+
+// Takes back the mark that was last attached, and keeps all that's been added since.
+pub fn Draft.detach(edit self) {
+  at = @last_attached.take() else panic("a mark was attached")
+  mark = @units.remove(at)
+  rest = Text(@markup[mark.end..])
+  @markup.truncate(mark.start)
+  @markup.add(rest)
+  for edit unit in @units[at..] {
+    unit.start -= mark.end - mark.start
+    unit.end -= mark.end - mark.start
+  }
 }
 
 pub fn Draft.requests(self, max_bytes: Int) -> List<Text> {

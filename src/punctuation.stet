@@ -90,8 +90,25 @@ pub fn Ending.seam_before(self, gap: Gap, next: Str) -> Seam {
 
 // Whether the speech ends in a mark that an engine acts on, once this token has been heard too.
 pub fn is_punctuated_after(was_punctuated: Bool, token: Token) -> Bool {
-  if is_closing(token) { return was_punctuated }
-  starts_with(token.text, c => is_stop(c) or is_comma(c))
+  if is_closing(token) { was_punctuated } else { is_mark(token) }
+}
+
+// Whether a token is a stop or a comma.
+pub fn is_mark(token: Token) -> Bool { starts_with(token.text, c => is_stop(c) or is_comma(c)) }
+
+// Whether the speech ends in an opening quote or bracket, once this token has been heard too.
+// `touched` is the character that it's sent right after, and is none after a gap or at the start.
+pub fn is_opened_after(was_opened: Bool, touched: Char?, token: Token) -> Bool {
+  if prose.says_nothing(token.text) { return was_opened }
+
+  is_spaced = touched?.is_space() else true
+  starts_with(token.text, c => match unicode.category(c) {
+    :open_punctuation => true
+    // German closes with these, right after a word or its mark.
+    :initial_punctuation =>
+      is_spaced or was_opened or touched.map(prose.is_written_without_spaces) == true
+    else => c is '"' | '\'' and is_spaced and not token.is_possessive()
+  })
 }
 
 pub fn ends_in_mark(text: Str) -> Bool {
@@ -132,7 +149,7 @@ fn is_ending_mark(c: Char) -> Bool { is_closer(c) or is_stop(c) or is_comma(c) }
 
 // Whether a token leaves the mark before it in force. Any quote closes a quotation if it touches
 // what comes before it, since German closes with the quotes that English and French open with.
-fn is_closing(token: Token) -> Bool {
+pub fn is_closing(token: Token) -> Bool {
   if token.is_possessive() { return false }
 
   is_quote = starts_with(token.text, c => c is '"' | '\'' or is_initial_quote(c))

@@ -7,7 +7,7 @@ import ./prose
 pub type Form = as_written | respelled | whole
 
 // The first or the last character of something that's said.
-pub type Edge { character: Char, form: Form }
+pub type Edge { pub readonly character: Char, form: Form }
 
 // These two return none for a text that has nothing but accents and invisible marks.
 pub fn first_edge(text: Str, form: Form) -> Edge? {

@@ -44,6 +44,10 @@ fn main() {
   queries = Lexicon([Pronunciation { written: "?", spoken: "query" }])
   check("a run of listed marks", [:text("?".repeat(300_000))], queries, "query", 300_000, [])
 
+  question = Piece.voice("Ann", [:sentence([:text("Go")]), :text("”"), :text("?")])
+  questions = List.filled(50_000, question)
+  check("sentences that their own marks end", questions, empty, "Go”?", 50_000, [])
+
   groups = List.filled_by(50_000, n => Piece.sentence([
     :code(n.zero_pad(6)),
     :pause(1s),
