@@ -1,5 +1,5 @@
 // Sentence ends as different languages and web pages write them.
-import speech { Piece }
+import speech { Engine, Piece }
 import unicode
 import ./helpers { accepting, bodies, with_room }
 
@@ -96,4 +96,19 @@ test "a quotation's stop before its speaker loses to a sentence end" {
 
 test "a Chinese quote that follows a stop opens the next sentence" {
   expect halves("他走了。“你好，朋友。”") == ["他走了。", "“你好，朋友。”"]
+}
+
+// This has a `max_bytes` of 43.
+const plain = Engine { ..with_room(28), tags: [] }
+
+test "a request doesn't end between a month or a No. and its number" {
+  expect bodies([:text("Hi. It comes on Jan. 5 at noon.")], plain)
+    == ["Hi.", "It comes on Jan. 5 at noon."]
+  expect bodies([:text("Hi. Your order No."), :number(5), :text("is here.")], plain)
+    == ["Hi.", "Your order No. five is here."]
+}
+
+test "a month still ends a sentence if a word comes next" {
+  expect bodies([:text("Hi. It came in Jan. Then it broke.")], plain)
+    == ["Hi. It came in Jan.", "Then it broke."]
 }
