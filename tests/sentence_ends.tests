@@ -1,5 +1,6 @@
 // Sentence ends as different languages and web pages write them.
-import speech { Engine, Piece }
+import speech { Engine, Lexicon, Piece, Pronunciation }
+import time { Date }
 import unicode
 import ./helpers { accepting, bodies, with_room }
 
@@ -111,4 +112,57 @@ test "a request doesn't end between a month or a No. and its number" {
 test "a month still ends a sentence if a word comes next" {
   expect bodies([:text("Hi. It came in Jan. Then it broke.")], plain)
     == ["Hi. It came in Jan.", "Then it broke."]
+}
+
+const labels = "Jan Feb Mar Apr Jun Jul Aug Sep Sept Oct Nov Dec No".words().map(word => Text(word))
+
+table Next | piece: Piece {
+  digit    | :text("5")
+  ordinal  | :text("21st")
+  arabic   | :text("٥")
+  held     | :text("\u{a0}\u{200e}5")
+  styled   | :rate(50, [:text("5")])
+  number   | :number(5)
+  code     | :code("A")
+  date     | :date(Date { year: 2027, month: 1, day: 5 })
+}
+
+// Returns how many letters each request has.
+fn letter_counts(script: [Piece], room: Size) -> List<Int> {
+  bodies(script, Engine { ..with_room(room), tags: [] })
+    .map(body => body.bytes.count(byte => byte.is_letter()))
+}
+
+test "the period of a month or a No. before a number is split just as a title's is" {
+  label = each(labels)
+  next = each(Next.all)
+  lead = each("Hi.", "Hi,", "Hi")
+  is_marked = each(false, true)
+
+  // The padding makes the two scripts the same size.
+  requests = [label, "Dr"].map(word => {
+    text = Piece.text("{lead} {"z".repeat(40 - word.size)} {word}.")
+    pieces = [text, next.piece, :text("is here.")]
+    letter_counts(if is_marked { [:sentence(pieces)] } else { pieces }, 48)
+  })
+
+  expect requests[0] == requests[1]
+}
+
+test "a listed month's period is a gap between words too, if a number comes next" {
+  lexicon = Lexicon([Pronunciation { written: each("Jan.", "Jan"), spoken: "January" }])
+  expect bodies([:text("Well, it comes Jan. 5 at noon.")], plain, lexicon)[0] == "Well,"
+}
+
+test "any other stop before a number still ends a sentence" {
+  first = each("May.", "no.", "JAN.", "January.", "No!", "“No.”", "(No).", "No. Go.")
+  second: List<Piece> = [each(Next.all).piece, :text("is here.")]
+  script = [Piece.text("Hi. {"z".repeat(40 - first.size)} {first}")] + second
+  expect bodies(script, Engine { ..with_room(46), tags: [] })[0].ends_with(first)
+}
+
+test "a marked end or a blank line after a month still ends a sentence" {
+  first = each(Piece.sentence([:text("It came in Jan.")]), Piece.text("It came in Jan.\n\n"))
+  expect bodies([:text("Hi."), first, :number(5), :text("more, we hear.")], plain)
+    == ["Hi. It came in Jan.", "five more, we hear."]
 }
