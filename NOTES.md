@@ -2,7 +2,6 @@
 
 ## Open questions about the spec
 - **Should an empty `:sentence` end the sentence before it?** An engine without `<s>` gets a period there. An engine with it gets nothing, since there are no words to enclose, though two values around it still get their comma.
-- **How far should guessing sentence ends go?** None is found in "done.[1] Then" or "\*\*done.\*\* Then", or at an ASCII "!" with no space in Chinese. One is wrongly found in "Jan. 5".
 
 ## Rules that must always hold
 1. Every request is well-formed XML with only the tags that my engine accepts, whatever is in my text.
@@ -25,6 +24,7 @@
 - A character that XML forbids counts as a space in text. In a voice's name, a pronunciation or the language, it's refused if it would be written.
 - A tab or a line break in a voice's name, a pronunciation or the language is sent as it is. In an attribute, an XML parser reads it as a space.
 - Sentence ends in text are guessed from punctuation, with the stops of every script in Unicode. A period after a title such as "Dr" isn't one. An ellipsis, a period after an initial or a common abbreviation, and a stop before a lowercase word rank between a sentence end and a comma. The titles and abbreviations are English. Quotes, closing brackets, no-break spaces and invisible characters that touch a stop don't hide it. A dash that stands alone after a stop ends the request with it.
+- The period after Jan, Feb, Mar, Apr, Jun, Jul, Aug, Sep, Sept, Oct, Nov, Dec or No, with just those capitals, ranks as a gap between words if a digit or a typed value is said next. That holds inside a marked sentence and for a listed word too, but not across a marked sentence's end, a blank line, a quote or a bracket.
 - In scripts that are written without spaces, such as Chinese, Japanese and Thai, each character counts as a word, for splits and for pronunciations.
 - A word that fits in no request is split between its characters, and a character that fits in none is split from its marks.
 - A mark that fits in no request with its word or value goes in the next one, as in "seven" and then "... go".

@@ -76,6 +76,8 @@ In unmarked text, nothing can tell whether that period also ends a sentence, so 
 ## Splits and refusals
 A request ends at the last sentence end that fits. If there's none, it ends at a comma or a pause, or failing that between words. A typed value, a pause or a listed phrase is never split, so if one can't fit in a request of its own, `render` fails with `:too_large` and the size that it needs. [src/problem.stet](src/problem.stet) lists the other refusals, such as a blank code, and [NOTES.md](NOTES.md) has the finer rules.
 
+Sentence ends in text are a guess. The period of "Dr. Lee", "Jan. 5" or "No. 5" isn't taken for one, but a true end can be hidden, as it is in "done.[1] Then" and by Markdown's stars in "\*\*done.\*\* Then". Marking the sentence with `:sentence` is the sure way.
+
 ## What's proved and what's tested
 These are proved of the text that `render` returns, for any script, engine and pronunciation list:
 - **Size.** No request is larger than `max_bytes`.

@@ -9,7 +9,7 @@ import ./ordinary
 import ./pauses { PauseLength }
 import ./problem { Problem }
 import ./prose { Gap, Token }
-import ./punctuation { Ending }
+import ./punctuation { Ending, Label }
 import ./reading { Sound, Tags }
 import ./script { Piece }
 import ./spacing { Edge, Form }
@@ -27,6 +27,7 @@ type Composer {
   // The gap that goes before whatever is said next.
   gap: Gap = :closed,
   ending: Ending = :word,
+  label: Label = :absent,
   // Whether the engine hears a mark last. After a listed word, `ending` can't tell.
   is_punctuated: Bool = false,
   // Whether an opening quote or bracket was heard last.
@@ -202,7 +203,10 @@ fn Composer.add_pronounced(edit self, found: Match, tokens: [Token], nesting: Ne
     @is_punctuated = punctuation.ends_in_mark(respelling)
   }
 
-  for token in tokens { @ending = @ending.after(token) }
+  for token in tokens {
+    @ending = @ending.after(token)
+    @label = @label.after(token)
+  }
 
   // A listed word's own mark, as in "Blvd." or "Yahoo!", needn't end a sentence.
   if @ending == :stop { @ending = :possible_stop }
@@ -315,8 +319,11 @@ fn Composer.add_value(edit self, markup: Str, nesting: Nesting) {
 
   @widen_gap(:space)
   @keep_apart(markup, :whole)
-  @say("", nesting, markup)
+
+  // A split before any value ranks as it would before a digit.
+  @say("0", nesting, markup)
   @ending = :word
+  @label = :absent
   @is_punctuated = false
   @ends_with_value = true
 }
@@ -358,6 +365,7 @@ fn Composer.add_mark(edit self, mark: Str) {
 // Takes note of a token that's heard just as it's written.
 fn Composer.note_ending(edit self, token: Token) {
   @ending = @ending.after(token)
+  @label = @label.after(token)
   @is_punctuated = punctuation.is_punctuated_after(@is_punctuated, token)
 }
 
@@ -409,7 +417,8 @@ fn Composer.say(edit self, onward: Str, nesting: Nesting, markup: Str, clings: B
 }
 
 fn Composer.seam_before(self, gap: Gap, next: Str, clings: Bool = false) -> Seam {
-  if @is_between_sentences and not clings { :sentence } else { @ending.seam_before(gap, next) }
+  if @is_between_sentences and not clings { return :sentence }
+  if @label.goes_with(gap, next) { :word } else { @ending.seam_before(gap, next) }
 }
 
 fn Composer.lacks_punctuation(self) -> Bool { not @draft.is_empty() and not @is_punctuated }

@@ -88,6 +88,26 @@ pub fn Ending.seam_before(self, gap: Gap, next: Str) -> Seam {
   }
 }
 
+// How much the script ends with of a label such as "Jan." or "No.", which a number may follow.
+pub type Label = absent | word | whole
+
+pub fn Label.after(self, token: Token) -> Label {
+  match token.text {
+    "Jan" | "Feb" | "Mar" | "Apr" | "Jun" | "Jul" | "Aug" | "Sep" | "Sept" | "Oct" | "Nov" | "Dec"
+      | "No" => :word
+    "." if self == :word => :whole
+    text if self != :absent and prose.says_nothing(text) => self
+    else => :absent
+  }
+}
+
+// Whether the text that comes next is this label's number, so that its period ends no sentence.
+pub fn Label.goes_with(self, gap: Gap, next: Str) -> Bool {
+  self == :whole
+    and gap == :space
+    and starts_with(unicode.split_prefix_where(next, is_silent_mark).1, unicode.is_digit)
+}
+
 // Whether the speech ends in a mark that an engine acts on, once this token has been heard too.
 pub fn is_punctuated_after(was_punctuated: Bool, token: Token) -> Bool {
   if is_closing(token) { was_punctuated } else { is_mark(token) }
@@ -135,11 +155,11 @@ pub fn may_cling(token: Token) -> Bool {
 // Returns the marks that a text begins with, if they're of a kind that follows a word, and the
 // rest.
 fn split_marks(text: Str) -> (Str, Str) {
-  unicode.split_prefix_where(
-    text,
-    c => is_trailing(c) or (prose.is_unheard(c) and not prose.is_blank(c)),
-  )
+  unicode.split_prefix_where(text, c => is_trailing(c) or is_silent_mark(c))
 }
+
+// Whether a character is a no-break space or an invisible one.
+fn is_silent_mark(c: Char) -> Bool { prose.is_unheard(c) and not prose.is_blank(c) }
 
 fn is_at_gap(text: Str) -> Bool { text.is_empty() or starts_with(text, prose.is_blank) }
 
