@@ -1,8 +1,5 @@
 # Notes
 
-## Open questions about the spec
-- **Should an empty `:sentence` end the sentence before it?** An engine without `<s>` gets a period there. An engine with it gets nothing, since there are no words to enclose, though two values around it still get their comma.
-
 ## Rules that must always hold
 1. Every request is well-formed XML with only the tags that my engine accepts, whatever is in my text.
 2. No request is over my size limit.
@@ -19,6 +16,7 @@
 
 ## Other rules
 - A script with no words, values or pauses gives no requests.
+- A marked sentence with no word, mark, value or pause in it ends no sentence. On every engine, the requests are as if it weren't there. A pause of no length counts as none.
 - The size limit counts the UTF-8 bytes of the whole request, tags included. A request may be exactly that size.
 - Whitespace shrinks to one space, or to a blank line, which ends a sentence. A no-break space is kept, but a text that has only spaces and invisible characters counts as whitespace.
 - A character that XML forbids counts as a space in text. In a voice's name, a pronunciation or the language, it's refused if it would be written.

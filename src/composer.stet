@@ -108,6 +108,14 @@ fn Composer.add_sentence(edit self, pieces: [Piece], style: Style) {
   claim if succeeds { grows(old @words(), @words(), @asked(pieces, manner)) }
   claim if old @has_room_for(pieces, style) { succeeds and @kept_room(old self, pieces) }
 
+  // An empty sentence leaves nothing, not even a space. A bad voice in it is still refused.
+  if pieces.all(is_empty) {
+    gap = @gap
+    @add_all(pieces, Style { ..style, sentence_number: @sentence_count })
+    @gap = gap
+    return
+  }
+
   unit_count = @draft.unit_count()
   follows_value = @ends_with_value
 
@@ -117,8 +125,19 @@ fn Composer.add_sentence(edit self, pieces: [Piece], style: Style) {
   @add_all(pieces, Style { ..style, sentence_number: @sentence_count })
   @end_sentence(needs_mark: true)
 
-  // An empty sentence gets no <s>, so the values around it still need their comma.
+  // A sentence of only pauses has no words to part the values around it, so they need their comma.
   if @draft.unit_count() == unit_count { @ends_with_value = follows_value }
+}
+
+// Whether a piece has no word, mark, value or pause in it.
+fn is_empty(piece: Piece) -> Bool {
+  match piece {
+    :text(text) => prose.says_nothing(text)
+    :pause(length) => length == 0s
+    :sentence(inner) | :emphasis(_, inner) | :voice(_, inner) | :rate(_, inner) =>
+      inner.all(is_empty)
+    :code(_) | :number(_) | :decimal(_, _) | :ordinal(_) | :date(_) | :time(_) => false
+  }
 }
 
 fn Composer.end_sentence(edit self, needs_mark: Bool) {

@@ -240,6 +240,19 @@ test "a text with nothing to hear changes no request, wherever it stands" (
   expect speech.render(padded(pieces(nodes), pad), engine) == speech.render(pieces(nodes), engine)
 }
 
+test "an empty sentence changes no request, wherever it stands" (
+  nodes: List<Node>,
+  silent: Silent,
+  tags: List<Tag>,
+  room: Room,
+) {
+  engine = Engine { ..with_room(room), tags, longest_break: 1h }
+  script = pieces(nodes) + [Piece.text("”"), Piece.text("?")]
+  blank: List<Piece> = [:text(silent.text), :pause(0s), :voice("Ann", [:sentence([:text("\n\n")])])]
+  pad = Piece.sentence(each([], blank))
+  expect speech.render(padded(script, pad), engine) == speech.render(script, engine)
+}
+
 // The model: what each piece should sound like on an engine that accepts every tag.
 fn add_expected(edit sounds: List<Sound>, nodes: [Node], style: Sound, speed: F64) {
   here = Sound { ..style, percent: speed.round().to_int_clamped(20, 200) }

@@ -47,3 +47,21 @@ test "a quote that opens a sentence doesn't stick to the one before" {
 test "a bracket after a sentence doesn't hide its end" {
   expect bodies([sentence("(a"), :text(") b c d")], with_room(12)) == ["<s>(a)</s>", "b c d"]
 }
+
+test "an empty sentence ends no sentence" {
+  expect bodies([:text("a"), :sentence([]), :text("b")], accepting([])) == ["a b"]
+  expect bodies([:number(20), sentence(" "), :number(1)], accepting([])) == ["twenty, one"]
+  expect bodies([:text("a"), sentence("\n\n"), :text(", b")]) == ["a, b"]
+  expect bodies([:text("A. b"), :sentence([]), :text("c")], with_room(4)) == ["A.", "b c"]
+}
+
+test "a sentence isn't empty if it has a pause" {
+  held = Piece.sentence([:pause(1s)])
+  expect bodies([:text("a"), held, :text("b")], accepting([])) == ["a. b"]
+  expect bodies([:number(20), held, :number(1)], accepting([:sentence, :pause]))
+    == [`twenty, <s><break time="1000ms"/></s> one`]
+}
+
+test "a voice with no name is refused even in an empty sentence" {
+  expect bodies([:sentence([:voice("", [])])]) fails :blank_voice
+}

@@ -112,7 +112,7 @@ fn expect_apart(step: Step, next: Step, heard: Heard, engine: Engine) {
   }
 
   // These can come between two marks, so there may be more than one.
-  if step.after.any(filler => filler is :spaced_bracket | :possessive | :empty_sentence) { return }
+  if step.after.any(filler => filler is :spaced_bracket | :possessive) { return }
 
   if own_marks != "" {
     expect heard.marks == own_marks

@@ -60,6 +60,16 @@ fn pieces(nodes: [Node]) -> List<Piece> {
   })
 }
 
+fn is_nothing(node: Node) -> Bool {
+  match node {
+    :words(n) => words(n).is_empty()
+    :pause(ms) => ms == 0
+    :sentence(inner) | :emphasis(_, inner) | :voice(_, inner) | :rate(_, inner) =>
+      inner.all(is_nothing)
+    else => false
+  }
+}
+
 // How something is heard.
 data Style { voice: Text?, rate: Text?, emphasis: Text? }
 
@@ -131,7 +141,7 @@ fn Model.add_all(edit self, nodes: [Node], asked: Asked) {
         }
       }
       :sentence(inner) => {
-        @is_spaced = true
+        if not inner.all(is_nothing) { @is_spaced = true }
         @add_all(inner, asked)
       }
       :emphasis(level, inner) => @add_all(inner, Asked { ..asked, emphasis: level.name })
