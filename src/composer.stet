@@ -281,6 +281,9 @@ fn Composer.add_word(edit self, written: Token, nesting: Nesting, clings: Bool) 
 // A sentence's added period gives way to a stop or a comma that clings to the sentence. That may
 // come several pieces later, after closing quotes, so the period is taken back.
 fn Composer.settle_period(edit self, token: Token) {
+  claim @words() == old @words()
+  claim if old @has_room(0) { @kept_room(old self, []) }
+
   if not @has_added_period or punctuation.is_closing(token) { return }
 
   @has_added_period = false

@@ -36,6 +36,7 @@ pub fn Nesting.overhead(self) -> Int { @wrapping.start_tag.size + @wrapping.end_
 // `last_attached` is the index of the unit that `attach` added last, unless that's been taken back.
 pub type Draft { markup: Text, units: List<Unit>, open: Nesting, last_attached: Size? = none }
   claim splitter.is_laid_out(@markup, @units)
+  claim if @last_attached is some(at) { splitter.is_attached(@units, at) }
   claim if @units.last() is some(last) {
     last.end == @markup.size and last.tags == @open.tags() and last.wrapping == @open.wrapping
   }
@@ -109,6 +110,13 @@ pub fn Draft.attach(edit self, mark: Str) {
 
 // Takes back the mark that was last attached, and keeps all that's been added since.
 pub fn Draft.detach(edit self) {
+  claim reading.words(@sounds()) == reading.words(old @sounds())
+  claim @tags() == old @tags() and @overhead() == old @overhead()
+  claim every limit: Int {
+    if (old self).each_unit_fits(limit) { @each_unit_fits(limit) }
+  }
+
+  spec (markup, units) = (@markup, @units)
   at = @last_attached.take() else panic("a mark was attached")
   mark = @units.remove(at)
   rest = Text(@markup[mark.end..])
@@ -118,6 +126,8 @@ pub fn Draft.detach(edit self) {
     unit.start -= mark.end - mark.start
     unit.end -= mark.end - mark.start
   }
+
+  proof splitter.one_less_unit(markup, units, at, @units)
 }
 
 pub fn Draft.requests(self, max_bytes: Int) -> List<Text> {

@@ -31,7 +31,7 @@ pub fn code(characters: Str) -> Text {
 
   var names = List<Text>(), rest = characters
   while not rest.is_empty() {
-    invariant names + names_of(characters_of(rest)) == names_of(characters_of(characters))
+    invariant names + names_in(rest) == names_in(characters)
 
     character = unicode.first_graphemes(rest, 1)
     if character.size == 1 {

@@ -67,15 +67,17 @@ fn first_token(text: Str, visible: Str) -> (Str, Int) {
   is_word = starts_with(rest, is_word_part)
   if not leading.is_empty() and not is_word { return (leading, 0) }
 
-  seen = first_visible_token(visible)
-  for _ in seen.chars {
-    rest = after_invisible(rest)
-    _ = rest.next_char()
+  size = first_visible_token(visible).size
+  var taken = 0
+  loop {
+    c = rest.next_char() else panic("all that's visible is in the text")
+    if not is_invisible(c) { taken += c.utf8_size() }
+    if taken == size { break }
   }
 
-  whole = text[..text.size - after_invisible(rest).size]
-  if is_word { return (whole, seen.size) }
-  (text[..max(text.size - rest.size, unicode.first_graphemes(whole, 1).size)], seen.size)
+  whole = text[..text.size - unicode.split_prefix_where(rest, is_invisible).1.size]
+  if is_word { return (whole, size) }
+  (text[..max(text.size - rest.size, unicode.first_graphemes(whole, 1).size)], size)
 }
 
 // Returns the word or the possessive that a text begins with, or else its first character.
@@ -174,8 +176,6 @@ pub fn without_invisible(text: Str) -> Text {
 
   visible
 }
-
-fn after_invisible(text: Str) -> Str { unicode.split_prefix_where(text, is_invisible).1 }
 
 // One line break is only a space, because text is often wrapped in the middle of a sentence.
 pub fn gap_of(blank: Str) -> Gap {

@@ -1,20 +1,15 @@
 // Says how a code is spelled out. These terms are only for claims, and are never compiled.
 part of english
 
-pub spec fn spelled(characters: Str) -> List<u8> { names_of(characters_of(characters)).join(", ") }
+pub spec fn spelled(characters: Str) -> List<u8> { names_in(characters).join(", ") }
 
-// Returns the characters that a person sees in a text.
-spec fn characters_of(text: Str) -> List<Str> {
+// Returns what's said for each of the characters that a person sees in a text.
+spec fn names_in(text: Str) -> List<List<u8>> {
   decreases text.size
 
   size = unicode.first_grapheme_size(text)
-  if size == 0 { [] } else { [text[..size]] + characters_of(text[size..]) }
-}
-
-spec fn names_of(characters: [Str]) -> List<List<u8>> {
-  characters.flat_map(character => {
-    if character.size == 1 { [name_of(character[0])] } else { names_for(character) }
-  })
+  if size == 0 { return [] }
+  (if size == 1 { [name_of(text[0])] } else { names_for(text[..size]) }) + names_in(text[size..])
 }
 
 // A character outside ASCII is left out if it's invisible, and passed on unless it has a mark.
@@ -41,23 +36,17 @@ spec fn name_of(byte: u8) -> List<u8> {
   }
 }
 
-// None of a code is left out, and in an ASCII code each byte is a character of its own.
+// None of a printable ASCII code is left out, and each byte's name is in its place.
 pub proof fn every_character_is_named(text: Str) {
-  spec characters = characters_of(text)
-
-  require text.size <= Size.max_items()
+  require text.size <= Size.max_items(), is_printable(text)
   decreases text.size
 
-  claim characters.flat_map(character => character.bytes) == text
-  claim if is_printable(text) {
-    characters.size == text.size
-      and every at, character in characters { character.bytes == [text[at]] }
-  }
+  spec names = names_in(text)
+  claim names.size == text.size and every at, name in names { name == name_of(text[at]) }
 
-  size = unicode.first_grapheme_size(text)
-  if size > 0 {
-    every_character_is_named(text[size..])
-    flat_map_join([text[..size]], characters_of(text[size..]), character => character.bytes)
+  if text.size > 0 {
+    prove unicode.first_grapheme_size(text) == 1
+    every_character_is_named(text[1..])
   }
 }
 
@@ -78,7 +67,7 @@ pub proof fn spelled_is_printable(text: Str) {
   claim is_printable(spelled(text))
 
   every_character_is_named(text)
-  names = names_of(characters_of(text))
+  names = names_in(text)
   prove every at, name in names { is_printable(name) } by {
     names_are_told_apart(text[at], text[at])
   }

@@ -140,6 +140,17 @@ spec fn leads_to(markup: [u8], unit: Unit, next: Unit) -> Bool {
     and unit.end + unit.wrapping.end_tag.size <= next.start + next.wrapping.end_tag.size
 }
 
+// Whether a unit has no words, and directly follows any unit before it, in the same tags.
+pub spec fn is_attached(units: [Unit], at: Int) -> Bool {
+  0 <= at < units.size
+    and reading.words(units[at].sounds) == []
+    and if at > 0 {
+      units[at].start == units[at - 1].end
+        and units[at].tags == units[at - 1].tags
+        and units[at].wrapping == units[at - 1].wrapping
+    }
+}
+
 pub spec fn wraps(wrapping: Element, tags: Tags) -> Bool {
   reads(:before, wrapping.start_tag, :inside(tags), [])
     and reads(:inside(tags), wrapping.end_tag, :after, [])

@@ -73,6 +73,57 @@ pub proof fn one_more_unit(markup: [u8], units: [Unit], between: [u8], own: [u8]
   claim is_laid_out(longer, units + [unit])
 }
 
+// Whether a unit is the same as another, but this many bytes earlier.
+pub spec fn is_moved(unit: Unit, from: Unit, by: Int) -> Bool {
+  unit.start == from.start - by
+    and unit.end == from.end - by
+    and unit.wrapping == from.wrapping
+    and unit.tags == from.tags
+    and unit.sounds == from.sounds
+}
+
+pub proof fn one_less_unit(markup: [u8], units: [Unit], gone: Int, left: [Unit]) {
+  require is_laid_out(markup, units), is_attached(units, gone), left.size == units.size - 1
+
+  spec mark = units[gone]
+
+  require left[..gone] == units[..gone]
+  require every at in gone..left.size { is_moved(left[at], units[at + 1], mark.end - mark.start) }
+
+  claim mark.start <= mark.end <= markup.size
+    and is_laid_out(markup[..mark.start] + markup[mark.end..], left)
+  claim reading.words(sounds_of(left)) == reading.words(sounds_of(units))
+  claim every limit: Int {
+    if each_fits(units, limit) { each_fits(left, limit) }
+  }
+
+  sound_alike(left[gone..], units[gone + 1..])
+  prove sounds_of(left) == sounds_of(units[..gone]) + sounds_of(left[gone..])
+  prove sounds_of(units) == sounds_of(units[..gone]) + mark.sounds + sounds_of(units[gone + 1..])
+  prove every at in 0..gone { units[at].end <= mark.start } by {
+    stay_in_order(markup, units, at, gone)
+  }
+
+  prove every at in gone + 1..units.size { mark.end <= units[at].start } by {
+    stay_in_order(markup, units, gone, at)
+  }
+}
+
+proof fn sound_alike(a: [Unit], b: [Unit]) {
+  require a.size == b.size, every at, unit in a { unit.sounds == b[at].sounds }
+  claim sounds_of(a) == sounds_of(b)
+
+  if a.size > 0 { sound_alike(a[..a.size - 1], b[..b.size - 1]) }
+}
+
+proof fn stay_in_order(markup: [u8], units: [Unit], earlier: Int, later: Int) {
+  require is_laid_out(markup, units), 0 <= earlier < later < units.size
+  decreases later
+  claim units[earlier].end <= units[later].start
+
+  if earlier + 1 < later { stay_in_order(markup, units, earlier, later - 1) }
+}
+
 // So once a request has run out of room, no later end fits either.
 proof fn requests_only_grow(markup: [u8], units: [Unit], earlier: Int, later: Int) {
   require is_laid_out(markup, units), 0 <= earlier <= later < units.size
