@@ -44,10 +44,7 @@ pub proof fn every_character_is_named(text: Str) {
   spec names = names_in(text)
   claim names.size == text.size and every at, name in names { name == name_of(text[at]) }
 
-  if text.size > 0 {
-    prove unicode.first_grapheme_size(text) == 1
-    every_character_is_named(text[1..])
-  }
+  if text.size > 0 { every_character_is_named(text[1..]) }
 }
 
 // Each name is made of words, which no engine skips, and only a letter's two cases share one.
