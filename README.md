@@ -84,7 +84,7 @@ These are proved of the text that `render` returns, for any script, engine and p
 - **Well-formed XML.** Each request is one `<speak>` element. Its tags are well written and closed in order, each `&` begins an entity, and it has no character that XML forbids. Undoing the entities in escaped text gives back what was written.
 - **Words.** Played in order, the requests say what the script does, with nothing lost, added or moved. This leaves out whitespace, periods, commas and breaks, since the package adds or merges those, and any text that has only invisible characters.
 - **Voice and rate.** In whichever request it lands, each word and value is inside just the voice, `<s>`, rate and emphasis that the script gave it, of those that the engine accepts. The rate is the exact product of the rates around it, rounded and held to the engine's range. This leaves out punctuation or an "'s" that begins a text and isn't listed, which may take the style of what it touches.
-- **Codes.** A tagged code has all of its characters, except that its periods, commas and spaces are only tested. A spelled code has a name for each, in order, leading zeros included. In a code of printable ASCII, each digit has its English name, and no two characters share a name, apart from a letter's two cases. Other characters are passed on as they are.
+- **Codes.** A tagged code has all of its characters, except that its periods, commas and spaces are only tested. A spelled code of printable ASCII has a name for each character, in order, leading zeros included. Each digit has its English name, and no two characters share a name, apart from a letter's two cases. Any other code is spelled in order too, and only invisible characters are left out of it.
 - **Splits.** Once a script is cut into units (words, marks, values and pauses), each request is a run of whole units, and each unit is in exactly one. A request ends at the best-ranked place that fits, and no place outranks a sentence end. The splitter only refuses a script if some unit doesn't fit alone.
 - **Ordinary scripts aren't refused,** however long they are. That's proved where all of these hold:
   - `max_bytes` is at least 1000, and no word, listed phrase, value, voice name or language takes more than a quarter of it, or has a character that XML forbids.
@@ -95,10 +95,12 @@ The claims are on `render` in [speech.stet](speech.stet). Their terms are in [sr
 
 The proofs stop short of these, which are only tested:
 - That a value, a pause or a listed phrase is one unit, and so is never split, and which places count as a sentence end, a comma or a gap between words.
-- Finding listed phrases, telling which punctuation belongs to the piece before it, and where spaces go.
-- The wording of numbers, ordinals, dates and times and when it's refused, and which name each symbol in a code gets.
-- That periods, commas and spaces are kept and no stray one is added, even inside a value. That includes a decimal's point and the commas between a spelled code's names.
-- Merging pauses, their lengths and styles, and that each pause and marked sentence end leaves a tag or a mark.
+- Finding listed phrases, and that invisible characters and no-break spaces never change which are found.
+- Telling which punctuation belongs to the piece before it, and where spaces go.
+- The wording of numbers, ordinals, dates and times and when it's refused.
+- Which name each symbol in a code gets, and that punctuation or a space outside ASCII is named or refused, and never passed on. That's tried on every such character in Unicode.
+- That periods, commas and spaces are kept and no stray one is added, even inside a value. That includes a decimal's point, the commas between a spelled code's names, and that a marked sentence gets no period if your own stop or comma ends it.
+- Merging pauses, their lengths and styles, that each pause and marked sentence end leaves a tag or a mark, and that an empty sentence leaves nothing.
 - That a request has only the tags that the engine accepts, and the attributes of its root.
 - Which other scripts are accepted, and that `render` never panics or runs forever.
 
