@@ -5,7 +5,7 @@
 2. No request is over my size limit.
 3. Splitting never loses, repeats or reorders anything.
 4. Every word has the voice and rate that I gave it, whichever request it lands in.
-5. A split never falls inside a typed value, and falls at a sentence end whenever one is in reach.
+5. A split never falls inside a typed value, even at a gap between its groups, and falls at a sentence end whenever one is in reach.
 6. A code is spoken character by character, leading zeros included.
 7. Neighboring pauses become one, and none of their time is lost.
 8. A sentence end that I marked, or a pause between two things that are said, always leaves a tag or a mark that the engine acts on. A sentence's start needs none after an opening quote or bracket. A long pause never shrinks to a comma that I didn't write.
@@ -13,6 +13,8 @@
 10. Invisible characters and no-break spaces never change which pronunciations match.
 11. A spelled code never passes on punctuation or a space unnamed.
 12. A marked sentence that my own stop or comma ends gets no added period.
+13. An amount of money is said exactly, with its sign, and is never rounded.
+14. Apart from separators and invisible characters, all of a phone number or a grouped code is said, once and in order, leading zeros included.
 
 ## Other rules
 - A script with no words, values or pauses gives no requests.
@@ -29,7 +31,13 @@
 - Punctuation or an "'s" that begins a text takes the style of the word, value or break that it touches. After a space, or at the start of a `:sentence`, it keeps its own. So does a mark that opens a word, as in ".NET", which a wide mark such as "。" never does.
 - A code that's blank or has an ASCII control character is refused. When a code is spelled out, its ASCII symbols are named, and its case isn't announced. It's blank if it has only spaces and invisible characters.
 - A mark in a spelled code is named even if an accent is attached to it, and the accent is then passed on by itself. An invisible character that modifies a letter, a digit or a symbol stays with it.
-- Values are only spelled out in English, in the American style. In another language, a value that the engine has no tag for is refused.
+- A tab or an ASCII line break is a control character, so in a grouped code or a phone number it's refused, and doesn't end a group.
+- A space or a dash ends a code's group even if an accent is attached to it. The accent then counts as a character by itself.
+- A phone number's "+" joins its first digits even if a separator comes between them, as in "+ 49". It doesn't count toward the length of their run.
+- A gap between groups is rounded up to a millisecond. Without `<break>`, it's an ellipsis however short it is.
+- A value that's too large is refused with the size that all of it needs, gaps included, or with the largest Int if it needs more.
+- Outside English, money that needs more than two places is refused for its places, whether or not the engine has the money tag, since the tag wouldn't help.
+- Values are only spelled out in English, in the American style. In another language, a value that would need words is refused.
 - Two values in a row get a comma between them, so that 20 and 1 aren't heard as 21. If a pause between them is written as punctuation, it takes the comma's place. They get no comma if a hyphen, a bracket or a quote of mine parts them.
 - A time's milliseconds aren't spoken. When times are spelled out, 12:00 is "noon" and 0:00 is "midnight".
 - Nested rates are multiplied exactly, and then rounded to a whole percent, with halves going up. A rate carries on through a change of voice.
@@ -44,4 +52,4 @@
 - An entry's written form is compared as a text is, so it's blank if it has only spaces and invisible characters, and two that differ only in those may contradict each other.
 - A listed word that's only a mark, such as "?", counts as a word: it has its own style, and a pause's mark goes before it.
 - Whether a respelling needs a space goes by the characters that are sent. So none is added beside punctuation that the respelling itself begins or ends with, or beside an unlisted symbol such as "+". A request may end at an added space, as at any other.
-- No refusal's message quotes the script, since a code may be a secret.
+- A refusal's message is true, and quotes none of the script, since a code may be a secret.
