@@ -59,3 +59,8 @@ pub fn render(script: [Piece], engine: Engine, lexicon: Lexicon = Lexicon.empty(
 
 // Returns the piece that speaks a Decimal as a quantity, with all of its places.
 pub fn decimal<D: Decimal>(value: D) -> Piece { :decimal(value.units, D.places) }
+
+// Returns the piece that speaks a Decimal as an amount of the currency with this code.
+pub fn money<D: Decimal>(currency: Str, amount: D) -> Piece {
+  :money(currency, amount.units, D.places)
+}

@@ -87,6 +87,8 @@ fn Composer.add_all(edit self, pieces: [Piece], style: Style) {
       :code(characters) => @add_value(values.code(characters, @engine), nesting)
       :number(n) => @add_value(values.number(n, 0, @engine), nesting)
       :decimal(units, places) => @add_value(values.number(units, places, @engine), nesting)
+      :money(currency, units, places) =>
+        @add_value(values.money(currency, units, places, @engine), nesting)
       :ordinal(n) => @add_value(values.ordinal(n, @engine), nesting)
       :date(day) => @add_value(values.date(day, @engine), nesting)
       :time(at) => @add_value(values.clock_time(at, @engine), nesting)
@@ -136,7 +138,8 @@ fn is_empty(piece: Piece) -> Bool {
     :pause(length) => length == 0s
     :sentence(inner) | :emphasis(_, inner) | :voice(_, inner) | :rate(_, inner) =>
       inner.all(is_empty)
-    :code(_) | :number(_) | :decimal(_, _) | :ordinal(_) | :date(_) | :time(_) => false
+    :code(_) | :number(_) | :decimal(_, _) | :money(_, _, _) | :ordinal(_) | :date(_) | :time(_) =>
+      false
   }
 }
 

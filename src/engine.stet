@@ -17,6 +17,7 @@ pub type Tag =
   | ordinal   // <say-as interpret-as="ordinal">
   | date      // <say-as interpret-as="date">
   | time      // <say-as interpret-as="time">
+  | money     // <say-as interpret-as="currency">
 
 pub data Engine {
   tags: List<Tag>,

@@ -48,6 +48,8 @@ pub spec fn of_piece(
     :number(n) => of_markup(values.number(n, 0, engine) catch _ { "" }, tags, false)
     :decimal(units, places) =>
       of_markup(values.number(units, places, engine) catch _ { "" }, tags, false)
+    :money(currency, units, places) =>
+      of_markup(values.money(currency, units, places, engine) catch _ { "" }, tags, false)
     :ordinal(n) => of_markup(values.ordinal(n, engine) catch _ { "" }, tags, false)
     :date(day) => of_markup(values.date(day, engine) catch _ { "" }, tags, false)
     :time(at) => of_markup(values.clock_time(at, engine) catch _ { "" }, tags, false)

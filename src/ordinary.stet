@@ -36,6 +36,12 @@ pub spec fn is_ordinary_piece(piece: Piece, engine: Engine, lexicon: Lexicon) ->
     :decimal(units, places) => is_short(values.number(units, places, engine), engine) catch _ {
       false
     }
+    :money(currency, units, places) => is_short(
+      values.money(currency, units, places, engine),
+      engine,
+    ) catch _ {
+      false
+    }
     :ordinal(n) => is_short(values.ordinal(n, engine), engine) catch _ { false }
     :date(day) => is_short(values.date(day, engine), engine) catch _ { false }
     :time(at) => is_short(values.clock_time(at, engine), engine) catch _ { false }

@@ -6,8 +6,11 @@ pub type Problem =
   | too_large(TooLarge)
   // A value needs this tag, because it can't be spelled out in the engine's language.
   | needs_tag(Tag)
+  // Money with more than two places needs words, which can't be written in the engine's language.
+  | too_many_places
   | bad_character(Char)
   | bad_code
+  | bad_currency
   | blank_voice
   // These two give the entry's index in its list.
   | blank_pronunciation(Size)
@@ -23,8 +26,11 @@ pub Problem is Shown {
         + "but max_bytes is {size.max_bytes}"
       :needs_tag(tag) =>
         "the engine has no `{tag.name}` tag, and values are only spelled in English"
+      :too_many_places =>
+        "an amount of money needs more than two decimal places, so it can only be said in English"
       :bad_code =>
         "a code is blank, or has a control character or punctuation that can't be spelled out"
+      :bad_currency => "a currency isn't three ASCII capital letters"
       :bad_character(c) => "XML can't hold the character U+{Int(c).hex(4).upper_ascii()}"
       :blank_voice => "a voice has no name"
       :blank_pronunciation(at) => "the pronunciation at index {at} has a blank field"

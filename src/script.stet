@@ -12,6 +12,8 @@ pub type Piece =
   | number(Int)
   // A quantity with this many decimal places, so that `:decimal(1250, 2)` is 12.50.
   | decimal(Int, Places)
+  // An amount of the currency with this code, so that `:money("USD", 1250, 2)` is $12.50.
+  | money(Text, Int, Places)
   | ordinal(u64)
   | date(Date)
   // Spoken to the second, or to the minute if its seconds are 0.

@@ -3,6 +3,7 @@ import time { Date, TimeOfDay }
 import ./engine { Engine, Tag }
 import ./english
 import ./grammar
+import ./money as amounts { Amount }
 import ./problem { Problem }
 import ./reading
 import ./script { Places }
@@ -47,6 +48,23 @@ pub fn number(units: Int, places: Places, engine: Engine) -> Text {
   say_as("cardinal", if places > 0 { "." } else { none }, numeral(units, places))
 }
 
+pub fn money(currency: Str, units: Int, places: Places, engine: Engine) -> Text {
+  claim if succeeds { reading.is_content(result) }
+
+  if not amounts.is_currency(currency) { fail Problem.bad_currency }
+
+  amount = Amount(units, places)
+  if amount.places > 2 {
+    // It's never tagged, since an engine may round it, or take 1.005 for a thousand and five.
+    if not is_english(engine) { fail Problem.too_many_places }
+  } else if engine.accepts(:money) {
+    padding = if amount.places == 1 { "0" } else { "" }
+    return say_as("currency", none, "{numeral(amount.units, amount.places)}{padding} {currency}")
+  }
+
+  in_words(amounts.words(currency, amount), :money, engine)
+}
+
 pub fn ordinal(n: u64, engine: Engine) -> Text {
   claim if succeeds { reading.is_content(result) }
 
@@ -78,9 +96,13 @@ fn say_as(kind: Str, format: Str?, content: Str) -> Text {
 
 // English words would be nonsense to someone who's listening in another language.
 fn in_words(words: Str, missing: Tag, engine: Engine) -> Text {
-  (primary_language, _) = engine.language.cut('-')
-  if not primary_language.equals_no_case_ascii("en") { fail Problem.needs_tag(missing) }
+  if not is_english(engine) { fail Problem.needs_tag(missing) }
   xml.escape(words)
+}
+
+fn is_english(engine: Engine) -> Bool {
+  (primary_language, _) = engine.language.cut('-')
+  primary_language.equals_no_case_ascii("en")
 }
 
 // Writes -5 units with 2 places as "-0.05".

@@ -53,6 +53,7 @@ fn tag_for(element: reader.Tag) -> Tag? {
     ("say-as", "ordinal") => :ordinal
     ("say-as", "date") => :date
     ("say-as", "time") => :time
+    ("say-as", "currency") => :money
     else => none
   }
 }
