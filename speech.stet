@@ -15,6 +15,7 @@ import ./src/script as scripts
 
 pub type Emphasis = scripts.Emphasis
 pub type Engine = engines.Engine
+pub type GroupSize = scripts.GroupSize
 pub type Lexicon = lexicons.Lexicon
 pub type PauseLength = pauses.PauseLength
 pub type Percent = rate.Percent

@@ -85,6 +85,8 @@ fn Composer.add_all(edit self, pieces: [Piece], style: Style) {
     match piece {
       :text(text) => @add_text(text, nesting)
       :code(characters) => @add_value(values.code(characters, @engine), nesting)
+      :grouped_code(characters, size) =>
+        @add_groups(values.grouped_code(characters, size, @engine), nesting)
       :number(n) => @add_value(values.number(n, 0, @engine), nesting)
       :decimal(units, places) => @add_value(values.number(units, places, @engine), nesting)
       :money(currency, units, places) =>
@@ -138,8 +140,8 @@ fn is_empty(piece: Piece) -> Bool {
     :pause(length) => length == 0s
     :sentence(inner) | :emphasis(_, inner) | :voice(_, inner) | :rate(_, inner) =>
       inner.all(is_empty)
-    :code(_) | :number(_) | :decimal(_, _) | :money(_, _, _) | :ordinal(_) | :date(_) | :time(_) =>
-      false
+    :code(_) | :grouped_code(_, _) => false
+    :number(_) | :decimal(_, _) | :money(_, _, _) | :ordinal(_) | :date(_) | :time(_) => false
   }
 }
 
@@ -351,6 +353,13 @@ fn Composer.add_value(edit self, markup: Str, nesting: Nesting) {
   @label = :absent
   @is_punctuated = false
   @ends_with_value = true
+}
+
+// The gaps are part of the value, so they're no place to split, and no pause merges with them.
+fn Composer.add_groups(edit self, groups: [Text], nesting: Nesting) {
+  proved require every markup in groups { reading.is_content(markup) }
+
+  @add_value(pauses.with_gaps(groups, @engine, nesting.overhead()), nesting)
 }
 
 fn Composer.add_pause(edit self, length: PauseLength, nesting: Nesting) {

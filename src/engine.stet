@@ -32,7 +32,9 @@ pub data Engine {
   longest_break: Duration = 10s,
   // Some engines want a plain <speak>, without the attributes that the standard requires.
   has_bare_root: Bool = false,
-} where slowest_rate <= 100 <= fastest_rate and longest_break >= 1ms
+  // The length of the gap between two groups of a code.
+  group_gap: Duration = 300ms,
+} where slowest_rate <= 100 <= fastest_rate and longest_break >= 1ms and group_gap >= 1ms
 
 pub fn Engine.accepts(self, tag: Tag) -> Bool { @tags.has(tag) }
 

@@ -84,6 +84,9 @@ fn is_dash(c: Char) -> Bool {
   unicode.category(c) == :dash_punctuation or c is '\u{2053}' | '\u{207b}' | '\u{208b}' | '\u{2212}'
 }
 
+// Whether a spelled code says "space" or "dash" for a character. It has no name for a tab.
+pub fn is_space_or_dash(c: Char) -> Bool { mark_name(c) is some("space" | "dash") }
+
 // Outside ASCII, a mark has the name of the one that it's a kind of.
 fn mark_name(c: Char) -> Str? {
   symbol_name(match c {

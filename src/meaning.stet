@@ -45,6 +45,12 @@ pub spec fn of_piece(
   match piece {
     :text(text) => of_text(text, tags, engine, lexicon)
     :code(characters) => of_markup(values.code_markup(characters, engine), tags, false)
+    :grouped_code(characters, size) => of_groups(
+      values.grouped_code(characters, size, engine),
+      tags,
+    ) catch _ {
+      []
+    }
     :number(n) => of_markup(values.number(n, 0, engine) catch _ { "" }, tags, false)
     :decimal(units, places) =>
       of_markup(values.number(units, places, engine) catch _ { "" }, tags, false)
@@ -104,6 +110,11 @@ pub spec fn first_count(tokens: [Token], lexicon: Lexicon) -> Int {
   claim 1 <= result <= tokens.size
 
   lexicons.longest_match(lexicon, tokens)?.token_count else 1
+}
+
+// The gaps between a value's groups have no words.
+pub spec fn of_groups(groups: [[u8]], tags: Tags) -> List<Asked> {
+  groups.flat_map(markup => of_markup(markup, tags, false))
 }
 
 pub spec fn of_markup(markup: [u8], tags: Tags, is_attached: Bool) -> List<Asked> {

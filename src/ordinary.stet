@@ -3,6 +3,7 @@
 import ./engine { Engine }
 import ./grammar
 import ./lexicon as lexicons { Lexicon }
+import ./pauses
 import ./prose { Token }
 import ./script { Piece }
 import ./values
@@ -19,6 +20,11 @@ pub spec fn is_ordinary_engine(engine: Engine) -> Bool {
 
 pub spec fn is_short(markup: [u8], engine: Engine) -> Bool { markup.size * 4 <= engine.max_bytes }
 
+// Whether a value's groups are short all together, with their gaps.
+pub spec fn are_short(groups: [[u8]], engine: Engine) -> Bool {
+  is_short(groups.join(pauses.gap_markup(engine)), engine)
+}
+
 pub spec fn is_ordinary_word(word: [u8], engine: Engine) -> Bool {
   grammar.is_writable(word) and is_short(grammar.escaped(word), engine)
 }
@@ -32,6 +38,12 @@ pub spec fn is_ordinary_piece(piece: Piece, engine: Engine, lexicon: Lexicon) ->
     :text(text) => is_ordinary_text(text, engine, lexicon)
     :code(characters) => values.is_plain_code(characters, engine)
       and is_short(values.code_markup(characters, engine), engine)
+    :grouped_code(characters, size) => are_short(
+      values.grouped_code(characters, size, engine),
+      engine,
+    ) catch _ {
+      false
+    }
     :number(n) => is_short(values.number(n, 0, engine), engine) catch _ { false }
     :decimal(units, places) => is_short(values.number(units, places, engine), engine) catch _ {
       false

@@ -1,4 +1,4 @@
-// Writes a pause as <break> elements, or as punctuation if the engine has none.
+// Writes a pause or a gap as <break> elements, or as punctuation if the engine has none.
 import ./engine { Engine }
 import ./grammar
 import ./problem { Problem, TooLarge }
@@ -7,11 +7,11 @@ import ./reading
 pub type PauseLength = Duration where it >= 0s
 
 // An engine would cut short a break that's longer than its limit, so a long pause takes several.
-// `overhead` is the size of the other tags that its request needs.
-pub fn breaks(length: PauseLength, engine: Engine, overhead: Int) -> Text {
+// Its request has to hold `copies` of these breaks, and `overhead` bytes besides.
+pub fn breaks(length: PauseLength, engine: Engine, overhead: Int, copies: Size = 1) -> Text {
   claim if succeeds { reading.is_content(result) and reading.is_wordless(result) }
   claim if length.micros() <= engine.longest_break.ms() * 1000
-      and overhead + 40 <= engine.max_bytes {
+      and overhead + 40 * copies <= engine.max_bytes {
     succeeds and result.size <= 40
   }
 
@@ -21,8 +21,9 @@ pub fn breaks(length: PauseLength, engine: Engine, overhead: Int) -> Text {
   rest = if ms % longest > 0 { break_tag(ms % longest) } else { "" }
 
   // This comes before the tags are written, since those of an absurd pause wouldn't fit in memory.
-  needed = overhead + ms / longest * full.size + rest.size
-  if needed > engine.max_bytes {
+  size = i128(ms / longest * full.size + rest.size) * copies + overhead
+  if size > engine.max_bytes {
+    needed = Int.of(size) else Int.max_value()
     fail Problem.too_large(TooLarge { needed, max_bytes: engine.max_bytes })
   }
 
@@ -39,3 +40,31 @@ fn break_tag(ms: Int) -> Text {
 pub fn mark(length: PauseLength) -> Str {
   if length < 500ms { "," } else { "..." }
 }
+
+// Joins the markup of a value's groups, with a gap between each two. `overhead` is the size of the
+// other tags that its request needs.
+pub fn with_gaps(groups: [Text], engine: Engine, overhead: Int) -> Text {
+  proved require every markup in groups { reading.is_content(markup) }
+  claim if succeeds { reading.is_content(result) }
+
+  // One group needs no breaks, however many a gap would take.
+  if groups.size < 2 or not engine.accepts(:pause) { return groups.join("... ") }
+
+  gap_count = groups.size - 1
+  other_bytes = overhead + groups.sum(markup => markup.size) + 2 * gap_count
+  groups.join(" {breaks(engine.group_gap, engine, other_bytes, gap_count)} ")
+}
+
+// Claims describe a gap in these terms, which are never compiled.
+
+pub spec fn gap_markup(engine: Engine) -> List<u8> {
+  if engine.tags.has(:pause) { " " + breaks_markup(engine.group_gap, engine) + " " } else { "... " }
+}
+
+spec fn breaks_markup(length: PauseLength, engine: Engine) -> List<u8> {
+  (ms, longest) = (length.micros().ceil_div(1000), engine.longest_break.ms())
+  full = break_markup(longest).repeat(ms / longest)
+  if ms % longest > 0 { full + break_markup(ms % longest) } else { full }
+}
+
+spec fn break_markup(ms: Int) -> List<u8> { `<break time="` + signed_decimal(ms) + `ms"/>` }

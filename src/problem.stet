@@ -10,12 +10,14 @@ pub type Problem =
   | too_many_places
   | bad_character(Char)
   | bad_code
+  | no_groups
   | bad_currency
   | blank_voice
   // These two give the entry's index in its list.
   | blank_pronunciation(Size)
   | conflicting_pronunciation(Size)
 
+// `needed` is the largest Int if the size is even more than that.
 pub data TooLarge { needed: Int, max_bytes: Int }
 
 // No message quotes the script, since a code in it may be a secret.
@@ -30,6 +32,7 @@ pub Problem is Shown {
         "an amount of money needs more than two decimal places, so it can only be said in English"
       :bad_code =>
         "a code is blank, or has a control character or punctuation that can't be spelled out"
+      :no_groups => "a grouped code has nothing but spaces, dashes and invisible characters"
       :bad_currency => "a currency isn't three ASCII capital letters"
       :bad_character(c) => "XML can't hold the character U+{Int(c).hex(4).upper_ascii()}"
       :blank_voice => "a voice has no name"

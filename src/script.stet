@@ -8,6 +8,8 @@ pub type Piece =
   | text(Text)
   // Spoken character by character.
   | code(Text)
+  // A code that's spoken in groups of at most this size. A space or a dash only ends a group.
+  | grouped_code(Text, GroupSize)
   // Spoken as a quantity.
   | number(Int)
   // A quantity with this many decimal places, so that `:decimal(1250, 2)` is 12.50.
@@ -28,6 +30,8 @@ pub type Piece =
   | rate(Percent, List<Piece>)
 
 pub type Emphasis = reduced | moderate | strong
+
+pub type GroupSize = Int where it >= 1
 
 // As many places as a Decimal can have.
 pub type Places = Int where 0 <= it <= 18

@@ -3,10 +3,11 @@ import time { Date, TimeOfDay }
 import ./engine { Engine, Tag }
 import ./english
 import ./grammar
+import ./groups
 import ./money as amounts { Amount }
 import ./problem { Problem }
 import ./reading
-import ./script { Places }
+import ./script { GroupSize, Places }
 import ./xml { Element }
 
 pub fn code(characters: Str, engine: Engine) -> Text {
@@ -14,16 +15,19 @@ pub fn code(characters: Str, engine: Engine) -> Text {
   claim if succeeds { reading.is_content(result) }
   claim if is_plain_code(characters, engine) { succeeds }
 
-  // A listener would hear nothing for these, and wouldn't know that anything was missing.
-  if characters.is_blank() or characters.bytes.any(byte => byte < ' ' or byte == 0x7f) {
-    fail Problem.bad_code
-  }
-
+  check_code(characters)
   if engine.accepts(:code) { return say_as("characters", none, characters) }
   proof if is_plain_code(characters, engine) { english.spelled_is_printable(characters) }
   markup = in_words(english.code(characters), :code, engine)
   if not english.can_spell(characters) { fail Problem.bad_code }
   markup
+}
+
+// A listener would hear nothing for these, and wouldn't know that anything was missing.
+fn check_code(characters: Str) {
+  if characters.is_blank() or characters.bytes.any(byte => byte < ' ' or byte == 0x7f) {
+    fail Problem.bad_code
+  }
 }
 
 pub spec fn code_markup(characters: Str, engine: Engine) -> List<u8> {
@@ -35,6 +39,16 @@ pub spec fn is_plain_code(characters: Str, engine: Engine) -> Bool {
   (engine.tags.has(:code) or engine.language.starts_with("en-") or engine.language == "en")
     and not characters.is_blank()
     and english.is_printable(characters)
+}
+
+// Returns the markup of each group.
+pub fn grouped_code(characters: Str, size: GroupSize, engine: Engine) -> List<Text> {
+  claim if succeeds {
+    every markup in result { reading.is_content(markup) }
+  }
+
+  check_code(characters)
+  groups.of_code(characters, size).map(group => code(group, engine))
 }
 
 pub fn number(units: Int, places: Places, engine: Engine) -> Text {

@@ -172,3 +172,17 @@ test "no punctuation or space is passed on, even if something is attached to it"
     }
   }
 }
+
+// Those that a spelled code has a name for.
+const separators = (dashes + having("White_Space")).filter(c => c >= ' ')
+
+test "each kind of space and dash ends a group, and each invisible character is left out" {
+  plain = accepting([])
+  for c in separators {
+    expect bodies([:grouped_code("1{c}2", 3)], plain) == ["one... two"]
+  }
+
+  for c in having("Default_Ignorable_Code_Point") {
+    expect bodies([:grouped_code("{c}12", 2)], plain) == ["one, two"]
+  }
+}
