@@ -87,6 +87,7 @@ fn Composer.add_all(edit self, pieces: [Piece], style: Style) {
       :code(characters) => @add_value(values.code(characters, @engine), nesting)
       :grouped_code(characters, size) =>
         @add_groups(values.grouped_code(characters, size, @engine), nesting)
+      :phone(text) => @add_groups(values.phone(text, @engine), nesting)
       :number(n) => @add_value(values.number(n, 0, @engine), nesting)
       :decimal(units, places) => @add_value(values.number(units, places, @engine), nesting)
       :money(currency, units, places) =>
@@ -140,7 +141,7 @@ fn is_empty(piece: Piece) -> Bool {
     :pause(length) => length == 0s
     :sentence(inner) | :emphasis(_, inner) | :voice(_, inner) | :rate(_, inner) =>
       inner.all(is_empty)
-    :code(_) | :grouped_code(_, _) => false
+    :code(_) | :grouped_code(_, _) | :phone(_) => false
     :number(_) | :decimal(_, _) | :money(_, _, _) | :ordinal(_) | :date(_) | :time(_) => false
   }
 }

@@ -18,6 +18,7 @@ pub type Tag =
   | date      // <say-as interpret-as="date">
   | time      // <say-as interpret-as="time">
   | money     // <say-as interpret-as="currency">
+  | phone     // <say-as interpret-as="telephone">
 
 pub data Engine {
   tags: List<Tag>,
@@ -32,7 +33,7 @@ pub data Engine {
   longest_break: Duration = 10s,
   // Some engines want a plain <speak>, without the attributes that the standard requires.
   has_bare_root: Bool = false,
-  // The length of the gap between two groups of a code.
+  // The length of the gap between two groups of a code or a phone number.
   group_gap: Duration = 300ms,
 } where slowest_rate <= 100 <= fastest_rate and longest_break >= 1ms and group_gap >= 1ms
 

@@ -1,4 +1,4 @@
-// Cuts a long code into the groups that it's said in.
+// Cuts a long code or a phone number into the groups that it's said in.
 import unicode
 import ./english
 import ./problem { Problem }
@@ -37,4 +37,43 @@ fn characters(code: Str) -> List<Text> {
   }
 
   found
+}
+
+pub fn of_phone(number: Str) -> List<Text> {
+  var groups = List<Text>(), run = "", plus = ""
+  for c in number.chars {
+    if c is '0'..='9' {
+      run.push_char(c)
+    } else if c == '+' {
+      if not (plus.is_empty() and groups.is_empty() and run.is_empty()) { fail Problem.bad_phone }
+      plus = "+"
+    } else if english.is_space_or_dash(c) or c is '.' | '/' | '(' | ')' {
+      groups.append(of_digits(run))
+      run.clear()
+    } else if not prose.is_invisible(c) {
+      fail Problem.bad_phone
+    }
+  }
+
+  groups.append(of_digits(run))
+  if groups.is_empty() { fail Problem.bad_phone }
+  groups[0] = plus + groups[0]
+  groups
+}
+
+// Guesses the groups of a run of digits, by how numbers are written in North America.
+fn of_digits(run: Str) -> List<Text> {
+  var groups = List<Text>(), rest = run
+  if run.size == 11 and run[0] == '1' {
+    groups.push("1")
+    rest = run[1..]
+  }
+
+  while run.size >= 6 and rest.size > 4 {
+    groups.push(rest[..3])
+    rest = rest[3..]
+  }
+
+  if not rest.is_empty() { groups.push(rest) }
+  groups
 }

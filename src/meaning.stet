@@ -51,6 +51,7 @@ pub spec fn of_piece(
     ) catch _ {
       []
     }
+    :phone(text) => of_groups(values.phone(text, engine), tags) catch _ { [] }
     :number(n) => of_markup(values.number(n, 0, engine) catch _ { "" }, tags, false)
     :decimal(units, places) =>
       of_markup(values.number(units, places, engine) catch _ { "" }, tags, false)

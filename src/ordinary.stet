@@ -44,6 +44,7 @@ pub spec fn is_ordinary_piece(piece: Piece, engine: Engine, lexicon: Lexicon) ->
     ) catch _ {
       false
     }
+    :phone(text) => are_short(values.phone(text, engine), engine) catch _ { false }
     :number(n) => is_short(values.number(n, 0, engine), engine) catch _ { false }
     :decimal(units, places) => is_short(values.number(units, places, engine), engine) catch _ {
       false

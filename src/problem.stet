@@ -11,6 +11,7 @@ pub type Problem =
   | bad_character(Char)
   | bad_code
   | no_groups
+  | bad_phone
   | bad_currency
   | blank_voice
   // These two give the entry's index in its list.
@@ -33,6 +34,8 @@ pub Problem is Shown {
       :bad_code =>
         "a code is blank, or has a control character or punctuation that can't be spelled out"
       :no_groups => "a grouped code has nothing but spaces, dashes and invisible characters"
+      :bad_phone => "a phone number has no digit, or has something other than digits, separators "
+        + "and one plus sign before its first digit"
       :bad_currency => "a currency isn't three ASCII capital letters"
       :bad_character(c) => "XML can't hold the character U+{Int(c).hex(4).upper_ascii()}"
       :blank_voice => "a voice has no name"

@@ -10,6 +10,8 @@ pub type Piece =
   | code(Text)
   // A code that's spoken in groups of at most this size. A space or a dash only ends a group.
   | grouped_code(Text, GroupSize)
+  // Spoken digit by digit, in the groups that it's written in. Those of a long run are guessed.
+  | phone(Text)
   // Spoken as a quantity.
   | number(Int)
   // A quantity with this many decimal places, so that `:decimal(1250, 2)` is 12.50.

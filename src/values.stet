@@ -51,6 +51,18 @@ pub fn grouped_code(characters: Str, size: GroupSize, engine: Engine) -> List<Te
   groups.of_code(characters, size).map(group => code(group, engine))
 }
 
+// Returns the markup of each group, or of the whole number if the engine has a tag for it.
+pub fn phone(text: Str, engine: Engine) -> List<Text> {
+  claim if succeeds {
+    every markup in result { reading.is_content(markup) }
+  }
+
+  parts = groups.of_phone(text)
+  if engine.accepts(:phone) { return [say_as("telephone", none, parts.join("-"))] }
+  if not engine.accepts(:code) and not is_english(engine) { fail Problem.needs_tag(:phone) }
+  parts.map(group => code(group, engine))
+}
+
 pub fn number(units: Int, places: Places, engine: Engine) -> Text {
   claim if succeeds { reading.is_content(result) }
 

@@ -180,9 +180,11 @@ test "each kind of space and dash ends a group, and each invisible character is 
   plain = accepting([])
   for c in separators {
     expect bodies([:grouped_code("1{c}2", 3)], plain) == ["one... two"]
+    expect bodies([:phone("1{c}2")], plain) == ["one... two"]
   }
 
   for c in having("Default_Ignorable_Code_Point") {
     expect bodies([:grouped_code("{c}12", 2)], plain) == ["one, two"]
+    expect bodies([:phone("1{c}2")], plain) == ["one, two"]
   }
 }

@@ -11,6 +11,9 @@ test "a refusal says what to change" {
     == "an amount of money needs more than two decimal places, so it can only be said in English"
   expect message(:no_groups)
     == "a grouped code has nothing but spaces, dashes and invisible characters"
+  expect message(:bad_phone)
+    == "a phone number has no digit, or has something other than digits, "
+      + "separators and one plus sign before its first digit"
   expect message(:bad_currency) == "a currency isn't three ASCII capital letters"
   expect message(:bad_code)
     == "a code is blank, or has a control character or punctuation that can't be spelled out"

@@ -54,6 +54,7 @@ fn tag_for(element: reader.Tag) -> Tag? {
     ("say-as", "date") => :date
     ("say-as", "time") => :time
     ("say-as", "currency") => :money
+    ("say-as", "telephone") => :phone
     else => none
   }
 }
