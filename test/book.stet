@@ -9,8 +9,9 @@ fn check(
   part: Str,
   count: Int,
   tags: List<Tag> = Tag.all,
+  max_bytes: Size = 5000,
 ) {
-  engine = Engine { tags, max_bytes: 5000 }
+  engine = Engine { tags, max_bytes }
   start = Clock.monotonic()
   requests = speech.render(script, engine, lexicon)
   Console.print("{name}: {requests.size} requests in {(Clock.monotonic() - start).ms()} ms")
@@ -57,4 +58,16 @@ fn main() {
     :text("Go"),
   ]))
   check("pauses with no tags", groups, symbols, "...", 100_000, [])
+
+  bills = List.filled_by(50_000, n => Piece.sentence([
+    :money("USD", n, 2),
+    :grouped_code(n.zero_pad(8), 4),
+    :phone(n.zero_pad(7)),
+  ]))
+  check("bills", bills, empty, "</say-as>", 200_000)
+  check("bills with no tags", bills, empty, "...", 100_000, [])
+
+  digits = "7".repeat(3_000_000)
+  check("one grouped code", [:grouped_code(digits, 4)], empty, "7", 3_000_000, max_bytes: 1 << 30)
+  check("one phone number", [:phone(digits)], empty, "seven", 3_000_000, [], max_bytes: 1 << 30)
 }

@@ -188,3 +188,26 @@ test "each kind of space and dash ends a group, and each invisible character is 
     expect bodies([:phone("1{c}2")], plain) == ["one, two"]
   }
 }
+
+fn without_separators(text: Str) -> List<Char> {
+  text.char_list().filter(c => not separators.has(c) and not unicode.is_default_ignorable(c))
+}
+
+test "all of any grouped code is said, unless it's refused as a code or has no groups" (
+  code: Text,
+  size: speech.GroupSize,
+) {
+  engine = with_room(1 << 40)
+  script: List<Piece> = [:grouped_code(code, each(size, 2))]
+  _ = bodies([:code(code)], engine) catch _ {
+    expect bodies(script, engine) fails :bad_code | :bad_character(_)
+    return
+  }
+
+  if without_separators(code).is_empty() {
+    expect bodies(script, engine) fails :no_groups
+  } else {
+    said = speech.render(script, engine).flat_map(reader.leaves).map(leaf => leaf.text)
+    expect without_separators(said.join("")) == without_separators(code)
+  }
+}

@@ -316,7 +316,19 @@ test "sentences that fit are never split, and each request is filled" (
   expect bodies([:text(sentences.join(" "))], with_room(room)) == expected
 }
 
-type Part = word | comma | code | decimal | pause | listed | other_voice | slow
+type Part =
+  | word
+  | comma
+  | code
+  | grouped
+  | phone
+  | money
+  | decimal
+  | pause
+  | listed
+  | other_voice
+  | slow
+
 type Parts = List<Part> where it.size <= 6
 
 data Sentence { parts: Parts, is_marked: Bool }
@@ -326,6 +338,9 @@ fn Sentence.pieces(self) -> List<Piece> {
     :word => Piece.text("and")
     :comma => :text(",")
     :code => :code("0. A!")
+    :grouped => :grouped_code("0. A!B", 2)
+    :phone => :phone("1.555.0100")
+    :money => :money("CHF", 25, 1)
     :decimal => :decimal(25, 1)
     :pause => :pause(600ms)
     :listed => :text("Inc.")
@@ -359,6 +374,21 @@ test "a spelled value is whole at every limit that it fits in" {
   engine = Engine { ..with_room(each(22..70)), tags: [] }
   requests = bodies([:text("Well, it is"), :code("00.7"), :text("or"), :code("00.7")], engine)
   expect requests.sum(request => request.count(spelled)) == 2
+}
+
+test "money, a phone number or a grouped code is whole at every limit, or else refused" {
+  value = each(Piece.money("CHF", -1250, 2), Piece.phone("+1 555"), Piece.grouped_code("0.A!B", 2))
+  wide = accepting(each([], [:pause], [:code], Tag.all))
+  markup = bodies([value], wide)[0]
+  script: List<Piece> = [:text("Well, it is"), value, :pause(1s), value, value, :text(".")]
+  for room in markup.size - 20..markup.size * 2 + 40 {
+    engine = Engine { ..with_room(room), tags: wide.tags }
+    if room < markup.size {
+      expect bodies(script, engine) fails :too_large(_)
+    } else {
+      expect bodies(script, engine).sum(request => request.count(markup)) == 3
+    }
+  }
 }
 
 type Digit = Int where 0 <= it <= 9

@@ -124,6 +124,9 @@ table Next | piece: Piece {
   styled   | :rate(50, [:text("5")])
   number   | :number(5)
   code     | :code("A")
+  grouped  | :grouped_code("AB", 1)
+  phone    | :phone("+1")
+  money    | :money("USD", -5, 0)
   date     | :date(Date { year: 2027, month: 1, day: 5 })
 }
 

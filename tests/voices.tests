@@ -28,6 +28,9 @@ type Node =
   | stop
   | possessive
   | code
+  | grouped_code
+  | phone
+  | money
   | number
   | pause(u8)
   | sentence(List<Node>)
@@ -51,6 +54,9 @@ fn pieces(nodes: [Node]) -> List<Piece> {
     :stop => :text("! Go")
     :possessive => :text("'s")
     :code => :code("0b-")
+    :grouped_code => :grouped_code("0b-", 1)
+    :phone => :phone("07")
+    :money => :money("JPY", 5, 0)
     :number => :number(21)
     :pause(ms) => :pause(Int(ms) * 1ms)
     :sentence(inner) => :sentence(pieces(inner))
@@ -133,6 +139,13 @@ fn Model.add_all(edit self, nodes: [Node], asked: Asked) {
       }
       :possessive => @attach("'s", style)
       :code => @say(if tags.has(:code) { "0b-" } else { "zero B dash" }, style)
+      :grouped_code => {
+        @say(if tags.has(:code) { "0" } else { "zero" }, style)
+        if tags.has(:pause) { @sounds.push(Sound { character: none, style }) }
+        @say(if tags.has(:code) { "b" } else { "B" }, style)
+      }
+      :phone => @say(if tags.has(:phone) or tags.has(:code) { "07" } else { "zero seven" }, style)
+      :money => @say(if tags.has(:money) { "5 JPY" } else { "five yen" }, style)
       :number => @say(if tags.has(:number) { "21" } else { "twenty-one" }, style)
       :pause(ms) => {
         is_merged = @sounds.last() is some(last) and last.character is none
