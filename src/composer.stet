@@ -359,7 +359,16 @@ fn Composer.add_value(edit self, markup: Str, nesting: Nesting) {
 // The gaps are part of the value, so they're no place to split, and no pause merges with them.
 fn Composer.add_groups(edit self, groups: [Text], nesting: Nesting) {
   proved require every markup in groups { reading.is_content(markup) }
+  claim if succeeds {
+    grows(old @words(), @words(), meaning.of_groups(groups, nesting.tags()))
+  }
 
+  claim if old @has_room_in(nesting) and ordinary.are_short(groups, @engine) {
+    succeeds and @kept_room(old self, [])
+  }
+
+  proof pauses.gap_is_wordless(@engine)
+  proof gaps_add_no_words(groups, pauses.gap_markup(@engine), nesting.tags())
   @add_value(pauses.with_gaps(groups, @engine, nesting.overhead()), nesting)
 }
 

@@ -4,10 +4,21 @@ import ./script { Places }
 
 // A quantity with no trailing zeros in its places, so that equal amounts are written alike.
 pub type Amount { pub readonly units: Int, pub readonly places: Places }
+  claim @places == 0 or @units % 10 != 0
 
 pub fn Amount.new(units: Int, places: Places) -> Amount {
-  if places > 0 and units % 10 == 0 { return Amount(units / 10, places - 1) }
-  Amount { units, places }
+  // Only zeros are dropped, so nothing is rounded and the sign is kept.
+  claim result.places <= places and result.units * 10.pow(places - result.places) == units
+
+  var kept_units = units, kept_places = places
+  while kept_places > 0 and kept_units % 10 == 0 {
+    invariant kept_places <= places and kept_units * 10.pow(places - kept_places) == units
+
+    kept_units /= 10
+    kept_places -= 1
+  }
+
+  Amount { units: kept_units, places: kept_places }
 }
 
 pub fn is_currency(code: Str) -> Bool {
@@ -57,6 +68,9 @@ pub fn words(currency: Str, amount: Amount) -> Text {
 // Returns the whole part and the hundredths that are left, each with the amount's sign.
 fn Amount.parts(self) -> (Int, Int) {
   require @places <= 2
+  claim (result.0 * 100 + result.1) * 10.pow(@places) == @units * 100
+  claim if @units < 0 { -100 < result.1 <= 0 } else { 0 <= result.1 < 100 }
+  claim (result.1 == 0) == (@places == 0)
 
   one = 10.pow(@places)
   (@units / one, @units % one * (100 / one))

@@ -10,6 +10,8 @@ pub type PauseLength = Duration where it >= 0s
 // Its request has to hold `copies` of these breaks, and `overhead` bytes besides.
 pub fn breaks(length: PauseLength, engine: Engine, overhead: Int, copies: Size = 1) -> Text {
   claim if succeeds { reading.is_content(result) and reading.is_wordless(result) }
+  claim if succeeds { result == breaks_markup(length, engine) }
+  claim fails == (overhead + copies * breaks_markup(length, engine).size > engine.max_bytes)
   claim if length.micros() <= engine.longest_break.ms() * 1000
       and overhead + 40 * copies <= engine.max_bytes {
     succeeds and result.size <= 40
@@ -44,8 +46,8 @@ pub fn mark(length: PauseLength) -> Str {
 // Joins the markup of a value's groups, with a gap between each two. `overhead` is the size of the
 // other tags that its request needs.
 pub fn with_gaps(groups: [Text], engine: Engine, overhead: Int) -> Text {
-  proved require every markup in groups { reading.is_content(markup) }
-  claim if succeeds { reading.is_content(result) }
+  claim if succeeds { result == groups.join(gap_markup(engine)) }
+  claim if overhead + groups.join(gap_markup(engine)).size <= engine.max_bytes { succeeds }
 
   // One group needs no breaks, however many a gap would take.
   if groups.size < 2 or not engine.accepts(:pause) { return groups.join("... ") }
@@ -68,3 +70,17 @@ spec fn breaks_markup(length: PauseLength, engine: Engine) -> List<u8> {
 }
 
 spec fn break_markup(ms: Int) -> List<u8> { `<break time="` + signed_decimal(ms) + `ms"/>` }
+
+pub proof fn gap_is_wordless(engine: Engine) {
+  claim reading.is_content(gap_markup(engine)) and reading.is_wordless(gap_markup(engine))
+
+  (ms, longest) = (engine.group_gap.micros().ceil_div(1000), engine.longest_break.ms())
+  rest: List<u8> = if ms % longest > 0 { break_markup(ms % longest) } else { [] }
+  grammar.break_is_empty_element(longest)
+  grammar.break_is_empty_element(ms % longest)
+  reading.breaks_are_wordless(break_markup(longest), ms / longest, rest)
+  reading.filler_is_wordless(" ")
+  reading.filler_is_wordless("... ")
+  reading.wordless_join(" ", breaks_markup(engine.group_gap, engine))
+  reading.wordless_join(" " + breaks_markup(engine.group_gap, engine), " ")
+}

@@ -47,6 +47,10 @@ pub fn grouped_code(characters: Str, size: GroupSize, engine: Engine) -> List<Te
     every markup in result { reading.is_content(markup) }
   }
 
+  claim if succeeds {
+    groups.of_code(characters, size) returns parts and result == as_codes(parts, engine)
+  }
+
   check_code(characters)
   groups.of_code(characters, size).map(group => code(group, engine))
 }
@@ -57,10 +61,23 @@ pub fn phone(text: Str, engine: Engine) -> List<Text> {
     every markup in result { reading.is_content(markup) }
   }
 
+  claim if succeeds {
+    groups.of_phone(text) returns found and result == phone_markup(found, engine)
+  }
+
   parts = groups.of_phone(text)
   if engine.accepts(:phone) { return [say_as("telephone", none, parts.join("-"))] }
   if not engine.accepts(:code) and not is_english(engine) { fail Problem.needs_tag(:phone) }
   parts.map(group => code(group, engine))
+}
+
+spec fn as_codes(parts: [Text], engine: Engine) -> List<List<u8>> {
+  parts.map(group => code_markup(group, engine))
+}
+
+spec fn phone_markup(parts: [Text], engine: Engine) -> List<List<u8>> {
+  if not engine.tags.has(:phone) { return as_codes(parts, engine) }
+  [`<say-as interpret-as="telephone">` + grammar.escaped(parts.join("-")) + "</say-as>"]
 }
 
 pub fn number(units: Int, places: Places, engine: Engine) -> Text {

@@ -49,6 +49,23 @@ proof fn grows_by_markup(
   reading.words_ignore_tags(open, asked, markup)
 }
 
+proof fn gaps_add_no_words(groups: [[u8]], gap: [u8], tags: Tags) {
+  require every markup in groups { reading.is_content(markup) }
+  require reading.is_content(gap), reading.is_wordless(gap)
+
+  claim reading.is_content(groups.join(gap))
+  claim meaning.of_markup(groups.join(gap), tags, false) == meaning.of_groups(groups, tags)
+
+  reading.marks_are_wordless(tags, [])
+  if groups.size > 1 {
+    (earlier, last) = (groups[..groups.size - 1], groups[groups.size - 1])
+    gaps_add_no_words(earlier, gap, tags)
+    prove groups.join(gap) == earlier.join(gap) + gap + last
+    reading.heard_join(tags, earlier.join(gap), gap)
+    reading.heard_join(tags, earlier.join(gap) + gap, last)
+  }
+}
+
 proof fn one_more_piece(
   start: [Sound],
   before: [Sound],

@@ -215,6 +215,30 @@ pub proof fn marks_are_wordless(tags: Tags, marks: [u8]) {
   claim is_content(marks) and words(heard_in(tags, marks)) == []
 }
 
+pub proof fn filler_is_wordless(filler: [u8]) {
+  require every byte in filler { byte is '.' | ' ' }
+  claim is_content(filler) and is_wordless(filler)
+
+  grammar.plain_is_legal(filler)
+  text_is_content(filler)
+  prove every place: Place {
+    if place is :inside(tags) { words(heard_in(tags, filler)) == [] }
+  } by {
+    if place is :inside(tags) { reads_text(tags, filler) }
+  }
+}
+
+pub proof fn wordless_join(a: [u8], b: [u8]) {
+  require is_content(a), is_wordless(a), is_content(b), is_wordless(b)
+  claim is_wordless(a + b)
+
+  prove every place: Place {
+    if place is :inside(tags) { words(heard_in(tags, a + b)) == [] }
+  } by {
+    if place is :inside(tags) { heard_join(tags, a, b) }
+  }
+}
+
 pub spec fn have_same_bytes(a: [Sound], b: [Sound]) -> Bool {
   a.size == b.size and every at, sound in a { sound.byte == b[at].byte }
 }
