@@ -46,7 +46,6 @@ fn characters(code: Str) -> List<Text> {
     character = unicode.first_graphemes(rest, 1)
     prove rest == character + rest[character.size..]
     rest = rest[character.size..]
-    proof essential_join(character, rest)
     found.append(counted_parts(character))
   }
 
@@ -125,10 +124,6 @@ spec fn dialed(number: [u8]) -> List<u8> { number.filter(byte => byte is '0'..='
 
 spec fn joined(parts: [[u8]]) -> List<u8> { parts.flat_map(part => part) }
 
-proof fn essential_join(a: Str, b: [u8]) {
-  claim essential(a.bytes + b) == essential(a) + essential(b)
-}
-
 proof fn visible_is_enough(chars: [Char]) {
   claim essential_in(chars.filter(c => not prose.is_invisible(c)).map(c => "{c}"))
     == chars.map(c => Int(u32(c))).filter(point => is_essential(point))
@@ -145,13 +140,9 @@ proof fn last_group_grows(groups: [Text], character: Str) {
   spec last = groups.size - 1
   claim essential_in(groups[..last]) + essential(groups[last].bytes + character)
     == essential_in(groups) + essential(character)
-
-  essential_join(groups[last], character)
 }
 
 proof fn prefix_is_joined(prefix: [u8], parts: [[u8]]) {
   require parts.size > 0
   claim joined([prefix + parts[0]] + parts[1..]) == prefix + joined(parts)
-
-  prove parts == [parts[0]] + parts[1..]
 }

@@ -12,8 +12,6 @@ pub fn Amount.new(units: Int, places: Places) -> Amount {
 
   var kept_units = units, kept_places = places
   while kept_places > 0 and kept_units % 10 == 0 {
-    invariant kept_places <= places and kept_units * 10.pow(places - kept_places) == units
-
     kept_units /= 10
     kept_places -= 1
   }

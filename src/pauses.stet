@@ -71,6 +71,7 @@ spec fn breaks_markup(length: PauseLength, engine: Engine) -> List<u8> {
 
 spec fn break_markup(ms: Int) -> List<u8> { `<break time="` + signed_decimal(ms) + `ms"/>` }
 
+// No part of a gap has words, and joining the parts adds none.
 pub proof fn gap_is_wordless(engine: Engine) {
   claim reading.is_content(gap_markup(engine)) and reading.is_wordless(gap_markup(engine))
 
