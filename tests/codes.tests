@@ -194,9 +194,10 @@ fn without_separators(text: Str) -> List<Char> {
 }
 
 test "all of any grouped code is said, unless it's refused as a code or has no groups" (
-  code: Text,
+  drawn: Text,
   size: speech.GroupSize,
 ) {
+  code = each(drawn, "-{drawn}", "{drawn}\n")
   engine = with_room(1 << 40)
   script: List<Piece> = [:grouped_code(code, each(size, 2))]
   _ = bodies([:code(code)], engine) catch _ {
