@@ -35,8 +35,11 @@ Pieces are separate words, so they need no spaces around them. Punctuation at th
 |-|-|-|-|
 | `:text("…")` | | escaped text | |
 | `:code("007B")` | `:code` | `<say-as interpret-as="characters">` | zero, zero, seven, B |
+| `:grouped_code("00429", 3)` | `:code` | the same for each group | zero, zero, four... two, nine |
+| `:phone("555-0100")` | `:phone` | `<say-as interpret-as="telephone">` | its groups, as a grouped code's are said |
 | `:number(42)` | `:number` | `<say-as interpret-as="cardinal">` | forty-two |
 | `:decimal(250, 2)`, or `speech.decimal(price)` for a Decimal | `:number` | the same | two point five zero |
+| `:money("USD", 1250, 2)`, or `speech.money("USD", price)` for a Decimal | `:money` | `<say-as interpret-as="currency">` | twelve dollars and fifty cents |
 | `:ordinal(22)` | `:ordinal` | `<say-as interpret-as="ordinal">` | twenty-second |
 | `:date(day)` | `:date` | `<say-as interpret-as="date">` | January seventh, twenty twenty-seven |
 | `:time(time_of_day)` | `:time` | `<say-as interpret-as="time">` | three oh five PM |
@@ -54,6 +57,30 @@ When a code is spelled out, every Unicode dash, hyphen or minus sign is "dash", 
 
 Two values in a row get a comma between them, but not if a hyphen, a bracket or a quote of yours parts them. So `:number(20), :text("-"), :number(1)` may be heard as 21. Put "to" or a `:pause` between them instead.
 
+## Money, phone numbers and long codes
+Each of these is one value, so no request ends inside it, even at a gap between its groups. Here the engine has only the `:pause` tag:
+
+```stet
+[
+  :text("You owe"), :money("USD", 1250, 2), :text("on account"), :grouped_code("0042", 2),
+  :text(". Call"), :phone("555-0100"), :text("."),
+]
+```
+```xml
+<speak>You owe twelve dollars and fifty cents on account zero, zero <break time="300ms"/> four, two. Call five, five, five <break time="300ms"/> zero, one, zero, zero.</speak>
+```
+
+**Money** is never rounded, and equal amounts give the same output, whatever their places. A currency that isn't three ASCII capitals is refused with `:bad_currency`.
+- The tag holds "12.50 USD", or "12 USD" for a whole amount. An amount that needs more than two places is always in words, since an engine may misread it. Outside English, it's refused with `:too_many_places`.
+- In words, USD, CAD, AUD and EUR are dollars, Canadian dollars, Australian dollars and euros, with cents. GBP is pounds and pence, and JPY is yen. Any other currency is its code, spelled out. The words use no other tag.
+- A zero part is left out, as in "fifty cents". A fraction that isn't a whole number of cents or pence makes the amount a decimal: "three point four five nine dollars", or "twelve point five C, H, F".
+
+**A grouped code** has a group size of one or more. Spaces and dashes of every kind aren't said, and only end a group. A longer run is cut from the left into groups of that size, counting characters as a person sees them. Each group is said as a code is, and what's refused as a code is refused here. So is one such as " - ", with `:no_groups`. Between two groups goes a break of the engine's `group_gap`, or without breaks, an ellipsis.
+
+**A phone number** has at least one digit, 0 to 9, and may have one "+" before the first. Spaces, dashes, periods, slashes and parentheses end a group, and invisible characters are ignored. Anything else, as in "1-800-FLOWERS", is refused with `:bad_phone`. The tag holds the groups, joined by hyphens. Without it, the `:code` tag is enough in any language.
+
+A run of six or more digits is cut into threes from the left, until at most four remain. Before that, a run of eleven that begins with 1 gives that 1 its own group, so "+18005550100" becomes "+1-800-555-0100". This is a guess. Writing the groups yourself, of up to five digits each, is the sure way.
+
 ## Engines
 | Field | Default | Meaning |
 |-|-|-|
@@ -62,6 +89,7 @@ Two values in a row get a comma between them, but not if a hyphen, a bracket or 
 | `language` | `"en-US"` | The root's `xml:lang`. Values are only spelled out in English, so other languages need their tags. |
 | `slowest_rate`, `fastest_rate` | 20, 200 | A rate outside this range is spoken at the nearer end of it. |
 | `longest_break` | `10s` | A longer pause is written as several breaks. |
+| `group_gap` | `300ms` | The break between two groups of a code or a phone number. It's at least `1ms`, and is written as a pause is. |
 | `has_bare_root` | `false` | Writes a plain `<speak>` in place of the standard SSML 1.1 root. |
 
 ## Pronunciations
@@ -85,19 +113,23 @@ These are proved of the text that `render` returns, for any script, engine and p
 - **Words.** Played in order, the requests say what the script does, with nothing lost, added or moved. This leaves out whitespace, periods, commas and breaks, since the package adds or merges those, and any text that has only invisible characters.
 - **Voice and rate.** In whichever request it lands, each word and value is inside just the voice, `<s>`, rate and emphasis that the script gave it, of those that the engine accepts. The rate is the exact product of the rates around it, rounded and held to the engine's range. This leaves out punctuation or an "'s" that begins a text and isn't listed, which may take the style of what it touches.
 - **Codes.** A tagged code has all of its characters, except that its periods, commas and spaces are only tested. A spelled code of printable ASCII has a name for each character, in order, leading zeros included. Each digit has its English name, and no two characters share a name, apart from a letter's two cases. Any other code is spelled in order too, and only invisible characters are left out of it.
+- **Groups.** Apart from spaces, dashes and invisible characters, a grouped code's groups have all of its characters, once and in order, and each group is written as a code is. The same goes for a phone number's digits and its "+", unless its groups are joined by hyphens in the phone tag. The gaps add no words.
 - **Splits.** Once a script is cut into units (words, marks, values and pauses), each request is a run of whole units, and each unit is in exactly one. A request ends at the best-ranked place that fits, and no place outranks a sentence end. The splitter only refuses a script if some unit doesn't fit alone.
 - **Ordinary scripts aren't refused,** however long they are. That's proved where all of these hold:
   - `max_bytes` is at least 1000, and no word, listed phrase, value, voice name or language takes more than a quarter of it, or has a character that XML forbids.
-  - No code or voice name is blank. Codes are printable ASCII, and the engine has their tag or its language is `en` or `en-…`. Each other value can be written for the engine.
+  - No code or voice name is blank. Codes are printable ASCII, and the engine has their tag or its language is `en` or `en-…`. Each other value, a grouped code included, can be written for the engine.
   - The engine has no `:pause` tag, or all the pauses together would fit in one break.
 
-The claims are on `render` in [speech.stet](speech.stet). Their terms are in [src/reading.stet](src/reading.stet) and [src/grammar.stet](src/grammar.stet) (how a request is read), [src/meaning.stet](src/meaning.stet) (what a script asks for), [src/spelling.stet](src/spelling.stet) and [src/ordinary.stet](src/ordinary.stet). The lemmas are in src/proofs/. No proof relies on a check of the output at run time.
+Of money, it's proved that dropping an amount's trailing zeros, and dividing it into whole and small units, keep its value and its sign. Writing those as words or digits is only tested.
+
+The claims are on `render` in [speech.stet](speech.stet), and in [src/values.stet](src/values.stet), [src/groups.stet](src/groups.stet) and [src/money.stet](src/money.stet). Their terms are in [src/reading.stet](src/reading.stet) and [src/grammar.stet](src/grammar.stet) (how a request is read), [src/meaning.stet](src/meaning.stet) (what a script asks for), [src/spelling.stet](src/spelling.stet) and [src/ordinary.stet](src/ordinary.stet). The lemmas are in src/proofs/. No proof relies on a check of the output at run time.
 
 The proofs stop short of these, which are only tested:
-- That a value, a pause or a listed phrase is one unit, and so is never split, and which places count as a sentence end, a comma or a gap between words.
+- That a value with its gaps, a pause or a listed phrase is one unit, and so is never split, and which places count as a sentence end, a comma or a gap between words.
 - Finding listed phrases, and that invisible characters and no-break spaces never change which are found.
 - Telling which punctuation belongs to the piece before it, and where spaces go.
-- The wording of numbers, ordinals, dates and times and when it's refused.
+- The wording of numbers, money, ordinals, dates and times and when it's refused. Drawn amounts of money are read back from what's said.
+- Where a group ends, which characters are spaces and dashes, how a gap is written, and which phone numbers and grouped codes are refused.
 - Which name each symbol in a code gets, and that punctuation or a space outside ASCII is named or refused, and never passed on. That's tried on every such character in Unicode.
 - That periods, commas and spaces are kept and no stray one is added, even inside a value. That includes a decimal's point, the commas between a spelled code's names, and that a marked sentence gets no period if your own stop or comma ends it.
 - Merging pauses, their lengths and styles, that each pause and marked sentence end leaves a tag or a mark, and that an empty sentence leaves nothing.
