@@ -1,11 +1,15 @@
 # Notes
 
+## Open questions
+- What if the first word, value or pause doesn't fit in the opening size? The setting may only move the ends of requests, so nothing is refused for it. The first request runs over, to the first place where it may end.
+- May the opening size part things that touch, as the size limit does when it must? That could change what's heard in "-5", "AT&T" or a joined emoji, or leave a lone "." to be read as "dot", against rules 8 and 15. So it doesn't, even in "well-known", or in a word that the size limit will split anyway.
+
 ## Rules that must always hold
 1. Every request is well-formed XML with only the tags that my engine accepts, whatever is in my text.
 2. No request is over my size limit.
 3. Splitting never loses, repeats or reorders anything.
 4. Every word has the voice and rate that I gave it, whichever request it lands in.
-5. A split never falls inside a typed value, even at a gap between its groups, and falls at a sentence end whenever one is in reach.
+5. A split never falls inside a typed value, even at a gap between its groups, and falls at a sentence end whenever one is in reach. For the first request, that means within the opening size, if I gave one.
 6. A code is spoken character by character, leading zeros included.
 7. Neighboring pauses become one, and none of their time is lost.
 8. A sentence end that I marked, or a pause between two things that are said, always leaves a tag or a mark that the engine acts on. A sentence's start needs none after an opening quote or bracket. A long pause never shrinks to a comma that I didn't write.
@@ -15,11 +19,15 @@
 12. A marked sentence that my own stop or comma ends gets no added period.
 13. An amount of money is said exactly, with its sign, and is never rounded.
 14. Apart from separators and invisible characters, all of a phone number or a grouped code is said, once and in order, leading zeros included.
+15. With or without an opening size, a listener hears the same words, in the same order, voices and rates, and the same scripts are refused.
 
 ## Other rules
 - A script with no words, values or pauses gives no requests.
 - A marked sentence with no word, mark, value or pause in it ends no sentence. On every engine, the requests are as if it weren't there. A pause of no length counts as none.
 - The size limit counts the UTF-8 bytes of the whole request, tags included. A request may be exactly that size.
+- An opening size that's no less than the size limit changes nothing.
+- In a script without spaces, the opening size may end a request after any character, but not before a stop, a comma or a closing mark that touches it. Elsewhere, a no-break space holds its two words together.
+- If a script begins with more touching text than the size limit holds, the opening size changes nothing.
 - Whitespace shrinks to one space, or to a blank line, which ends a sentence. A no-break space is kept, but a text that has only spaces and invisible characters counts as whitespace.
 - A character that XML forbids counts as a space in text. In a voice's name, a pronunciation or the language, it's refused if it would be written.
 - A tab or a line break in a voice's name, a pronunciation or the language is sent as it is. In an attribute, an XML parser reads it as a space.
