@@ -55,7 +55,7 @@ pub fn render(script: [Piece], engine: Engine, lexicon: Lexicon = Lexicon.empty(
   // Refusing every script would satisfy the claims above, but not this one.
   claim if ordinary.is_ordinary(script, engine, lexicon) { succeeds }
 
-  composer.compose(script, engine, lexicon).requests(engine.max_bytes)
+  composer.compose(script, engine, lexicon).requests(engine.max_bytes, engine.opening_bytes)
 }
 
 // Returns the piece that speaks a Decimal as a quantity, with all of its places.

@@ -130,8 +130,8 @@ pub fn Draft.detach(edit self) {
   proof splitter.one_less_unit(markup, units, at, @units)
 }
 
-pub fn Draft.requests(self, max_bytes: Int) -> List<Text> {
-  splitter.requests(@markup, @units, max_bytes)
+pub fn Draft.requests(self, max_bytes: Int, opening_bytes: Size?) -> List<Text> {
+  splitter.requests(@markup, @units, max_bytes, opening_bytes)
 }
 
 pub spec fn Draft.is_best_divided_into(self, requests: [[u8]], max_bytes: Int) -> Bool {

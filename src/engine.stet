@@ -35,7 +35,14 @@ pub data Engine {
   has_bare_root: Bool = false,
   // The length of the gap between two groups of a code or a phone number.
   group_gap: Duration = 300ms,
-} where slowest_rate <= 100 <= fastest_rate and longest_break >= 1ms and group_gap >= 1ms
+  // A smaller size for the first request, so that a listener waits less. It's counted as
+  // `max_bytes` is, but a first word or value that doesn't fit in it is still sent whole.
+  opening_bytes: Size? = none,
+}
+  where slowest_rate <= 100 <= fastest_rate
+    and longest_break >= 1ms
+    and group_gap >= 1ms
+    and opening_bytes != 0
 
 pub fn Engine.accepts(self, tag: Tag) -> Bool { @tags.has(tag) }
 

@@ -5,14 +5,22 @@ import ./xml { Element }
 
 part proofs/splitter
 
-// The places where a request may end, from the worst to the best.
-pub type Seam = inside_word | touching | word | clause | possible_sentence | sentence
-
-pub fn Seam.better(self, other: Seam) -> Seam {
-  if Int(other) > Int(self) { other } else { self }
+// The places where a request may end, from the worst to the best. A split that isn't between words
+// may change what's heard, as it does in "-5" or before a period.
+pub table Seam      | rank: Int | is_between_words: Bool {
+  inside_word       | 0         | false
+  touching          | 1         | false
+  word              | 2         | true
+  clause            | 3         | true
+  possible_sentence | 4         | true
+  sentence          | 5         | true
 }
 
-claim every seam: Seam { Int(seam) <= Int(Seam.sentence) }
+pub fn Seam.better(self, other: Seam) -> Seam {
+  if other.rank > @rank { other } else { self }
+}
+
+claim every seam: Seam { seam.rank <= Seam.sentence.rank }
 
 // A stretch of the markup that's never split, such as a word or a typed value.
 pub data Unit {
@@ -30,7 +38,7 @@ pub data Unit {
 // The units that make one request.
 pub data Span { first: Size, last: Size }
 
-pub fn requests(markup: Str, units: [Unit], max_bytes: Int) -> List<Text> {
+pub fn requests(markup: Str, units: [Unit], max_bytes: Int, opening_bytes: Size?) -> List<Text> {
   proved require is_laid_out(markup, units)
   claim if succeeds {
     every request in result { request.size <= max_bytes }
@@ -45,7 +53,7 @@ pub fn requests(markup: Str, units: [Unit], max_bytes: Int) -> List<Text> {
   claim if succeeds { is_best_division(markup, units, max_bytes, result) }
   claim if each_fits(units, max_bytes) { succeeds }
 
-  spans = split(units, max_bytes)
+  spans = split(units, max_bytes, opening_bytes)
   texts = spans.map(span => request(markup, units[span.first], units[span.last]))
   proof spans_are_played(markup, units, spans, texts, units.size)
   proof spans_are_best(markup, units, max_bytes, spans, texts)
@@ -65,7 +73,7 @@ fn request_size(first: Unit, last: Unit) -> Int {
   first.wrapping.start_tag.size + (last.end - first.start) + last.wrapping.end_tag.size
 }
 
-fn split(units: [Unit], max_bytes: Int) -> List<Span> {
+fn split(units: [Unit], max_bytes: Int, opening_bytes: Size?) -> List<Span> {
   // Every unit is in exactly one request, and they stay in order.
   claim if succeeds { tiles(result, units.size) }
   claim if succeeds {
@@ -84,7 +92,8 @@ fn split(units: [Unit], max_bytes: Int) -> List<Span> {
     needed = request_size(units[first], units[first])
     if needed > max_bytes { fail Problem.too_large(TooLarge { needed, max_bytes }) }
 
-    last = best_last(units, first, max_bytes)
+    early = if first == 0 { opening_last(units, max_bytes, opening_bytes) } else { none }
+    last = early else best_last(units, first, max_bytes)
     spans.push(Span { first, last })
     first = last + 1
   }
@@ -104,10 +113,36 @@ fn best_last(units: [Unit], first: Size, max_bytes: Int) -> Size {
   var best = first
   for last in first + 1..units.size {
     if request_size(units[first], units[last]) > max_bytes { break }
-    if Int(seam_after(units, last)) >= Int(seam_after(units, best)) { best = last }
+    if seam_after(units, last).rank >= seam_after(units, best).rank { best = last }
   }
 
   best
+}
+
+// Chooses the last unit of a short first request, which only ends between words. That's at the best
+// such seam within the opening size, or else at the first one past it. Returns none if the size
+// limit alone decides.
+fn opening_last(units: [Unit], max_bytes: Int, opening_bytes: Size?) -> Size? {
+  opening = try opening_bytes
+  if opening >= max_bytes { return none }
+
+  var best = try first_word_end(units)
+  if request_size(units[0], units[best]) > max_bytes { return none }
+
+  for last in best + 1..units.size {
+    if request_size(units[0], units[last]) > opening { break }
+    if seam_after(units, last).rank >= seam_after(units, best).rank { best = last }
+  }
+
+  best
+}
+
+fn first_word_end(units: [Unit]) -> Size? {
+  for last in 0..units.size {
+    if seam_after(units, last).is_between_words { return last }
+  }
+
+  none
 }
 
 // The end of the script is as good as the end of a sentence.
@@ -223,5 +258,5 @@ spec fn is_no_better(units: [Unit], other: Int, chosen: Int) -> Bool {
 }
 
 spec fn rank(units: [Unit], last: Int) -> Int {
-  if 0 <= last < units.size - 1 { Int(units[last + 1].seam) } else { Int(Seam.sentence) }
+  if 0 <= last < units.size - 1 { units[last + 1].seam.rank } else { Seam.sentence.rank }
 }

@@ -1,0 +1,95 @@
+import speech { Engine, Lexicon, Piece, Pronunciation, Tag, TooLarge }
+import ./helpers { bodies }
+
+const plain = Engine { tags: [], max_bytes: 3000, has_bare_root: true }
+const greeting = "Welcome. Your order has shipped. It arrives soon. Thank you for calling."
+
+fn opening(size: Size, tags: List<Tag> = [], max_bytes: Size = 3000) -> Engine {
+  Engine { ..plain, tags, max_bytes, opening_bytes: size }
+}
+
+// Returns the size of the request with this body.
+fn size_of(body: Str) -> Size { "<speak>{body}</speak>".size }
+
+test "an opening size shortens the first request, and the rest are filled" {
+  expect bodies([:text(greeting)], Engine { ..plain, max_bytes: 80 })
+    == ["Welcome. Your order has shipped. It arrives soon.", "Thank you for calling."]
+  expect bodies([:text(greeting)], opening(30, max_bytes: 80))
+    == ["Welcome.", "Your order has shipped. It arrives soon. Thank you for calling."]
+}
+
+test "the first request may be exactly the opening size" {
+  expect bodies([:text(greeting)], opening(47, max_bytes: 60))
+    == ["Welcome. Your order has shipped.", "It arrives soon. Thank you for calling."]
+  expect bodies([:text(greeting)], opening(46, max_bytes: 60))
+    == ["Welcome.", "Your order has shipped. It arrives soon.", "Thank you for calling."]
+}
+
+test "a script that fits in the opening size is one request, and an empty one is none" {
+  expect bodies([:text(greeting)], opening(87)) == [greeting]
+  expect bodies([:text(greeting)], opening(86))
+    == ["Welcome. Your order has shipped. It arrives soon.", "Thank you for calling."]
+  expect bodies([], opening(each(1, 86, 87))) == []
+}
+
+test "with no sentence end in the opening size, a comma is best, and then the last space" {
+  expect bodies([:text("Well, thank you for calling us today.")], opening(35))
+    == ["Well,", "thank you for calling us today."]
+  expect bodies([:text("Thank you for calling us today.")], opening(35))
+    == ["Thank you for", "calling us today."]
+}
+
+test "the opening size counts bytes" {
+  expect bodies([:text("Né. Né. Né. Né.")], opening(24)) == ["Né. Né.", "Né. Né."]
+  expect bodies([:text("Né. Né. Né. Né.")], opening(23)) == ["Né.", "Né. Né. Né."]
+}
+
+test "the opening size counts tags, and the next request resumes the voice and rate" {
+  said: List<Piece> = [:text("Hi. Your code is"), :code("042"), :text(".")]
+  expect bodies([:voice("Ann", [:rate(80, said)])], opening(90, [:voice, :rate])) == [
+    `<voice name="Ann"><prosody rate="80%">Hi.</prosody></voice>`,
+    `<voice name="Ann"><prosody rate="80%">Your code is zero, four, two.</prosody></voice>`,
+  ]
+}
+
+test "a merged pause that fits in the opening size stays with the words before it" {
+  script: List<Piece> = [:text("Hi."), :pause(200ms), :pause(300ms), :text("Press one for sales.")]
+  expect bodies(script, opening(50, [:pause]))
+    == [`Hi. <break time="500ms"/>`, "Press one for sales."]
+}
+
+test "a first word, value, pause or listed phrase that's over the opening size is sent whole" {
+  lexicon = Lexicon([Pronunciation { written: "NYC", spoken: "New York" }])
+  (piece, body) = each(
+    (Piece.text("Congratulations"), "Congratulations"),
+    (Piece.code("042"), "zero, four, two"),
+    (Piece.grouped_code("04", 1), `zero <break time="300ms"/> four`),
+    (Piece.pause(1s), `<break time="1000ms"/>`),
+    (Piece.text("NYC"), "New York"),
+  )
+
+  engine = opening(each(1..=size_of(body)), [:pause])
+  expect bodies([piece, :text("to you. Bye.")], engine, lexicon) == [body, "to you. Bye."]
+}
+
+test "the opening size parts nothing from the word that it touches" {
+  word = each("Welcome.", "(Hi!)", "-5", "50%", "1/2", "re-sign", "10\u{202f}000", "👩\u{200d}🚀")
+  engine = opening(each(1..=size_of(word)))
+  expect bodies([:text(word)], engine) == [word]
+  expect bodies([:text("{word} Go on.")], engine) == [word, "Go on."]
+}
+
+test "the opening size leaves a possessive or an added mark with its value" {
+  engine = opening(each(1..=size_of("seven...")))
+  expect bodies([:number(7), :text("'s turn")], engine) == ["seven's", "turn"]
+  expect bodies([:number(7), :pause(1s), :text("turn")], engine) == ["seven...", "turn"]
+  expect bodies([:sentence([:number(7)]), :text("Turn")], engine) == ["seven.", "Turn"]
+}
+
+test "the size limit holds whatever the opening size is" {
+  engine = opening(each(1..30), max_bytes: size_of("abcd"))
+  expect bodies([:text("abcdefghij b")], engine) == ["abcd", "efgh", "ij b"]
+  expect bodies([:text("abcd. b")], engine) == ["abcd", ". b"]
+  expect bodies([:text("abc de")], engine) == ["abc", "de"]
+  expect bodies([:number(7)], engine) fails :too_large(TooLarge { needed: 20, max_bytes: 19 })
+}
