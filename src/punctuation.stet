@@ -8,6 +8,7 @@ import ./splitter { Seam }
 // and Japanese.
 pub table Ending | spaced: Seam       | unspaced: Seam {
   word           | :word              | :touching
+  unspaced_word  | :word              | :unspaced_word
   joiner         | :word              | :inside_word
   title          | :word              | :touching
   abbreviation   | :word              | :touching
@@ -54,6 +55,7 @@ pub fn Ending.after(self, token: Token) -> Ending {
     text if text.ends_with("\u{200d}") => :joiner
     text if titles.has(text) => :title
     text if abbreviations.has(text) or is_initials(text) => :abbreviation
+    text if starts_with(text, prose.is_written_without_spaces) => :unspaced_word
     else => :word
   }
 }
@@ -63,7 +65,7 @@ fn Ending.after_period(self) -> Ending {
     :title => :title_period
     // A second period begins an ellipsis.
     :abbreviation | :possible_stop | :stop => :possible_stop
-    :word | :joiner | :title_period | :comma | :wide_comma | :wide_stop => :stop
+    :word | :unspaced_word | :joiner | :title_period | :comma | :wide_comma | :wide_stop => :stop
   }
 }
 
@@ -71,6 +73,8 @@ fn Ending.after_period(self) -> Ending {
 pub fn Ending.seam_before(self, gap: Gap, next: Str) -> Seam {
   match gap {
     :blank_line => :sentence
+    // A word isn't over until its invisible characters are, since a mark may follow them.
+    :closed if self == :unspaced_word and starts_with(next, is_silent_mark) => :touching
     :closed => if starts_with(next, is_trailing) { :touching } else { @unspaced }
     :space => {
       (marks, rest) = split_marks(next)

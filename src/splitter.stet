@@ -10,6 +10,8 @@ part proofs/splitter
 pub table Seam      | rank: Int | is_between_words: Bool {
   inside_word       | 0         | false
   touching          | 1         | false
+  // After a character of a script that has no spaces, where each counts as a word.
+  unspaced_word     | 1         | true
   word              | 2         | true
   clause            | 3         | true
   possible_sentence | 4         | true
@@ -131,7 +133,9 @@ fn opening_last(units: [Unit], max_bytes: Int, opening_bytes: Size?) -> Size? {
 
   for last in best + 1..units.size {
     if request_size(units[0], units[last]) > opening { break }
-    if seam_after(units, last).rank >= seam_after(units, best).rank { best = last }
+
+    seam = seam_after(units, last)
+    if seam.is_between_words and seam.rank >= seam_after(units, best).rank { best = last }
   }
 
   best

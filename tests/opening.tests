@@ -93,3 +93,24 @@ test "the size limit holds whatever the opening size is" {
   expect bodies([:text("abc de")], engine) == ["abc", "de"]
   expect bodies([:number(7)], engine) fails :too_large(TooLarge { needed: 20, max_bytes: 19 })
 }
+
+test "in a script without spaces, the first request may end after any character" {
+  expect bodies([:text("今日は晴れです。")], opening(size_of("今日は"))) == ["今日は", "晴れです。"]
+  expect bodies([:text("今日は晴れです。")], opening(1)) == ["今", "日は晴れです。"]
+  expect bodies([:text("สวัสดีครับ")], opening(size_of("สวัสดี"))) == ["สวัสดี", "ครับ"]
+}
+
+test "in a script without spaces, the opening size parts no mark or number from its character" {
+  expect bodies([:text("今日は、晴れ。")], opening(size_of("今日は、晴"))) == ["今日は、", "晴れ。"]
+  expect bodies([:text("今日は、晴れ。")], opening(size_of("今日は"))) == ["今日", "は、晴れ。"]
+  expect bodies([:text("今は「春」です。")], opening(size_of("今は「春")))
+    == ["今は", "「春」です。"]
+  expect bodies([:text("今は3月です。")], opening(size_of("今は3"))) == ["今は", "3月です。"]
+  expect bodies([:text("はい\u{2060}。")], opening(size_of("はい"))) == ["は", "い\u{2060}。"]
+}
+
+test "an opening size that's no less than the size limit changes nothing" {
+  max_bytes = size_of("今は3")
+  expect bodies([:text("今は3月です。")], opening(max_bytes + each(0, 1, 3000), [], max_bytes))
+    == bodies([:text("今は3月です。")], Engine { ..plain, max_bytes })
+}
