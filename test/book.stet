@@ -10,8 +10,9 @@ fn check(
   count: Int,
   tags: List<Tag> = Tag.all,
   max_bytes: Size = 5000,
+  opening_bytes: Size? = none,
 ) {
-  engine = Engine { tags, max_bytes }
+  engine = Engine { tags, max_bytes, opening_bytes }
   start = Clock.monotonic()
   requests = speech.render(script, engine, lexicon)
   Console.print("{name}: {requests.size} requests in {(Clock.monotonic() - start).ms()} ms")
@@ -30,6 +31,15 @@ fn main() {
   check("pasted prose with a lexicon", [:text(pasted)], large, "</sub>", 50_000)
   check("no sentence ends", [:text("word ".repeat(600_000))], empty, "word", 600_000)
   check("one word", [:text("z".repeat(3_000_000))], empty, "z", 3_000_000)
+  check("prose with an opening size", [:text(book)], empty, "thirteen.", 50_000, opening_bytes: 200)
+  check(
+    "one word with an opening size",
+    [:text("z".repeat(3_000_000))],
+    empty,
+    "z",
+    3_000_000,
+    opening_bytes: 200,
+  )
 
   lines = List.filled_by(50_000, n => Piece.voice("v{n % 3}", [
     :sentence([:text("Code"), :rate(80, [:code(n.zero_pad(6))]), :pause(1s)]),

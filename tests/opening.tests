@@ -114,3 +114,32 @@ test "an opening size that's no less than the size limit changes nothing" {
   expect bodies([:text("今は3月です。")], opening(max_bytes + each(0, 1, 3000), [], max_bytes))
     == bodies([:text("今は3月です。")], Engine { ..plain, max_bytes })
 }
+
+// From the worst place for a request to end after, to the best.
+table Word          | text: Str {
+  plain             | "And"
+  hyphenated        | "Passé-Partout"
+  clause            | "Well,"
+  possible_sentence | "So..."
+  sentence          | "Done."
+}
+
+test "the first request ends at the best place in the opening size, and the rest are as usual" (
+  drawn: List<Word>,
+  size: u8,
+  spare: u8,
+) {
+  words = drawn + [Word.sentence]
+  texts = words.map(word => Text(word.text))
+  opening_bytes = 1 + Int(size)
+  usual = Engine { ..plain, max_bytes: opening_bytes + 30 + spare }
+
+  var count = 1
+  for at, word in words {
+    fits = size_of(texts[..at + 1].join(" ")) <= opening_bytes
+    if fits and Int(word) >= Int(words[count - 1]) { count = at + 1 }
+  }
+
+  expect bodies([:text(texts.join(" "))], Engine { ..usual, opening_bytes })
+    == [texts[..count].join(" ")] + bodies([:text(texts[count..].join(" "))], usual)
+}

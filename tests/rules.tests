@@ -198,6 +198,30 @@ test "a split script sounds like the whole one" (
   expect_same_when_split(nodes, each(lacking, Tag.all.filter(tag => not lacking.has(tag))), room)
 }
 
+test "an opening size changes no word, style, pause or refusal" (
+  nodes: List<Node>,
+  lacking: List<Tag>,
+  room: Room,
+  drawn: u8,
+) {
+  tags = each(lacking, Tag.all.filter(tag => not lacking.has(tag)))
+  usual = Engine { ..with_room(each(room, room % 60)), tags }
+  engine = Engine { ..usual, opening_bytes: 1 + Int(drawn) % usual.max_bytes }
+  expected = speech.render(pieces(nodes), usual) catch :too_large(size) {
+    _ = speech.render(pieces(nodes), engine) catch :too_large(same) {
+      expect same == size
+      return
+    }
+
+    panic("what's refused without an opening size is refused with one")
+  }
+
+  requests = speech.render(pieces(nodes), engine)
+  for request in requests { expect_valid(request, engine) }
+  expect heard(requests, words) == heard(expected, words)
+  if requests.size > 0 { expect requests[0].size <= expected[0].size }
+}
+
 test "a pause is only refused once its breaks outgrow a request" {
   pauses = [Node.pause(65)] + List.filled(282, Node.pause(248))
   expect_same_when_split([:sentence(pauses)], Tag.all, each(170, 186, 187))
