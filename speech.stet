@@ -43,10 +43,11 @@ pub fn render(script: [Piece], engine: Engine, lexicon: Lexicon = Lexicon.empty(
     meaning.says(reading.played(result), script, engine, lexicon)
   }
 
-  // Each request is a run of whole units, and ends at the best place that fits.
+  // Each request is a run of whole units, and ends at the best place that fits. The opening size
+  // only moves those ends, and is never a reason to refuse.
   claim if composer.compose(script, engine, lexicon) returns draft {
     if succeeds {
-      draft.is_best_divided_into(result, engine.max_bytes)
+      draft.is_best_divided_into(result, engine.max_bytes, engine.opening_bytes)
     } else {
       not draft.each_unit_fits(engine.max_bytes)
     }

@@ -134,8 +134,13 @@ pub fn Draft.requests(self, max_bytes: Int, opening_bytes: Size?) -> List<Text> 
   splitter.requests(@markup, @units, max_bytes, opening_bytes)
 }
 
-pub spec fn Draft.is_best_divided_into(self, requests: [[u8]], max_bytes: Int) -> Bool {
-  splitter.is_best_division(@markup, @units, max_bytes, requests)
+pub spec fn Draft.is_best_divided_into(
+  self,
+  requests: [[u8]],
+  max_bytes: Int,
+  opening_bytes: Size?,
+) -> Bool {
+  splitter.is_best_division(@markup, @units, max_bytes, opening_bytes, requests)
 }
 
 pub spec fn Draft.each_unit_fits(self, max_bytes: Int) -> Bool {

@@ -52,13 +52,17 @@ pub fn requests(markup: Str, units: [Unit], max_bytes: Int, opening_bytes: Size?
 
   // Played in order, the requests have each unit's sounds, in the tags that were around it.
   claim if succeeds { reading.played(result) == sounds_of(units) }
-  claim if succeeds { is_best_division(markup, units, max_bytes, result) }
+  claim if succeeds {
+    is_best_division(markup, units, max_bytes, opening_bytes, result)
+  }
+
   claim if each_fits(units, max_bytes) { succeeds }
 
+  proof units_only_grow(markup, units)
   spans = split(units, max_bytes, opening_bytes)
   texts = spans.map(span => request(markup, units[span.first], units[span.last]))
   proof spans_are_played(markup, units, spans, texts, units.size)
-  proof spans_are_best(markup, units, max_bytes, spans, texts)
+  proof spans_are_best(markup, units, max_bytes, opening_bytes, spans, texts)
   texts
 }
 
@@ -76,10 +80,15 @@ fn request_size(first: Unit, last: Unit) -> Int {
 }
 
 fn split(units: [Unit], max_bytes: Int, opening_bytes: Size?) -> List<Span> {
+  proved require only_grow(units)
+
   // Every unit is in exactly one request, and they stay in order.
   claim if succeeds { tiles(result, units.size) }
   claim if succeeds {
-    every span in result { is_best_span(units, span, max_bytes) }
+    every span in result {
+      fits(units, span.first, span.last, max_bytes)
+        and has_right_end(units, span, max_bytes, opening_bytes)
+    }
   }
 
   // A script is never refused for its length, but only for a unit that can't fit even alone.
@@ -107,9 +116,11 @@ fn split(units: [Unit], max_bytes: Int, opening_bytes: Size?) -> List<Span> {
 // that's in reach, and the furthest if several are as good.
 fn best_last(units: [Unit], first: Size, max_bytes: Int) -> Size {
   require first < units.size
+  proved require only_grow(units)
   claim first <= result < units.size
   claim if fits(units, first, first, max_bytes) {
-    is_best_span(units, Span { first, last: result }, max_bytes)
+    fits(units, first, result, max_bytes)
+      and has_best_end(units, Span { first, last: result }, max_bytes)
   }
 
   var best = first
@@ -125,6 +136,15 @@ fn best_last(units: [Unit], first: Size, max_bytes: Int) -> Size {
 // such seam within the opening size, or else at the first one past it. Returns none if the size
 // limit alone decides.
 fn opening_last(units: [Unit], max_bytes: Int, opening_bytes: Size?) -> Size? {
+  proved require only_grow(units)
+  claim (result is not none)
+    == (opening_bytes is some(size) and can_shorten(units, max_bytes, size))
+  claim if result is some(last) and opening_bytes is some(size) {
+    fits(units, 0, last, max_bytes)
+      and is_short_enough(units, last, size)
+      and has_best_opening(units, last, size)
+  }
+
   opening = try opening_bytes
   if opening >= max_bytes { return none }
 
@@ -132,6 +152,12 @@ fn opening_last(units: [Unit], max_bytes: Int, opening_bytes: Size?) -> Size? {
   if request_size(units[0], units[best]) > max_bytes { return none }
 
   for last in best + 1..units.size {
+    invariant best < last and fits(units, 0, best, max_bytes)
+    invariant is_short_enough(units, best, opening)
+    invariant every other in 0..last {
+      if ends_word(units, other) { is_no_better(units, other, best) }
+    }
+
     if request_size(units[0], units[last]) > opening { break }
 
     seam = seam_after(units, last)
@@ -142,6 +168,9 @@ fn opening_last(units: [Unit], max_bytes: Int, opening_bytes: Size?) -> Size? {
 }
 
 fn first_word_end(units: [Unit]) -> Size? {
+  claim if result is some(last) { last < units.size and ends_word(units, last) }
+  claim every earlier in 0..(result else units.size) { not ends_word(units, earlier) }
+
   for last in 0..units.size {
     if seam_after(units, last).is_between_words { return last }
   }
@@ -196,13 +225,56 @@ pub spec fn wraps(wrapping: Element, tags: Tags) -> Bool {
 }
 
 // Whether each text is a run of whole units, and no other end that fits would have been better.
-pub spec fn is_best_division(markup: [u8], units: [Unit], max_bytes: Int, texts: [[u8]]) -> Bool {
+pub spec fn is_best_division(
+  markup: [u8],
+  units: [Unit],
+  max_bytes: Int,
+  opening_bytes: Size?,
+  texts: [[u8]],
+) -> Bool {
   opaque
 
   any spans: List<Span> {
     tiles(spans, units.size)
       and are_written(markup, units, spans, texts)
-      and every span in spans { has_best_end(units, span, max_bytes) }
+      and every span in spans { has_right_end(units, span, max_bytes, opening_bytes) }
+  }
+}
+
+spec fn has_right_end(units: [Unit], span: Span, max_bytes: Int, opening_bytes: Size?) -> Bool {
+  if span.first == 0 and opening_bytes is some(opening) and can_shorten(units, max_bytes, opening) {
+    is_short_enough(units, span.last, opening) and has_best_opening(units, span.last, opening)
+  } else {
+    has_best_end(units, span, max_bytes)
+  }
+}
+
+// Whether the opening size is the smaller one, and a first request can end between words at all.
+spec fn can_shorten(units: [Unit], max_bytes: Int, opening: Int) -> Bool {
+  opening < max_bytes
+    and any last in 0..units.size { ends_word(units, last) and fits(units, 0, last, max_bytes) }
+}
+
+// Whether a first request ends between words, within the opening size or else as soon as it can.
+spec fn is_short_enough(units: [Unit], last: Int, opening: Int) -> Bool {
+  ends_word(units, last)
+    and (fits(units, 0, last, opening)
+      or every earlier in 0..last { not ends_word(units, earlier) })
+}
+
+spec fn has_best_opening(units: [Unit], last: Int, opening: Int) -> Bool {
+  every other in 0..units.size {
+    if ends_word(units, other) and fits(units, 0, other, opening) {
+      is_no_better(units, other, last)
+    }
+  }
+}
+
+spec fn ends_word(units: [Unit], last: Int) -> Bool {
+  if 0 <= last < units.size - 1 {
+    units[last + 1].seam is not :inside_word | :touching
+  } else {
+    true
   }
 }
 
@@ -246,11 +318,12 @@ spec fn fits(units: [Unit], first: Int, last: Int, max_bytes: Int) -> Bool {
       <= max_bytes
 }
 
-// Whether a span fits, and couldn't have ended at a better seam before it ran out of room.
-spec fn is_best_span(units: [Unit], span: Span, max_bytes: Int) -> Bool {
-  fits(units, span.first, span.last, max_bytes) and every other in span.first..units.size {
-    if every at in span.first..=other { fits(units, span.first, at, max_bytes) } {
-      is_no_better(units, other, span.last)
+// Whether a request only grows as it takes more units, so that once it's full no later end fits.
+spec fn only_grow(units: [Unit]) -> Bool {
+  every later in 0..units.size {
+    every earlier in 0..later {
+      units[earlier].end + units[earlier].wrapping.end_tag.size
+        <= units[later].end + units[later].wrapping.end_tag.size
     }
   }
 }

@@ -134,16 +134,17 @@ proof fn requests_only_grow(markup: [u8], units: [Unit], earlier: Int, later: In
   if earlier < later { requests_only_grow(markup, units, earlier, later - 1) }
 }
 
-proof fn span_is_best(markup: [u8], units: [Unit], max_bytes: Int, span: Span) {
-  require is_laid_out(markup, units), is_best_span(units, span, max_bytes)
-  claim has_best_end(units, span, max_bytes)
+proof fn units_only_grow(markup: [u8], units: [Unit]) {
+  require is_laid_out(markup, units)
+  claim only_grow(units)
 
-  prove every other in span.first..units.size {
-    if fits(units, span.first, other, max_bytes) { is_no_better(units, other, span.last) }
-  } by {
-    prove every at in span.first..=other { fits(units, span.first, at, max_bytes) } by {
-      requests_only_grow(markup, units, at, other)
+  prove every later in 0..units.size {
+    every earlier in 0..later {
+      units[earlier].end + units[earlier].wrapping.end_tag.size
+        <= units[later].end + units[later].wrapping.end_tag.size
     }
+  } by {
+    requests_only_grow(markup, units, earlier, later)
   }
 }
 
@@ -151,15 +152,12 @@ proof fn spans_are_best(
   markup: [u8],
   units: [Unit],
   max_bytes: Int,
+  opening_bytes: Size?,
   spans: List<Span>,
   texts: [[u8]],
 ) {
   require is_laid_out(markup, units), tiles(spans, units.size), spans.size <= Size.max_items()
   require are_written(markup, units, spans, texts)
-  require every span in spans { is_best_span(units, span, max_bytes) }
-  claim is_best_division(markup, units, max_bytes, texts)
-
-  prove every span in spans { has_best_end(units, span, max_bytes) } by {
-    span_is_best(markup, units, max_bytes, span)
-  }
+  require every span in spans { has_right_end(units, span, max_bytes, opening_bytes) }
+  claim is_best_division(markup, units, max_bytes, opening_bytes, texts)
 }
