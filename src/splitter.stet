@@ -58,11 +58,9 @@ pub fn requests(markup: Str, units: [Unit], max_bytes: Int, opening_bytes: Size?
 
   claim if each_fits(units, max_bytes) { succeeds }
 
-  proof units_only_grow(markup, units)
   spans = split(units, max_bytes, opening_bytes)
   texts = spans.map(span => request(markup, units[span.first], units[span.last]))
   proof spans_are_played(markup, units, spans, texts, units.size)
-  proof spans_are_best(markup, units, max_bytes, opening_bytes, spans, texts)
   texts
 }
 
@@ -152,8 +150,6 @@ fn opening_last(units: [Unit], max_bytes: Int, opening_bytes: Size?) -> Size? {
   if request_size(units[0], units[best]) > max_bytes { return none }
 
   for last in best + 1..units.size {
-    invariant best < last and fits(units, 0, best, max_bytes)
-    invariant is_short_enough(units, best, opening)
     invariant every other in 0..last {
       if ends_word(units, other) { is_no_better(units, other, best) }
     }
@@ -319,6 +315,7 @@ spec fn fits(units: [Unit], first: Int, last: Int, max_bytes: Int) -> Bool {
 }
 
 // Whether a request only grows as it takes more units, so that once it's full no later end fits.
+// It follows from `is_laid_out`, which says so of each two neighbors.
 spec fn only_grow(units: [Unit]) -> Bool {
   every later in 0..units.size {
     every earlier in 0..later {

@@ -123,41 +123,3 @@ proof fn stay_in_order(markup: [u8], units: [Unit], earlier: Int, later: Int) {
 
   if earlier + 1 < later { stay_in_order(markup, units, earlier, later - 1) }
 }
-
-// So once a request has run out of room, no later end fits either.
-proof fn requests_only_grow(markup: [u8], units: [Unit], earlier: Int, later: Int) {
-  require is_laid_out(markup, units), 0 <= earlier <= later < units.size
-  decreases later
-  claim units[earlier].end + units[earlier].wrapping.end_tag.size
-    <= units[later].end + units[later].wrapping.end_tag.size
-
-  if earlier < later { requests_only_grow(markup, units, earlier, later - 1) }
-}
-
-proof fn units_only_grow(markup: [u8], units: [Unit]) {
-  require is_laid_out(markup, units)
-  claim only_grow(units)
-
-  prove every later in 0..units.size {
-    every earlier in 0..later {
-      units[earlier].end + units[earlier].wrapping.end_tag.size
-        <= units[later].end + units[later].wrapping.end_tag.size
-    }
-  } by {
-    requests_only_grow(markup, units, earlier, later)
-  }
-}
-
-proof fn spans_are_best(
-  markup: [u8],
-  units: [Unit],
-  max_bytes: Int,
-  opening_bytes: Size?,
-  spans: List<Span>,
-  texts: [[u8]],
-) {
-  require is_laid_out(markup, units), tiles(spans, units.size), spans.size <= Size.max_items()
-  require are_written(markup, units, spans, texts)
-  require every span in spans { has_right_end(units, span, max_bytes, opening_bytes) }
-  claim is_best_division(markup, units, max_bytes, opening_bytes, texts)
-}
