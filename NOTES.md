@@ -26,7 +26,8 @@
 - A marked sentence with no word, mark, value or pause in it ends no sentence. On every engine, the requests are as if it weren't there. A pause of no length counts as none.
 - The size limit counts the UTF-8 bytes of the whole request, tags included. A request may be exactly that size.
 - An opening size that's no less than the size limit changes nothing.
-- In a script without spaces, the opening size may end a request after any character, but not before a stop, a comma or a closing mark that touches it. Elsewhere, a no-break space holds its two words together.
+- In a script without spaces, the opening size may end a request after any of its characters, but not before a stop, a comma, a closing mark or an invisible character that touches it. A number or a Latin word stays with the character after it, as in "3月".
+- The opening size doesn't part other words at a no-break space. A plain space before a mark, as in the French "Non !", is a gap between words for it, as it is for the size limit.
 - If a script begins with more touching text than the size limit holds, the opening size changes nothing.
 - Whitespace shrinks to one space, or to a blank line, which ends a sentence. A no-break space is kept, but a text that has only spaces and invisible characters counts as whitespace.
 - A character that XML forbids counts as a space in text. In a voice's name, a pronunciation or the language, it's refused if it would be written.

@@ -86,6 +86,7 @@ A run of six or more digits is cut into threes from the left, until at most four
 |-|-|-|
 | `tags` | | What the engine accepts. `speech.Tag.all` is everything. |
 | `max_bytes` | | The size of the largest request, in bytes of UTF-8, tags included. |
+| `opening_bytes` | none | The opening size: a smaller size for the first request, of one byte or more, counted as `max_bytes` is. Set it when a listener is waiting for a long script to start, since they hear nothing until the engine has finished that request. |
 | `language` | `"en-US"` | The root's `xml:lang`. Values are only spelled out in English, so other languages need their tags. |
 | `slowest_rate`, `fastest_rate` | 20, 200 | A rate outside this range is spoken at the nearer end of it. |
 | `longest_break` | `10s` | A longer pause is written as several breaks. |
@@ -104,6 +105,8 @@ In unmarked text, nothing can tell whether that period also ends a sentence, so 
 ## Splits and refusals
 A request ends at the last sentence end that fits. If there's none, it ends at a comma or a pause, or failing that between words. A typed value, a pause or a listed phrase is never split, so if one can't fit in a request of its own, `render` fails with `:too_large` and the size that it needs. [src/problem.stet](src/problem.stet) lists the other refusals, such as a blank code, and [NOTES.md](NOTES.md) has the finer rules.
 
+With `opening_bytes`, the first request ends at the best place within that size, and the rest are filled to `max_bytes`. So with a bare root and `opening_bytes: 30`, "Welcome. Your order has shipped. It arrives soon." is sent as "Welcome." and then all the rest. The setting never gets a script refused, and never cuts a word or parts it from what it touches, as in "-5" or "Welcome.". If the first word, value or pause doesn't fit, the first request runs over, and ends as soon after it as it can. Leave room for the tags: the standard root alone takes 90 bytes.
+
 Sentence ends in text are a guess. The period of "Dr. Lee", "Jan. 5" or "No. 5" isn't taken for one, but a true end can be hidden, as it is in "done.[1] Then" and by Markdown's stars in "\*\*done.\*\* Then". Marking the sentence with `:sentence` is the sure way.
 
 ## What's proved and what's tested
@@ -114,7 +117,8 @@ These are proved of the text that `render` returns, for any script, engine and p
 - **Voice and rate.** In whichever request it lands, each word and value is inside just the voice, `<s>`, rate and emphasis that the script gave it, of those that the engine accepts. The rate is the exact product of the rates around it, rounded and held to the engine's range. This leaves out punctuation or an "'s" that begins a text and isn't listed, which may take the style of what it touches.
 - **Codes.** A tagged code has all of its characters, except that its periods, commas and spaces are only tested. A spelled code of printable ASCII has a name for each character, in order, leading zeros included. Each digit has its English name, and no two characters share a name, apart from a letter's two cases. Any other code is spelled in order too, and only invisible characters are left out of it.
 - **Groups.** Apart from spaces, dashes and invisible characters, a grouped code's groups have all of its characters, once and in order, and each group is written as a code is. The same goes for a phone number's digits and its "+", unless its groups are joined by hyphens in the phone tag. The gaps add no words.
-- **Splits.** Once a script is cut into units (words, marks, values and pauses), each request is a run of whole units, and each unit is in exactly one. A request ends at the best-ranked place that fits, and no place outranks a sentence end. The splitter only refuses a script if some unit doesn't fit alone.
+- **Splits.** Once a script is cut into units (words, marks, values and pauses), each request is a run of whole units, and each unit is in exactly one. Apart from a short first one, a request ends at the best-ranked place that fits, and no place outranks a sentence end. The splitter only refuses a script if some unit doesn't fit alone in `max_bytes`, whatever the opening size.
+- **The opening size.** If it's less than `max_bytes`, the first request ends at the best-ranked place between words that's within it, or if there's none, at the first one past it. If there's none within `max_bytes` either, it ends as any other request does.
 - **Ordinary scripts aren't refused,** however long they are. That's proved where all of these hold:
   - `max_bytes` is at least 1000, and no word, listed phrase, value, voice name or language takes more than a quarter of it, or has a character that XML forbids.
   - No code or voice name is blank. Codes are printable ASCII, and the engine has their tag or its language is `en` or `en-…`. Each other value, a grouped code included, can be written for the engine.
@@ -126,6 +130,7 @@ The claims are on `render` in [speech.stet](speech.stet), and in [src/values.ste
 
 The proofs stop short of these, which are only tested:
 - That a value with its gaps, a pause or a listed phrase is one unit, and so is never split, and which places count as a sentence end, a comma or a gap between words.
+- That an opening size cuts no word that would otherwise be whole, and changes no period, comma, break or refusal.
 - Finding listed phrases, and that invisible characters and no-break spaces never change which are found.
 - Telling which punctuation belongs to the piece before it, and where spaces go.
 - The wording of numbers, money, ordinals, dates and times and when it's refused. Drawn amounts of money are read back from what's said.
