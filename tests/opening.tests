@@ -115,13 +115,13 @@ test "an opening size that's no less than the size limit changes nothing" {
     == bodies([:text("今は3月です。")], Engine { ..plain, max_bytes })
 }
 
-// From the worst place for a request to end after, to the best.
-table Word          | text: Str {
-  plain             | "And"
-  hyphenated        | "Passé-Partout"
-  clause            | "Well,"
-  possible_sentence | "So..."
-  sentence          | "Done."
+// `rank` says how good a place it is to end a request, after the word.
+table Word          | text: Str       | rank: Int {
+  plain             | "And"           | 0
+  hyphenated        | "Passé-Partout" | 0
+  clause            | "Well,"         | 1
+  possible_sentence | "So..."         | 2
+  sentence          | "Done."         | 3
 }
 
 test "the first request ends at the best place in the opening size, and the rest are as usual" (
@@ -129,7 +129,8 @@ test "the first request ends at the best place in the opening size, and the rest
   size: u8,
   spare: u8,
 ) {
-  words = drawn + [Word.sentence]
+  best_rank = each(0..=3)
+  words = drawn.filter(word => word.rank <= best_rank) + [Word.sentence]
   texts = words.map(word => Text(word.text))
   opening_bytes = 1 + Int(size)
   usual = Engine { ..plain, max_bytes: opening_bytes + 30 + spare }
@@ -137,7 +138,7 @@ test "the first request ends at the best place in the opening size, and the rest
   var count = 1
   for at, word in words {
     fits = size_of(texts[..at + 1].join(" ")) <= opening_bytes
-    if fits and Int(word) >= Int(words[count - 1]) { count = at + 1 }
+    if fits and word.rank >= words[count - 1].rank { count = at + 1 }
   }
 
   expect bodies([:text(texts.join(" "))], Engine { ..usual, opening_bytes })
