@@ -1,7 +1,7 @@
 // Checks the voice, rate and emphasis of all that's said against a model, whichever tags and rates
 // the engine has, and with a pronunciation list.
 import big { Integer }
-import speech { Emphasis, Engine, Lexicon, Piece, Pronunciation, Tag }
+import speech { Emphasis, Engine, Lexicon, Piece, Pronunciation, Tag, TooLarge }
 import ./reader
 
 const listed: List<Pronunciation> = [
@@ -80,7 +80,12 @@ fn is_nothing(node: Node) -> Bool {
 data Style { voice: Text?, rate: Text?, emphasis: Text? }
 
 // How the script asks for it to be said.
-data Asked { voice: Text? = none, speeds: List<Int> = [], emphasis: Text? = none }
+data Asked {
+  voice: Text? = none,
+  speeds: List<Int> = [],
+  emphasis: Text? = none,
+  is_in_sentence: Bool = false,
+}
 
 fn Asked.style(self, engine: Engine) -> Style {
   var top = Integer.from_int(100), bottom = Integer.from_int(1)
@@ -100,6 +105,24 @@ fn Asked.style(self, engine: Engine) -> Style {
   }
 }
 
+// Returns the size of a request that holds only the grouped code, with its tags.
+fn Asked.tagged_groups_size(self, engine: Engine) -> Int {
+  style = @style(engine)
+  gap = if engine.tags.has(:pause) { ` <break time="300ms"/> ` } else { "... " }
+  var text = `<speak version="1.1" xmlns="http://www.w3.org/2001/10/synthesis" xml:lang="en-US">`
+    + ["0", "b"].map(group => "<say-as interpret-as=\"characters\">{group}</say-as>").join(gap)
+    + "</speak>"
+  if style.voice is some(name) {
+    escaped = if name == Name.awkward.text { "&quot;Zoë&quot; &lt;&amp;&gt;" } else { name[..] }
+    text.add("<voice name=\"{escaped}\"></voice>")
+  }
+
+  if @is_in_sentence and engine.tags.has(:sentence) { text.add("<s></s>") }
+  if style.rate is some(rate) { text.add("<prosody rate=\"{rate}\"></prosody>") }
+  if style.emphasis is some(level) { text.add("<emphasis level=\"{level}\"></emphasis>") }
+  text.size
+}
+
 // A character, or none for a break.
 data Sound { character: Char?, style: Style }
 
@@ -109,7 +132,12 @@ fn sounds_of(text: Str, style: Style) -> List<Sound> {
 }
 
 // What should have been heard so far, and whether a space or the start of a sentence follows it.
-data Model { engine: Engine, sounds: List<Sound> = [], is_spaced: Bool = false }
+data Model {
+  engine: Engine,
+  sounds: List<Sound> = [],
+  is_spaced: Bool = false,
+  group_sizes: List<Int> = [],
+}
 
 fn Model.say(edit self, text: Str, style: Style) {
   @sounds += sounds_of(text, style)
@@ -140,6 +168,7 @@ fn Model.add_all(edit self, nodes: [Node], asked: Asked) {
       :possessive => @attach("'s", style)
       :code => @say(if tags.has(:code) { "0b-" } else { "zero B dash" }, style)
       :grouped_code => {
+        if tags.has(:code) { @group_sizes.push(asked.tagged_groups_size(@engine)) }
         @say(if tags.has(:code) { "0" } else { "zero" }, style)
         if tags.has(:pause) { @sounds.push(Sound { character: none, style }) }
         @say(if tags.has(:code) { "b" } else { "B" }, style)
@@ -155,7 +184,7 @@ fn Model.add_all(edit self, nodes: [Node], asked: Asked) {
       }
       :sentence(inner) => {
         if not inner.all(is_nothing) { @is_spaced = true }
-        @add_all(inner, asked)
+        @add_all(inner, Asked { ..asked, is_in_sentence: true })
       }
       :emphasis(level, inner) => @add_all(inner, Asked { ..asked, emphasis: level.name })
       :voice(name, inner) => @add_all(inner, Asked { ..asked, voice: name.text })
@@ -181,19 +210,16 @@ fn heard(requests: [Text]) -> List<Sound> {
 }
 
 // The smallest limit has room for the standard root and every other tag around a listed word.
+// Only a tagged grouped code can outgrow it.
 data Limits {
   max_bytes: Int where 300 <= it <= 400,
   slowest_rate: Int where 1 <= it <= 100,
   fastest_rate: Int where 100 <= it <= 500,
 }
 
-test "all that's said has its own voice, rate and emphasis, on any engine" (
-  nodes: List<Node>,
-  drawn: List<Tag>,
-  limits: Limits,
-) {
+fn expect_as_modeled(nodes: [Node], tags: [Tag], limits: Limits) {
   engine = Engine {
-    tags: each(drawn, Tag.all.filter(tag => not drawn.has(tag))),
+    tags,
     max_bytes: limits.max_bytes,
     slowest_rate: limits.slowest_rate,
     fastest_rate: limits.fastest_rate,
@@ -202,5 +228,28 @@ test "all that's said has its own voice, rate and emphasis, on any engine" (
 
   var model = Model { engine }
   model.add_all(nodes, Asked {})
+  if model.group_sizes.first_where(size => size > engine.max_bytes) is some(needed) {
+    _ = speech.render(pieces(nodes), engine, Lexicon(listed)) catch :too_large(size) {
+      expect size == TooLarge { needed, max_bytes: engine.max_bytes }
+      return
+    }
+
+    panic("a grouped code that fits in no request is refused")
+  }
+
   expect heard(speech.render(pieces(nodes), engine, Lexicon(listed))) == model.sounds
+}
+
+test "all that's said has its own voice, rate and emphasis, on any engine" (
+  nodes: List<Node>,
+  drawn: List<Tag>,
+  limits: Limits,
+) {
+  expect_as_modeled(nodes, each(drawn, Tag.all.filter(tag => not drawn.has(tag))), limits)
+}
+
+test "a grouped code is only refused once the tags of its style outgrow a request" {
+  styled = Node.rate(1, [:emphasis(:moderate, [:voice(:awkward, [:grouped_code])])])
+  limits = Limits { max_bytes: each(300..=330), slowest_rate: 1, fastest_rate: 100 }
+  expect_as_modeled([each(styled, Node.sentence([styled]))], Tag.all, limits)
 }
