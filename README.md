@@ -105,7 +105,7 @@ In unmarked text, nothing can tell whether that period also ends a sentence, so 
 ## Splits and refusals
 A request ends at the last sentence end that fits. If there's none, it ends at a comma or a pause, or failing that between words. A typed value, a pause or a listed phrase is never split, so if one can't fit in a request of its own, `render` fails with `:too_large` and the size that it needs. [src/problem.stet](src/problem.stet) lists the other refusals, such as a blank code, and [NOTES.md](NOTES.md) has the finer rules.
 
-With `opening_bytes`, the first request ends at the best place within that size, and the rest are filled to `max_bytes`. So with a bare root and `opening_bytes: 30`, "Welcome. Your order has shipped. It arrives soon." is sent as "Welcome." and then all the rest. The setting never gets a script refused, and never cuts a word or parts it from what it touches, as in "-5" or "Welcome.". If the first word, value or pause doesn't fit, the first request runs over, and ends as soon after it as it can. Leave room for the tags: the standard root alone takes 90 bytes.
+With `opening_bytes`, the first request ends at the best place within that size, and the rest are filled to `max_bytes`. So with a bare root and `opening_bytes: 30`, "Welcome. Your order has shipped. It arrives soon." is sent as "Welcome." and then all the rest. The setting never gets a script refused, and never cuts a word or parts it from what it touches, as in "-5" or "Welcome.". But in Chinese, Japanese and Thai, each character counts as a word, so a longer word may be cut. If the first word, value or pause doesn't fit, the first request runs over, and ends as soon after it as it can. Leave room for the tags: the standard root alone takes 90 bytes.
 
 Sentence ends in text are a guess. The period of "Dr. Lee", "Jan. 5" or "No. 5" isn't taken for one, but a true end can be hidden, as it is in "done.[1] Then" and by Markdown's stars in "\*\*done.\*\* Then". Marking the sentence with `:sentence` is the sure way.
 
@@ -113,15 +113,15 @@ Sentence ends in text are a guess. The period of "Dr. Lee", "Jan. 5" or "No. 5" 
 These are proved of the text that `render` returns, for any script, engine and pronunciation list:
 - **Size.** No request is larger than `max_bytes`.
 - **Well-formed XML.** Each request is one `<speak>` element. Its tags are well written and closed in order, each `&` begins an entity, and it has no character that XML forbids. Undoing the entities in escaped text gives back what was written.
-- **Words.** Played in order, the requests say what the script does, with nothing lost, added or moved. This leaves out whitespace, periods, commas and breaks, since the package adds or merges those, and any text that has only invisible characters.
-- **Voice and rate.** In whichever request it lands, each word and value is inside just the voice, `<s>`, rate and emphasis that the script gave it, of those that the engine accepts. The rate is the exact product of the rates around it, rounded and held to the engine's range. This leaves out punctuation or an "'s" that begins a text and isn't listed, which may take the style of what it touches.
+- **Words.** Played in order, the requests have the script's words and what's written for each value and listed phrase, with nothing lost, added or moved. What is written for a number, money, an ordinal, a date or a time is only tested, and so is which words a listed phrase replaces. The proof also leaves out whitespace, periods, commas and breaks, since the package adds or merges those, and any text that has only invisible characters.
+- **Voice and rate.** In whichever request it lands, each word and value is inside just the voice, `<s>`, rate and emphasis that the script gave it, of those that the engine accepts. The rate is the exact product of the rates around it, rounded and held to the engine's range. Unlisted punctuation or an "'s" that begins a text may take the style of what it touches instead. That nothing else is taken for such punctuation is only tested.
 - **Codes.** A tagged code has all of its characters, except that its periods, commas and spaces are only tested. A spelled code of printable ASCII has a name for each character, in order, leading zeros included. Each digit has its English name, and no two characters share a name, apart from a letter's two cases. Any other code is spelled in order too, and only invisible characters are left out of it.
-- **Groups.** Apart from spaces, dashes and invisible characters, a grouped code's groups have all of its characters, once and in order, and each group is written as a code is. The same goes for a phone number's digits and its "+", unless its groups are joined by hyphens in the phone tag. The gaps add no words.
-- **Splits.** Once a script is cut into units (words, marks, values and pauses), each request is a run of whole units, and each unit is in exactly one. Apart from a short first one, a request ends at the best-ranked place that fits, and no place outranks a sentence end. The splitter only refuses a script if some unit doesn't fit alone in `max_bytes`, whatever the opening size.
-- **The opening size.** If it's less than `max_bytes`, the first request ends at the best-ranked place between words that's within it, or if there's none, at the first one past it. If there's none within `max_bytes` either, it ends as any other request does.
+- **Groups.** Apart from spaces, dashes and invisible characters, a grouped code's groups have all of its characters, once and in order, and each group is written as a code is. A phone number's groups likewise have all of its digits and its "+", and are written as codes or joined by hyphens in the phone tag. The gaps add no words.
+- **Splits.** A script is cut into units (words, marks, values and pauses), and each place between two units gets a rank. Every unit is sent whole, in exactly one request. Apart from a short first one, a request ends at the best-ranked place that fits, and at the later of two that tie. Splitting only refuses a script if some unit doesn't fit alone in `max_bytes`, whatever the opening size. The cutting and the ranking are only tested, so it isn't proved that a value is never split, or that a sentence end beats a comma or a space.
+- **The opening size.** If it's less than `max_bytes`, the first request ends at the best-ranked place between words that's within it. If there's no such place, it ends at the first one that fits in `max_bytes`, or failing that, as any other request does.
 - **Ordinary scripts aren't refused,** however long they are. That's proved where all of these hold:
-  - `max_bytes` is at least 1000, and no word, listed phrase, value, voice name or language takes more than a quarter of it, or has a character that XML forbids.
-  - No code or voice name is blank. Codes are printable ASCII, and the engine has their tag or its language is `en` or `en-…`. Each other value, a grouped code included, can be written for the engine.
+  - `max_bytes` is at least 1000, and no word, listed phrase, value, voice name or language takes more than a quarter of it, or has a character that XML forbids. Each is measured as it's sent, so a value counts with its tag or spelled out.
+  - No code or voice name is blank. Codes are printable ASCII, and the engine has their tag or its language is `en` or `en-…`. No other value, such as a phone number or a grouped code, would be refused by itself. Which of those are refused is only tested.
   - The engine has no `:pause` tag, or all the pauses together would fit in one break.
 
 Of money, it's proved that dropping an amount's trailing zeros, and dividing it into whole and small units, keep its value and its sign. Writing those as words or digits is only tested.
@@ -129,11 +129,12 @@ Of money, it's proved that dropping an amount's trailing zeros, and dividing it 
 The claims are on `render` in [speech.stet](speech.stet), and in [src/values.stet](src/values.stet), [src/groups.stet](src/groups.stet) and [src/money.stet](src/money.stet). Their terms are in [src/reading.stet](src/reading.stet) and [src/grammar.stet](src/grammar.stet) (how a request is read), [src/meaning.stet](src/meaning.stet) (what a script asks for), [src/spelling.stet](src/spelling.stet) and [src/ordinary.stet](src/ordinary.stet). The lemmas are in src/proofs/. No proof relies on a check of the output at run time.
 
 The proofs stop short of these, which are only tested:
-- That a value with its gaps, a pause or a listed phrase is one unit, and so is never split, and which places count as a sentence end, a comma or a gap between words.
-- That an opening size cuts no word that would otherwise be whole, and changes no period, comma, break or refusal.
-- Finding listed phrases, and that invisible characters and no-break spaces never change which are found.
+- That a value with its gaps, a pause or a listed phrase is one unit, and so is never split.
+- Which places count as a sentence end, a comma or a gap between words, and that they rank in that order.
+- That an opening size cuts no word in a language that's written with spaces, and changes no period, comma, break or refusal.
+- Finding listed phrases and where they end, and that invisible characters and no-break spaces never change which are found.
 - Telling which punctuation belongs to the piece before it, and where spaces go.
-- The wording of numbers, money, ordinals, dates and times and when it's refused. Drawn amounts of money are read back from what's said.
+- What's written for a number, money, an ordinal, a date or a time, in words or in its tag, and when it's refused. Drawn amounts of money are read back from what's said.
 - Where a group ends, which characters are spaces and dashes, how a gap is written, and which phone numbers and grouped codes are refused.
 - Which name each symbol in a code gets, and that punctuation or a space outside ASCII is named or refused, and never passed on. That's tried on every such character in Unicode.
 - That periods, commas and spaces are kept and no stray one is added, even inside a value. That includes a decimal's point, the commas between a spelled code's names, and that a marked sentence gets no period if your own stop or comma ends it.
@@ -141,4 +142,4 @@ The proofs stop short of these, which are only tested:
 - That a request has only the tags that the engine accepts, and the attributes of its root.
 - Which other scripts are accepted, and that `render` never panics or runs forever.
 
-Most of that is tried on generated scripts and engines, with limits small enough to split them, and the requests are read back by a separate XML reader. A 3 MB script takes well under a second. The output hasn't been tried on a real speech engine.
+Most of that is tried on generated scripts and engines, with limits small enough to split them, and the requests are read back by a separate XML reader. A 3 MB script takes well under a second. The output hasn't been tried on a real speech engine. [REVIEWS.md](REVIEWS.md) has the bugs that reviews have found.
