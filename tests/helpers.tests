@@ -20,3 +20,8 @@ pub fn bodies(
     Text(rest.strip_suffix("</speak>") else panic("a request ends with its root"))
   })
 }
+
+// Returns an engine with no tags. Its root takes 15 bytes of each size.
+pub fn limited(max_bytes: Size, opening_bytes: Size? = none) -> Engine {
+  Engine { ..roomy, tags: [], max_bytes, opening_bytes }
+}
