@@ -1,4 +1,6 @@
 // Numbers that are written in digits, which a split would turn into other numbers.
+import speech { Lexicon, Pronunciation }
+import unicode
 import ./helpers { bodies, limited }
 
 test "a number with a full-width comma or colon stays whole" {
@@ -12,4 +14,58 @@ test "a number with a full-width comma or colon stays whole" {
 test "a number in Thai or Burmese digits stays whole" {
   expect bodies([:text("ราคา๑๒๘๐๐บาท")], limited(3000, 33)) == ["ราคา", "๑๒๘๐๐บาท"]
   expect bodies([:text("၁၂၈၀၀ ကျပ်")], limited(3000, 21)) == ["၁၂၈၀၀", "ကျပ်"]
+}
+
+// Returns the digits 0 to 9 of each script in Unicode.
+fn digit_sets() -> List<List<Char>> {
+  ranges = unicode.category_ranges("Nd") else panic("Unicode has this category")
+  var sets = List<List<Char>>()
+  for range in ranges.chunks(2) {
+    for zero in range[0]..range[1] by 10 {
+      sets.push(List.filled_by(10, n => Char.of(u32(zero + n)) else panic("it's a character")))
+    }
+  }
+
+  sets
+}
+
+const separators: List<Text> = ["", ".", ",", ":", "．", "，", "："]
+
+test "a number in any script's digits is whole at every size that it fits in" {
+  digits = each(digit_sets())
+  for separator in separators {
+    number = "{digits[1]}{digits[2]}{separator}{digits[8]}{separator}{digits[0]}"
+    for text in ["は{number}円。", "a {number} b"] {
+      for room in number.size..text.size {
+        expect bodies([:text(text)], limited(15 + room)).any(body => body.contains(number))
+      }
+
+      for room in 0..text.size {
+        expect bodies([:text(text)], limited(3000, 15 + room)).any(body => body.contains(number))
+      }
+    }
+  }
+}
+
+test "a number in any script's digits is one word for a pronunciation too" {
+  digits = each(digit_sets())
+  parts = Lexicon([1, 8].map(n => Pronunciation { written: "{digits[n]}", spoken: "part" }))
+  for separator in separators {
+    number = "{digits[1]}{separator}{digits[8]}"
+    whole = Lexicon([Pronunciation { written: number, spoken: "whole" }])
+    expect bodies([:text("は{number}円")], limited(3000), parts) == ["は{number}円"]
+    expect bodies([:text("は{number}円")], limited(3000), whole) == ["はwhole円"]
+  }
+}
+
+test "a number in any script's digits stays with the character after it" {
+  number = "{each(digit_sets())[3]}"
+  expect bodies([:text("今は{number}月だ")], limited(3000, 15 + "今は{number}".size))
+    == ["今は", "{number}月だ"]
+}
+
+test "a comma or a colon with a digit on just one side is still a place to split" {
+  (first, second) =
+    each(("１２，", "はい"), ("はい：", "１２円"), ("๑๒，", "บาท"), ("12，", "-5円"))
+  expect bodies([:text(first + second)], limited(14 + first.size + second.size)) == [first, second]
 }
