@@ -34,7 +34,8 @@
 - A tab or a line break in a voice's name, a pronunciation or the language is sent as it is. In an attribute, an XML parser reads it as a space.
 - Sentence ends in text are guessed from punctuation, with the stops of every script in Unicode. A period after a title such as "Dr" isn't one. An ellipsis, a period after an initial or a common abbreviation, and a stop before a lowercase word rank between a sentence end and a comma. The titles and abbreviations are English. Quotes, closing brackets, no-break spaces and invisible characters that touch a stop don't hide it. A dash that stands alone after a stop ends the request with it.
 - The period after Jan, Feb, Mar, Apr, Jun, Jul, Aug, Sep, Sept, Oct, Nov, Dec or No, with just those capitals, ranks as a gap between words if a digit or a typed value is said next. That holds inside a marked sentence and for a listed word too, but not across a marked sentence's end, a blank line, a quote or a bracket.
-- In scripts that are written without spaces, such as Chinese, Japanese and Thai, each character counts as a word, for splits and for pronunciations.
+- In scripts that are written without spaces, such as Chinese, Japanese and Thai, each character but a digit counts as a word, for splits and for pronunciations.
+- A run of digits of any script is one word, for splits and for pronunciations, with any period, comma or colon, ASCII or full-width, that's between two digits of one text. It's part of a Latin word that it touches, as in "MP3".
 - A word that fits in no request is split between its characters, and a character that fits in none is split from its marks.
 - A mark that fits in no request with its word or value goes in the next one, as in "seven" and then "... go".
 - Punctuation or an "'s" that begins a text takes the style of the word, value or break that it touches. After a space, or at the start of a `:sentence`, it keeps its own. So does a mark that opens a word, as in ".NET", which a wide mark such as "。" never does.

@@ -107,6 +107,8 @@ A request ends at the last sentence end that fits. If there's none, it ends at a
 
 With `opening_bytes`, the first request ends at the best place within that size, and the rest are filled to `max_bytes`. So with a bare root and `opening_bytes: 30`, "Welcome. Your order has shipped. It arrives soon." is sent as "Welcome." and then all the rest. The setting never gets a script refused, and never cuts a word or parts it from what it touches, as in "-5" or "Welcome.". But in Chinese, Japanese and Thai, each character counts as a word, so a longer word may be cut. If the first word, value or pause doesn't fit, the first request runs over, and ends as soon after it as it can. Leave room for the tags: the standard root alone takes 90 bytes.
 
+A number in digits of any script is one word, as "12,800", "１２，８００" and "10：30" are. But a number in Chinese characters, or one with plain spaces such as "1 000 000", may still be cut. A `:number` never is.
+
 Sentence ends in text are a guess. The period of "Dr. Lee", "Jan. 5" or "No. 5" isn't taken for one, but a true end can be hidden, as it is in "done.[1] Then" and by Markdown's stars in "\*\*done.\*\* Then". Marking the sentence with `:sentence` is the sure way.
 
 ## What's proved and what's tested

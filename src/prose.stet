@@ -91,6 +91,10 @@ fn first_visible_token(text: Str) -> Str {
     rest = after_possessive(text) else return unicode.first_graphemes(text, 1)
   }
 
+  // A Burmese vowel sign such as "ာ" ends the word before it, so a number doesn't join it.
+  signs = unicode.split_prefix_where(text, is_modifier).0
+  if starts_with(signs, is_written_without_spaces) { return signs }
+
   while after_joiner(word, rest) is some(joined) {
     (word, rest) = unicode.split_prefix_where(joined, is_word_part)
   }
@@ -111,8 +115,14 @@ fn after_joiner(before: Str, text: Str) -> Str? {
   var ahead = unicode.split_prefix_where(rest, is_modifier).1
   next = try ahead.next_char()
 
-  is_in_number = before.bytes.last()?.is_digit() == true and next.is_digit()
-  joins = mark is '.' | '．' | '\'' | '’' or (mark is ',' | ':' and is_in_number)
+  var behind = before
+  joins = match mark {
+    '.' | '．' | '\'' | '’' => true
+    ',' | '，' | ':' | '：' =>
+      behind.next_back() is some(last) and unicode.is_digit(last) and unicode.is_digit(next)
+    else => false
+  }
+
   if joins and is_word_part(next) { rest } else { none }
 }
 
@@ -126,8 +136,8 @@ pub fn is_punctuation(c: Char) -> Bool { unicode.category(c).label.starts_with("
 pub fn is_apostrophe(c: Char) -> Bool { c is '\'' | '’' }
 
 pub fn is_word_part(c: Char) -> Bool {
-  if unicode.is_letter(c) or unicode.is_digit(c) { return not is_written_without_spaces(c) }
-  c == '_' or is_modifier(c)
+  if unicode.is_letter(c) { return not is_written_without_spaces(c) }
+  unicode.is_digit(c) or c == '_' or is_modifier(c)
 }
 
 // Whether a character only affects its neighbors, as an accent or a joiner does.
@@ -135,7 +145,8 @@ pub fn is_modifier(c: Char) -> Bool {
   unicode.category(c) is :nonspacing_mark | :spacing_mark | :enclosing_mark | :format
 }
 
-// It would take a dictionary to find the words of these scripts, so each character counts as one.
+// It would take a dictionary to find the words of these scripts, so each character counts as one,
+// apart from their digits.
 pub fn is_written_without_spaces(c: Char) -> Bool {
   c == 'ー' or unicode.script(c) is :han | :hiragana | :katakana | :thai | :lao | :khmer | :myanmar
 }

@@ -7,5 +7,8 @@ test divided {
   "1,000.50 at 3:05, 6"    => "1,000.50|at|3:05|,|6"
   "Zoe\u{308} नमस्ते 한국어" => "Zoe\u{308}|नमस्ते|한국어"
   "サーバーSQLの"          => "サ|ー|バ|ー|SQL|の"
+  "は１，８：0，円"        => "は|１，８：0|，|円"
+  "ราคา๑๒,๘บาท"            => "ร|า|ค|า|๑๒,๘|บ|า|ท"
+  "လာ၁၂"                   => "လ|ာ|၁၂"
   "hi👍🏽"                   => "hi|👍🏽"
 }

@@ -55,6 +55,7 @@ pub fn Ending.after(self, token: Token) -> Ending {
     text if text.ends_with("\u{200d}") => :joiner
     text if titles.has(text) => :title
     text if abbreviations.has(text) or is_initials(text) => :abbreviation
+    text if starts_with(text, unicode.is_digit) => :word
     text if starts_with(text, prose.is_written_without_spaces) => :unspaced_word
     else => :word
   }

@@ -69,3 +69,8 @@ test "a comma or a colon with a digit on just one side is still a place to split
     each(("１２，", "はい"), ("はい：", "１２円"), ("๑๒，", "บาท"), ("12，", "-5円"))
   expect bodies([:text(first + second)], limited(14 + first.size + second.size)) == [first, second]
 }
+
+test "a listed Burmese word is found right before a number" {
+  lexicon = Lexicon([Pronunciation { written: "မြန်မာ", spoken: "ဗမာ" }])
+  expect bodies([:text("မြန်မာ၂၀၂၇")], limited(3000), lexicon) == ["ဗမာ၂၀၂၇"]
+}
