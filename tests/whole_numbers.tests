@@ -74,3 +74,12 @@ test "a listed Burmese word is found right before a number" {
   lexicon = Lexicon([Pronunciation { written: "မြန်မာ", spoken: "ဗမာ" }])
   expect bodies([:text("မြန်မာ၂၀၂၇")], limited(3000), lexicon) == ["ဗမာ၂၀၂၇"]
 }
+
+test "in Japanese, the size limit leaves a minus with its number, and a stop with its word" {
+  expect bodies([:text("明日の最低気温は-5度です。")], limited(40))
+    == ["明日の最低気温は", "-5度です。"]
+  expect bodies([:text("明日の最低気温は-5度です。")], limited(50))
+    == ["明日の最低気温は-5度で", "す。"]
+  expect bodies([:text("明日の東京の朝の最低気温は-5度です。")], limited(46, 25))
+    == ["明日の", "東京の朝の最低気温は", "-5度です。"]
+}
