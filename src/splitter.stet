@@ -89,6 +89,17 @@ fn split(units: [Unit], max_bytes: Int, opening_bytes: Size?) -> List<Span> {
     }
   }
 
+  // No request parts things that touch if it could have ended between words.
+  claim if succeeds {
+    every span in result {
+      every other in span.first..units.size {
+        if ends_word(units, other) and fits(units, span.first, other, max_bytes) {
+          ends_word(units, span.last)
+        }
+      }
+    }
+  }
+
   // A script is never refused for its length, but only for a unit that can't fit even alone.
   claim if fails {
     any at in 0..units.size { not fits(units, at, at, max_bytes) }

@@ -83,3 +83,42 @@ test "in Japanese, the size limit leaves a minus with its number, and a stop wit
   expect bodies([:text("明日の東京の朝の最低気温は-5度です。")], limited(46, 25))
     == ["明日の", "東京の朝の最低気温は", "-5度です。"]
 }
+
+// A request may end after any of these, but inside none.
+table Phrase | text: Str {
+  kana       | "は"
+  thai       | "ที่"
+  spaced     | "so "
+  minus      | "-5度"
+  true_minus | "−1,200円"
+  wide_minus | "－１２，８００円"
+  thai_minus | "-๑๒.๕บ"
+  range      | "10：30-11：00に"
+  percent    | "5%の"
+  quoted     | "「春」の"
+  stop       | "す。"
+  comma      | "と、"
+}
+
+test "no request parts things that touch while a gap between words is in reach" (
+  phrases: List<Phrase>,
+  spare: u8,
+  opening: u8,
+) {
+  texts = phrases.map(phrase => Text(phrase.text))
+  longest = texts.map(text => text.size).max() else 0
+  engine = limited(15 + longest + spare % 32, each(none, 1 + Int(opening) % 64))
+
+  var at = 0
+  for body in bodies([:text(texts.join(""))], engine) {
+    var whole = ""
+    while whole.trim_end().size < body.size {
+      whole.add(texts[at])
+      at += 1
+    }
+
+    expect body == whole.trim_end()
+  }
+
+  expect at == texts.size
+}
