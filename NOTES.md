@@ -20,13 +20,14 @@
 13. An amount of money is said exactly, with its sign, and is never rounded.
 14. Apart from separators and invisible characters, all of a phone number or a grouped code is said, once and in order, leading zeros included.
 15. With or without an opening size, a listener hears the same words, in the same order, voices and rates, and the same scripts are refused.
+16. No request ends inside a number in digits, or after its minus sign, while a gap between words is in reach.
 
 ## Other rules
 - A script with no words, values or pauses gives no requests.
 - A marked sentence with no word, mark, value or pause in it ends no sentence. On every engine, the requests are as if it weren't there. A pause of no length counts as none.
 - The size limit counts the UTF-8 bytes of the whole request, tags included. A request may be exactly that size.
 - An opening size that's no less than the size limit changes nothing.
-- In a script without spaces, the opening size may end a request after any of its characters, but not before a stop, a comma, a closing mark or an invisible character that touches it. A number or a Latin word stays with the character after it, as in "3月".
+- In a script without spaces, there's a gap between words after any of its characters but a digit, though not before a stop, a comma, a closing mark or an invisible character that touches it. A number or a Latin word stays with the character after it, as in "3月". Such a gap ranks below a space.
 - The opening size doesn't part other words at a no-break space. A plain space before a mark, as in the French "Non !", is a gap between words for it, as it is for the size limit.
 - If a script begins with more touching text than the size limit holds, the opening size changes nothing.
 - Whitespace shrinks to one space, or to a blank line, which ends a sentence. A no-break space is kept, but a text that has only spaces and invisible characters counts as whitespace.

@@ -103,7 +103,7 @@ A mark that's part of a listed word, like the period of "Ave.", is never heard. 
 In unmarked text, nothing can tell whether that period also ends a sentence, so none is added: "Elm Ave. Then turn left" becomes "Elm Avenue Then turn left". To keep the end, mark the sentence, as in `[:sentence([:text("Go to Elm Ave.")]), :text("Then turn left.")]`, or put a `:pause` after it.
 
 ## Splits and refusals
-A request ends at the last sentence end that fits. If there's none, it ends at a comma or a pause, or failing that between words. A typed value, a pause or a listed phrase is never split, so if one can't fit in a request of its own, `render` fails with `:too_large` and the size that it needs. [src/problem.stet](src/problem.stet) lists the other refusals, such as a blank code, and [NOTES.md](NOTES.md) has the finer rules.
+A request ends at the last sentence end that fits. If there's none, it ends at a comma or a pause, or failing that between words. Only if no gap between words fits does it part things that touch, such as "-5" or a word and its stop. A typed value, a pause or a listed phrase is never split, so if one can't fit in a request of its own, `render` fails with `:too_large` and the size that it needs. [src/problem.stet](src/problem.stet) lists the other refusals, such as a blank code, and [NOTES.md](NOTES.md) has the finer rules.
 
 With `opening_bytes`, the first request ends at the best place within that size, and the rest are filled to `max_bytes`. So with a bare root and `opening_bytes: 30`, "Welcome. Your order has shipped. It arrives soon." is sent as "Welcome." and then all the rest. The setting never gets a script refused, and never cuts a word or parts it from what it touches, as in "-5" or "Welcome.". But in Chinese, Japanese and Thai, each character counts as a word, so a longer word may be cut. If the first word, value or pause doesn't fit, the first request runs over, and ends as soon after it as it can. Leave room for the tags: the standard root alone takes 90 bytes.
 

@@ -11,11 +11,11 @@ pub table Seam      | rank: Int | is_between_words: Bool {
   inside_word       | 0         | false
   touching          | 1         | false
   // After a character of a script that has no spaces, where each counts as a word.
-  unspaced_word     | 1         | true
-  word              | 2         | true
-  clause            | 3         | true
-  possible_sentence | 4         | true
-  sentence          | 5         | true
+  unspaced_word     | 2         | true
+  word              | 3         | true
+  clause            | 4         | true
+  possible_sentence | 5         | true
+  sentence          | 6         | true
 }
 
 pub fn Seam.better(self, other: Seam) -> Seam {

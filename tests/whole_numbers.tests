@@ -95,7 +95,7 @@ table Phrase | text: Str {
   thai_minus | "-๑๒.๕บ"
   range      | "10：30-11：00に"
   percent    | "5%の"
-  quoted     | "「春」の"
+  quoted     | "「春」"
   stop       | "す。"
   comma      | "と、"
 }
