@@ -34,6 +34,7 @@
 - A character that XML forbids counts as a space in text. In a voice's name, a pronunciation or the language, it's refused if it would be written.
 - A tab or a line break in a voice's name, a pronunciation or the language is sent as it is. In an attribute, an XML parser reads it as a space.
 - Sentence ends in text are guessed from punctuation, with the stops of every script in Unicode. A period after a title such as "Dr" isn't one. An ellipsis, a period after an initial or a common abbreviation, and a stop before a lowercase word rank between a sentence end and a comma. The titles and abbreviations are English. Quotes, closing brackets, no-break spaces and invisible characters that touch a stop don't hide it. A dash that stands alone after a stop ends the request with it.
+- Whether an ASCII mark touches a script without spaces goes by what I wrote, and not by a respelling. Accents and invisible characters between the two don't count, but a quote, a bracket or a no-break space parts them.
 - The period after Jan, Feb, Mar, Apr, Jun, Jul, Aug, Sep, Sept, Oct, Nov, Dec or No, with just those capitals, ranks as a gap between words if a digit or a typed value is said next. That holds inside a marked sentence and for a listed word too, but not across a marked sentence's end, a blank line, a quote or a bracket.
 - In scripts that are written without spaces, such as Chinese, Japanese and Thai, each character but a digit counts as a word, for splits and for pronunciations.
 - A run of digits of any script is one word, for splits and for pronunciations, with any period, comma or colon, ASCII or full-width, that's between two digits of one text. It's part of a Latin word that it touches, as in "MP3".

@@ -28,6 +28,8 @@ type Composer {
   gap: Gap = :closed,
   ending: Ending = :word,
   label: Label = :absent,
+  // Whether a character of a script without spaces was written last.
+  is_unspaced: Bool = false,
   // Whether the engine hears a mark last. After a listed word, `ending` can't tell.
   is_punctuated: Bool = false,
   // Whether an opening quote or bracket was heard last.
@@ -228,10 +230,7 @@ fn Composer.add_pronounced(edit self, found: Match, tokens: [Token], nesting: Ne
     @is_punctuated = punctuation.ends_in_mark(respelling)
   }
 
-  for token in tokens {
-    @ending = @ending.after(token)
-    @label = @label.after(token)
-  }
+  for token in tokens { @note_written(token) }
 
   // A listed word's own mark, as in "Blvd." or "Yahoo!", needn't end a sentence.
   if @ending == :stop { @ending = :possible_stop }
@@ -252,7 +251,7 @@ fn Composer.add_word(edit self, written: Token, nesting: Nesting, clings: Bool) 
   touched = if @gap == :closed { @edge?.character } else { none }
   is_opened = punctuation.is_opened_after(@is_opened, touched, written)
   @keep_apart(word, :as_written)
-  token = Token { gap: @gap, text: word }
+  token = Token { ..written, gap: @gap }
   if clings { @settle_period(token) }
 
   room = @engine.max_bytes - nesting.overhead()
@@ -352,6 +351,7 @@ fn Composer.add_value(edit self, markup: Str, nesting: Nesting) {
   @say("0", nesting, markup)
   @ending = :word
   @label = :absent
+  @is_unspaced = false
   @is_punctuated = false
   @ends_with_value = true
 }
@@ -408,9 +408,15 @@ fn Composer.add_mark(edit self, mark: Str) {
 
 // Takes note of a token that's heard just as it's written.
 fn Composer.note_ending(edit self, token: Token) {
-  @ending = @ending.after(token)
-  @label = @label.after(token)
+  @note_written(token)
   @is_punctuated = punctuation.is_punctuated_after(@is_punctuated, token)
+}
+
+// Takes note of how a token is written, which ranks the place after it.
+fn Composer.note_written(edit self, token: Token) {
+  @ending = @ending.after(token, @is_unspaced)
+  @label = @label.after(token)
+  @is_unspaced = punctuation.is_unspaced_after(@is_unspaced, token)
 }
 
 // Widens the gap before what's said next, if a respelling would otherwise touch a word there.

@@ -29,8 +29,9 @@ const titles = Set<Text>.of(
 const abbreviations =
   Set<Text>.of("St Ave Jr Sr Inc Ltd Co Corp Fig Vol etc approx".words().map(word => Text(word)))
 
-// Returns the ending once this token has been said too.
-pub fn Ending.after(self, token: Token) -> Ending {
+// Returns the ending once this token has been said too. `was_unspaced` is whether the script ended
+// in a character of a script without spaces.
+pub fn Ending.after(self, token: Token, was_unspaced: Bool) -> Ending {
   // In Chinese, the quote that touches a mark opens what comes next.
   opens = self is :wide_stop | :wide_comma and starts_with(token.text, is_initial_quote)
   if is_closing(token) and not opens { return self }
@@ -41,12 +42,12 @@ pub fn Ending.after(self, token: Token) -> Ending {
     "…" if self == :wide_stop => self
     "." => @after_period()
     "…" => :possible_stop
-    text if starts_with(text, is_comma) => if starts_with(text, is_wide) {
+    text if starts_with(text, is_comma) => if ranks_as_wide(token, was_unspaced) {
       :wide_comma
     } else {
       :comma
     }
-    text if starts_with(text, is_stop) => if starts_with(text, is_wide) {
+    text if starts_with(text, is_stop) => if ranks_as_wide(token, was_unspaced) {
       :wide_stop
     } else {
       :stop
@@ -60,6 +61,27 @@ pub fn Ending.after(self, token: Token) -> Ending {
     else => :word
   }
 }
+
+// Chinese and Japanese are often typed with ASCII marks, which then have no space after them
+// either.
+fn ranks_as_wide(mark: Token, was_unspaced: Bool) -> Bool {
+  if not starts_with(mark.text, c => c is '?' | '!' | ',' | ';' | ':') {
+    return starts_with(mark.text, is_wide)
+  }
+
+  next = unicode.split_prefix_where(mark.onward.trim_prefix(mark.text), takes_no_room).1
+  (was_unspaced and mark.gap == :closed) or starts_with(next, prose.is_written_without_spaces)
+}
+
+// Whether the script ends in a character of a script without spaces, with this token too.
+pub fn is_unspaced_after(was_unspaced: Bool, token: Token) -> Bool {
+  var rest = unicode.split_suffix_where(token.text, takes_no_room).0
+  last = rest.next_back() else return was_unspaced and token.gap == :closed
+  prose.is_written_without_spaces(last)
+}
+
+// Whether a character leaves the ones on each side of it touching.
+fn takes_no_room(c: Char) -> Bool { prose.is_modifier(c) or prose.is_invisible(c) }
 
 fn Ending.after_period(self) -> Ending {
   match self {
