@@ -1,5 +1,5 @@
 import speech { Engine, Piece }
-import ./helpers { accepting, bodies, with_room }
+import ./helpers { accepting, bodies, limited, with_room }
 
 fn sentence(text: Str) -> Piece { :sentence([:text(text)]) }
 
@@ -64,4 +64,16 @@ test "a sentence isn't empty if it has a pause" {
 
 test "a voice with no name is refused even in an empty sentence" {
   expect bodies([:sentence([:voice("", [])])]) fails :blank_voice
+}
+
+test "a marked end beats a stop inside a marked sentence" {
+  expect bodies(
+    [sentence("Thank you."), sentence("Your parcel goes to Apt. 4 on Friday.")],
+    limited(60),
+  ) == ["Thank you.", "Your parcel goes to Apt. 4 on Friday."]
+}
+
+test "with no marked end in reach, a stop inside the sentence is the best place" {
+  expect bodies([sentence("Go now. Ask J. Lee, and call us.")], limited(40))
+    == ["Go now.", "Ask J. Lee, and call us."]
 }
