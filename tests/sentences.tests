@@ -1,4 +1,4 @@
-import speech { Engine, Piece }
+import speech { Engine, Piece, Tag }
 import ./helpers { accepting, bodies, limited, with_room }
 
 fn sentence(text: Str) -> Piece { :sentence([:text(text)]) }
@@ -76,4 +76,54 @@ test "a marked end beats a stop inside a marked sentence" {
 test "with no marked end in reach, a stop inside the sentence is the best place" {
   expect bodies([sentence("Go now. Ask J. Lee, and call us.")], limited(40))
     == ["Go now.", "Ask J. Lee, and call us."]
+}
+
+// Each of these would be guessed to end a sentence.
+table Guess    | pieces: List<Piece> {
+  period       | [:text("Apt.")]
+  question     | [:text("“why?”")]
+  wide         | [:text("はい。次")]
+  ascii        | [:text("はい!次")]
+  blank_line   | [:text("and\n\n")]
+  after_value  | [:number(7), :text(".")]
+  before_pause | [:text("so!"), :pause(1s)]
+  other_voice  | [:voice("Bob", [:text("so!")])]
+  before_empty | [:text("so!"), :sentence([])]
+}
+
+type Guesses = List<Guess> where it.size <= 4
+
+fn guessed(guesses: [Guess]) -> List<Piece> {
+  [Piece.text("Begin")] + guesses.flat_map(guess => guess.pieces) + [Piece.text("Finish")]
+}
+
+test "a marked sentence that fits is never split, whatever is guessed inside it" (
+  insides: List<Guesses>,
+  drawn: List<Tag>,
+  spare: u8,
+) {
+  sentences = insides.map(guesses => Piece.sentence(guessed(guesses)))
+  wide = accepting(each(drawn, Tag.all.filter(tag => not drawn.has(tag))))
+  size = (sentences.map(piece => speech.render([piece], wide)[0].size).max() else 1) + spare
+  engine = each(Engine { ..wide, max_bytes: size }, Engine { ..wide, opening_bytes: size })
+
+  requests = speech.render(each(sentences, [Piece.sentence(sentences)]), engine)
+  expect requests.sum(request => request.count("Begin")) == sentences.size
+  for request in requests { expect request.count("Begin") == request.count("Finish") }
+}
+
+test "a marked sentence that's too long is split just as unmarked text is" (
+  guesses: Guesses,
+  spare: u8,
+) {
+  pieces = guessed(guesses) + [Piece.text("J. Lee, and so... on.")]
+  engine = Engine { ..with_room(22 + spare % 64), tags: each([], [:pause]) }
+  expect bodies([:sentence(pieces)], engine) == bodies(pieces, engine)
+}
+
+test "a stop is inside a marked sentence after an inner one ends, but not after the outer one" {
+  rest = Piece.text("Apt. 4 on Friday.")
+  expect bodies([:sentence([sentence("Hi."), rest])], limited(15 + 17))
+    == ["Hi.", "Apt. 4 on Friday."]
+  expect bodies([sentence("Hi."), rest], limited(15 + 17)) == ["Hi. Apt.", "4 on Friday."]
 }
