@@ -21,6 +21,7 @@
 14. Apart from separators and invisible characters, all of a phone number or a grouped code is said, once and in order, leading zeros included.
 15. With or without an opening size, a listener hears the same words, in the same order, voices and rates, and the same scripts are refused.
 16. No request ends inside a number in digits, or after its minus sign, while a gap between words is in reach.
+17. No request ends at a guessed place inside a marked sentence while a marked end is in reach.
 
 ## Other rules
 - A script with no words, values or pauses gives no requests.

@@ -109,7 +109,7 @@ With `opening_bytes`, the first request ends at the best place within that size,
 
 A number in digits of any script is one word, as "12,800", "１２，８００" and "10：30" are. But a number in Chinese characters, or one with plain spaces such as "1 000 000", may still be cut. A `:number` never is.
 
-Sentence ends in text are a guess. The period of "Dr. Lee", "Jan. 5" or "No. 5" isn't taken for one, but a true end can be hidden, as it is in "done.[1] Then" and by Markdown's stars in "\*\*done.\*\* Then". An ASCII "?", "!", ",", ";" or ":" that touches a character of a script without spaces, on either side, ranks as its full-width form does, so it needs no space after it. Marking the sentence with `:sentence` is the sure way.
+Sentence ends in text are a guess. The period of "Dr. Lee", "Jan. 5" or "No. 5" isn't taken for one, but a true end can be hidden, as it is in "done.[1] Then" and by Markdown's stars in "\*\*done.\*\* Then". An ASCII "?", "!", ",", ";" or ":" that touches a character of a script without spaces, on either side, ranks as its full-width form does, so it needs no space after it. Marking the sentence with `:sentence` is the sure way. Inside a marked sentence, a stop or a blank line that would be taken for a sentence end ranks just below one, so a request only ends there if no sentence end is in reach.
 
 ## What's proved and what's tested
 These are proved of the text that `render` returns, for any script, engine and pronunciation list:

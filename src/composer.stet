@@ -41,6 +41,7 @@ type Composer {
   edge: Edge? = none,
   // Whether a sentence piece has begun or ended since anything was said.
   is_between_sentences: Bool = false,
+  is_in_sentence: Bool = false,
   sentence_count: Int = 0,
   // A pause waits here until something is said, so that its neighbors can join it.
   pause: Pause? = none,
@@ -129,7 +130,9 @@ fn Composer.add_sentence(edit self, pieces: [Piece], style: Style) {
   @end_sentence(needs_mark: not @is_opened)
   @widen_gap(:space)
   @sentence_count += 1
+  was_in_sentence = replace(edit @is_in_sentence, true)
   @add_all(pieces, Style { ..style, sentence_number: @sentence_count })
+  @is_in_sentence = was_in_sentence
   @end_sentence(needs_mark: true)
 
   // A sentence of only pauses has no words to part the values around it, so they need their comma.
@@ -468,7 +471,10 @@ fn Composer.say(edit self, onward: Str, nesting: Nesting, markup: Str, clings: B
 
 fn Composer.seam_before(self, gap: Gap, next: Str, clings: Bool = false) -> Seam {
   if @is_between_sentences and not clings { return :sentence }
-  if @label.goes_with(gap, next) { :word } else { @ending.seam_before(gap, next) }
+  if @label.goes_with(gap, next) { return :word }
+
+  guess = @ending.seam_before(gap, next)
+  if guess == :sentence and @is_in_sentence { :inner_stop } else { guess }
 }
 
 fn Composer.lacks_punctuation(self) -> Bool { not @draft.is_empty() and not @is_punctuated }

@@ -15,7 +15,9 @@ pub table Seam      | rank: Int | is_between_words: Bool {
   word              | 3         | true
   clause            | 4         | true
   possible_sentence | 5         | true
-  sentence          | 6         | true
+  // A stop or a blank line that would end a sentence, if it weren't inside a marked one.
+  inner_stop        | 6         | true
+  sentence          | 7         | true
 }
 
 pub fn Seam.better(self, other: Seam) -> Seam {
