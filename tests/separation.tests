@@ -118,6 +118,8 @@ fn expect_apart(step: Step, next: Step, heard: Heard, engine: Engine) {
     expect heard.marks == own_marks
   } else if ends_sentence and not engine.tags.has(:sentence) {
     expect heard.marks == "."
+  } else if are_values and not ends_sentence and (step.thing == :code or next.thing == :code) {
+    expect heard.marks == "..."
   } else if needs_pause_mark {
     expect heard.marks == if pause >= 500 { "..." } else { "," }
   } else {
