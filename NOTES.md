@@ -51,12 +51,12 @@
 - A value that's too large is refused with the size that all of it needs, gaps included, or with the largest Int if it needs more.
 - Outside English, money that needs more than two places is refused for its places, whether or not the engine has the money tag, since the tag wouldn't help.
 - Values are only spelled out in English, in the American style. In another language, a value that would need words is refused.
-- Two values in a row get a comma between them, so that 20 and 1 aren't heard as 21. If a pause between them is written as punctuation, it takes the comma's place. They get no comma if a hyphen, a bracket or a quote of mine parts them.
+- Two values in a row get a comma between them, so that 20 and 1 aren't heard as 21. If a pause between them is written as punctuation, it takes the comma's place. If either is a code, a grouped code or a phone number, they get one ellipsis instead, whatever the pause, and it ranks for splits as a comma. They get no mark if a hyphen, a bracket or a quote of mine parts them.
 - A time's milliseconds aren't spoken. When times are spelled out, 12:00 is "noon" and 0:00 is "midnight".
 - Nested rates are multiplied exactly, and then rounded to a whole percent, with halves going up. A rate carries on through a change of voice.
 - Pauses are neighbors if nothing is said between them. Their lengths add up. The merged pause has the style of the first, and is rounded up to a millisecond.
 - A pause that's too long for one request is refused, as half an hour's is in 3000 bytes.
-- Without `<break>`, a merged pause under half a second is a comma, and any other is an ellipsis. Nothing is added next to a stop or a comma that I wrote, next to a marked sentence's period, or at either end of the script. A closing bracket, a closing quote or an "'s" doesn't count as punctuation, and the pause's mark comes after one that touches its word.
+- Without `<break>`, a merged pause under half a second is a comma, unless it's between a code and another value, and any other is an ellipsis. Nothing is added next to a stop or a comma that I wrote, next to a marked sentence's period, or at either end of the script. A closing bracket, a closing quote or an "'s" doesn't count as punctuation, and the pause's mark comes after one that touches its word.
 - A stop or a comma ends a marked sentence even if pauses, or several texts of closing quotes and brackets, come first. It doesn't if it's listed, follows a space or an "'s", or opens a word, as in ".NET". A semicolon, a colon and an em dash count as commas. Marks that I wrote are all kept.
 - A straight quote opens if it's sent after a space, even a no-break one, or begins the script. A quote such as “ or « also opens after another opening mark, or after a character of a script without spaces. Anywhere else it closes, as in German. A listed quote or bracket is a word, and opens nothing.
 - A change of voice inside a `:sentence` starts a new `<s>`, since `<voice>` is always outermost.

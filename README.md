@@ -55,7 +55,7 @@ Without `<s>`, a marked sentence gets a period before it and one at its end, whe
 
 When a code is spelled out, every Unicode dash, hyphen or minus sign is "dash", every kind of space is "space", and curly quotes have the names of the straight ones. An invisible character that stands alone is left out. Any other punctuation outside ASCII, such as "•", is refused with `:bad_code`. Other letters, digits and symbols are left for the engine to read.
 
-Two values in a row get a comma between them, but not if a hyphen, a bracket or a quote of yours parts them. So `:number(20), :text("-"), :number(1)` may be heard as 21. Put "to" or a `:pause` between them instead.
+Two values in a row get a comma between them. If either is a code, a grouped code or a phone number, they get an ellipsis instead, on every engine, so the codes "12" and "34" are "one, two... three, four". They get neither if a mark of yours parts them, even a hyphen, a bracket or a quote. So `:number(20), :text("-"), :number(1)` may be heard as 21. Put "to" or a `:pause` between them instead.
 
 ## Money, phone numbers and long codes
 Each of these is one value, so no request ends inside it, even at a gap between its groups. Here the engine has only the `:pause` tag:

@@ -36,7 +36,8 @@ type Composer {
   is_opened: Bool = false,
   // Whether a sentence's added period was heard last, apart from closing marks that cling to it.
   has_added_period: Bool = false,
-  ends_with_value: Bool = false,
+  // The kind of value that was said last, if nothing has parted it from what comes next.
+  last_value: ValueKind? = none,
   // The end of what was last said, which the next thing touches if the gap stays closed.
   edge: Edge? = none,
   // Whether a sentence piece has begun or ended since anything was said.
@@ -49,6 +50,9 @@ type Composer {
   claim every method {
     identical(@engine, old @engine) and identical(@lexicon, old @lexicon)
   }
+
+// A grouped code and a phone number count as codes.
+type ValueKind = code | other
 
 type Pause { length: PauseLength, nesting: Nesting }
 
@@ -87,7 +91,7 @@ fn Composer.add_all(edit self, pieces: [Piece], style: Style) {
 
     match piece {
       :text(text) => @add_text(text, nesting)
-      :code(characters) => @add_value(values.code(characters, @engine), nesting)
+      :code(characters) => @add_value(values.code(characters, @engine), nesting, :code)
       :grouped_code(characters, size) =>
         @add_groups(values.grouped_code(characters, size, @engine), nesting)
       :phone(text) => @add_groups(values.phone(text, @engine), nesting)
@@ -125,7 +129,7 @@ fn Composer.add_sentence(edit self, pieces: [Piece], style: Style) {
   }
 
   unit_count = @draft.unit_count()
-  follows_value = @ends_with_value
+  last_value = @last_value
 
   @end_sentence(needs_mark: not @is_opened)
   @widen_gap(:space)
@@ -135,8 +139,8 @@ fn Composer.add_sentence(edit self, pieces: [Piece], style: Style) {
   @is_in_sentence = was_in_sentence
   @end_sentence(needs_mark: true)
 
-  // A sentence of only pauses has no words to part the values around it, so they need their comma.
-  if @draft.unit_count() == unit_count { @ends_with_value = follows_value }
+  // A sentence of only pauses has no words to part the values around it, so they need their mark.
+  if @draft.unit_count() == unit_count { @last_value = last_value }
 }
 
 // Whether a piece has no word, mark, value or pause in it.
@@ -160,7 +164,7 @@ fn Composer.end_sentence(edit self, needs_mark: Bool) {
   }
 
   @is_between_sentences = true
-  @ends_with_value = false
+  @last_value = none
 }
 
 fn Composer.add_text(edit self, text: Str, nesting: Nesting) {
@@ -334,7 +338,7 @@ fn characters(word: Str, room: Int) -> List<Text> {
 }
 
 // A value is one unit, even when it's spelled out, so no split can fall inside it.
-fn Composer.add_value(edit self, markup: Str, nesting: Nesting) {
+fn Composer.add_value(edit self, markup: Str, nesting: Nesting, kind: ValueKind = :other) {
   proved require reading.is_content(markup)
   claim if succeeds {
     grows(old @words(), @words(), meaning.of_markup(markup, nesting.tags(), false))
@@ -344,8 +348,7 @@ fn Composer.add_value(edit self, markup: Str, nesting: Nesting) {
     succeeds and @kept_room(old self, [])
   }
 
-  // Without a comma, 20 and then 1 would be heard as 21. A pause's own mark does as well.
-  if @ends_with_value and @pause_mark() is none { @add_mark(",") }
+  if @last_value is some(last) { @part_values(last, kind) }
 
   @widen_gap(:space)
   @keep_apart(markup, :whole)
@@ -356,7 +359,19 @@ fn Composer.add_value(edit self, markup: Str, nesting: Nesting) {
   @label = :absent
   @is_unspaced = false
   @is_punctuated = false
-  @ends_with_value = true
+  @last_value = kind
+}
+
+fn Composer.part_values(edit self, first: ValueKind, second: ValueKind) {
+  if first == :code or second == :code {
+    // A code's own characters are parted by commas, so it needs more. This stands for any pause's
+    // mark too, and is no better a place to split than a comma.
+    @draft.attach("...")
+    @note_ending(Token { gap: :closed, text: "," })
+  } else if @pause_mark() is none {
+    // Without a comma, 20 and then 1 would be heard as 21. A pause's own mark does as well.
+    @add_mark(",")
+  }
 }
 
 // The gaps are part of the value, so they're no place to split, and no pause merges with them.
@@ -372,7 +387,7 @@ fn Composer.add_groups(edit self, groups: [Text], nesting: Nesting) {
 
   proof pauses.gap_is_wordless(@engine)
   proof gaps_add_no_words(groups, pauses.gap_markup(@engine), nesting.tags())
-  @add_value(pauses.with_gaps(groups, @engine, nesting.overhead()), nesting)
+  @add_value(pauses.with_gaps(groups, @engine, nesting.overhead()), nesting, :code)
 }
 
 fn Composer.add_pause(edit self, length: PauseLength, nesting: Nesting) {
@@ -406,7 +421,7 @@ fn Composer.add_mark(edit self, mark: Str) {
 
   @draft.attach(mark)
   @note_ending(Token { gap: :closed, text: mark })
-  @ends_with_value = false
+  @last_value = none
 }
 
 // Takes note of a token that's heard just as it's written.
@@ -466,7 +481,7 @@ fn Composer.say(edit self, onward: Str, nesting: Nesting, markup: Str, clings: B
 
   @gap = :closed
   @is_opened = false
-  @ends_with_value = false
+  @last_value = none
 }
 
 fn Composer.seam_before(self, gap: Gap, next: Str, clings: Bool = false) -> Seam {

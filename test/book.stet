@@ -75,7 +75,7 @@ fn main() {
     :phone(n.zero_pad(7)),
   ]))
   check("bills", bills, empty, "</say-as>", 200_000)
-  check("bills with no tags", bills, empty, "...", 100_000, [])
+  check("bills with no tags", bills, empty, "...", 200_000, [])
 
   digits = "7".repeat(3_000_000)
   check("one grouped code", [:grouped_code(digits, 4)], empty, "7", 3_000_000, max_bytes: 1 << 30)

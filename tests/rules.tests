@@ -315,8 +315,8 @@ test "each word, value and pause is whole and in its own style" (nodes: List<Nod
 
   requests = speech.render(pieces(nodes), Engine { ..with_room(room), longest_break: 1h })
 
-  // The commas between values are the package's own.
-  expect heard(requests, text => words(text.replace(",", ""))) == expected
+  // The commas and ellipses between values are the package's own.
+  expect heard(requests, text => words(text.replace(",", "").replace("...", ""))) == expected
 }
 
 type WordCount = Int where 1 <= it <= 8
