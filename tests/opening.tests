@@ -144,3 +144,18 @@ test "the first request ends at the best place in the opening size, and the rest
   expect bodies([:text(texts.join(" "))], Engine { ..usual, opening_bytes })
     == [texts[..count].join(" ")] + bodies([:text(texts[count..].join(" "))], usual)
 }
+
+test "a leading pause isn't sent alone" {
+  script: List<Piece> = [:pause(300ms), :text("Welcome to the long and winding show today. More.")]
+  expect bodies(script, opening(70, [:pause]))
+    == [`<break time="300ms"/> Welcome to the long and winding`, "show today. More."]
+  expect bodies(script, opening(20, [:pause]))
+    == [`<break time="300ms"/> Welcome`, "to the long and winding show today. More."]
+}
+
+test "a leading ellipsis or quote isn't sent alone" {
+  expect bodies([:text("... and so it began with a long talk.")], opening(35))
+    == ["... and so it began", "with a long talk."]
+  expect bodies([:text("“"), :sentence([:text("It was a cold day in April.")])], opening(30))
+    == ["“ It was a", "cold day in April."]
+}
