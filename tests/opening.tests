@@ -124,7 +124,25 @@ table Word          | text: Str       | rank: Int {
   sentence          | "Done."         | 3
 }
 
+// None of these has a letter, a digit, a listed word or a value.
+table Silent  | piece: Piece {
+  pause       | :pause(300ms)
+  quote       | :text("“")
+  ellipsis    | :text("...")
+  wide_stop   | :text("。")
+  byte_order  | :text("\u{feff}\n\n(")
+  filler      | :text("\u{3164} —")
+  escaped     | :text("<&>")
+  underscores | :text("__")
+  emoji       | :text("👍")
+  marked      | :sentence([:text("*")])
+  withdrawn   | :voice("Ann", [:sentence([:text("*")]), :text("?")])
+}
+
+type Silence = List<Silent> where it.size <= 4
+
 test "the first request ends at the best place in the opening size, and the rest are as usual" (
+  silence: Silence,
   drawn: List<Word>,
   size: u8,
   spare: u8,
@@ -132,17 +150,20 @@ test "the first request ends at the best place in the opening size, and the rest
   best_rank = each(0..=3)
   words = drawn.filter(word => word.rank <= best_rank) + [Word.sentence]
   texts = words.map(word => Text(word.text))
+  script = each([], silence.map(silent => silent.piece)) + [Piece.text(texts.join(" "))]
+  wide = Engine { ..plain, tags: [:pause], max_bytes: 1 << 40 }
+  lead = Text(bodies(script, wide)[0].trim_suffix(texts.join(" ")))
   opening_bytes = 1 + Int(size)
-  usual = Engine { ..plain, max_bytes: opening_bytes + 30 + spare }
+  usual = Engine { ..wide, max_bytes: opening_bytes + lead.size + 30 + spare }
 
   var count = 1
   for at, word in words {
-    fits = size_of(texts[..at + 1].join(" ")) <= opening_bytes
+    fits = size_of(lead + texts[..at + 1].join(" ")) <= opening_bytes
     if fits and word.rank >= words[count - 1].rank { count = at + 1 }
   }
 
-  expect bodies([:text(texts.join(" "))], Engine { ..usual, opening_bytes })
-    == [texts[..count].join(" ")] + bodies([:text(texts[count..].join(" "))], usual)
+  expect bodies(script, Engine { ..usual, opening_bytes })
+    == [lead + texts[..count].join(" ")] + bodies([:text(texts[count..].join(" "))], usual)
 }
 
 test "a leading pause isn't sent alone" {
@@ -158,4 +179,26 @@ test "a leading ellipsis or quote isn't sent alone" {
     == ["... and so it began", "with a long talk."]
   expect bodies([:text("“"), :sentence([:text("It was a cold day in April.")])], opening(30))
     == ["“ It was a", "cold day in April."]
+}
+
+test "the first request runs over to the first letter, digit, listed word or value" (
+  silence: Silence,
+) {
+  lexicon = Lexicon([Pronunciation { written: "%", spoken: "percent" }])
+  first = each(Piece.text(each("a", "_é", "今", "7", "๑", "%")), Piece.number(7), Piece.phone("1"))
+  script = silence.map(silent => silent.piece) + [first]
+  engine = opening(1, each([], [:pause], Tag.all))
+  expect bodies(script + [Piece.text("go on")], engine, lexicon)
+    == bodies(script, Engine { ..engine, opening_bytes: none }, lexicon) + ["go on"]
+}
+
+test "the opening size changes nothing if nothing is said within the size limit" (
+  silence: Silence,
+  size: u8,
+) {
+  silent = silence.map(part => part.piece)
+  script = each(silent, silent + [Piece.text("* ".repeat(20) + "Go on.")])
+  usual = Engine { ..plain, tags: [:pause], max_bytes: 15 + 40 }
+  expect bodies(script, Engine { ..usual, opening_bytes: 1 + Int(size) % 55 })
+    == bodies(script, usual)
 }
