@@ -1,15 +1,15 @@
 # Notes
 
 ## Open questions
-- What if the first word, value or pause doesn't fit in the opening size? The setting may only move the ends of requests, so nothing is refused for it. The first request runs over, to the first place where it may end.
-- May the opening size part things that touch, as the size limit does when it must? That could change what's heard in "-5", "AT&T" or a joined emoji, or leave a lone "." to be read as "dot", against rules 8 and 15. So it doesn't, even in "well-known", or in a word that the size limit will split anyway.
+- Should an ASCII mark that only touches a quote or a bracket rank as a full-width one, as the comma of "《红楼梦》,《西游记》" might? Those belong to no one script, so it doesn't, and such text is split between words.
+- Do "½", "Ⅳ" and an emoji count as something to say, for the opening size? They aren't letters or digits, so they don't, and the first request runs on to the next word.
 
 ## Rules that must always hold
 1. Every request is well-formed XML with only the tags that my engine accepts, whatever is in my text.
 2. No request is over my size limit.
 3. Splitting never loses, repeats or reorders anything.
 4. Every word has the voice and rate that I gave it, whichever request it lands in.
-5. A split never falls inside a typed value, even at a gap between its groups, and falls at a sentence end whenever one is in reach. For the first request, that means within the opening size, if I gave one.
+5. A split never falls inside a typed value, even at a gap between its groups, and falls at a sentence end whenever one is in reach. For the first request, that means within the opening size, if I gave one, and after the first letter, digit, listed word or value.
 6. A code is spoken character by character, leading zeros included.
 7. Neighboring pauses become one, and none of their time is lost.
 8. A sentence end that I marked, or a pause between two things that are said, always leaves a tag or a mark that the engine acts on. A sentence's start needs none after an opening quote or bracket. A long pause never shrinks to a comma that I didn't write.
@@ -22,6 +22,7 @@
 15. With or without an opening size, a listener hears the same words, in the same order, voices and rates, and the same scripts are refused.
 16. No request ends inside a number in digits, or after its minus sign, while a gap between words is in reach.
 17. No request ends at a guessed place inside a marked sentence while a marked end is in reach.
+18. The opening size never leaves the first request with nothing to say.
 
 ## Other rules
 - A script with no words, values or pauses gives no requests.
@@ -30,7 +31,8 @@
 - An opening size that's no less than the size limit changes nothing.
 - In a script without spaces, there's a gap between words after any of its characters but a digit, though not before a stop, a comma, a closing mark or an invisible character that touches it. A number or a Latin word stays with the character after it, as in "3月". Such a gap ranks below a space.
 - The opening size doesn't part other words at a no-break space. A plain space before a mark, as in the French "Non !", is a gap between words for it, as it is for the size limit.
-- If a script begins with more touching text than the size limit holds, the opening size changes nothing.
+- An invisible letter, such as the Hangul filler, isn't something to say.
+- If the size limit holds no gap between words that comes after the first letter, digit, listed word or value, the opening size changes nothing. The size limit by itself may still send a leading pause or mark alone.
 - Whitespace shrinks to one space, or to a blank line, which ends a sentence. A no-break space is kept, but a text that has only spaces and invisible characters counts as whitespace.
 - A character that XML forbids counts as a space in text. In a voice's name, a pronunciation or the language, it's refused if it would be written.
 - A tab or a line break in a voice's name, a pronunciation or the language is sent as it is. In an attribute, an XML parser reads it as a space.

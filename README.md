@@ -105,7 +105,7 @@ In unmarked text, nothing can tell whether that period also ends a sentence, so 
 ## Splits and refusals
 A request ends at the last sentence end that fits. If there's none, it ends at a comma or a pause, or failing that between words. Only if no gap between words fits does it part things that touch, such as "-5" or a word and its stop. A typed value, a pause or a listed phrase is never split, so if one can't fit in a request of its own, `render` fails with `:too_large` and the size that it needs. [src/problem.stet](src/problem.stet) lists the other refusals, such as a blank code, and [NOTES.md](NOTES.md) has the finer rules.
 
-With `opening_bytes`, the first request ends at the best place within that size, and the rest are filled to `max_bytes`. So with a bare root and `opening_bytes: 30`, "Welcome. Your order has shipped. It arrives soon." is sent as "Welcome." and then all the rest. The setting never gets a script refused, and never cuts a word or parts it from what it touches, as in "-5" or "Welcome.". But in Chinese, Japanese and Thai, each character counts as a word, so a longer word may be cut. If the first word, value or pause doesn't fit, the first request runs over, and ends as soon after it as it can. Leave room for the tags: the standard root alone takes 90 bytes.
+With `opening_bytes`, the first request ends at the best place within that size, and the rest are filled to `max_bytes`. So with a bare root and `opening_bytes: 30`, "Welcome. Your order has shipped. It arrives soon." is sent as "Welcome." and then all the rest. The setting never gets a script refused, and never cuts a word or parts it from what it touches, as in "-5" or "Welcome.". But in Chinese, Japanese and Thai, each character counts as a word, so a longer word may be cut. It only uses places after the script's first letter, digit, listed word or value, so it never sends a leading pause, quote or ellipsis alone. If none of those places is within it, the first request runs over to the first of them, and if none is within `max_bytes` either, the setting changes nothing. Leave room for the tags: the standard root alone takes 90 bytes.
 
 A number in digits of any script is one word, as "12,800", "１２，８００" and "10：30" are. But a number in Chinese characters, or one with plain spaces such as "1 000 000", may still be cut. A `:number` never is.
 
@@ -120,7 +120,7 @@ These are proved of the text that `render` returns, for any script, engine and p
 - **Codes.** A tagged code has all of its characters, except that its periods, commas and spaces are only tested. A spelled code of printable ASCII has a name for each character, in order, leading zeros included. Each digit has its English name, and no two characters share a name, apart from a letter's two cases. Any other code is spelled in order too, and only invisible characters are left out of it.
 - **Groups.** Apart from spaces, dashes and invisible characters, a grouped code's groups have all of its characters, once and in order, and each group is written as a code is. A phone number's groups likewise have all of its digits and its "+", and are written as codes or joined by hyphens in the phone tag. The gaps add no words.
 - **Splits.** A script is cut into units (words, marks, values and pauses), and each place between two units gets a rank. Every unit is sent whole, in exactly one request. Apart from a short first one, a request ends at the best-ranked place that fits, and at the later of two that tie. Splitting only refuses a script if some unit doesn't fit alone in `max_bytes`, whatever the opening size. The cutting and the ranking are only tested, so it isn't proved that a value is never split, or that a sentence end beats a comma or a space.
-- **The opening size.** If it's less than `max_bytes`, the first request ends at the best-ranked place between words that's within it. If there's no such place, it ends at the first one that fits in `max_bytes`, or failing that, as any other request does.
+- **The opening size.** If it's less than `max_bytes`, the first request ends at the best-ranked place within it that's between words and after a unit that counts as spoken. If there's no such place, it ends at the first one that fits in `max_bytes`, or failing that, as any other request does. That just the values, the listed words and the words with a letter or a digit count as spoken is only tested.
 - **Ordinary scripts aren't refused,** however long they are. That's proved where all of these hold:
   - `max_bytes` is at least 1000, and no word, listed phrase, value, voice name or language takes more than a quarter of it, or has a character that XML forbids. Each is measured as it's sent, so a value counts with its tag or spelled out.
   - No code or voice name is blank. Codes are printable ASCII, and the engine has their tag or its language is `en` or `en-…`. No other value, such as a phone number or a grouped code, would be refused by itself. Which of those are refused is only tested.

@@ -263,8 +263,9 @@ fn Composer.add_word(edit self, written: Token, nesting: Nesting, clings: Bool) 
 
   room = @engine.max_bytes - nesting.overhead()
   markup = xml.escape(word)
+  is_spoken = prose.has_letter_or_digit(word)
   if markup.size <= room {
-    @say(written.onward, nesting, markup, clings)
+    @say(written.onward, nesting, markup, clings, is_spoken)
   } else {
     parts = characters(word, room)
     prove parts.size > 0
@@ -277,7 +278,7 @@ fn Composer.add_word(edit self, written: Token, nesting: Nesting, clings: Bool) 
       }
 
       if at == 0 {
-        @say(written.onward, nesting, part, clings)
+        @say(written.onward, nesting, part, clings, is_spoken)
       } else {
         @draft.add(:closed, :inside_word, nesting, part, clings: true)
       }
@@ -451,8 +452,15 @@ fn Composer.keep_apart(edit self, text: Str, form: Form) {
 }
 
 // Adds the markup for what the text `onward` begins with. It `clings` if it's a mark or an "'s"
-// that belongs to the piece before it.
-fn Composer.say(edit self, onward: Str, nesting: Nesting, markup: Str, clings: Bool = false) {
+// that belongs to the piece before it. It `is_spoken` unless it's only unlisted marks or symbols.
+fn Composer.say(
+  edit self,
+  onward: Str,
+  nesting: Nesting,
+  markup: Str,
+  clings: Bool = false,
+  is_spoken: Bool = true,
+) {
   proved require reading.is_content(markup)
   claim if succeeds { @has_said(old self, markup, nesting, clings) }
   claim if old @has_room_in(nesting) and ordinary.is_short(markup, @engine) {
@@ -470,7 +478,7 @@ fn Composer.say(edit self, onward: Str, nesting: Nesting, markup: Str, clings: B
   }
 
   @write_pause(seam)
-  @draft.add(@gap, last_seam, nesting, markup, clings)
+  @draft.add(@gap, last_seam, nesting, markup, clings, is_spoken)
 
   // A bracket or an "'s" belongs to the word before it, so a pause's mark waits until after it.
   if not clings {

@@ -69,6 +69,7 @@ pub fn Draft.add(
   nesting: Nesting,
   markup: Str,
   clings: Bool = false,
+  is_spoken: Bool = false,
 ) {
   proved require reading.is_content(markup)
   claim @tags() == if clings and not old @is_empty() { old @tags() } else { nesting.tags() }
@@ -82,10 +83,10 @@ pub fn Draft.add(
   }
 
   if (clings and not @is_empty()) or nesting.elements == @open.elements {
-    push(edit @markup, edit @units, gap.text, seam, @open, markup)
+    push(edit @markup, edit @units, gap.text, seam, @open, markup, is_spoken)
   } else {
     between = change_of_tags(@open.elements, gap, nesting.elements)
-    push(edit @markup, edit @units, between, seam, nesting, markup)
+    push(edit @markup, edit @units, between, seam, nesting, markup, is_spoken)
     @open = nesting
   }
 }
@@ -104,7 +105,7 @@ pub fn Draft.attach(edit self, mark: Str) {
   }
 
   proof reading.marks_are_wordless(@tags(), mark)
-  push(edit @markup, edit @units, "", :touching, @open, mark)
+  push(edit @markup, edit @units, "", :touching, @open, mark, is_spoken: false)
   @last_attached = @units.size - 1
 }
 
@@ -155,6 +156,7 @@ fn push(
   seam: Seam,
   nesting: Nesting,
   own: Str,
+  is_spoken: Bool,
 ) {
   proved require splitter.is_laid_out(markup, units) and reading.is_content(own)
   proved require if units.last() is some(last) {
@@ -173,6 +175,7 @@ fn push(
     start,
     end: markup.size,
     seam,
+    is_spoken,
     wrapping: nesting.wrapping,
     tags: proof_only(nesting.tags()),
     sounds: proof_only(heard_in(nesting.tags(), own)),

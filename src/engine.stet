@@ -36,7 +36,7 @@ pub data Engine {
   // The length of the gap between two groups of a code or a phone number.
   group_gap: Duration = 300ms,
   // A smaller size for the first request, so that a listener waits less. It's counted as
-  // `max_bytes` is, but a first word or value that doesn't fit in it is still sent whole.
+  // `max_bytes` is, but the first request always runs to the end of the first word or value.
   opening_bytes: Size? = none,
 }
   where slowest_rate <= 100 <= fastest_rate

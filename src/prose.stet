@@ -172,6 +172,15 @@ pub fn says_nothing(text: Str) -> Bool {
   true
 }
 
+// A few letters, such as the Hangul filler, are invisible, and those don't count.
+pub fn has_letter_or_digit(text: Str) -> Bool {
+  for c in text.chars {
+    if (unicode.is_letter(c) or unicode.is_digit(c)) and not is_invisible(c) { return true }
+  }
+
+  false
+}
+
 pub fn is_unheard(c: Char) -> Bool { is_blank(c) or c.is_space() or is_invisible(c) }
 
 // Such as a byte order mark, a soft hyphen or a direction mark.

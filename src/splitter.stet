@@ -32,6 +32,8 @@ pub data Unit {
   end: Size,
   // What lies between this unit and the one before it.
   seam: Seam,
+  // Whether it's a value, a listed word, or the start of a word with a letter or a digit.
+  is_spoken: Bool,
   // All the tags that are open around the unit, with <speak> outermost.
   wrapping: Frozen<Element>,
   // What an engine makes of those tags, and of the unit's own markup. See `is_laid_out`.
@@ -102,6 +104,11 @@ fn split(units: [Unit], max_bytes: Int, opening_bytes: Size?) -> List<Span> {
     }
   }
 
+  // The opening size never leaves the first request with nothing to say.
+  claim if succeeds and result.first() is some(span) {
+    says_something(units, span.last) or has_best_end(units, span, max_bytes)
+  }
+
   // A script is never refused for its length, but only for a unit that can't fit even alone.
   claim if fails {
     any at in 0..units.size { not fits(units, at, at, max_bytes) }
@@ -143,9 +150,9 @@ fn best_last(units: [Unit], first: Size, max_bytes: Int) -> Size {
   best
 }
 
-// Chooses the last unit of a short first request, which only ends between words. That's at the best
-// such seam within the opening size, or else at the first one past it. Returns none if the size
-// limit alone decides.
+// Chooses the last unit of a short first request, which only ends between words, once something has
+// been said. That's at the best such seam within the opening size, or else at the first one past
+// it. Returns none if the size limit alone decides.
 fn opening_last(units: [Unit], max_bytes: Int, opening_bytes: Size?) -> Size? {
   proved require only_grow(units)
   claim (result is not none)
@@ -159,12 +166,12 @@ fn opening_last(units: [Unit], max_bytes: Int, opening_bytes: Size?) -> Size? {
   opening = try opening_bytes
   if opening >= max_bytes { return none }
 
-  var best = try first_word_end(units)
+  var best = try first_opening_end(units)
   if request_size(units[0], units[best]) > max_bytes { return none }
 
   for last in best + 1..units.size {
     invariant every other in 0..last {
-      if ends_word(units, other) { is_no_better(units, other, best) }
+      if may_end_opening(units, other) { is_no_better(units, other, best) }
     }
 
     if request_size(units[0], units[last]) > opening { break }
@@ -176,11 +183,12 @@ fn opening_last(units: [Unit], max_bytes: Int, opening_bytes: Size?) -> Size? {
   best
 }
 
-fn first_word_end(units: [Unit]) -> Size? {
-  claim if result is some(last) { last < units.size and ends_word(units, last) }
-  claim every earlier in 0..(result else units.size) { not ends_word(units, earlier) }
+fn first_opening_end(units: [Unit]) -> Size? {
+  claim if result is some(last) { last < units.size and may_end_opening(units, last) }
+  claim every earlier in 0..(result else units.size) { not may_end_opening(units, earlier) }
 
-  for last in 0..units.size {
+  first_spoken = try units.find_where(unit => unit.is_spoken)
+  for last in first_spoken..units.size {
     if seam_after(units, last).is_between_words { return last }
   }
 
@@ -258,25 +266,34 @@ spec fn has_right_end(units: [Unit], span: Span, max_bytes: Int, opening_bytes: 
   }
 }
 
-// Whether the opening size is the smaller one, and a first request can end between words at all.
+// Whether the opening size is the smaller one, and a short first request can end anywhere at all.
 spec fn can_shorten(units: [Unit], max_bytes: Int, opening: Int) -> Bool {
-  opening < max_bytes
-    and any last in 0..units.size { ends_word(units, last) and fits(units, 0, last, max_bytes) }
+  opening < max_bytes and any last in 0..units.size {
+    may_end_opening(units, last) and fits(units, 0, last, max_bytes)
+  }
 }
 
-// Whether a first request ends between words, within the opening size or else as soon as it can.
+// Whether a first request ends where it may, within the opening size or else as soon as it can.
 spec fn is_short_enough(units: [Unit], last: Int, opening: Int) -> Bool {
-  ends_word(units, last)
+  may_end_opening(units, last)
     and (fits(units, 0, last, opening)
-      or every earlier in 0..last { not ends_word(units, earlier) })
+      or every earlier in 0..last { not may_end_opening(units, earlier) })
 }
 
 spec fn has_best_opening(units: [Unit], last: Int, opening: Int) -> Bool {
   every other in 0..units.size {
-    if ends_word(units, other) and fits(units, 0, other, opening) {
+    if may_end_opening(units, other) and fits(units, 0, other, opening) {
       is_no_better(units, other, last)
     }
   }
+}
+
+spec fn may_end_opening(units: [Unit], last: Int) -> Bool {
+  ends_word(units, last) and says_something(units, last)
+}
+
+spec fn says_something(units: [Unit], last: Int) -> Bool {
+  any at in 0..units.size { at <= last and units[at].is_spoken }
 }
 
 spec fn ends_word(units: [Unit], last: Int) -> Bool {

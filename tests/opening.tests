@@ -58,13 +58,12 @@ test "a merged pause that fits in the opening size stays with the words before i
     == [`Hi. <break time="500ms"/>`, "Press one for sales."]
 }
 
-test "a first word, value, pause or listed phrase that's over the opening size is sent whole" {
+test "a first word, value or listed phrase that's over the opening size is sent whole" {
   lexicon = Lexicon([Pronunciation { written: "NYC", spoken: "New York" }])
   (piece, body) = each(
     (Piece.text("Congratulations"), "Congratulations"),
     (Piece.code("042"), "zero, four, two"),
     (Piece.grouped_code("04", 1), `zero <break time="300ms"/> four`),
-    (Piece.pause(1s), `<break time="1000ms"/>`),
     (Piece.text("NYC"), "New York"),
   )
 
@@ -72,8 +71,16 @@ test "a first word, value, pause or listed phrase that's over the opening size i
   expect bodies([piece, :text("to you. Bye.")], engine, lexicon) == [body, "to you. Bye."]
 }
 
+test "a first pause or emoji that's over the opening size is sent whole, with the word after it" {
+  (piece, body) =
+    each((Piece.pause(1s), `<break time="1000ms"/>`), (Piece.text("👩\u{200d}🚀"), "👩\u{200d}🚀"))
+
+  engine = opening(each(1..=size_of(body)), [:pause])
+  expect bodies([piece, :text("to you. Bye.")], engine) == ["{body} to", "you. Bye."]
+}
+
 test "the opening size parts nothing from the word that it touches" {
-  word = each("Welcome.", "(Hi!)", "-5", "50%", "1/2", "re-sign", "10\u{202f}000", "👩\u{200d}🚀")
+  word = each("Welcome.", "(Hi!)", "-5", "50%", "1/2", "re-sign", "10\u{202f}000", "a👩\u{200d}🚀")
   engine = opening(each(1..=size_of(word)))
   expect bodies([:text(word)], engine) == [word]
   expect bodies([:text("{word} Go on.")], engine) == [word, "Go on."]

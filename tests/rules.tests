@@ -219,7 +219,15 @@ test "an opening size changes no word, style, pause or refusal" (
   requests = speech.render(pieces(nodes), engine)
   for request in requests { expect_valid(request, engine) }
   expect heard(requests, words) == heard(expected, words)
-  if requests.size > 0 { expect requests[0].size <= expected[0].size }
+  if requests.size > 0 and requests != expected {
+    expect says_something(requests[0])
+    if says_something(expected[0]) { expect requests[0].size <= expected[0].size }
+  }
+}
+
+fn says_something(request: Str) -> Bool {
+  reader.leaves(request)
+    .any(leaf => leaf.text.bytes.any(byte => byte.is_letter() or byte.is_digit()))
 }
 
 test "a pause is only refused once its breaks outgrow a request" {
