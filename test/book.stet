@@ -41,6 +41,21 @@ fn main() {
     opening_bytes: 200,
   )
 
+  silence = "* ".repeat(1_500_000) + "Go"
+  check(
+    "a long silence with an opening size",
+    [:text(silence)],
+    empty,
+    "*",
+    1_500_000,
+    opening_bytes: 200,
+  )
+
+  chinese = "您的订单已经发货,气温是-5度!您需要支付１２，８００元吗?".repeat(40_000)
+  check("Chinese with ASCII marks", [:text(chinese)], empty, "１２，８００", 40_000)
+  check("one Thai number", [:text("๑，".repeat(500_000))], empty, "๑", 500_000)
+  check("a run of ASCII marks", [:text("は" + "?\u{200b}".repeat(750_000))], empty, "?", 750_000)
+
   lines = List.filled_by(50_000, n => Piece.voice("v{n % 3}", [
     :sentence([:text("Code"), :rate(80, [:code(n.zero_pad(6))]), :pause(1s)]),
   ]))
