@@ -119,7 +119,7 @@ These are proved of the text that `render` returns, for any script, engine and p
 - **Voice and rate.** In whichever request it lands, each word and value is inside just the voice, `<s>`, rate and emphasis that the script gave it, of those that the engine accepts. The rate is the exact product of the rates around it, rounded and held to the engine's range. Unlisted punctuation or an "'s" that begins a text may take the style of what it touches instead. That nothing else is taken for such punctuation is only tested.
 - **Codes.** A tagged code has all of its characters, except that its periods, commas and spaces are only tested. A spelled code of printable ASCII has a name for each character, in order, leading zeros included. Each digit has its English name, and no two characters share a name, apart from a letter's two cases. Any other code is spelled in order too, and only invisible characters are left out of it.
 - **Groups.** Apart from spaces, dashes and invisible characters, a grouped code's groups have all of its characters, once and in order, and each group is written as a code is. A phone number's groups likewise have all of its digits and its "+", and are written as codes or joined by hyphens in the phone tag. The gaps add no words.
-- **Splits.** A script is cut into units (words, marks, values and pauses), and each place between two units gets a rank. Every unit is sent whole, in exactly one request. Apart from a short first one, a request ends at the best-ranked place that fits, and at the later of two that tie. Splitting only refuses a script if some unit doesn't fit alone in `max_bytes`, whatever the opening size. The cutting and the ranking are only tested, so it isn't proved that a value is never split, or that a sentence end beats a comma or a space.
+- **Splits.** A script is cut into units (words, marks, values and pauses), and each place between two units gets a rank. Every unit is sent whole, in exactly one request. Apart from a short first one, a request ends at the best-ranked place that fits, and at the later of two that tie. No request ends at a place that counts as touching if one that counts as between words fits. Splitting only refuses a script if some unit doesn't fit alone in `max_bytes`, whatever the opening size. The cutting and the ranking are only tested, so it isn't proved that a value is never split, or that a sentence end beats a comma or a space.
 - **The opening size.** If it's less than `max_bytes`, the first request ends at the best-ranked place within it that's between words and after a unit that counts as spoken. If there's no such place, it ends at the first one that fits in `max_bytes`, or failing that, as any other request does. That just the values, the listed words and the words with a letter or a digit count as spoken is only tested.
 - **Ordinary scripts aren't refused,** however long they are. That's proved where all of these hold:
   - `max_bytes` is at least 1000, and no word, listed phrase, value, voice name or language takes more than a quarter of it, or has a character that XML forbids. Each is measured as it's sent, so a value counts with its tag or spelled out.
@@ -128,18 +128,19 @@ These are proved of the text that `render` returns, for any script, engine and p
 
 Of money, it's proved that dropping an amount's trailing zeros, and dividing it into whole and small units, keep its value and its sign. Writing those as words or digits is only tested.
 
-The claims are on `render` in [speech.stet](speech.stet), and in [src/values.stet](src/values.stet), [src/groups.stet](src/groups.stet) and [src/money.stet](src/money.stet). Their terms are in [src/reading.stet](src/reading.stet) and [src/grammar.stet](src/grammar.stet) (how a request is read), [src/meaning.stet](src/meaning.stet) (what a script asks for), [src/spelling.stet](src/spelling.stet) and [src/ordinary.stet](src/ordinary.stet). The lemmas are in src/proofs/. No proof relies on a check of the output at run time.
+The claims are on `render` in [speech.stet](speech.stet), and in [src/splitter.stet](src/splitter.stet), [src/values.stet](src/values.stet), [src/groups.stet](src/groups.stet) and [src/money.stet](src/money.stet). Their terms are in [src/reading.stet](src/reading.stet) and [src/grammar.stet](src/grammar.stet) (how a request is read), [src/meaning.stet](src/meaning.stet) (what a script asks for), [src/spelling.stet](src/spelling.stet) and [src/ordinary.stet](src/ordinary.stet). The lemmas are in src/proofs/. No proof relies on a check of the output at run time.
 
 The proofs stop short of these, which are only tested:
 - That a value with its gaps, a pause or a listed phrase is one unit, and so is never split.
-- Which places count as a sentence end, a comma or a gap between words, and that they rank in that order.
+- Which places count as a sentence end, a stop inside a marked sentence, a comma or a gap between words, and that they rank in that order. That includes ASCII marks in a script without spaces.
+- That a number in digits is one word, and that its minus sign counts as touching it. The first is tried in the digits of every script in Unicode.
 - That an opening size cuts no word in a language that's written with spaces, and changes no period, comma, break or refusal.
 - Finding listed phrases and where they end, and that invisible characters and no-break spaces never change which are found.
 - Telling which punctuation belongs to the piece before it, and where spaces go.
 - What's written for a number, money, an ordinal, a date or a time, in words or in its tag, and when it's refused. Drawn amounts of money are read back from what's said.
 - Where a group ends, which characters are spaces and dashes, how a gap is written, and which phone numbers and grouped codes are refused.
 - Which name each symbol in a code gets, and that punctuation or a space outside ASCII is named or refused, and never passed on. That's tried on every such character in Unicode.
-- That periods, commas and spaces are kept and no stray one is added, even inside a value. That includes a decimal's point, the commas between a spelled code's names, and that a marked sentence gets no period if your own stop or comma ends it.
+- That periods, commas and spaces are kept and no stray one is added, even inside a value. That includes a decimal's point, the commas between a spelled code's names, the comma or ellipsis between two values, and that a marked sentence gets no period if your own stop or comma ends it.
 - Merging pauses, their lengths and styles, that each pause and marked sentence end leaves a tag or a mark, and that an empty sentence leaves nothing.
 - That a request has only the tags that the engine accepts, and the attributes of its root.
 - Which other scripts are accepted, and that `render` never panics or runs forever.

@@ -1,4 +1,5 @@
 # Reviews
+Each review is as it was written. Since then, bugs 1 and 2 of the first and bugs 1 to 3 of the second have been fixed. So have two of the cases for the owner: a first request with nothing to say, and two codes in a row. The other bugs are open.
 
 ## 2027-01-08, at 901dc8b
 Five bugs were seen, all in the punctuation of ordinary text. Only the first changes the words that are heard.
