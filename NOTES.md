@@ -1,28 +1,21 @@
 # Notes
 
-## Open questions
-- Should an ASCII mark that only touches a quote or a bracket rank as a full-width one, as the comma of "《红楼梦》,《西游记》" might? Those belong to no one script, so it doesn't, and such text is split between words.
-- Do "½", "Ⅳ" and an emoji count as something to say, for the opening size? They aren't letters or digits, so they don't, and the first request runs on to the next word.
+Where a rule says more than the package does today, it names the [known limits](README.md#known-limits) that fall short of it.
 
 ## Rules that must always hold
 1. Every request is well-formed XML with only the tags that my engine accepts, whatever is in my text.
 2. No request is over my size limit.
-3. Splitting never loses, repeats or reorders anything.
-4. Every word has the voice and rate that I gave it, whichever request it lands in.
-5. A split never falls inside a typed value, even at a gap between its groups, and falls at a sentence end whenever one is in reach. For the first request, that means within the opening size, if I gave one, and after the first letter, digit, listed word or value.
-6. A code is spoken character by character, leading zeros included.
-7. Neighboring pauses become one, and none of their time is lost.
-8. A sentence end that I marked, or a pause between two things that are said, always leaves a tag or a mark that the engine acts on. A sentence's start needs none after an opening quote or bracket. A long pause never shrinks to a comma that I didn't write.
-9. A respelling never merges with the word next to it.
-10. Invisible characters and no-break spaces never change which pronunciations match.
-11. A spelled code never passes on punctuation or a space unnamed.
-12. A marked sentence that my own stop or comma ends gets no added period.
-13. An amount of money is said exactly, with its sign, and is never rounded.
-14. Apart from separators and invisible characters, all of a phone number or a grouped code is said, once and in order, leading zeros included.
-15. With or without an opening size, a listener hears the same words, in the same order, voices and rates, and the same scripts are refused.
-16. No request ends inside a number in digits, or after its minus sign, while a gap between words is in reach.
-17. No request ends at a guessed place inside a marked sentence while a marked end is in reach.
-18. The opening size never leaves the first request with nothing to say.
+3. Splitting never loses, repeats or reorders anything. With or without an opening size, a listener hears the same words, each in the voice and rate that I gave it, and the same scripts are refused. (See the limit on splits.)
+4. A split never falls inside a typed value, even at a gap between its groups. Nor does one fall inside a number in digits, or after its minus sign, while a gap between words is in reach. (See the limit on numbers across pieces.)
+5. A split falls at a sentence end whenever one is in reach, and never at a guessed place inside a marked sentence while a marked end is. For the first request, in reach means within the opening size, if I gave one, and after the first letter, digit, listed word or value. (See the limits on pasted text and sentence ends.)
+6. The opening size never leaves the first request with nothing to say.
+7. A code is spoken character by character, leading zeros included, and a spelled one never passes on punctuation or a space unnamed. Apart from separators and invisible characters, all of a phone number or a grouped code is said too, once and in order.
+8. An amount of money is said exactly, with its sign, and is never rounded.
+9. Neighboring pauses become one, and none of their time is lost.
+10. A sentence end that I marked, or a pause between two things that are said, always leaves a tag or a mark that the engine acts on. A sentence's start needs none after an opening quote or bracket. A long pause never shrinks to a comma that I didn't write.
+11. A marked sentence that my own stop or comma ends gets no added period. (See the limits on pasted text and added marks.)
+12. A respelling never merges with the word next to it.
+13. Invisible characters and no-break spaces never change which pronunciations match.
 
 ## Other rules
 - A script with no words, values or pauses gives no requests.
@@ -31,13 +24,13 @@
 - An opening size that's no less than the size limit changes nothing.
 - In a script without spaces, there's a gap between words after any of its characters but a digit, though not before a stop, a comma, a closing mark or an invisible character that touches it. A number or a Latin word stays with the character after it, as in "3月". Such a gap ranks below a space.
 - The opening size doesn't part other words at a no-break space. A plain space before a mark, as in the French "Non !", is a gap between words for it, as it is for the size limit.
-- An invisible letter, such as the Hangul filler, isn't something to say.
+- For the opening size, "½", "Ⅳ", an emoji and an invisible letter such as the Hangul filler aren't something to say, so the first request runs on to the next word.
 - If the size limit holds no gap between words that comes after the first letter, digit, listed word or value, the opening size changes nothing. The size limit by itself may still send a leading pause or mark alone.
 - Whitespace shrinks to one space, or to a blank line, which ends a sentence. A no-break space is kept, but a text that has only spaces and invisible characters counts as whitespace.
 - A character that XML forbids counts as a space in text. In a voice's name, a pronunciation or the language, it's refused if it would be written.
 - A tab or a line break in a voice's name, a pronunciation or the language is sent as it is. In an attribute, an XML parser reads it as a space.
 - Sentence ends in text are guessed from punctuation, with the stops of every script in Unicode. A period after a title such as "Dr" isn't one. An ellipsis, a period after an initial or a common abbreviation, and a stop before a lowercase word rank between a sentence end and a comma. The titles and abbreviations are English. Quotes, closing brackets, no-break spaces and invisible characters that touch a stop don't hide it. A dash that stands alone after a stop ends the request with it.
-- Whether an ASCII mark touches a script without spaces goes by what I wrote, and not by a respelling. Accents and invisible characters between the two don't count, but a quote, a bracket or a no-break space parts them.
+- Whether an ASCII mark touches a script without spaces goes by what I wrote, and not by a respelling. Accents and invisible characters between the two don't count, but a quote, a bracket or a no-break space parts them. So the comma of "《红楼梦》,《西游记》" doesn't rank as a full-width one, and that text is split between words.
 - The period after Jan, Feb, Mar, Apr, Jun, Jul, Aug, Sep, Sept, Oct, Nov, Dec or No, with just those capitals, ranks as a gap between words if a digit or a typed value is said next. That holds inside a marked sentence and for a listed word too, but not across a marked sentence's end, a blank line, a quote or a bracket.
 - In scripts that are written without spaces, such as Chinese, Japanese and Thai, each character but a digit counts as a word, for splits and for pronunciations.
 - A run of digits of any script is one word, for splits and for pronunciations, with any period, comma or colon, ASCII or full-width, that's between two digits of one text. It's part of a Latin word that it touches, as in "MP3".

@@ -111,6 +111,15 @@ A number in digits of any script is one word, as "12,800", "１２，８００" 
 
 Sentence ends in text are a guess. The period of "Dr. Lee", "Jan. 5" or "No. 5" isn't taken for one, but a true end can be hidden, as it is in "done.[1] Then" and by Markdown's stars in "\*\*done.\*\* Then". An ASCII "?", "!", ",", ";" or ":" that touches a character of a script without spaces, on either side, ranks as its full-width form does, so it needs no space after it. Marking the sentence with `:sentence` is the sure way. Inside a marked sentence, a stop or a blank line that would be taken for a sentence end ranks just below one, so a request only ends there if no sentence end is in reach.
 
+## Known limits
+- **Pasted text.** A no-break space after a stop can hide a sentence end or leave a stray period. A blank line is lost if it holds a no-break space, or is spread over two texts. An invisible character before "Dr." makes its period a sentence end.
+- **Sentence ends.** An initial outside ASCII and a list's "2." are taken for sentence ends. Tibetan's "།" and the Greek question mark aren't.
+- **Added marks.** A German closing quote after a marked sentence leaves a stray period. A pause's mark can land beside a written one, across a space.
+- **Splits.** A split can cut a Thai syllable, or part the French " !" from its word.
+- **Numbers across pieces.** Pieces are separate words, so "-" and then the number 5 isn't minus five. A number in digits only stays whole within one text.
+- **Pronunciations.** They miss "NGINX'S", "l'ACME", "ACME는" and apostrophes other than ' and ’. A listed "1/2" or "911" matches inside a date or a phone number in text.
+- **Values.** The phone number "+442079460958" is grouped as "+442-079-460-958", and "(0)" loses its brackets. A spelled code's case isn't said. The money tag doesn't name its decimal point.
+
 ## What's proved and what's tested
 These are proved of the text that `render` returns, for any script, engine and pronunciation list:
 - **Size.** No request is larger than `max_bytes`.
@@ -145,4 +154,4 @@ The proofs stop short of these, which are only tested:
 - That a request has only the tags that the engine accepts, and the attributes of its root.
 - Which other scripts are accepted, and that `render` never panics or runs forever.
 
-Most of that is tried on generated scripts and engines, with limits small enough to split them, and the requests are read back by a separate XML reader. A 3 MB script takes well under a second. The output hasn't been tried on a real speech engine. [REVIEWS.md](REVIEWS.md) has the bugs that reviews have found.
+Most of that is tried on generated scripts and engines, with limits small enough to split them, and the requests are read back by a separate XML reader. A 3 MB script takes well under a second. The output hasn't been tried on a real speech engine.
