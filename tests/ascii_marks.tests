@@ -12,6 +12,11 @@ test "an ASCII mark between Latin letters isn't one" {
   expect bodies([:text("Go to a?b now")], limited(23)) == ["Go to", "a?b now"]
 }
 
+test "an ASCII mark that only touches brackets isn't one, though a full-width mark is" {
+  expect bodies([:text("《红楼梦》,《西游记》")], limited(37)) == ["《红楼梦》,《西", "游记》"]
+  expect bodies([:text("《红楼梦》，《西游记》")], limited(39)) == ["《红楼梦》，", "《西游记》"]
+}
+
 test "a long Chinese text with ASCII marks is only split at its sentence ends" {
   text = "您的订单已经发货,明天的气温是-5度!您需要支付三千五百元吗?".repeat(2000)
   requests = bodies([:text(text)], limited(3000))

@@ -188,6 +188,11 @@ test "a leading ellipsis or quote isn't sent alone" {
     == ["“ It was a", "cold day in April."]
 }
 
+test "a fraction's sign isn't something to say, though a digit is" {
+  expect bodies([:text("½ cup of milk.")], opening(1)) == ["½ cup", "of milk."]
+  expect bodies([:text("2 cups of milk.")], opening(1)) == ["2", "cups of milk."]
+}
+
 test "the first request runs over to the first letter, digit, listed word or value" (
   silence: Silence,
 ) {

@@ -1,4 +1,5 @@
-import speech { Problem, TooLarge }
+import speech { Lexicon, Problem, Pronunciation, TooLarge }
+import ./helpers { bodies, limited }
 
 fn message(problem: Problem) -> Text { "{problem}" }
 
@@ -18,4 +19,21 @@ test "a refusal says what to change" {
   expect message(:bad_code)
     == "a code is blank, or has a control character or punctuation that can't be spelled out"
   expect message(:bad_character('\u{1b}')) == "XML can't hold the character U+001B"
+}
+
+test "a blank voice is refused for having no name" {
+  expect bodies([:voice(" ", [:text("a")])], limited(3000)) fails :blank_voice
+  expect message(:blank_voice) == "a voice has no name"
+}
+
+test "a list's refusal says which entry to change" {
+  acme = Pronunciation { written: "ACME", spoken: "ack me" }
+  blank = Pronunciation { written: "SQL", spoken: "" }
+  expect Lexicon([acme, blank]) fails :blank_pronunciation(1)
+  expect message(:blank_pronunciation(1)) == "the pronunciation at index 1 has a blank field"
+
+  other = Pronunciation { written: "ACME", spoken: "ak mee" }
+  expect Lexicon([acme, other]) fails :conflicting_pronunciation(1)
+  expect message(:conflicting_pronunciation(1))
+    == "the pronunciation at index 1 contradicts an earlier one"
 }

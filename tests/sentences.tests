@@ -15,6 +15,12 @@ test "a sentence is never written inside another, or inside an emphasis" {
     == [`<s><emphasis level="strong">a</emphasis></s>`]
 }
 
+test "a change of voice inside a sentence starts a new element" {
+  pieces: List<Piece> = [:text("He said"), :voice("Bob", [:text("hello")]), :text("and left.")]
+  expect bodies([:sentence(pieces)], accepting([:sentence, :voice]))
+    == [`<s>He said</s> <voice name="Bob"><s>hello</s></voice> <s>and left.</s>`]
+}
+
 test "an engine without the tag gets a period, unless there's punctuation already" {
   script: List<Piece> = [
     :text("Menu"),

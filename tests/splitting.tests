@@ -1,5 +1,5 @@
 import speech { TooLarge }
-import ./helpers { bodies, with_room }
+import ./helpers { bodies, limited, with_room }
 
 test "a request may be exactly as large as the limit" {
   expect bodies([:text("one two three")], with_room(13)) == ["one two three"]
@@ -69,8 +69,19 @@ test "a possible sentence end beats a comma, but a title's period doesn't" {
   expect bodies([:text("Well, Dr. Lee")], with_room(12)) == ["Well,", "Dr. Lee"]
 }
 
+test "an abbreviation's period ranks between a sentence end and a comma" {
+  expect bodies([:text("Hi. See Fig. Two, then go")], limited(33))
+    == ["Hi.", "See Fig.", "Two, then go"]
+}
+
 test "a blank line ends a sentence, but a line break doesn't" {
   expect bodies([:text("Title\n\nOne, two\nthree")], with_room(16)) == ["Title", "One, two three"]
+}
+
+test "a paragraph separator is a blank line" {
+  text = "Title\u{2029}One, two three"
+  expect bodies([:text(text)], limited(3000)) == ["Title\n\nOne, two three"]
+  expect bodies([:text(text)], limited(31)) == ["Title", "One, two three"]
 }
 
 test "Japanese is split at its sentence ends and commas, with no spaces to go by" {

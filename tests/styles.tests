@@ -15,6 +15,14 @@ test "a voice resumes after another one inside it" {
     == [`<voice name="Ann">a</voice> <voice name="B&amp;B">b</voice> <voice name="Ann">c</voice>`]
 }
 
+test "an emphasis resumes after another one inside it" {
+  pieces: List<Piece> = [:text("a"), :emphasis(:reduced, [:text("b")]), :text("c")]
+  expect bodies([:emphasis(:strong, pieces)], accepting([:emphasis])) == [
+    `<emphasis level="strong">a</emphasis> <emphasis level="reduced">b</emphasis> `
+      + `<emphasis level="strong">c</emphasis>`,
+  ]
+}
+
 test "a voice goes outside the rate and the emphasis that are in force" {
   expect bodies([:emphasis(:strong, [:rate(80, [:voice("Ann", [:text("a")])])])]) == [
     `<voice name="Ann"><prosody rate="80%"><emphasis level="strong">a</emphasis></prosody></voice>`,

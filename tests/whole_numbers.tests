@@ -58,6 +58,12 @@ test "a number in any script's digits is one word for a pronunciation too" {
   }
 }
 
+test "a listed word isn't found where digits of any script touch it" {
+  lexicon = Lexicon([Pronunciation { written: "ACME", spoken: "ack me" }])
+  expect bodies([:text("ACME12 ACME๑๒ ACME 12")], limited(3000), lexicon)
+    == ["ACME12 ACME๑๒ ack me 12"]
+}
+
 test "a number in any script's digits stays with the character after it" {
   number = "{each(digit_sets())[3]}"
   expect bodies([:text("今は{number}月だ")], limited(3000, 15 + "今は{number}".size))
