@@ -36,13 +36,12 @@ type Composer {
   is_opened: Bool = false,
   // Whether a sentence's added period was heard last, apart from closing marks that cling to it.
   has_added_period: Bool = false,
-  // The kind of value that was said last, if nothing has parted it from what comes next.
-  last_value: ValueKind? = none,
+  // The value that was said last, if no word or mark has come since.
+  last_value: Value? = none,
   // The end of what was last said, which the next thing touches if the gap stays closed.
   edge: Edge? = none,
   // Whether a sentence piece has begun or ended since anything was said.
   is_between_sentences: Bool = false,
-  is_in_sentence: Bool = false,
   sentence_count: Int = 0,
   // A pause waits here until something is said, so that its neighbors can join it.
   pause: Pause? = none,
@@ -54,6 +53,12 @@ type Composer {
 // A grouped code and a phone number count as codes.
 type ValueKind = code | other
 
+// `sentence_number` is that of the innermost marked sentence around the value.
+type Value { kind: ValueKind, sentence_number: Int? }
+
+// The style that's in force, and the tags that give it on this engine.
+type Scope { style: read Style, nesting: Nesting }
+
 type Pause { length: PauseLength, nesting: Nesting }
 
 pub fn compose(script: [Piece], engine: Engine, lexicon: Lexicon) -> Draft {
@@ -63,8 +68,9 @@ pub fn compose(script: [Piece], engine: Engine, lexicon: Lexicon) -> Draft {
   }
 
   var composer = Composer { engine, lexicon, draft: Draft(Nesting(engines.root(engine), [])) }
-  composer.add_all(script, Style {})
-  composer.write_pause(composer.seam_before(:space, ""))
+  plain = Style {}
+  composer.add_all(script, plain)
+  composer.write_pause(composer.seam_before(:space, "", plain))
   take composer.draft
 }
 
@@ -75,7 +81,7 @@ fn Composer.add_all(edit self, pieces: [Piece], style: Style) {
 
   claim if old @has_room_for(pieces, style) { succeeds and @kept_room(old self, pieces) }
 
-  nesting = Nesting(engines.root(@engine), style.elements(@engine))
+  scope = Scope { style, nesting: Nesting(engines.root(@engine), style.elements(@engine)) }
   for done, piece in pieces {
     invariant identical(@engine, old @engine) and identical(@lexicon, old @lexicon)
     invariant grows(old @words(), @words(), @asked(pieces[..done], style.manner()))
@@ -84,25 +90,25 @@ fn Composer.add_all(edit self, pieces: [Piece], style: Style) {
     spec before = @words()
     proof pauses_add_up(pieces, done)
     prove if old @has_room_for(pieces, style) {
-      @has_room_in(nesting)
+      @has_room_in(scope)
         and @has_room(ordinary.pause_micros_of(piece))
         and ordinary.is_ordinary_piece(piece, @engine, @lexicon)
     }
 
     match piece {
-      :text(text) => @add_text(text, nesting)
-      :code(characters) => @add_value(values.code(characters, @engine), nesting, :code)
+      :text(text) => @add_text(text, scope)
+      :code(characters) => @add_value(values.code(characters, @engine), scope, :code)
       :grouped_code(characters, size) =>
-        @add_groups(values.grouped_code(characters, size, @engine), nesting)
-      :phone(text) => @add_groups(values.phone(text, @engine), nesting)
-      :number(n) => @add_value(values.number(n, 0, @engine), nesting)
-      :decimal(units, places) => @add_value(values.number(units, places, @engine), nesting)
+        @add_groups(values.grouped_code(characters, size, @engine), scope)
+      :phone(text) => @add_groups(values.phone(text, @engine), scope)
+      :number(n) => @add_value(values.number(n, 0, @engine), scope)
+      :decimal(units, places) => @add_value(values.number(units, places, @engine), scope)
       :money(currency, units, places) =>
-        @add_value(values.money(currency, units, places, @engine), nesting)
-      :ordinal(n) => @add_value(values.ordinal(n, @engine), nesting)
-      :date(day) => @add_value(values.date(day, @engine), nesting)
-      :time(at) => @add_value(values.clock_time(at, @engine), nesting)
-      :pause(length) => @add_pause(length, nesting)
+        @add_value(values.money(currency, units, places, @engine), scope)
+      :ordinal(n) => @add_value(values.ordinal(n, @engine), scope)
+      :date(day) => @add_value(values.date(day, @engine), scope)
+      :time(at) => @add_value(values.clock_time(at, @engine), scope)
+      :pause(length) => @add_pause(length, scope.nesting)
       :sentence(inner) => @add_sentence(inner, style)
       :emphasis(level, inner) => @add_all(inner, Style { ..style, emphasis: level })
       :voice(name, _) if name.is_blank() => fail Problem.blank_voice
@@ -128,19 +134,11 @@ fn Composer.add_sentence(edit self, pieces: [Piece], style: Style) {
     return
   }
 
-  unit_count = @draft.unit_count()
-  last_value = @last_value
-
   @end_sentence(needs_mark: not @is_opened)
   @widen_gap(:space)
   @sentence_count += 1
-  was_in_sentence = replace(edit @is_in_sentence, true)
   @add_all(pieces, Style { ..style, sentence_number: @sentence_count })
-  @is_in_sentence = was_in_sentence
   @end_sentence(needs_mark: true)
-
-  // A sentence of only pauses has no words to part the values around it, so they need their mark.
-  if @draft.unit_count() == unit_count { @last_value = last_value }
 }
 
 // Whether a piece has no word, mark, value or pause in it.
@@ -164,15 +162,14 @@ fn Composer.end_sentence(edit self, needs_mark: Bool) {
   }
 
   @is_between_sentences = true
-  @last_value = none
 }
 
-fn Composer.add_text(edit self, text: Str, nesting: Nesting) {
+fn Composer.add_text(edit self, text: Str, scope: Scope) {
   claim if succeeds {
-    grows(old @words(), @words(), meaning.of_text(text, nesting.tags(), @engine, @lexicon))
+    grows(old @words(), @words(), meaning.of_text(text, scope.nesting.tags(), @engine, @lexicon))
   }
 
-  claim if old @has_room_in(nesting) and ordinary.is_ordinary_text(text, @engine, @lexicon) {
+  claim if old @has_room_in(scope) and ordinary.is_ordinary_text(text, @engine, @lexicon) {
     succeeds and @kept_room(old self, [])
   }
 
@@ -188,10 +185,10 @@ fn Composer.add_text(edit self, text: Str, nesting: Nesting) {
 
   (tokens, last_gap) = prose.tokenize(text)
   var at = 0
-  spec whole = @asked_by(tokens, nesting, clings)
+  spec whole = @asked_by(tokens, scope, clings)
   while at < tokens.size {
-    invariant is_partway(old @words(), @words(), whole, @asked_by(tokens[at..], nesting, clings))
-    invariant if old @has_room_in(nesting) and ordinary.is_ordinary_text(text, @engine, @lexicon) {
+    invariant is_partway(old @words(), @words(), whole, @asked_by(tokens[at..], scope, clings))
+    invariant if old @has_room_in(scope) and ordinary.is_ordinary_text(text, @engine, @lexicon) {
       @kept_room(old self, [])
     }
 
@@ -203,23 +200,23 @@ fn Composer.add_text(edit self, text: Str, nesting: Nesting) {
     @widen_gap(tokens[at].gap)
     if lexicons.longest_match(@lexicon, tokens[at..]) is some(found) {
       clings = false
-      @add_pronounced(found, tokens[at..at + found.token_count], nesting)
+      @add_pronounced(found, tokens[at..at + found.token_count], scope)
       at += found.token_count
     } else {
       clings = clings and punctuation.may_cling(tokens[at])
-      @add_word(tokens[at], nesting, clings and @gap == :closed)
+      @add_word(tokens[at], scope, clings and @gap == :closed)
       at += 1
     }
 
-    proof one_more_phrase(old @words(), before, self, whole, tokens, start, nesting, clung)
+    proof one_more_phrase(old @words(), before, self, whole, tokens, start, scope, clung)
   }
 
   @widen_gap(last_gap)
 }
 
-fn Composer.add_pronounced(edit self, found: Match, tokens: [Token], nesting: Nesting) {
-  claim if succeeds { @has_said(old self, found.markup(@engine), nesting, false) }
-  claim if old @has_room_in(nesting) and ordinary.is_ordinary_match(found, @engine) {
+fn Composer.add_pronounced(edit self, found: Match, tokens: [Token], scope: Scope) {
+  claim if succeeds { @has_said(old self, found.markup(@engine), scope, false) }
+  claim if old @has_room_in(scope) and ordinary.is_ordinary_match(found, @engine) {
     succeeds and @kept_room(old self, [])
   }
 
@@ -228,12 +225,12 @@ fn Composer.add_pronounced(edit self, found: Match, tokens: [Token], nesting: Ne
 
   if found.tagged(@engine) is some(markup) {
     @keep_apart(found.written + found.suffix, :whole)
-    @say(found.written, nesting, markup)
+    @say(found.written, scope, markup)
     @is_punctuated = false
   } else {
     respelling = found.respelling()
     @keep_apart(respelling, :respelled)
-    @say(found.written, nesting, xml.escape(respelling))
+    @say(found.written, scope, xml.escape(respelling))
     @is_punctuated = punctuation.ends_in_mark(respelling)
   }
 
@@ -244,13 +241,13 @@ fn Composer.add_pronounced(edit self, found: Match, tokens: [Token], nesting: Ne
 }
 
 // A word is only split if it's too large for any request.
-fn Composer.add_word(edit self, written: Token, nesting: Nesting, clings: Bool) {
+fn Composer.add_word(edit self, written: Token, scope: Scope, clings: Bool) {
   proved require written.text.size > 0
   claim if succeeds {
-    @has_said(old self, grammar.escaped(written.text), nesting, clings)
+    @has_said(old self, grammar.escaped(written.text), scope, clings)
   }
 
-  claim if old @has_room_in(nesting) and ordinary.is_ordinary_word(written.text, @engine) {
+  claim if old @has_room_in(scope) and ordinary.is_ordinary_word(written.text, @engine) {
     succeeds and @kept_room(old self, [])
   }
 
@@ -261,11 +258,11 @@ fn Composer.add_word(edit self, written: Token, nesting: Nesting, clings: Bool) 
   token = Token { ..written, gap: @gap }
   if clings { @settle_period(token) }
 
-  room = @engine.max_bytes - nesting.overhead()
+  room = @engine.max_bytes - scope.nesting.overhead()
   markup = xml.escape(word)
   is_spoken = prose.has_letter_or_digit(word)
   if markup.size <= room {
-    @say(written.onward, nesting, markup, clings, is_spoken)
+    @say(written.onward, scope, markup, clings, is_spoken)
   } else {
     parts = characters(word, room)
     prove parts.size > 0
@@ -274,13 +271,13 @@ fn Composer.add_word(edit self, written: Token, nesting: Nesting, clings: Bool) 
       invariant if at == 0 {
         @words() == old @words()
       } else {
-        @has_said(old self, joined(parts[..at]), nesting, clings)
+        @has_said(old self, joined(parts[..at]), scope, clings)
       }
 
       if at == 0 {
-        @say(written.onward, nesting, part, clings, is_spoken)
+        @say(written.onward, scope, part, clings, is_spoken)
       } else {
-        @draft.add(:closed, :inside_word, nesting, part, clings: true)
+        @draft.add(:closed, :inside_word, scope.nesting, part, clings: true)
       }
 
       proof one_more_part(@draft.tags(), parts, at)
@@ -339,32 +336,36 @@ fn characters(word: Str, room: Int) -> List<Text> {
 }
 
 // A value is one unit, even when it's spelled out, so no split can fall inside it.
-fn Composer.add_value(edit self, markup: Str, nesting: Nesting, kind: ValueKind = :other) {
+fn Composer.add_value(edit self, markup: Str, scope: Scope, kind: ValueKind = :other) {
   proved require reading.is_content(markup)
   claim if succeeds {
-    grows(old @words(), @words(), meaning.of_markup(markup, nesting.tags(), false))
+    grows(old @words(), @words(), meaning.of_markup(markup, scope.nesting.tags(), false))
   }
 
-  claim if old @has_room_in(nesting) and ordinary.is_short(markup, @engine) {
+  claim if old @has_room_in(scope) and ordinary.is_short(markup, @engine) {
     succeeds and @kept_room(old self, [])
   }
 
-  if @last_value is some(last) { @part_values(last, kind) }
+  value = Value { kind, sentence_number: scope.style.sentence_number }
+  if @last_value is some(last) { @part_values(last, value) }
 
   @widen_gap(:space)
   @keep_apart(markup, :whole)
 
   // A split before any value ranks as it would before a digit.
-  @say("0", nesting, markup)
+  @say("0", scope, markup)
   @ending = :word
   @label = :absent
   @is_unspaced = false
   @is_punctuated = false
-  @last_value = kind
+  @last_value = value
 }
 
-fn Composer.part_values(edit self, first: ValueKind, second: ValueKind) {
-  if first == :code or second == :code {
+fn Composer.part_values(edit self, first: Value, second: Value) {
+  // A sentence's end parts them already.
+  if first.sentence_number != second.sentence_number { return }
+
+  if first.kind == :code or second.kind == :code {
     // A code's own characters are parted by commas, so it needs more. This stands for any pause's
     // mark too, and is no better a place to split than a comma.
     @draft.attach("...")
@@ -376,19 +377,19 @@ fn Composer.part_values(edit self, first: ValueKind, second: ValueKind) {
 }
 
 // The gaps are part of the value, so they're no place to split, and no pause merges with them.
-fn Composer.add_groups(edit self, groups: [Text], nesting: Nesting) {
+fn Composer.add_groups(edit self, groups: [Text], scope: Scope) {
   proved require every markup in groups { reading.is_content(markup) }
   claim if succeeds {
-    grows(old @words(), @words(), meaning.of_groups(groups, nesting.tags()))
+    grows(old @words(), @words(), meaning.of_groups(groups, scope.nesting.tags()))
   }
 
-  claim if old @has_room_in(nesting) and ordinary.are_short(groups, @engine) {
+  claim if old @has_room_in(scope) and ordinary.are_short(groups, @engine) {
     succeeds and @kept_room(old self, [])
   }
 
   proof pauses.gap_is_wordless(@engine)
-  proof gaps_add_no_words(groups, pauses.gap_markup(@engine), nesting.tags())
-  @add_value(pauses.with_gaps(groups, @engine, nesting.overhead()), nesting, :code)
+  proof gaps_add_no_words(groups, pauses.gap_markup(@engine), scope.nesting.tags())
+  @add_value(pauses.with_gaps(groups, @engine, scope.nesting.overhead()), scope, :code)
 }
 
 fn Composer.add_pause(edit self, length: PauseLength, nesting: Nesting) {
@@ -456,18 +457,18 @@ fn Composer.keep_apart(edit self, text: Str, form: Form) {
 fn Composer.say(
   edit self,
   onward: Str,
-  nesting: Nesting,
+  scope: Scope,
   markup: Str,
   clings: Bool = false,
   is_spoken: Bool = true,
 ) {
   proved require reading.is_content(markup)
-  claim if succeeds { @has_said(old self, markup, nesting, clings) }
-  claim if old @has_room_in(nesting) and ordinary.is_short(markup, @engine) {
+  claim if succeeds { @has_said(old self, markup, scope, clings) }
+  claim if old @has_room_in(scope) and ordinary.is_short(markup, @engine) {
     succeeds and @kept_room(old self, [])
   }
 
-  seam = @seam_before(@gap, onward, clings)
+  seam = @seam_before(@gap, onward, scope.style, clings)
   var last_seam = seam
   if @pause is not none and not clings {
     // A split is hardly noticed at a pause, and the pause stays with the words that it follows.
@@ -478,7 +479,7 @@ fn Composer.say(
   }
 
   @write_pause(seam)
-  @draft.add(@gap, last_seam, nesting, markup, clings, is_spoken)
+  @draft.add(@gap, last_seam, scope.nesting, markup, clings, is_spoken)
 
   // A bracket or an "'s" belongs to the word before it, so a pause's mark waits until after it.
   if not clings {
@@ -492,12 +493,12 @@ fn Composer.say(
   @last_value = none
 }
 
-fn Composer.seam_before(self, gap: Gap, next: Str, clings: Bool = false) -> Seam {
+fn Composer.seam_before(self, gap: Gap, next: Str, style: Style, clings: Bool = false) -> Seam {
   if @is_between_sentences and not clings { return :sentence }
   if @label.goes_with(gap, next) { return :word }
 
   guess = @ending.seam_before(gap, next)
-  if guess == :sentence and @is_in_sentence { :inner_stop } else { guess }
+  if guess == :sentence and style.is_in_sentence() { :inner_stop } else { guess }
 }
 
 fn Composer.lacks_punctuation(self) -> Bool { not @draft.is_empty() and not @is_punctuated }

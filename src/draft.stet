@@ -55,9 +55,9 @@ pub spec fn Draft.tags(self) -> Tags { @open.tags() }
 
 pub spec fn Draft.overhead(self) -> Int { @open.size() }
 
-pub fn Draft.is_empty(self) -> Bool { @units.is_empty() }
+pub spec fn Draft.unit_count(self) -> Int { @units.size }
 
-pub fn Draft.unit_count(self) -> Int { @units.size }
+pub fn Draft.is_empty(self) -> Bool { @units.is_empty() }
 
 // Adds markup that won't be split. The tags and the gap that lead up to it belong to no unit, so
 // they're left out if a request ends at the seam. What `clings` stays inside the last unit's tags,

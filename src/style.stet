@@ -13,6 +13,8 @@ pub data Style {
   emphasis: Emphasis? = none,
 }
 
+pub fn Style.is_in_sentence(self) -> Bool { @sentence_number is not none }
+
 // Returns the elements that give this style, outermost first, without those that the engine lacks.
 // However the script nests them, they come in this order, which SSML allows.
 pub fn Style.elements(self, engine: Engine) -> List<Element> {

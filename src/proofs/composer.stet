@@ -7,8 +7,8 @@ spec fn Composer.asked(self, pieces: [Piece], manner: Manner) -> List<Asked> {
   meaning.of_pieces(pieces, manner, @engine, @lexicon)
 }
 
-spec fn Composer.asked_by(self, tokens: [Token], nesting: Nesting, clings: Bool) -> List<Asked> {
-  meaning.of_tokens(tokens, nesting.tags(), clings, @engine, @lexicon)
+spec fn Composer.asked_by(self, tokens: [Token], scope: Scope, clings: Bool) -> List<Asked> {
+  meaning.of_tokens(tokens, scope.nesting.tags(), clings, @engine, @lexicon)
 }
 
 // Whether this markup's words are all that has been added, and are in these tags unless it clings.
@@ -16,13 +16,13 @@ spec fn Composer.has_said(
   self,
   before: Composer,
   markup: [u8],
-  nesting: Nesting,
+  scope: Scope,
   clings: Bool,
 ) -> Bool {
   @words() == before.words() + reading.words(reading.heard_in(@draft.tags(), markup))
     and reading.is_content(markup)
     and not @draft.is_empty()
-    and (clings or @draft.tags() == nesting.tags())
+    and (clings or @draft.tags() == scope.nesting.tags())
 }
 
 // Whether `after` is `before` and then what was asked.
@@ -109,7 +109,7 @@ proof fn one_more_phrase(
   whole: [Asked],
   tokens: [Token],
   at: Int,
-  nesting: Nesting,
+  scope: Scope,
   clings: Bool,
 ) {
   require 0 <= at < tokens.size
@@ -119,16 +119,16 @@ proof fn one_more_phrase(
   spec count = meaning.first_count(rest, composer.lexicon)
   spec is_attached = clings and meaning.may_attach(rest, composer.lexicon)
   spec open = composer.draft.tags()
-  spec left = composer.asked_by(tokens[at + count..], nesting, is_attached)
+  spec left = composer.asked_by(tokens[at + count..], scope, is_attached)
 
-  require is_partway(start, before, whole, composer.asked_by(rest, nesting, clings))
-  require reading.is_content(markup), is_attached or open == nesting.tags()
+  require is_partway(start, before, whole, composer.asked_by(rest, scope, clings))
+  require reading.is_content(markup), is_attached or open == scope.nesting.tags()
   require composer.words() == before + reading.words(reading.heard_in(open, markup))
 
   claim is_partway(start, composer.words(), whole, left)
 
-  next = meaning.of_markup(markup, nesting.tags(), is_attached)
-  grows_by_markup(before, open, markup, nesting.tags(), is_attached)
+  next = meaning.of_markup(markup, scope.nesting.tags(), is_attached)
+  grows_by_markup(before, open, markup, scope.nesting.tags(), is_attached)
   goes_further(start, before, composer.words(), whole, next, left)
 }
 

@@ -13,8 +13,8 @@ spec fn Composer.has_room(self, more_micros: Int) -> Bool {
     and if @pause is some(pause) { leaves_room(pause.nesting.size(), @engine) }
 }
 
-spec fn Composer.has_room_in(self, nesting: Nesting) -> Bool {
-  @has_room(0) and leaves_room(nesting.size(), @engine)
+spec fn Composer.has_room_in(self, scope: Scope) -> Bool {
+  @has_room(0) and leaves_room(scope.nesting.size(), @engine)
 }
 
 spec fn Composer.has_room_for(self, pieces: [Piece], style: Style) -> Bool {
