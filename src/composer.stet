@@ -9,7 +9,7 @@ import ./ordinary
 import ./pauses { PauseLength }
 import ./problem { Problem }
 import ./prose { Gap, Token }
-import ./punctuation { Ending, Label }
+import ./punctuation { Ending }
 import ./reading { Sound, Tags }
 import ./script { Piece }
 import ./spacing { Edge, Form }
@@ -27,7 +27,6 @@ type Composer {
   // The gap that goes before whatever is said next.
   gap: Gap = :closed,
   ending: Ending = :word,
-  label: Label = :absent,
   // Whether a character of a script without spaces was written last.
   is_unspaced: Bool = false,
   // Whether the engine hears a mark last. After a listed word, `ending` can't tell.
@@ -235,9 +234,7 @@ fn Composer.add_pronounced(edit self, found: Match, tokens: [Token], scope: Scop
   }
 
   for token in tokens { @note_written(token) }
-
-  // A listed word's own mark, as in "Blvd." or "Yahoo!", needn't end a sentence.
-  if @ending == :stop { @ending = :possible_stop }
+  @ending = @ending.as_listed()
 }
 
 // A word is only split if it's too large for any request.
@@ -355,7 +352,6 @@ fn Composer.add_value(edit self, markup: Str, scope: Scope, kind: ValueKind = :o
   // A split before any value ranks as it would before a digit.
   @say("0", scope, markup)
   @ending = :word
-  @label = :absent
   @is_unspaced = false
   @is_punctuated = false
   @last_value = value
@@ -435,7 +431,6 @@ fn Composer.note_ending(edit self, token: Token) {
 // Takes note of how a token is written, which ranks the place after it.
 fn Composer.note_written(edit self, token: Token) {
   @ending = @ending.after(token, @is_unspaced)
-  @label = @label.after(token)
   @is_unspaced = punctuation.is_unspaced_after(@is_unspaced, token)
 }
 
@@ -495,7 +490,6 @@ fn Composer.say(
 
 fn Composer.seam_before(self, gap: Gap, next: Str, style: Style, clings: Bool = false) -> Seam {
   if @is_between_sentences and not clings { return :sentence }
-  if @label.goes_with(gap, next) { return :word }
 
   guess = @ending.seam_before(gap, next)
   if guess == :sentence and style.is_in_sentence() { :inner_stop } else { guess }

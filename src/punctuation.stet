@@ -4,42 +4,53 @@ import ./prose { Gap, Token, starts_with }
 import ./splitter { Seam }
 
 // What the script so far ends with as it's written, apart from closing quotes and brackets. The
-// columns give the seam if a space comes next, and if a word follows at once, as it does in Chinese
-// and Japanese.
-pub table Ending | spaced: Seam       | unspaced: Seam {
-  word           | :word              | :touching
-  unspaced_word  | :word              | :unspaced_word
-  joiner         | :word              | :inside_word
-  title          | :word              | :touching
-  abbreviation   | :word              | :touching
-  title_period   | :word              | :touching
-  comma          | :clause            | :touching
-  wide_comma     | :clause            | :clause
-  possible_stop  | :possible_sentence | :touching
-  stop           | :sentence          | :touching
-  wide_stop      | :sentence          | :sentence
+// columns give the seam if a space comes next, if a space and a number do, and if a word follows at
+// once, as it does in Chinese and Japanese.
+pub table Ending      | spaced: Seam       | before_number: Seam | unspaced: Seam {
+  word                | :word              | :word               | :touching
+  unspaced_word       | :word              | :word               | :unspaced_word
+  joiner              | :word              | :word               | :inside_word
+  title               | :word              | :word               | :touching
+  label               | :word              | :word               | :touching
+  abbreviation        | :word              | :word               | :touching
+  title_period        | :word              | :word               | :touching
+  label_period        | :sentence          | :word               | :touching
+  listed_label_period | :possible_sentence | :word               | :touching
+  comma               | :clause            | :clause             | :touching
+  wide_comma          | :clause            | :clause             | :clause
+  possible_stop       | :possible_sentence | :possible_sentence  | :touching
+  stop                | :sentence          | :sentence           | :touching
+  wide_stop           | :sentence          | :sentence           | :sentence
 }
 
-// A period after one of these doesn't end a sentence, and after one of the others it may or may
-// not.
-const titles = Set<Text>.of(
-  "Mr Mrs Ms Mx Dr Prof Rev Gen Sen Capt Mt vs cf e.g i.e".words().map(word => Text(word))
-)
-
-const abbreviations =
-  Set<Text>.of("St Ave Jr Sr Inc Ltd Co Corp Fig Vol etc approx".words().map(word => Text(word)))
+// Tells the words whose period may not end a sentence. A title's never does, a label's doesn't if
+// a number follows, and an abbreviation's may or may not.
+fn short_form(word: Str) -> Ending? {
+  match word {
+    "Mr" | "Mrs" | "Ms" | "Mx" | "Dr" | "Prof" | "Rev" | "Gen" | "Sen" | "Capt" | "Mt" | "vs" | "cf"
+      | "e.g" | "i.e" => :title
+    "Jan" | "Feb" | "Mar" | "Apr" | "Jun" | "Jul" | "Aug" | "Sep" | "Sept" | "Oct" | "Nov" | "Dec"
+      | "No" => :label
+    "St" | "Ave" | "Jr" | "Sr" | "Inc" | "Ltd" | "Co" | "Corp" | "Fig" | "Vol" | "etc" | "approx" =>
+      :abbreviation
+    _ if is_initials(word) => :abbreviation
+    else => none
+  }
+}
 
 // Returns the ending once this token has been said too. `was_unspaced` is whether the script ended
 // in a character of a script without spaces.
 pub fn Ending.after(self, token: Token, was_unspaced: Bool) -> Ending {
   // In Chinese, the quote that touches a mark opens what comes next.
   opens = self is :wide_stop | :wide_comma and starts_with(token.text, is_initial_quote)
-  if is_closing(token) and not opens { return self }
+  if is_closing(token) and not opens {
+    return if prose.says_nothing(token.text) { self } else { @without_label() }
+  }
 
   match token.text {
     // These begin the next sentence, as a dash does in a dialogue.
-    "—" if self is :stop | :wide_stop => self
-    "…" if self == :wide_stop => self
+    "—" if self is :stop | :label_period => :stop
+    "—" | "…" if self == :wide_stop => self
     "." => @after_period()
     "…" => :possible_stop
     text if starts_with(text, is_comma) => if ranks_as_wide(token, was_unspaced) {
@@ -54,11 +65,9 @@ pub fn Ending.after(self, token: Token, was_unspaced: Bool) -> Ending {
     }
     // The parts of an emoji such as 👩‍🚀 are tokens of their own, but it's one character.
     text if text.ends_with("\u{200d}") => :joiner
-    text if titles.has(text) => :title
-    text if abbreviations.has(text) or is_initials(text) => :abbreviation
     text if starts_with(text, unicode.is_digit) => :word
     text if starts_with(text, prose.is_written_without_spaces) => :unspaced_word
-    else => :word
+    text => short_form(text) else :word
   }
 }
 
@@ -86,9 +95,30 @@ fn takes_no_room(c: Char) -> Bool { prose.is_modifier(c) or prose.is_invisible(c
 fn Ending.after_period(self) -> Ending {
   match self {
     :title => :title_period
+    :label => :label_period
+    :abbreviation => :possible_stop
     // A second period begins an ellipsis.
-    :abbreviation | :possible_stop | :stop => :possible_stop
+    :label_period | :listed_label_period | :possible_stop | :stop => :possible_stop
     :word | :unspaced_word | :joiner | :title_period | :comma | :wide_comma | :wide_stop => :stop
+  }
+}
+
+// A quote or a bracket parts a label from its number.
+fn Ending.without_label(self) -> Ending {
+  match self {
+    :label => :word
+    :label_period => :stop
+    :listed_label_period => :possible_stop
+    else => self
+  }
+}
+
+// A listed word's own stop, as in "Blvd." or "Yahoo!", needn't end a sentence.
+pub fn Ending.as_listed(self) -> Ending {
+  match self {
+    :stop => :possible_stop
+    :label_period => :listed_label_period
+    else => self
   }
 }
 
@@ -100,13 +130,15 @@ pub fn Ending.seam_before(self, gap: Gap, next: Str) -> Seam {
     :closed if self == :unspaced_word and starts_with(next, is_silent_mark) => :touching
     :closed => if starts_with(next, is_trailing) { :touching } else { @unspaced }
     :space => {
+      if starts_with_number(next) { return @before_number }
+
       (marks, rest) = split_marks(next)
 
       // As in French: « Non ! »
       if starts_with(marks, is_ending_mark) and is_at_gap(rest) { return :word }
 
       // As in: "Stop!" she said.
-      if self == :stop and starts_with(rest, unicode.is_lower) {
+      if self is :stop | :label_period and starts_with(rest, unicode.is_lower) {
         :possible_sentence
       } else {
         @spaced
@@ -115,24 +147,8 @@ pub fn Ending.seam_before(self, gap: Gap, next: Str) -> Seam {
   }
 }
 
-// How much the script ends with of a label such as "Jan." or "No.", which a number may follow.
-pub type Label = absent | word | whole
-
-pub fn Label.after(self, token: Token) -> Label {
-  match token.text {
-    "Jan" | "Feb" | "Mar" | "Apr" | "Jun" | "Jul" | "Aug" | "Sep" | "Sept" | "Oct" | "Nov" | "Dec"
-      | "No" => :word
-    "." if self == :word => :whole
-    text if self != :absent and prose.says_nothing(text) => self
-    else => :absent
-  }
-}
-
-// Whether the text that comes next is this label's number, so that its period ends no sentence.
-pub fn Label.goes_with(self, gap: Gap, next: Str) -> Bool {
-  self == :whole
-    and gap == :space
-    and starts_with(unicode.split_prefix_where(next, is_silent_mark).1, unicode.is_digit)
+fn starts_with_number(text: Str) -> Bool {
+  starts_with(unicode.split_prefix_where(text, is_silent_mark).1, unicode.is_digit)
 }
 
 // Whether the speech ends in a mark that an engine acts on, once this token has been heard too.
