@@ -3,18 +3,19 @@ import unicode
 import ./draft { Draft, Nesting }
 import ./engine as engines { Engine }
 import ./grammar
+import ./item { Item, Source, Value, ValueKind }
 import ./lexicon as lexicons { Lexicon, Match }
 import ./meaning { Asked }
 import ./ordinary
 import ./pauses { PauseLength }
 import ./problem { Problem }
 import ./prose { Gap, Token }
-import ./punctuation { Ending }
+import ./punctuation
 import ./reading { Sound, Tags }
 import ./script { Piece }
-import ./spacing { Edge, Form }
 import ./splitter { Seam }
 import ./style { Manner, Style }
+import ./tail { Tail }
 import ./values
 import ./xml
 
@@ -24,36 +25,18 @@ type Composer {
   engine: read Engine,
   lexicon: read Lexicon,
   draft: Draft,
+  tail: Tail = Tail.empty(),
   // The gap that goes before whatever is said next.
   gap: Gap = :closed,
-  ending: Ending = :word,
-  // Whether a character of a script without spaces was written last.
-  is_unspaced: Bool = false,
-  // Whether the engine hears a mark last. After a listed word, `ending` can't tell.
-  is_punctuated: Bool = false,
-  // Whether an opening quote or bracket was heard last.
-  is_opened: Bool = false,
-  // Whether a sentence's added period was heard last, apart from closing marks that cling to it.
-  has_added_period: Bool = false,
-  // The value that was said last, if no word or mark has come since.
-  last_value: Value? = none,
-  // The end of what was last said, which the next thing touches if the gap stays closed.
-  edge: Edge? = none,
+  // A pause waits here until something is said, so that its neighbors can join it.
+  pause: Pause? = none,
   // Whether a sentence piece has begun or ended since anything was said.
   is_between_sentences: Bool = false,
   sentence_count: Int = 0,
-  // A pause waits here until something is said, so that its neighbors can join it.
-  pause: Pause? = none,
 }
   claim every method {
     identical(@engine, old @engine) and identical(@lexicon, old @lexicon)
   }
-
-// A grouped code and a phone number count as codes.
-type ValueKind = code | other
-
-// `sentence_number` is that of the innermost marked sentence around the value.
-type Value { kind: ValueKind, sentence_number: Int? }
 
 // The style that's in force, and the tags that give it on this engine.
 type Scope { style: read Style, nesting: Nesting }
@@ -69,7 +52,7 @@ pub fn compose(script: [Piece], engine: Engine, lexicon: Lexicon) -> Draft {
   var composer = Composer { engine, lexicon, draft: Draft(Nesting(engines.root(engine), [])) }
   plain = Style {}
   composer.add_all(script, plain)
-  composer.write_pause(composer.seam_before(:space, "", plain))
+  composer.write_pause(composer.seam(composer.tail.seam_before_last_pause(), plain, clings: false))
   take composer.draft
 }
 
@@ -133,7 +116,7 @@ fn Composer.add_sentence(edit self, pieces: [Piece], style: Style) {
     return
   }
 
-  @end_sentence(needs_mark: not @is_opened)
+  @end_sentence(needs_mark: @tail.heard is not :opener)
   @widen_gap(:space)
   @sentence_count += 1
   @add_all(pieces, Style { ..style, sentence_number: @sentence_count })
@@ -155,9 +138,9 @@ fn is_empty(piece: Piece) -> Bool {
 fn Composer.end_sentence(edit self, needs_mark: Bool) {
   claim @words() == old @words()
 
-  if needs_mark and not @engine.accepts(:sentence) and @lacks_punctuation() {
-    @add_mark(".")
-    @has_added_period = true
+  if needs_mark and not @engine.accepts(:sentence) and @tail.lacks_punctuation() {
+    @draft.attach(".")
+    @tail = @tail.after_period()
   }
 
   @is_between_sentences = true
@@ -222,46 +205,34 @@ fn Composer.add_pronounced(edit self, found: Match, tokens: [Token], scope: Scop
   // A listed mark is said as a word, so a pause's punctuation goes before it.
   if @pause_mark() is not none { @widen_gap(:space) }
 
+  source = Source.listed(tokens, found.written)
   if found.tagged(@engine) is some(markup) {
-    @keep_apart(found.written + found.suffix, :whole)
-    @say(found.written, scope, markup)
-    @is_punctuated = false
+    @say(Item { source, text: found.written + found.suffix, form: :whole }, markup, scope)
   } else {
     respelling = found.respelling()
-    @keep_apart(respelling, :respelled)
-    @say(found.written, scope, xml.escape(respelling))
-    @is_punctuated = punctuation.ends_in_mark(respelling)
+    @say(Item { source, text: respelling, form: :respelled }, xml.escape(respelling), scope)
   }
-
-  for token in tokens { @note_written(token) }
-  @ending = @ending.as_listed()
 }
 
 // A word is only split if it's too large for any request.
-fn Composer.add_word(edit self, written: Token, scope: Scope, clings: Bool) {
-  proved require written.text.size > 0
+fn Composer.add_word(edit self, token: Token, scope: Scope, clings: Bool) {
+  proved require token.text.size > 0
   claim if succeeds {
-    @has_said(old self, grammar.escaped(written.text), scope, clings)
+    @has_said(old self, grammar.escaped(token.text), scope, clings)
   }
 
-  claim if old @has_room_in(scope) and ordinary.is_ordinary_word(written.text, @engine) {
+  claim if old @has_room_in(scope) and ordinary.is_ordinary_word(token.text, @engine) {
     succeeds and @kept_room(old self, [])
   }
 
-  word = written.text
-  touched = if @gap == :closed { @edge?.character } else { none }
-  is_opened = punctuation.is_opened_after(@is_opened, touched, written)
-  @keep_apart(word, :as_written)
-  token = Token { ..written, gap: @gap }
-  if clings { @settle_period(token) }
-
+  source: Source = if clings { :clinging(token) } else { :token(token) }
+  item = Item { source, text: token.text, form: :as_written }
   room = @engine.max_bytes - scope.nesting.overhead()
-  markup = xml.escape(word)
-  is_spoken = prose.has_letter_or_digit(word)
+  markup = xml.escape(token.text)
   if markup.size <= room {
-    @say(written.onward, scope, markup, clings, is_spoken)
+    @say(item, markup, scope)
   } else {
-    parts = characters(word, room)
+    parts = characters(token.text, room)
     prove parts.size > 0
     for at, part in parts {
       invariant identical(@engine, old @engine) and identical(@lexicon, old @lexicon)
@@ -272,31 +243,13 @@ fn Composer.add_word(edit self, written: Token, scope: Scope, clings: Bool) {
       }
 
       if at == 0 {
-        @say(written.onward, scope, part, clings, is_spoken)
+        @say(item, part, scope)
       } else {
         @draft.add(:closed, :inside_word, scope.nesting, part, clings: true)
       }
 
       proof one_more_part(@draft.tags(), parts, at)
     }
-  }
-
-  @note_ending(token)
-  @is_opened = is_opened
-}
-
-// A sentence's added period gives way to a stop or a comma that clings to the sentence. That may
-// come several pieces later, after closing quotes, so the period is taken back.
-fn Composer.settle_period(edit self, token: Token) {
-  claim @words() == old @words()
-  claim if old @has_room(0) { @kept_room(old self, []) }
-
-  if not @has_added_period or punctuation.is_closing(token) { return }
-
-  @has_added_period = false
-  if punctuation.is_mark(token) {
-    @draft.detach()
-    @ending = :word
   }
 }
 
@@ -344,17 +297,10 @@ fn Composer.add_value(edit self, markup: Str, scope: Scope, kind: ValueKind = :o
   }
 
   value = Value { kind, sentence_number: scope.style.sentence_number }
-  if @last_value is some(last) { @part_values(last, value) }
+  if @tail.heard is :value(last) { @part_values(last, value) }
 
   @widen_gap(:space)
-  @keep_apart(markup, :whole)
-
-  // A split before any value ranks as it would before a digit.
-  @say("0", scope, markup)
-  @ending = :word
-  @is_unspaced = false
-  @is_punctuated = false
-  @last_value = value
+  @say(Item { source: :value(value), text: markup, form: :whole }, markup, scope)
 }
 
 fn Composer.part_values(edit self, first: Value, second: Value) {
@@ -365,10 +311,11 @@ fn Composer.part_values(edit self, first: Value, second: Value) {
     // A code's own characters are parted by commas, so it needs more. This stands for any pause's
     // mark too, and is no better a place to split than a comma.
     @draft.attach("...")
-    @note_ending(Token { gap: :closed, text: "," })
+    @tail = @tail.after_comma()
   } else if @pause_mark() is none {
     // Without a comma, 20 and then 1 would be heard as 21. A pause's own mark does as well.
-    @add_mark(",")
+    @draft.attach(",")
+    @tail = @tail.after_comma()
   }
 }
 
@@ -413,88 +360,54 @@ fn Composer.write_pause(edit self, seam: Seam) {
   }
 }
 
-// Puts punctuation of our own right after what was last said.
-fn Composer.add_mark(edit self, mark: Str) {
-  proved require mark is "." | ","
-
-  @draft.attach(mark)
-  @note_ending(Token { gap: :closed, text: mark })
-  @last_value = none
-}
-
-// Takes note of a token that's heard just as it's written.
-fn Composer.note_ending(edit self, token: Token) {
-  @note_written(token)
-  @is_punctuated = punctuation.is_punctuated_after(@is_punctuated, token)
-}
-
-// Takes note of how a token is written, which ranks the place after it.
-fn Composer.note_written(edit self, token: Token) {
-  @ending = @ending.after(token, @is_unspaced)
-  @is_unspaced = punctuation.is_unspaced_after(@is_unspaced, token)
-}
-
-// Widens the gap before what's said next, if a respelling would otherwise touch a word there.
-fn Composer.keep_apart(edit self, text: Str, form: Form) {
-  if @gap != :closed {
-    @edge = none
-  } else if @edge is some(left)
-      and spacing.first_edge(text, form) is some(right)
-      and spacing.needs_space(left, right) {
-    @gap = :space
-  }
-
-  if spacing.last_edge(text, form) is some(last) { @edge = last }
-}
-
-// Adds the markup for what the text `onward` begins with. It `clings` if it's a mark or an "'s"
-// that belongs to the piece before it. It `is_spoken` unless it's only unlisted marks or symbols.
-fn Composer.say(
-  edit self,
-  onward: Str,
-  scope: Scope,
-  markup: Str,
-  clings: Bool = false,
-  is_spoken: Bool = true,
-) {
+// Adds an item's markup, after whatever has to go between it and what was said last.
+fn Composer.say(edit self, item: Item, markup: Str, scope: Scope) {
   proved require reading.is_content(markup)
-  claim if succeeds { @has_said(old self, markup, scope, clings) }
+  claim if succeeds { @has_said(old self, markup, scope, item.clings()) }
   claim if old @has_room_in(scope) and ordinary.is_short(markup, @engine) {
     succeeds and @kept_room(old self, [])
   }
 
-  seam = @seam_before(@gap, onward, scope.style, clings)
+  if @gap == :closed and @tail.would_merge_with(item) { @gap = :space }
+  if @tail.period_gives_way_to(item) { @take_back_period() }
+
+  clings = item.clings()
+  seam = @seam(@tail.seam_before(@gap, item), scope.style, clings)
   var last_seam = seam
   if @pause is not none and not clings {
     // A split is hardly noticed at a pause, and the pause stays with the words that it follows.
     last_seam = seam.better(:clause)
 
-    // The ending is left alone, so that this mark can't stand in for a later one.
-    if @pause_mark() is some(mark) and @lacks_punctuation() { @draft.attach(mark) }
+    // The tail is left alone, so that this mark can't stand in for a later one.
+    if @pause_mark() is some(mark) and @tail.lacks_punctuation() { @draft.attach(mark) }
   }
 
   @write_pause(seam)
-  @draft.add(@gap, last_seam, scope.nesting, markup, clings, is_spoken)
+  @draft.add(@gap, last_seam, scope.nesting, markup, clings, item.is_spoken())
+  @tail = @tail.after(@gap, item)
+  @gap = :closed
 
   // A bracket or an "'s" belongs to the word before it, so a pause's mark waits until after it.
   if not clings {
     @is_between_sentences = false
-    @has_added_period = false
     @pause = none
   }
-
-  @gap = :closed
-  @is_opened = false
-  @last_value = none
 }
 
-fn Composer.seam_before(self, gap: Gap, next: Str, style: Style, clings: Bool = false) -> Seam {
-  if @is_between_sentences and not clings { return :sentence }
+// A sentence's own stop may come several pieces later, after closing quotes, so its period is added
+// at first and then taken back.
+fn Composer.take_back_period(edit self) {
+  claim @words() == old @words()
+  claim if old @has_room(0) { @kept_room(old self, []) }
 
-  guess = @ending.seam_before(gap, next)
+  @draft.detach()
+  @tail = @tail.without_period()
+}
+
+// Weighs a guess from the punctuation against the sentences that the script marks.
+fn Composer.seam(self, guess: Seam, style: Style, clings: Bool) -> Seam {
+  if @is_between_sentences and not clings { return :sentence }
   if guess == :sentence and style.is_in_sentence() { :inner_stop } else { guess }
 }
-
-fn Composer.lacks_punctuation(self) -> Bool { not @draft.is_empty() and not @is_punctuated }
 
 fn Composer.widen_gap(edit self, gap: Gap) { @gap = @gap.wider(gap) }

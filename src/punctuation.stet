@@ -92,7 +92,7 @@ pub fn is_unspaced_after(was_unspaced: Bool, token: Token) -> Bool {
 // Whether a character leaves the ones on each side of it touching.
 fn takes_no_room(c: Char) -> Bool { prose.is_modifier(c) or prose.is_invisible(c) }
 
-fn Ending.after_period(self) -> Ending {
+pub fn Ending.after_period(self) -> Ending {
   match self {
     :title => :title_period
     :label => :label_period
@@ -147,13 +147,17 @@ pub fn Ending.seam_before(self, gap: Gap, next: Str) -> Seam {
   }
 }
 
-fn starts_with_number(text: Str) -> Bool {
-  starts_with(unicode.split_prefix_where(text, is_silent_mark).1, unicode.is_digit)
+// A typed value of any kind may be a label's number.
+pub fn Ending.seam_before_value(self, gap: Gap) -> Seam {
+  match gap {
+    :blank_line => :sentence
+    :closed => @unspaced
+    :space => @before_number
+  }
 }
 
-// Whether the speech ends in a mark that an engine acts on, once this token has been heard too.
-pub fn is_punctuated_after(was_punctuated: Bool, token: Token) -> Bool {
-  if is_closing(token) { was_punctuated } else { is_mark(token) }
+fn starts_with_number(text: Str) -> Bool {
+  starts_with(unicode.split_prefix_where(text, is_silent_mark).1, unicode.is_digit)
 }
 
 // Whether a token is a stop or a comma.
@@ -174,10 +178,10 @@ pub fn is_opened_after(was_opened: Bool, touched: Char?, token: Token) -> Bool {
   })
 }
 
+// Closing quotes and brackets don't count.
 pub fn ends_in_mark(text: Str) -> Bool {
-  var is_punctuated = false
-  for token in prose.tokenize(text).0 { is_punctuated = is_punctuated_after(is_punctuated, token) }
-  is_punctuated
+  (tokens, _) = prose.tokenize(text)
+  tokens.last_where(token => not is_closing(token)) is some(last) and is_mark(last)
 }
 
 // Whether a text begins with punctuation that belongs to the piece before it, as in ". Thanks".
