@@ -1,5 +1,6 @@
 // Turns a script's pieces into a draft.
 import unicode
+import ./added_mark { AddedMark }
 import ./draft { Draft, Nesting }
 import ./engine as engines { Engine }
 import ./grammar
@@ -139,8 +140,7 @@ fn Composer.end_sentence(edit self, needs_mark: Bool) {
   claim @words() == old @words()
 
   if needs_mark and not @engine.accepts(:sentence) and @tail.lacks_punctuation() {
-    @draft.attach(".")
-    @tail = @tail.after_period()
+    @add_mark(:sentence_period)
   }
 
   @is_between_sentences = true
@@ -245,7 +245,7 @@ fn Composer.add_word(edit self, token: Token, scope: Scope, clings: Bool) {
       if at == 0 {
         @say(item, part, scope)
       } else {
-        @draft.add(:closed, :inside_word, scope.nesting, part, clings: true)
+        @draft.add(:closed, :inside_word, scope.nesting, part, clings: true, is_spoken: false)
       }
 
       proof one_more_part(@draft.tags(), parts, at)
@@ -297,26 +297,8 @@ fn Composer.add_value(edit self, markup: Str, scope: Scope, kind: ValueKind = :o
   }
 
   value = Value { kind, sentence_number: scope.style.sentence_number }
-  if @tail.heard is :value(last) { @part_values(last, value) }
-
   @widen_gap(:space)
   @say(Item { source: :value(value), text: markup, form: :whole }, markup, scope)
-}
-
-fn Composer.part_values(edit self, first: Value, second: Value) {
-  // A sentence's end parts them already.
-  if first.sentence_number != second.sentence_number { return }
-
-  if first.kind == :code or second.kind == :code {
-    // A code's own characters are parted by commas, so it needs more. This stands for any pause's
-    // mark too, and is no better a place to split than a comma.
-    @draft.attach("...")
-    @tail = @tail.after_comma()
-  } else if @pause_mark() is none {
-    // Without a comma, 20 and then 1 would be heard as 21. A pause's own mark does as well.
-    @draft.attach(",")
-    @tail = @tail.after_comma()
-  }
 }
 
 // The gaps are part of the value, so they're no place to split, and no pause merges with them.
@@ -344,9 +326,9 @@ fn Composer.add_pause(edit self, length: PauseLength, nesting: Nesting) {
 }
 
 // Returns the punctuation for the pause that's waiting, if the engine has no tag for it.
-fn Composer.pause_mark(self) -> Text? {
+fn Composer.pause_mark(self) -> AddedMark? {
   pause = try @pause
-  if @engine.accepts(:pause) { none } else { pauses.mark(pause.length) }
+  if @engine.accepts(:pause) { none } else { added_mark.for_pause(pause.length) }
 }
 
 // Writes the pause that's waiting, if there is one and the engine has a tag for it.
@@ -356,7 +338,7 @@ fn Composer.write_pause(edit self, seam: Seam) {
 
   if @engine.accepts(:pause) and @pause.take() is some(pause) {
     markup = pauses.breaks(pause.length, @engine, pause.nesting.overhead())
-    @draft.add(:space, seam, pause.nesting, markup)
+    @draft.add(:space, seam, pause.nesting, markup, clings: false, is_spoken: false)
   }
 }
 
@@ -370,20 +352,15 @@ fn Composer.say(edit self, item: Item, markup: Str, scope: Scope) {
 
   if @gap == :closed and @tail.would_merge_with(item) { @gap = :space }
   if @tail.period_gives_way_to(item) { @take_back_period() }
+  if @mark_before(item) is some(mark) { @add_mark(mark) }
 
+  // A split is hardly noticed at a pause, and the pause stays with the words that it follows.
   clings = item.clings()
   seam = @seam(@tail.seam_before(@gap, item), scope.style, clings)
-  var last_seam = seam
-  if @pause is not none and not clings {
-    // A split is hardly noticed at a pause, and the pause stays with the words that it follows.
-    last_seam = seam.better(:clause)
-
-    // The tail is left alone, so that this mark can't stand in for a later one.
-    if @pause_mark() is some(mark) and @tail.lacks_punctuation() { @draft.attach(mark) }
-  }
-
+  item_seam = if @pause is not none and not clings { seam.better(:clause) } else { seam }
   @write_pause(seam)
-  @draft.add(@gap, last_seam, scope.nesting, markup, clings, item.is_spoken())
+
+  @draft.add(@gap, item_seam, scope.nesting, markup, clings, item.is_spoken())
   @tail = @tail.after(@gap, item)
   @gap = :closed
 
@@ -392,6 +369,23 @@ fn Composer.say(edit self, item: Item, markup: Str, scope: Scope) {
     @is_between_sentences = false
     @pause = none
   }
+}
+
+// Returns the mark that parts an item from what was said last, if it needs one.
+fn Composer.mark_before(self, item: Item) -> AddedMark? {
+  if item.clings() or not @tail.lacks_punctuation() { return none }
+
+  if @tail.heard is :value(first) and item.source is :value(second) {
+    added_mark.between_values(first, second, @pause_mark())
+  } else {
+    @pause_mark()
+  }
+}
+
+// Puts punctuation of our own right after what was said last.
+fn Composer.add_mark(edit self, mark: AddedMark) {
+  @draft.attach(mark.text)
+  @tail = @tail.after_mark(mark)
 }
 
 // A sentence's own stop may come several pieces later, after closing quotes, so its period is added

@@ -68,8 +68,8 @@ pub fn Draft.add(
   seam: Seam,
   nesting: Nesting,
   markup: Str,
-  clings: Bool = false,
-  is_spoken: Bool = false,
+  clings: Bool,
+  is_spoken: Bool,
 ) {
   proved require reading.is_content(markup)
   claim @tags() == if clings and not old @is_empty() { old @tags() } else { nesting.tags() }

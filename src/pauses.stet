@@ -1,4 +1,4 @@
-// Writes a pause or a gap as <break> elements, or as punctuation if the engine has none.
+// Writes a pause as <break> elements, and the gap between a value's groups as those or an ellipsis.
 import ./engine { Engine }
 import ./grammar
 import ./problem { Problem, TooLarge }
@@ -37,10 +37,6 @@ fn break_tag(ms: Int) -> Text {
   claim grammar.is_empty_element(result) by { grammar.break_is_empty_element(ms) }
 
   "<break time=\"{ms}ms\"/>"
-}
-
-pub fn mark(length: PauseLength) -> Str {
-  if length < 500ms { "," } else { "..." }
 }
 
 // Joins the markup of a value's groups, with a gap between each two. `overhead` is the size of the

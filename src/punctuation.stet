@@ -18,6 +18,7 @@ pub table Ending      | spaced: Seam       | before_number: Seam | unspaced: Sea
   listed_label_period | :possible_sentence | :word               | :touching
   comma               | :clause            | :clause             | :touching
   wide_comma          | :clause            | :clause             | :clause
+  between_values      | :clause            | :clause             | :touching
   possible_stop       | :possible_sentence | :possible_sentence  | :touching
   stop                | :sentence          | :sentence           | :touching
   wide_stop           | :sentence          | :sentence           | :sentence
@@ -99,7 +100,8 @@ pub fn Ending.after_period(self) -> Ending {
     :abbreviation => :possible_stop
     // A second period begins an ellipsis.
     :label_period | :listed_label_period | :possible_stop | :stop => :possible_stop
-    :word | :unspaced_word | :joiner | :title_period | :comma | :wide_comma | :wide_stop => :stop
+    :word | :unspaced_word | :joiner | :title_period | :comma | :wide_comma | :between_values
+      | :wide_stop => :stop
   }
 }
 

@@ -1,4 +1,5 @@
 // Remembers as much of what was said last as the next item depends on.
+import ./added_mark { AddedMark }
 import ./item { Item, Value }
 import ./prose { Gap, Token }
 import ./punctuation { Ending }
@@ -11,7 +12,7 @@ pub type Tail {
   written: Written = Written {},
   // This decides which mark is added next.
   pub readonly heard: Heard = :nothing,
-  // The last character that was sent, which the next item touches unless a gap parts them.
+  // The last item's last character, which the next one touches unless a gap parts them.
   edge: Edge? = none,
 }
 
@@ -51,12 +52,14 @@ pub fn Tail.after(self, gap: Gap, item: Item) -> Tail {
   }
 }
 
-pub fn Tail.after_period(self) -> Tail {
-  Tail { ..self, written: Written { ending: @written.ending.after_period() }, heard: :added_period }
-}
-
-pub fn Tail.after_comma(self) -> Tail {
-  Tail { ..self, written: Written { ending: :comma }, heard: :stop_or_comma }
+pub fn Tail.after_mark(self, mark: AddedMark) -> Tail {
+  match mark {
+    :sentence_period => @ending_in(@written.ending.after_period(), :added_period)
+    // The place between two values ranks the same, whichever of these parts them.
+    :value_comma | :code_ellipsis => @ending_in(:between_values, :stop_or_comma)
+    // The pause ranks its own place, and its mark mustn't stand in for a later one.
+    :pause_comma | :pause_ellipsis => self
+  }
 }
 
 // Whether an item is the script's own stop or comma, for a sentence that was given a period.
@@ -64,8 +67,10 @@ pub fn Tail.period_gives_way_to(self, item: Item) -> Bool {
   @heard is :added_period and item.source is :clinging(token) and punctuation.is_mark(token)
 }
 
-pub fn Tail.without_period(self) -> Tail {
-  Tail { ..self, written: Written { ending: :word }, heard: :word }
+pub fn Tail.without_period(self) -> Tail { @ending_in(:word, :word) }
+
+fn Tail.ending_in(self, ending: Ending, heard: Heard) -> Tail {
+  Tail { written: Written { ending }, heard, edge: @edge }
 }
 
 pub fn Tail.lacks_punctuation(self) -> Bool {
