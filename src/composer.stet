@@ -127,7 +127,7 @@ fn Composer.add_sentence(edit self, pieces: [Piece], style: Style) {
 // Whether a piece has no word, mark, value or pause in it.
 fn is_empty(piece: Piece) -> Bool {
   match piece {
-    :text(text) => prose.says_nothing(text)
+    :text(text) => prose.has_nothing_visible(text)
     :pause(length) => length == 0s
     :sentence(inner) | :emphasis(_, inner) | :voice(_, inner) | :rate(_, inner) =>
       inner.all(is_empty)
@@ -156,7 +156,7 @@ fn Composer.add_text(edit self, text: Str, scope: Scope) {
   }
 
   // If this counted as a word, it would keep apart the values or the pauses on each side of it.
-  if prose.says_nothing(text) {
+  if prose.has_nothing_visible(text) {
     @widen_gap(prose.gap_of(text))
     return
   }

@@ -1,7 +1,7 @@
 // Spells values out in American English, for engines that have no tag for them.
 import time { Date, TimeOfDay }
 import unicode
-import ./prose
+import ./chars
 import ./script { Places }
 
 part spelling
@@ -50,9 +50,9 @@ pub fn code(characters: Str) -> Text {
 pub fn can_spell(characters: Str) -> Bool {
   if characters.is_ascii() { return not characters.is_blank() }
 
-  chars = characters.char_list()
-  chars.any(c => not c.is_space() and not prose.is_invisible(c))
-    and chars.all(c => not is_mark(c) or mark_name(c) is not none)
+  points = characters.char_list()
+  points.any(c => not c.is_space() and not chars.is_invisible(c))
+    and points.all(c => not chars.needs_name(c) or mark_name(c) is not none)
 }
 
 fn ascii_name(character: Str) -> Text {
@@ -72,20 +72,10 @@ fn ascii_name(character: Str) -> Text {
 fn unicode_names(character: Str) -> List<Text> {
   claim result == names_for(character)
 
-  visible = character.char_list().filter(c => not prose.is_invisible(c))
-  if not visible.is_empty() and not visible.any(is_mark) { return [character] }
+  visible = character.char_list().filter(c => not chars.is_invisible(c))
+  if not visible.is_empty() and not visible.any(chars.needs_name) { return [character] }
   visible.map(c => if mark_name(c) is some(name) { Text(name) } else { "{c}" })
 }
-
-fn is_mark(c: Char) -> Bool { c.is_space() or prose.is_punctuation(c) or is_dash(c) }
-
-// Unicode counts a swung dash and three minus signs as dashes too.
-fn is_dash(c: Char) -> Bool {
-  unicode.category(c) == :dash_punctuation or c is '\u{2053}' | '\u{207b}' | '\u{208b}' | '\u{2212}'
-}
-
-// Whether a spelled code says "space" or "dash" for a character. It has no name for a tab.
-pub fn is_space_or_dash(c: Char) -> Bool { mark_name(c) is some("space" | "dash") }
 
 // Outside ASCII, a mark has the name of the one that it's a kind of.
 fn mark_name(c: Char) -> Str? {
@@ -94,7 +84,7 @@ fn mark_name(c: Char) -> Str? {
     '\u{2018}'..='\u{201b}' => '\''
     '\u{201c}'..='\u{201f}' => '"'
     _ if c.is_space() => ' '
-    _ if is_dash(c) => '-'
+    _ if chars.is_dash(c) => '-'
     else => return none
   })
 }

@@ -1,8 +1,7 @@
 // Cuts a long code or a phone number into the groups that it's said in.
 import unicode
-import ./english
+import ./chars
 import ./problem { Problem }
-import ./prose
 import ./script { GroupSize }
 
 pub fn of_code(code: Str, size: GroupSize) -> List<Text> {
@@ -32,7 +31,7 @@ pub fn of_code(code: Str, size: GroupSize) -> List<Text> {
 fn is_separator(character: Str) -> Bool {
   claim if result { essential(character) == [] }
 
-  character.char_list().all(english.is_space_or_dash)
+  character.char_list().all(chars.separates_groups)
 }
 
 // Returns the characters that a person sees.
@@ -57,8 +56,8 @@ fn characters(code: Str) -> List<Text> {
 fn counted_parts(character: Str) -> List<Text> {
   claim essential_in(result) == essential(character)
 
-  visible = character.char_list().filter(c => not prose.is_invisible(c))
-  if not visible.is_empty() and not visible.any(english.is_space_or_dash) { return [character] }
+  visible = character.char_list().filter(c => not chars.is_invisible(c))
+  if not visible.is_empty() and not visible.any(chars.separates_groups) { return [character] }
   proof visible_is_enough(character.char_list())
   visible.map(c => "{c}")
 }
@@ -75,10 +74,10 @@ pub fn of_phone(number: Str) -> List<Text> {
     } else if c == '+' {
       if not (plus.is_empty() and groups.is_empty() and run.is_empty()) { fail Problem.bad_phone }
       plus = "+"
-    } else if english.is_space_or_dash(c) or c is '.' | '/' | '(' | ')' {
+    } else if chars.separates_groups(c) or c is '.' | '/' | '(' | ')' {
       groups.append(of_digits(run))
       run.clear()
-    } else if not prose.is_invisible(c) {
+    } else if not chars.is_invisible(c) {
       fail Problem.bad_phone
     }
   }
@@ -117,19 +116,19 @@ spec fn essential_in(parts: [[u8]]) -> List<Int> { parts.flat_map(part => essent
 
 spec fn is_essential(point: Int) -> Bool {
   not unicode.is_default_ignorable_spec(point)
-    and not (u32.of(point) is some(n) and Char.of(n) is some(c) and english.is_space_or_dash(c))
+    and not (u32.of(point) is some(n) and Char.of(n) is some(c) and chars.separates_groups(c))
 }
 
 spec fn dialed(number: [u8]) -> List<u8> { number.filter(byte => byte is '0'..='9' | '+') }
 
 spec fn joined(parts: [[u8]]) -> List<u8> { parts.flat_map(part => part) }
 
-proof fn visible_is_enough(chars: [Char]) {
-  claim essential_in(chars.filter(c => not prose.is_invisible(c)).map(c => "{c}"))
-    == chars.map(c => Int(u32(c))).filter(point => is_essential(point))
+proof fn visible_is_enough(parts: [Char]) {
+  claim essential_in(parts.filter(c => not chars.is_invisible(c)).map(c => "{c}"))
+    == parts.map(c => Int(u32(c))).filter(point => is_essential(point))
 
-  if chars.last() is some(last) {
-    visible_is_enough(chars[..chars.size - 1])
+  if parts.last() is some(last) {
+    visible_is_enough(parts[..parts.size - 1])
     prove utf8_chars("{last}") == [Int(last)]
   }
 }

@@ -1,5 +1,6 @@
 // A pronunciation list, and the search for its words in a text.
 import unicode
+import ./chars
 import ./engine { Engine }
 import ./grammar
 import ./problem { Problem }
@@ -33,7 +34,8 @@ pub fn Lexicon.new(pronunciations: [Pronunciation]) -> Lexicon fails Problem {
 }
 
 fn Lexicon.add(edit self, at: Size, entry: Pronunciation) {
-  tokens = prose.tokenize(entry.written).0.filter(token => not prose.says_nothing(token.text))
+  tokens =
+    prose.tokenize(entry.written).0.filter(token => not prose.has_nothing_visible(token.text))
   if tokens.is_empty() or entry.spoken.is_blank() or entry.ipa?.is_blank() == true {
     fail Problem.blank_pronunciation(at)
   }
@@ -84,7 +86,7 @@ pub fn longest_match(lexicon: Lexicon, tokens: [Token]) -> Match? {
   for at, token in tokens {
     if at > 0 { written.add(token.gap.text) }
     written.add(token.text)
-    if prose.says_nothing(token.text) {
+    if prose.has_nothing_visible(token.text) {
       if at == 0 { return none }
       continue
     }
@@ -109,7 +111,7 @@ pub fn longest_match(lexicon: Lexicon, tokens: [Token]) -> Match? {
 
 // Splits a text before its last apostrophe.
 fn split_possessive(text: Str) -> (Str, Str) {
-  var name = unicode.split_suffix_where(text, c => not prose.is_apostrophe(c)).0
+  var name = unicode.split_suffix_where(text, c => not chars.is_apostrophe(c)).0
   _ = name.next_back()
   (name, text[name.size..])
 }

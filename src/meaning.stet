@@ -73,7 +73,7 @@ pub spec fn of_piece(
 pub spec fn of_text(text: Str, tags: Tags, engine: Engine, lexicon: Lexicon) -> List<Asked> {
   opaque
 
-  if prose.says_nothing(text) { return [] }
+  if prose.has_nothing_visible(text) { return [] }
   of_tokens(prose.tokenize(text).0, tags, punctuation.clings(text), engine, lexicon)
 }
 

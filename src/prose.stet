@@ -1,6 +1,6 @@
 // Divides ordinary text into words, punctuation and the gaps between them.
 import unicode
-import ./xml
+import ./chars
 
 pub table Gap | text: Str {
   closed      | ""
@@ -17,7 +17,7 @@ pub fn Gap.wider(self, other: Gap) -> Gap {
 pub data Token { gap: Gap, text: Str, onward: Str = "" }
 
 pub fn Token.is_possessive(self) -> Bool {
-  starts_with(@text, is_apostrophe) and without_invisible(@text) is "'s" | "’s"
+  starts_with(@text, chars.is_apostrophe) and without_invisible(@text) is "'s" | "’s"
 }
 
 // Returns the gap up to a later token of the same text, if only spaces and invisible characters lie
@@ -37,7 +37,7 @@ pub fn tokenize(text: Str) -> (List<Token>, Gap) {
   loop {
     invariant audible_in(tokens) + audible(rest) == audible(text)
 
-    (blank, after_blank) = unicode.split_prefix_where(rest, is_blank)
+    (blank, after_blank) = unicode.split_prefix_where(rest, chars.makes_gap)
     prove audible(after_blank) == audible(rest)
     if after_blank.is_empty() { return (tokens, gap_of(blank)) }
 
@@ -63,19 +63,19 @@ fn first_token(text: Str, visible: Str) -> (Str, Int) {
     return (token, token.size)
   }
 
-  var (leading, rest) = unicode.split_prefix_where(text, is_invisible)
-  is_word = starts_with(rest, is_word_part)
+  var (leading, rest) = unicode.split_prefix_where(text, chars.is_invisible)
+  is_word = starts_with(rest, chars.is_word_part)
   if not leading.is_empty() and not is_word { return (leading, 0) }
 
   size = first_visible_token(visible).size
   var taken = 0
   loop {
     c = rest.next_char() else panic("all that's visible is in the text")
-    if not is_invisible(c) { taken += c.utf8_size() }
+    if not chars.is_invisible(c) { taken += c.utf8_size() }
     if taken == size { break }
   }
 
-  whole = text[..text.size - unicode.split_prefix_where(rest, is_invisible).1.size]
+  whole = text[..text.size - unicode.split_prefix_where(rest, chars.is_invisible).1.size]
   if is_word { return (whole, size) }
   (text[..max(text.size - rest.size, unicode.first_graphemes(whole, 1).size)], size)
 }
@@ -84,7 +84,7 @@ fn first_token(text: Str, visible: Str) -> (Str, Int) {
 fn first_visible_token(text: Str) -> Str {
   claim text.starts_with(result) and (result.size > 0 or text.size == 0)
 
-  var (word, rest) = unicode.split_prefix_where(text, is_word_part)
+  var (word, rest) = unicode.split_prefix_where(text, chars.is_word_part)
   if word.is_empty() {
     // A no-break space takes no accent, just as a space takes none.
     if rest.next_char() is some(c) and c.is_space() { return text[..text.size - rest.size] }
@@ -92,11 +92,11 @@ fn first_visible_token(text: Str) -> Str {
   }
 
   // A Burmese vowel sign such as "ာ" ends the word before it, so a number doesn't join it.
-  signs = unicode.split_prefix_where(text, is_modifier).0
-  if starts_with(signs, is_written_without_spaces) { return signs }
+  signs = unicode.split_prefix_where(text, chars.is_modifier).0
+  if starts_with(signs, chars.is_written_without_spaces) { return signs }
 
   while after_joiner(word, rest) is some(joined) {
-    (word, rest) = unicode.split_prefix_where(joined, is_word_part)
+    (word, rest) = unicode.split_prefix_where(joined, chars.is_word_part)
   }
 
   text[..text.size - rest.size]
@@ -105,14 +105,14 @@ fn first_visible_token(text: Str) -> Str {
 // Skips the "'s" of "Inc.'s", but not the start of a quotation such as 'so' or 's'.
 fn after_possessive(text: Str) -> Str? {
   rest = try (text.strip_prefix("'s") else text.strip_prefix("’s"))
-  if starts_with(rest, c => is_word_part(c) or is_apostrophe(c)) { none } else { rest }
+  if starts_with(rest, c => chars.is_word_part(c) or chars.is_apostrophe(c)) { none } else { rest }
 }
 
 // Skips a mark that's inside a word, as in "can't", "nginx.conf", "1,000" and "3:05".
 fn after_joiner(before: Str, text: Str) -> Str? {
   var rest = text
   mark = try rest.next_char()
-  var ahead = unicode.split_prefix_where(rest, is_modifier).1
+  var ahead = unicode.split_prefix_where(rest, chars.is_modifier).1
   next = try ahead.next_char()
 
   var behind = before
@@ -123,7 +123,7 @@ fn after_joiner(before: Str, text: Str) -> Str? {
     else => false
   }
 
-  if joins and is_word_part(next) { rest } else { none }
+  if joins and chars.is_word_part(next) { rest } else { none }
 }
 
 pub fn starts_with(text: Str, matches: fn(Char) -> Bool) -> Bool {
@@ -131,34 +131,8 @@ pub fn starts_with(text: Str, matches: fn(Char) -> Bool) -> Bool {
   rest.next_char() is some(c) and matches(c)
 }
 
-pub fn is_punctuation(c: Char) -> Bool { unicode.category(c).label.starts_with("P") }
-
-pub fn is_apostrophe(c: Char) -> Bool { c is '\'' | '’' }
-
-pub fn is_word_part(c: Char) -> Bool {
-  if unicode.is_letter(c) { return not is_written_without_spaces(c) }
-  unicode.is_digit(c) or c == '_' or is_modifier(c)
-}
-
-// Whether a character only affects its neighbors, as an accent or a joiner does.
-pub fn is_modifier(c: Char) -> Bool {
-  unicode.category(c) is :nonspacing_mark | :spacing_mark | :enclosing_mark | :format
-}
-
-// It would take a dictionary to find the words of these scripts, so each character counts as one,
-// apart from their digits.
-pub fn is_written_without_spaces(c: Char) -> Bool {
-  c == 'ー' or unicode.script(c) is :han | :hiragana | :katakana | :thai | :lao | :khmer | :myanmar
-}
-
-// A no-break space is kept, since it's there to hold two words together. A stray control character
-// has no sound, so it counts as a space and doesn't cost the listener a whole article.
-pub fn is_blank(c: Char) -> Bool {
-  (c.is_space() and c is not '\u{a0}' | '\u{2007}' | '\u{202f}') or xml.is_forbidden(c)
-}
-
-// Whether a text has nothing but spaces, no-break ones included, and invisible characters.
-pub fn says_nothing(text: Str) -> Bool {
+// Whether a text has only spaces, no-break ones included, and invisible characters.
+pub fn has_nothing_visible(text: Str) -> Bool {
   claim if result {
     every c in utf8_chars(text) {
       is_silent(c) or c is 0xa0 | 0x2007 | 0x202f or unicode.is_default_ignorable_spec(c)
@@ -166,32 +140,26 @@ pub fn says_nothing(text: Str) -> Bool {
   }
 
   for c in text.chars {
-    if not is_unheard(c) { return false }
+    if not chars.makes_gap(c) and not chars.is_no_break_or_invisible(c) { return false }
   }
 
   true
 }
 
-// A few letters, such as the Hangul filler, are invisible, and those don't count.
 pub fn has_letter_or_digit(text: Str) -> Bool {
   for c in text.chars {
-    if (unicode.is_letter(c) or unicode.is_digit(c)) and not is_invisible(c) { return true }
+    if chars.is_visible_letter_or_digit(c) { return true }
   }
 
   false
 }
-
-pub fn is_unheard(c: Char) -> Bool { is_blank(c) or c.is_space() or is_invisible(c) }
-
-// Such as a byte order mark, a soft hyphen or a direction mark.
-pub fn is_invisible(c: Char) -> Bool { unicode.is_default_ignorable(c) }
 
 pub fn without_invisible(text: Str) -> Text {
   if text.is_ascii() { return text }
 
   var visible = ""
   for c in text.chars {
-    if not is_invisible(c) { visible.push_char(c) }
+    if not chars.is_invisible(c) { visible.push_char(c) }
   }
 
   visible

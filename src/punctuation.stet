@@ -1,5 +1,6 @@
 // Follows the punctuation of a script, to tell where its sentences and clauses end.
 import unicode
+import ./chars
 import ./prose { Gap, Token, starts_with }
 import ./splitter { Seam }
 
@@ -43,9 +44,9 @@ fn short_form(word: Str) -> Ending? {
 // in a character of a script without spaces.
 pub fn Ending.after(self, token: Token, was_unspaced: Bool) -> Ending {
   // In Chinese, the quote that touches a mark opens what comes next.
-  opens = self is :wide_stop | :wide_comma and starts_with(token.text, is_initial_quote)
+  opens = self is :wide_stop | :wide_comma and starts_with(token.text, chars.is_initial_quote)
   if is_closing(token) and not opens {
-    return if prose.says_nothing(token.text) { self } else { @without_label() }
+    return if prose.has_nothing_visible(token.text) { self } else { @without_label() }
   }
 
   match token.text {
@@ -54,12 +55,12 @@ pub fn Ending.after(self, token: Token, was_unspaced: Bool) -> Ending {
     "—" | "…" if self == :wide_stop => self
     "." => @after_period()
     "…" => :possible_stop
-    text if starts_with(text, is_comma) => if ranks_as_wide(token, was_unspaced) {
+    text if starts_with(text, chars.is_comma) => if ranks_as_wide(token, was_unspaced) {
       :wide_comma
     } else {
       :comma
     }
-    text if starts_with(text, is_stop) => if ranks_as_wide(token, was_unspaced) {
+    text if starts_with(text, chars.is_stop) => if ranks_as_wide(token, was_unspaced) {
       :wide_stop
     } else {
       :stop
@@ -67,7 +68,7 @@ pub fn Ending.after(self, token: Token, was_unspaced: Bool) -> Ending {
     // The parts of an emoji such as 👩‍🚀 are tokens of their own, but it's one character.
     text if text.ends_with("\u{200d}") => :joiner
     text if starts_with(text, unicode.is_digit) => :word
-    text if starts_with(text, prose.is_written_without_spaces) => :unspaced_word
+    text if starts_with(text, chars.is_written_without_spaces) => :unspaced_word
     text => short_form(text) else :word
   }
 }
@@ -76,22 +77,20 @@ pub fn Ending.after(self, token: Token, was_unspaced: Bool) -> Ending {
 // either.
 fn ranks_as_wide(mark: Token, was_unspaced: Bool) -> Bool {
   if not starts_with(mark.text, c => c is '?' | '!' | ',' | ';' | ':') {
-    return starts_with(mark.text, is_wide)
+    return starts_with(mark.text, chars.is_wide)
   }
 
-  next = unicode.split_prefix_where(mark.onward.trim_prefix(mark.text), takes_no_room).1
-  (was_unspaced and mark.gap == :closed) or starts_with(next, prose.is_written_without_spaces)
+  next =
+    unicode.split_prefix_where(mark.onward.trim_prefix(mark.text), chars.is_modifier_or_invisible).1
+  (was_unspaced and mark.gap == :closed) or starts_with(next, chars.is_written_without_spaces)
 }
 
 // Whether the script ends in a character of a script without spaces, with this token too.
 pub fn is_unspaced_after(was_unspaced: Bool, token: Token) -> Bool {
-  var rest = unicode.split_suffix_where(token.text, takes_no_room).0
+  var rest = unicode.split_suffix_where(token.text, chars.is_modifier_or_invisible).0
   last = rest.next_back() else return was_unspaced and token.gap == :closed
-  prose.is_written_without_spaces(last)
+  chars.is_written_without_spaces(last)
 }
-
-// Whether a character leaves the ones on each side of it touching.
-fn takes_no_room(c: Char) -> Bool { prose.is_modifier(c) or prose.is_invisible(c) }
 
 pub fn Ending.after_period(self) -> Ending {
   match self {
@@ -129,15 +128,16 @@ pub fn Ending.seam_before(self, gap: Gap, next: Str) -> Seam {
   match gap {
     :blank_line => :sentence
     // A word isn't over until its invisible characters are, since a mark may follow them.
-    :closed if self == :unspaced_word and starts_with(next, is_silent_mark) => :touching
-    :closed => if starts_with(next, is_trailing) { :touching } else { @unspaced }
+    :closed if self == :unspaced_word and starts_with(next, chars.is_no_break_or_invisible) =>
+      :touching
+    :closed => if starts_with(next, chars.may_end_phrase) { :touching } else { @unspaced }
     :space => {
       if starts_with_number(next) { return @before_number }
 
       (marks, rest) = split_marks(next)
 
       // As in French: « Non ! »
-      if starts_with(marks, is_ending_mark) and is_at_gap(rest) { return :word }
+      if starts_with(marks, chars.ends_phrase) and is_at_gap(rest) { return :word }
 
       // As in: "Stop!" she said.
       if self is :stop | :label_period and starts_with(rest, unicode.is_lower) {
@@ -159,31 +159,33 @@ pub fn Ending.seam_before_value(self, gap: Gap) -> Seam {
 }
 
 fn starts_with_number(text: Str) -> Bool {
-  starts_with(unicode.split_prefix_where(text, is_silent_mark).1, unicode.is_digit)
+  starts_with(unicode.split_prefix_where(text, chars.is_no_break_or_invisible).1, unicode.is_digit)
 }
 
-// Whether a token is a stop or a comma.
-pub fn is_mark(token: Token) -> Bool { starts_with(token.text, c => is_stop(c) or is_comma(c)) }
+pub fn is_stop_or_comma(token: Token) -> Bool {
+  starts_with(token.text, c => chars.is_stop(c) or chars.is_comma(c))
+}
 
 // Whether the speech ends in an opening quote or bracket, once this token has been heard too.
 // `touched` is the character that it's sent right after, and is none after a gap or at the start.
 pub fn is_opened_after(was_opened: Bool, touched: Char?, token: Token) -> Bool {
-  if prose.says_nothing(token.text) { return was_opened }
+  if prose.has_nothing_visible(token.text) { return was_opened }
 
   is_spaced = touched?.is_space() else true
-  starts_with(token.text, c => match unicode.category(c) {
-    :open_punctuation => true
+  starts_with(token.text, c => if chars.is_initial_quote(c) {
     // German closes with these, right after a word or its mark.
-    :initial_punctuation =>
-      is_spaced or was_opened or touched.map(prose.is_written_without_spaces) == true
-    else => c is '"' | '\'' and is_spaced and not token.is_possessive()
+    is_spaced or was_opened or touched.map(chars.is_written_without_spaces) == true
+  } else if chars.is_straight_quote(c) {
+    is_spaced and not token.is_possessive()
+  } else {
+    chars.is_opener(c)
   })
 }
 
 // Closing quotes and brackets don't count.
-pub fn ends_in_mark(text: Str) -> Bool {
+pub fn ends_in_stop_or_comma(text: Str) -> Bool {
   (tokens, _) = prose.tokenize(text)
-  tokens.last_where(token => not is_closing(token)) is some(last) and is_mark(last)
+  tokens.last_where(token => not is_closing(token)) is some(last) and is_stop_or_comma(last)
 }
 
 // Whether a text begins with punctuation that belongs to the piece before it, as in ". Thanks".
@@ -192,68 +194,41 @@ pub fn clings(text: Str) -> Bool {
 
   // Marks that touch a word open it, as in ".NET", unless their script leaves no space after them.
   is_at_gap(rest)
-    or marks.char_list().any(is_wide)
-    or (starts_with(marks, is_ending_mark) and starts_with(rest, prose.is_written_without_spaces))
+    or marks.char_list().any(chars.is_wide)
+    or (starts_with(marks, chars.ends_phrase)
+      and starts_with(rest, chars.is_written_without_spaces))
 }
 
 // Whether a token is one of those that can belong to the piece before them.
 pub fn may_cling(token: Token) -> Bool {
-  token.gap == :closed and (starts_with(token.text, is_trailing) or prose.says_nothing(token.text))
+  token.gap == :closed
+    and (starts_with(token.text, chars.may_end_phrase) or prose.has_nothing_visible(token.text))
 }
 
 // Returns the marks that a text begins with, if they're of a kind that follows a word, and the
 // rest.
 fn split_marks(text: Str) -> (Str, Str) {
-  unicode.split_prefix_where(text, c => is_trailing(c) or is_silent_mark(c))
+  unicode.split_prefix_where(
+    text,
+    c => chars.may_end_phrase(c) or chars.is_no_break_or_invisible(c),
+  )
 }
 
-// Whether a character is a no-break space or an invisible one.
-fn is_silent_mark(c: Char) -> Bool { prose.is_unheard(c) and not prose.is_blank(c) }
-
-fn is_at_gap(text: Str) -> Bool { text.is_empty() or starts_with(text, prose.is_blank) }
-
-fn is_trailing(c: Char) -> Bool { is_ending_mark(c) or c is '"' | '\'' }
-
-fn is_ending_mark(c: Char) -> Bool { is_closer(c) or is_stop(c) or is_comma(c) }
+fn is_at_gap(text: Str) -> Bool { text.is_empty() or starts_with(text, chars.makes_gap) }
 
 // Whether a token leaves the mark before it in force. Any quote closes a quotation if it touches
 // what comes before it, since German closes with the quotes that English and French open with.
 pub fn is_closing(token: Token) -> Bool {
   if token.is_possessive() { return false }
 
-  is_quote = starts_with(token.text, c => c is '"' | '\'' or is_initial_quote(c))
-  starts_with(token.text, is_closer)
+  is_quote = starts_with(token.text, c => chars.is_straight_quote(c) or chars.is_initial_quote(c))
+  starts_with(token.text, chars.is_closer)
     or (is_quote and token.gap == :closed)
-    or prose.says_nothing(token.text)
+    or prose.has_nothing_visible(token.text)
 }
-
-fn is_initial_quote(c: Char) -> Bool { unicode.category(c) == :initial_punctuation }
 
 // Whether a word is like the "J" of "J. Smith", or like "U.S" or "p.m".
 fn is_initials(word: Str) -> Bool {
   word.split('.').all(part => part.size == 1 and part[0].is_letter())
     and (word.size > 1 or starts_with(word, unicode.is_upper))
-}
-
-fn is_closer(c: Char) -> Bool {
-  unicode.category(c) is :close_punctuation | :final_punctuation
-}
-
-// Whether a mark is one of those that need no space after them.
-fn is_wide(c: Char) -> Bool {
-  unicode.char_width(c) == 2 or c is '｡' | '､' or prose.is_written_without_spaces(c)
-}
-
-// The first and last code point of each range, in order.
-const stop_ranges = unicode.property_ranges("Sentence_Terminal") else panic("Unicode defines it")
-
-fn is_stop(c: Char) -> Bool {
-  if Int(c) < 0x80 { return c is '.' | '!' | '?' }
-
-  at = stop_ranges.partition_point(code => code < Int(c))
-  c == '…' or at % 2 == 1 or stop_ranges.get(at) == Int(c)
-}
-
-fn is_comma(c: Char) -> Bool {
-  c is ',' | ';' | ':' | '—' | '،' | '؛' | '၊' | '、' | '､' | '，' | '；' | '：'
 }

@@ -1,6 +1,6 @@
 // Tells where a respelling needs a space, so that it doesn't merge with the word next to it.
 import unicode
-import ./prose
+import ./chars
 
 // How something reaches the engine. A value, an alias or a phoneme is `whole`: it's heard as a
 // word, whatever marks it's written with.
@@ -11,12 +11,12 @@ pub type Edge { pub readonly character: Char, form: Form }
 
 // These two return none for a text that has nothing but accents and invisible marks.
 pub fn first_edge(text: Str, form: Form) -> Edge? {
-  var rest = unicode.split_prefix_where(text, prose.is_modifier).1
+  var rest = unicode.split_prefix_where(text, chars.is_modifier).1
   Edge { character: try rest.next_char(), form }
 }
 
 pub fn last_edge(text: Str, form: Form) -> Edge? {
-  var rest = unicode.split_suffix_where(text, prose.is_modifier).0
+  var rest = unicode.split_suffix_where(text, chars.is_modifier).0
   Edge { character: try rest.next_back(), form }
 }
 
@@ -25,14 +25,11 @@ pub fn needs_space(left: Edge, right: Edge) -> Bool {
 }
 
 fn Edge.is_word(self) -> Bool {
-  if prose.is_written_without_spaces(@character) { return false }
+  if chars.is_written_without_spaces(@character) { return false }
 
   match @form {
-    :as_written => prose.is_word_part(@character) or is_numeral(@character)
-    :respelled => not @character.is_space() and not prose.is_punctuation(@character)
+    :as_written => chars.is_word_part(@character) or chars.is_non_digit_number(@character)
+    :respelled => not @character.is_space() and not chars.is_punctuation(@character)
     :whole => true
   }
 }
-
-// Such as "½" or "Ⅳ".
-fn is_numeral(c: Char) -> Bool { unicode.category(c) is :letter_number | :other_number }

@@ -15,7 +15,10 @@ spec fn names_in(text: Str) -> List<List<u8>> {
 // A character outside ASCII is left out if it's invisible, and passed on unless it has a mark.
 spec fn names_for(character: Str) -> List<List<u8>> {
   visible = character.char_list().filter(c => not unicode.is_default_ignorable_spec(Int(c)))
-  if visible.size > 0 and every c in visible { not is_mark(c) } { return [character.bytes] }
+  if visible.size > 0 and every c in visible { not chars.needs_name(c) } {
+    return [character.bytes]
+  }
+
   visible.map(c => if mark_name(c) is some(name) { name.bytes } else { "{c}".bytes })
 }
 

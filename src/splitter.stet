@@ -106,7 +106,7 @@ fn split(units: [Unit], max_bytes: Int, opening_bytes: Size?) -> List<Span> {
 
   // The opening size never leaves the first request with nothing to say.
   claim if succeeds and result.first() is some(span) {
-    says_something(units, span.last) or has_best_end(units, span, max_bytes)
+    has_spoken_unit(units, span.last) or has_best_end(units, span, max_bytes)
   }
 
   // A script is never refused for its length, but only for a unit that can't fit even alone.
@@ -289,10 +289,10 @@ spec fn has_best_opening(units: [Unit], last: Int, opening: Int) -> Bool {
 }
 
 spec fn may_end_opening(units: [Unit], last: Int) -> Bool {
-  ends_word(units, last) and says_something(units, last)
+  ends_word(units, last) and has_spoken_unit(units, last)
 }
 
-spec fn says_something(units: [Unit], last: Int) -> Bool {
+spec fn has_spoken_unit(units: [Unit], last: Int) -> Bool {
   any at in 0..units.size { at <= last and units[at].is_spoken }
 }
 

@@ -44,7 +44,7 @@ pub fn Tail.after(self, gap: Gap, item: Item) -> Tail {
       Tail { written: @written.after(token), heard, edge }
     }
     :listed(tokens, _) => {
-      is_punctuated = item.form == :respelled and punctuation.ends_in_mark(item.text)
+      is_punctuated = item.form == :respelled and punctuation.ends_in_stop_or_comma(item.text)
       heard: Heard = if is_punctuated { :stop_or_comma } else { :word }
       Tail { written: @written.after_listed(tokens), heard, edge }
     }
@@ -64,7 +64,9 @@ pub fn Tail.after_mark(self, mark: AddedMark) -> Tail {
 
 // Whether an item is the script's own stop or comma, for a sentence that was given a period.
 pub fn Tail.period_gives_way_to(self, item: Item) -> Bool {
-  @heard is :added_period and item.source is :clinging(token) and punctuation.is_mark(token)
+  @heard is :added_period
+    and item.source is :clinging(token)
+    and punctuation.is_stop_or_comma(token)
 }
 
 pub fn Tail.without_period(self) -> Tail { @ending_in(:word, :word) }
@@ -117,6 +119,6 @@ fn Heard.after(self, token: Token, touched: Char?, clings: Bool) -> Heard {
     return if clings { self } else { :stop_or_comma }
   }
 
-  if punctuation.is_mark(token) { return :stop_or_comma }
+  if punctuation.is_stop_or_comma(token) { return :stop_or_comma }
   if punctuation.is_opened_after(self is :opener, touched, token) { :opener } else { :word }
 }
