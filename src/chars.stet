@@ -39,6 +39,9 @@ pub fn is_written_without_spaces(c: Char) -> Bool {
   c == 'ー' or unicode.script(c) is :han | :hiragana | :katakana | :thai | :lao | :khmer | :myanmar
 }
 
+// A vowel or tone sign of one of those scripts, such as the Burmese "ာ".
+pub fn is_unspaced_sign(c: Char) -> Bool { is_modifier(c) and is_written_without_spaces(c) }
+
 // A few letters, such as the Hangul filler, are invisible.
 pub fn is_visible_letter_or_digit(c: Char) -> Bool {
   (unicode.is_letter(c) or unicode.is_digit(c)) and not is_invisible(c)

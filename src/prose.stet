@@ -80,20 +80,29 @@ fn first_token(text: Str, visible: Str) -> (Str, Int) {
   (text[..max(text.size - rest.size, unicode.first_graphemes(whole, 1).size)], size)
 }
 
-// Returns the word or the possessive that a text begins with, or else its first character.
+// Returns the first token of a text that has no invisible characters.
 fn first_visible_token(text: Str) -> Str {
   claim text.starts_with(result) and (result.size > 0 or text.size == 0)
 
-  var (word, rest) = unicode.split_prefix_where(text, chars.is_word_part)
-  if word.is_empty() {
+  var rest = text
+  first = rest.next_char() else return text
+  if first.is_space() {
     // A no-break space takes no accent, just as a space takes none.
-    if rest.next_char() is some(c) and c.is_space() { return text[..text.size - rest.size] }
-    rest = after_possessive(text) else return unicode.first_graphemes(text, 1)
+    text[..text.size - rest.size]
+  } else if chars.is_unspaced_sign(first) {
+    // It ends the word before it, so a number after it doesn't join it.
+    unicode.split_prefix_where(text, chars.is_modifier).0
+  } else {
+    first_word(text) else unicode.first_graphemes(text, 1)
   }
+}
 
-  // A Burmese vowel sign such as "ာ" ends the word before it, so a number doesn't join it.
-  signs = unicode.split_prefix_where(text, chars.is_modifier).0
-  if starts_with(signs, chars.is_written_without_spaces) { return signs }
+// Returns the word or the possessive that a text begins with.
+fn first_word(text: Str) -> Str? {
+  claim if result is some(found) { text.starts_with(found) and found.size > 0 }
+
+  var (word, rest) = unicode.split_prefix_where(text, chars.is_word_part)
+  if word.is_empty() { rest = try after_possessive(text) }
 
   while after_joiner(word, rest) is some(joined) {
     (word, rest) = unicode.split_prefix_where(joined, chars.is_word_part)
