@@ -36,7 +36,8 @@ pub data Engine {
   // The length of the gap between two groups of a code or a phone number.
   group_gap: Duration = 300ms,
   // A smaller size for the first request, so that a listener waits less. It's counted as
-  // `max_bytes` is, but the first request always runs to the end of the first word or value.
+  // `max_bytes` is. The first request runs over it to the end of the first word or value, but only
+  // if that fits in `max_bytes`.
   opening_bytes: Size? = none,
 }
   where slowest_rate <= 100 <= fastest_rate
@@ -49,6 +50,8 @@ pub fn Engine.accepts(self, tag: Tag) -> Bool { @tags.has(tag) }
 // Returns the element that encloses each request.
 pub fn root(engine: Engine) -> Element {
   claim if grammar.is_writable(engine.language) { succeeds }
+
+  // The standard root is 85 bytes and its language. `Style.elements` says why 100 will do.
   claim if succeeds { result.size() <= 100 + grammar.escaped(engine.language).size }
 
   if engine.has_bare_root { return Element("speak") }

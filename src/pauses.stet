@@ -12,6 +12,9 @@ pub fn breaks(length: PauseLength, engine: Engine, overhead: Int, copies: Size =
   claim if succeeds { reading.is_content(result) and reading.is_wordless(result) }
   claim if succeeds { result == breaks_markup(length, engine) }
   claim fails == (overhead + copies * breaks_markup(length, engine).size > engine.max_bytes)
+
+  // One break is 18 bytes and at most 19 digits. Rounded up, that's still well within the quarter
+  // of a request that proofs/room.stet leaves for an ordinary script's pause.
   claim if length.micros() <= engine.longest_break.ms() * 1000
       and overhead + 40 * copies <= engine.max_bytes {
     succeeds and result.size <= 40

@@ -23,6 +23,10 @@ pub fn Style.elements(self, engine: Engine) -> List<Element> {
   }
 
   claim if grammar.is_writable(@voice else "") { succeeds }
+
+  // The four elements are at most 115 bytes and the voice's name. The proof that an ordinary script
+  // fits only needs 150, which with the root's 100 is a quarter of its least limit, 1000 bytes. The
+  // language, the name and what's said get a quarter each.
   claim if succeeds {
     xml.size_of(result) <= 150 + grammar.escaped(@voice else "").size
   }

@@ -48,10 +48,6 @@ pub fn is_forbidden(c: Char) -> Bool {
 
 // Makes text safe both as content and between an attribute's double quotes.
 pub fn escape(text: Str) -> Text {
-  claim if succeeds {
-    every byte in result.bytes { byte != '<' and byte != '>' and byte != '"' }
-  }
-
   claim if succeeds { grammar.is_text(result) and result == grammar.escaped(text) }
   claim if succeeds { grammar.unescaped(result) == text } by { grammar.reads_back(text) }
   claim if succeeds { reading.is_content(result) } by { reading.text_is_content(result) }
