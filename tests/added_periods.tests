@@ -1,5 +1,5 @@
 // The periods around a marked sentence on an engine without <s>, next to the script's own marks.
-import speech { Engine, Lexicon, Piece, Pronunciation, Tag }
+import speech { Lexicon, Piece, Pronunciation, Tag }
 import ./helpers { accepting, bodies, with_room }
 
 fn sentence(text: Str) -> Piece { :sentence([:text(text)]) }
@@ -87,7 +87,7 @@ test "a marked sentence is sent as if it ended in a period, unless a mark of the
 
 test "a sentence's own mark leaves its end as the place to split" {
   script: List<Piece> = [sentence("Go"), :text("”"), :text("? then, stop")]
-  expect bodies(script, Engine { ..with_room(each(10..17)), tags: [] }) == ["Go”?", "then, stop"]
+  expect bodies(script, with_room(each(10..17))) == ["Go”?", "then, stop"]
 }
 
 // Each of these opens wherever it stands after another.

@@ -1,6 +1,6 @@
 // Chinese, Japanese or Thai that's typed with ASCII marks.
 import speech { Lexicon, Piece, Pronunciation }
-import ./helpers { bodies, limited }
+import ./helpers { bodies, limited, with_room, with_root }
 
 test "an ASCII mark in Japanese is a place to split" {
   expect bodies([:text("本当ですか?三千五百円です。")], limited(40))
@@ -59,8 +59,8 @@ fn openings(script: [Piece]) -> List<Text> {
   ])
 
   var firsts = List<Text>()
-  for size in 15..=15 + bodies(script, limited(3000), lexicon)[0].size {
-    var first = bodies(script, limited(3000, size), lexicon)[0]
+  for room in 0..=bodies(script, limited(3000), lexicon)[0].size {
+    var first = bodies(script, limited(3000, opening: with_root(room)), lexicon)[0]
     for mark in Mark.all { first = first.replace(mark.wide, mark.ascii) }
     firsts.push_unique(first)
   }
@@ -86,11 +86,11 @@ test "an ASCII mark ranks as its full-width form just where it touches a script 
 }
 
 test "an ASCII mark that begins a text touches the piece before it" {
-  expect bodies([:text("Hi. はい"), :rate(50, [:text("?")]), :text("so, go")], limited(15 + 16))
+  expect bodies([:text("Hi. はい"), :rate(50, [:text("?")]), :text("so, go")], with_room(16))
     == ["Hi. はい?", "so, go"]
-  expect bodies([:number(7), :text(",三千五百円")], limited(15 + 15)) == ["seven,", "三千五百円"]
+  expect bodies([:number(7), :text(",三千五百円")], with_room(15)) == ["seven,", "三千五百円"]
 }
 
 test "an ASCII period in Japanese is no place to split" {
-  expect bodies([:text("はい.三千五百円")], limited(15 + 15)) == ["はい.三千", "五百円"]
+  expect bodies([:text("はい.三千五百円")], with_room(15)) == ["はい.三千", "五百円"]
 }

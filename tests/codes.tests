@@ -1,7 +1,7 @@
 // Draws codes of letters, digits, symbols and spaces, and checks what's said for each character.
-import speech { Engine, Lexicon, Piece, Pronunciation, Tag }
+import speech { Lexicon, Piece, Pronunciation, Tag }
 import unicode
-import ./helpers { accepting, bodies, with_room }
+import ./helpers { accepting, bodies, limited, no_limit, with_room }
 import ./reader
 
 type Printable = u8 where ' ' <= it <= '~'
@@ -54,7 +54,7 @@ test "a spelled code keeps every character, in one request" (
   listed = ["0", "A", "&", "zero"].map(word => Pronunciation { written: word, spoken: "wrong" })
   script: List<Piece> = [:text("it is"), :code(written(code)), :text("now")]
   room = max(spoken(code).size, "now".size) + Int(spare) % 12
-  engine = Engine { ..with_room(room), tags: tags.filter(tag => tag != :code) }
+  engine = with_room(room, tags.filter(tag => tag != :code))
 
   if written(code).bytes.all(byte => byte == ' ') {
     expect bodies(script, engine, Lexicon(listed)) fails :bad_code
@@ -102,7 +102,7 @@ fn dictated(code: Str) -> Text {
 fn is_punctuation(c: Char) -> Bool { unicode.category(c).label[0] == 'P' }
 
 test "any code that's accepted can be written down from what's said" (code: Text) {
-  engine = Engine { ..accepting([]), max_bytes: 1 << 40 }
+  engine = limited(no_limit)
   expected = dictated(code)
   if code.is_blank() or code.bytes.any(byte => byte < ' ' or byte == 0x7f) {
     expect bodies([:code(code)], engine) fails :bad_code
@@ -135,7 +135,7 @@ fn having(property: Str) -> List<Char> {
 
 // Returns what's said for a code, or none if it's refused as a bad one.
 fn spelling(code: Str) -> Text? {
-  engine = Engine { ..accepting([]), max_bytes: 1 << 40 }
+  engine = limited(no_limit)
   requests = speech.render([:code(code)], engine) catch :bad_code { return none }
   requests.flat_map(reader.leaves).map(leaf => leaf.text).join("")
 }
@@ -198,7 +198,7 @@ test "all of any grouped code is said, unless it's refused as a code or has no g
   size: speech.GroupSize,
 ) {
   code = each(drawn, "-{drawn}", "{drawn}\n")
-  engine = with_room(1 << 40)
+  engine = limited(no_limit, Tag.all)
   script: List<Piece> = [:grouped_code(code, each(size, 2))]
   _ = bodies([:code(code)], engine) catch _ {
     expect bodies(script, engine) fails :bad_code | :bad_character(_)

@@ -1,5 +1,5 @@
 import speech { Engine, Piece, Tag, TooLarge }
-import ./helpers { accepting, bodies, roomy, with_room }
+import ./helpers { accepting, bodies, limited, no_limit, roomy }
 
 fn spelled(code: Str, size: Int) -> Text {
   bodies([:grouped_code(code, size)], accepting([])).join("|")
@@ -105,7 +105,7 @@ test "each run is cut from the left, and each group is said as a code is" (
   size: SmallSize,
 ) {
   tags: List<Tag> = each([], [:code], [:pause], Tag.all)
-  engine = Engine { ..with_room(1 << 40), tags }
+  engine = limited(no_limit, tags)
   runs = code.filter(c => c.role != :unseen).split_where(c => c.role == :separator)
   said = runs.flat_map(run => run.chunks(size).map(group => {
     bodies([:code(group.map(c => c.text).join(""))], engine).join("|")

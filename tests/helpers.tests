@@ -4,10 +4,19 @@ pub const roomy = Engine { tags: Tag.all, max_bytes: 10_000, has_bare_root: true
 
 pub fn accepting(tags: [Tag]) -> Engine { Engine { ..roomy, tags } }
 
-// Returns an engine that takes this many bytes inside <speak>.
-pub fn with_room(room: Size) -> Engine {
-  Engine { ..roomy, max_bytes: room + "<speak></speak>".size }
+// Returns an engine with a bare root and this size limit. `opening` is its opening size.
+pub fn limited(max_bytes: Size, tags: [Tag] = [], opening: Size? = none) -> Engine {
+  Engine { ..roomy, tags, max_bytes, opening_bytes: opening }
 }
+
+// The same, for a limit that's given as the room inside <speak>.
+pub fn with_room(room: Size, tags: [Tag] = []) -> Engine { limited(with_root(room), tags) }
+
+// A size limit that no test's request comes near.
+pub const no_limit = 1 << 40
+
+// Returns the size of a request that has this many bytes inside its bare root.
+pub fn with_root(body_bytes: Size) -> Size { body_bytes + "<speak></speak>".size }
 
 // Returns each request without its <speak> element.
 pub fn bodies(
@@ -19,9 +28,4 @@ pub fn bodies(
     rest = request.strip_prefix("<speak>") else panic("a request starts with its root")
     Text(rest.strip_suffix("</speak>") else panic("a request ends with its root"))
   })
-}
-
-// Returns an engine with no tags. Its root takes 15 bytes of each size.
-pub fn limited(max_bytes: Size, opening_bytes: Size? = none) -> Engine {
-  Engine { ..roomy, tags: [], max_bytes, opening_bytes }
 }

@@ -1,5 +1,5 @@
 // Listed words that have a mark in them, or are one.
-import speech { Engine, Lexicon, Piece, Pronunciation, Tag }
+import speech { Lexicon, Piece, Pronunciation, Tag }
 import ./helpers { accepting, bodies, with_room }
 
 const listed: List<Pronunciation> = [
@@ -64,15 +64,14 @@ test "a pause before a listed mark is kept, since that mark is said" {
 }
 
 test "a listed word's period is still a better place to split than a comma" {
-  narrow = Engine { ..with_room(20), tags: [] }
+  narrow = with_room(20)
   expect bodies([:text("Elm Ave. Then, go left")], narrow, Lexicon(listed))
     == ["Elm Avenue", "Then, go left"]
 }
 
 test "a listed word that begins with a period may begin a sentence" {
   lexicon = Lexicon([Pronunciation { written: ".NET", spoken: "dot net" }])
-  expect bodies([:text("Hi. .NET, we hear")], Engine { ..with_room(16), tags: [] }, lexicon)
-    == ["Hi.", "dot net, we hear"]
+  expect bodies([:text("Hi. .NET, we hear")], with_room(16), lexicon) == ["Hi.", "dot net, we hear"]
 }
 
 test "a respelling is kept apart from the words and numbers that it would touch" {
@@ -102,7 +101,7 @@ test "an alias among unlisted words gets no spaces" {
 }
 
 test "a split at an added space leaves it out" {
-  narrow = Engine { ..with_room(7), tags: [] }
+  narrow = with_room(7)
   expect bodies([:text("50%")], narrow, Lexicon(listed)) == ["50", "percent"]
 }
 

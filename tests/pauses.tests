@@ -1,5 +1,5 @@
-import speech { Engine, Piece, TooLarge }
-import ./helpers { accepting, bodies, roomy, with_room }
+import speech { Engine, Piece, Tag, TooLarge }
+import ./helpers { accepting, bodies, no_limit, roomy, with_room }
 import ./reader
 
 test "neighboring pauses are added up" {
@@ -30,8 +30,12 @@ test "a pause of thousands of years is refused before it's written" {
 
 test "short pauses are refused if their breaks together fit in no request" {
   script: List<Piece> = [:sentence([Piece.pause(65ms)] + List.filled(282, Piece.pause(248ms)))]
-  expect bodies(script, with_room(170)) fails :too_large(TooLarge { needed: 202, max_bytes: 185 })
-  expect bodies(script, with_room(187)).size == 1
+  expect bodies(script, with_room(170, Tag.all)) fails :too_large(TooLarge {
+    needed: 202,
+    max_bytes: 185,
+  })
+
+  expect bodies(script, with_room(187, Tag.all)).size == 1
 }
 
 test "an engine without breaks gets punctuation, unless some is there already" {
@@ -43,14 +47,14 @@ test "an engine without breaks gets punctuation, unless some is there already" {
 }
 
 test "a split prefers a pause to a space, and leaves it with the words before it" {
-  expect bodies([:text("a"), :pause(1s), :text("b c d")], with_room(27))
+  expect bodies([:text("a"), :pause(1s), :text("b c d")], with_room(27, Tag.all))
     == [`a <break time="1000ms"/>`, "b c d"]
-  expect bodies([:text("A."), :pause(1s), :text("B c d")], with_room(27))
+  expect bodies([:text("A."), :pause(1s), :text("B c d")], with_room(27, Tag.all))
     == [`A. <break time="1000ms"/>`, "B c d"]
 }
 
 test "a pause that doesn't fit after its sentence opens the next request" {
-  expect bodies([:text("One two."), :pause(1s), :text("Go.")], with_room(26))
+  expect bodies([:text("One two."), :pause(1s), :text("Go.")], with_room(26, Tag.all))
     == ["One two.", `<break time="1000ms"/> Go.`]
 }
 
@@ -78,7 +82,7 @@ test "two values keep their comma beside a break" {
 
 test "the ellipsis between two values isn't taken for a sentence end" {
   script: List<Piece> = [:text("Hi."), :number(20), :pause(1s), :number(1)]
-  expect bodies(script, Engine { ..with_room(14), tags: [] }) == ["Hi.", "twenty... one"]
+  expect bodies(script, with_room(14)) == ["Hi.", "twenty... one"]
 }
 
 test "a pause before a closing bracket, a quote or a possessive is marked after it" {
@@ -113,7 +117,7 @@ test "no time is lost from pauses, however they're nested and whatever the longe
     }
   })
 
-  engine = Engine { ..roomy, max_bytes: 1 << 40, longest_break: 1ms + longest * 1us }
+  engine = Engine { ..roomy, max_bytes: no_limit, longest_break: 1ms + longest * 1us }
   lengths = speech.render(script, engine).flat_map(reader.leaves).map(leaf => {
     time = leaf.attribute("break", "time") else panic("nothing comes between the breaks")
     (time.trim_suffix("ms").to_int() else panic("a break is in milliseconds")) * 1000
@@ -128,6 +132,6 @@ test "no time is lost from pauses, however they're nested and whatever the longe
 }
 
 test "a pause's mark that doesn't fit after its value opens the next request" {
-  narrow = Engine { ..with_room(6), tags: [] }
+  narrow = with_room(6)
   expect bodies([:number(7), :pause(1s), :text("go")], narrow) == ["seven", "... go"]
 }

@@ -1,10 +1,10 @@
 import speech { Engine, Piece, Tag, TooLarge }
-import ./helpers { accepting, bodies, roomy, with_room }
+import ./helpers { accepting, bodies, limited, no_limit, roomy }
 import ./reader
 
 // Returns what's inside the phone tag.
 fn tagged(number: Str) -> Text {
-  requests = speech.render([:phone(number)], with_room(1 << 40))
+  requests = speech.render([:phone(number)], limited(no_limit, Tag.all))
   requests.flat_map(reader.leaves).map(leaf => leaf.text).join("|")
 }
 
@@ -61,7 +61,7 @@ test "without its tag, a phone number is said as a grouped code is" {
 
 test "a request doesn't end at a phone number's gap" {
   script: List<Piece> = [:rate(80, [:text("Call"), :phone("555-0100"), :text("now.")])]
-  engine = Engine { ..accepting([:rate, :pause]), max_bytes: 105 }
+  engine = limited(105, [:rate, :pause])
   expect bodies(script, engine) == [
     `<prosody rate="80%">Call</prosody>`,
     `<prosody rate="80%">five, five, five <break time="300ms"/> zero, one, zero, zero</prosody>`,
@@ -121,6 +121,6 @@ test "each digit of a phone number is said once, in order and in its group" (
   expect tagged(number) == expected
 
   tags: List<Tag> = each([], [:pause], [:code, :pause])
-  engine = Engine { ..with_room(1 << 40), tags }
+  engine = limited(no_limit, tags)
   expect bodies([:phone(number)], engine) == bodies([:grouped_code(expected, 99)], engine)
 }

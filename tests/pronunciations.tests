@@ -49,7 +49,7 @@ test "a code is never respelled" {
 }
 
 test "a listed phrase isn't split, and its period loses to a sentence end" {
-  narrow = Engine { ..with_room(17), tags: [] }
+  narrow = with_room(17)
   expect pronounced(:text("Go use the SQL Server Pro"), narrow) == "Go use the|the database"
   expect pronounced(:text("Hi. Blvd. North"), narrow) == "Hi.|Boulevard North"
 }

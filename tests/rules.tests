@@ -2,7 +2,7 @@
 import speech { Emphasis, Engine, Lexicon, Piece, Pronunciation, Tag, TooLarge }
 import time { Date, TimeOfDay }
 import unicode
-import ./helpers { accepting, bodies, roomy, with_room }
+import ./helpers { accepting, bodies, limited, no_limit, roomy, with_room }
 import ./reader { Leaf }
 
 // Enough for every tag to be open around a word.
@@ -84,7 +84,7 @@ test "any script at all is refused or gives valid requests" (script: List<Piece>
 test "any listed word gives valid requests" (entry: Pronunciation, tags: List<Tag>) {
   lexicon = Lexicon([entry]) catch :blank_pronunciation(_) { return }
   script: List<Piece> = [:text("go {entry.written}{each("", "'s")}")]
-  engine = Engine { ..accepting(tags), max_bytes: 1 << 40 }
+  engine = limited(no_limit, tags)
   requests = speech.render(script, engine, lexicon) catch :bad_character(c) {
     expect "{entry.spoken}{entry.ipa else ""}".contains("{c}")
     return
@@ -94,7 +94,7 @@ test "any listed word gives valid requests" (entry: Pronunciation, tags: List<Ta
 }
 
 test "any text is accepted, and all that's audible in it is kept" (text: Text, has_room: Bool) {
-  engine = if has_room { roomy } else { with_room(60) }
+  engine = if has_room { roomy } else { with_room(60, Tag.all) }
   requests = speech.render([:text(text)], engine)
   for request in requests { expect_valid(request, engine) }
 
@@ -173,8 +173,8 @@ fn tags_size(element: reader.Tag) -> Int {
 
 fn expect_same_when_split(nodes: [Node], tags: [Tag], room: Room) {
   lexicon = Lexicon([Pronunciation { written: "SQL", spoken: "sequel", ipa: "ˈsiːkwəl" }])
-  engine = Engine { ..with_room(room), tags }
-  whole = speech.render(pieces(nodes), Engine { ..engine, max_bytes: 1 << 40 }, lexicon)
+  engine = with_room(room, tags)
+  whole = speech.render(pieces(nodes), Engine { ..engine, max_bytes: no_limit }, lexicon)
   if pause_sizes(whole).first_where(size => size > engine.max_bytes) is some(needed) {
     _ = speech.render(pieces(nodes), engine, lexicon) catch :too_large(size) {
       expect size == TooLarge { needed, max_bytes: engine.max_bytes }
@@ -205,7 +205,7 @@ test "an opening size changes no word, style, pause or refusal" (
   drawn: u8,
 ) {
   tags = each(lacking, Tag.all.filter(tag => not lacking.has(tag)))
-  usual = Engine { ..with_room(each(room, room % 60)), tags }
+  usual = with_room(each(room, room % 60), tags)
   engine = Engine { ..usual, opening_bytes: 1 + Int(drawn) % usual.max_bytes }
   expected = speech.render(pieces(nodes), usual) catch :too_large(size) {
     _ = speech.render(pieces(nodes), engine) catch :too_large(same) {
@@ -269,7 +269,7 @@ test "a text with nothing to hear changes no request, wherever it stands" (
   tags: List<Tag>,
   room: Room,
 ) {
-  engine = Engine { ..with_room(room), tags, longest_break: 1h }
+  engine = Engine { ..with_room(room, tags), longest_break: 1h }
   pad = Piece.text(silence.first_items(4).map(silent => silent.text).join(""))
   expect speech.render(padded(pieces(nodes), pad), engine) == speech.render(pieces(nodes), engine)
 }
@@ -280,7 +280,7 @@ test "an empty sentence changes no request, wherever it stands" (
   tags: List<Tag>,
   room: Room,
 ) {
-  engine = Engine { ..with_room(room), tags, longest_break: 1h }
+  engine = Engine { ..with_room(room, tags), longest_break: 1h }
   script = pieces(nodes) + [Piece.text("”"), Piece.text("?")]
   blank: List<Piece> = [:text(silent.text), :pause(0s), :voice("Ann", [:sentence([:text("\n\n")])])]
   pad = Piece.sentence(each([], blank))
@@ -321,7 +321,7 @@ test "each word, value and pause is whole and in its own style" (nodes: List<Nod
   var expected = List<Sound>()
   add_expected(edit expected, nodes, Sound { text: "" }, 100.0)
 
-  requests = speech.render(pieces(nodes), Engine { ..with_room(room), longest_break: 1h })
+  requests = speech.render(pieces(nodes), Engine { ..with_room(room, Tag.all), longest_break: 1h })
 
   // The commas and ellipses between values are the package's own.
   expect heard(requests, text => words(text.replace(",", "").replace("...", ""))) == expected
@@ -345,7 +345,7 @@ test "sentences that fit are never split, and each request is filled" (
     }
   }
 
-  expect bodies([:text(sentences.join(" "))], with_room(room)) == expected
+  expect bodies([:text(sentences.join(" "))], with_room(room, Tag.all)) == expected
 }
 
 type Part =
@@ -403,7 +403,7 @@ test "a sentence that fits is never split, whatever values, pauses and styles it
 
 test "a spelled value is whole at every limit that it fits in" {
   spelled = "zero, zero, dot, seven"
-  engine = Engine { ..with_room(each(22..70)), tags: [] }
+  engine = with_room(each(22..70))
   requests = bodies([:text("Well, it is"), :code("00.7"), :text("or"), :code("00.7")], engine)
   expect requests.sum(request => request.count(spelled)) == 2
 }
@@ -414,7 +414,7 @@ test "money, a phone number or a grouped code is whole at every limit, or else r
   markup = bodies([value], wide)[0]
   script: List<Piece> = [:text("Well, it is"), value, :pause(1s), value, value, :text(".")]
   for room in markup.size - 20..markup.size * 2 + 40 {
-    engine = Engine { ..with_room(room), tags: wide.tags }
+    engine = with_room(room, wide.tags)
     if room < markup.size {
       expect bodies(script, engine) fails :too_large(_)
     } else {

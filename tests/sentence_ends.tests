@@ -1,11 +1,11 @@
 // Sentence ends as different languages and web pages write them.
-import speech { Engine, Lexicon, Piece, Pronunciation }
+import speech { Lexicon, Piece, Pronunciation, Tag }
 import time { Date }
 import unicode
-import ./helpers { accepting, bodies, with_room }
+import ./helpers { accepting, bodies, limited, with_room }
 
 // Returns the requests for a text that's just too long for one.
-fn halves(text: Str) -> List<Text> { bodies([:text(text)], with_room(text.size - 1)) }
+fn halves(text: Str) -> List<Text> { bodies([:text(text)], with_room(text.size - 1, Tag.all)) }
 
 test "a sentence may end in the stop of any script" {
   expect halves("晴れだ．明日は，雨だ．") == ["晴れだ．", "明日は，雨だ．"]
@@ -87,7 +87,7 @@ test "a split falls between two sentences, whatever closes one and opens the nex
 test "the stop after a piece is found, though a no-break space touches it" {
   stop = each(".\u{a0}", "\u{a0}?", "\u{202f}!\u{a0}»", ".\u{200e}")
   script: List<Piece> = [:text("Done"), :text("{stop} Then, go home.")]
-  expect bodies(script, with_room(stop.size + 18)) == ["Done{stop}", "Then, go home."]
+  expect bodies(script, with_room(stop.size + 18, Tag.all)) == ["Done{stop}", "Then, go home."]
 }
 
 test "a quotation's stop before its speaker loses to a sentence end" {
@@ -99,18 +99,15 @@ test "a Chinese quote that follows a stop opens the next sentence" {
   expect halves("他走了。“你好，朋友。”") == ["他走了。", "“你好，朋友。”"]
 }
 
-// This has a `max_bytes` of 43.
-const plain = Engine { ..with_room(28), tags: [] }
-
 test "a request doesn't end between a month or a No. and its number" {
-  expect bodies([:text("Hi. It comes on Jan. 5 at noon.")], plain)
+  expect bodies([:text("Hi. It comes on Jan. 5 at noon.")], limited(43))
     == ["Hi.", "It comes on Jan. 5 at noon."]
-  expect bodies([:text("Hi. Your order No."), :number(5), :text("is here.")], plain)
+  expect bodies([:text("Hi. Your order No."), :number(5), :text("is here.")], limited(43))
     == ["Hi.", "Your order No. five is here."]
 }
 
 test "a month still ends a sentence if a word comes next" {
-  expect bodies([:text("Hi. It came in Jan. Then it broke.")], plain)
+  expect bodies([:text("Hi. It came in Jan. Then it broke.")], limited(43))
     == ["Hi. It came in Jan.", "Then it broke."]
 }
 
@@ -132,8 +129,7 @@ table Next | piece: Piece {
 
 // Returns how many letters each request has.
 fn letter_counts(script: [Piece], room: Size) -> List<Int> {
-  bodies(script, Engine { ..with_room(room), tags: [] })
-    .map(body => body.bytes.count(byte => byte.is_letter()))
+  bodies(script, with_room(room)).map(body => body.bytes.count(byte => byte.is_letter()))
 }
 
 test "the period of a month or a No. before a number is split just as a title's is" {
@@ -154,18 +150,18 @@ test "the period of a month or a No. before a number is split just as a title's 
 
 test "a listed month's period is a gap between words too, if a number comes next" {
   lexicon = Lexicon([Pronunciation { written: each("Jan.", "Jan"), spoken: "January" }])
-  expect bodies([:text("Well, it comes Jan. 5 at noon.")], plain, lexicon)[0] == "Well,"
+  expect bodies([:text("Well, it comes Jan. 5 at noon.")], limited(43), lexicon)[0] == "Well,"
 }
 
 test "any other stop before a number still ends a sentence" {
   first = each("May.", "no.", "JAN.", "January.", "No!", "“No.”", "(No).", "No. Go.")
   second: List<Piece> = [each(Next.all).piece, :text("is here.")]
   script = [Piece.text("Hi. {"z".repeat(40 - first.size)} {first}")] + second
-  expect bodies(script, Engine { ..with_room(46), tags: [] })[0].ends_with(first)
+  expect bodies(script, with_room(46))[0].ends_with(first)
 }
 
 test "a marked end or a blank line after a month still ends a sentence" {
   first = each(Piece.sentence([:text("It came in Jan.")]), Piece.text("It came in Jan.\n\n"))
-  expect bodies([:text("Hi."), first, :number(5), :text("more, we hear.")], plain)
+  expect bodies([:text("Hi."), first, :number(5), :text("more, we hear.")], limited(43))
     == ["Hi. It came in Jan.", "five more, we hear."]
 }

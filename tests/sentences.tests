@@ -38,12 +38,12 @@ test "the period comes before a pause that ends the sentence" {
 
 test "a split prefers the end of a sentence piece, whatever its punctuation" {
   script = [sentence("one"), sentence("two, three four")]
-  expect bodies(script, with_room(24)) == ["<s>one</s>", "<s>two, three four</s>"]
-  expect bodies(script, Engine { ..with_room(16), tags: [] }) == ["one.", "two, three four."]
+  expect bodies(script, with_room(24, Tag.all)) == ["<s>one</s>", "<s>two, three four</s>"]
+  expect bodies(script, with_room(16)) == ["one.", "two, three four."]
 }
 
 test "a sentence that's split is closed and opened again" {
-  expect bodies([sentence("one, two")], with_room(12)) == ["<s>one,</s>", "<s>two</s>"]
+  expect bodies([sentence("one, two")], with_room(12, Tag.all)) == ["<s>one,</s>", "<s>two</s>"]
 }
 
 test "a quote that opens a sentence doesn't stick to the one before" {
@@ -51,14 +51,15 @@ test "a quote that opens a sentence doesn't stick to the one before" {
 }
 
 test "a bracket after a sentence doesn't hide its end" {
-  expect bodies([sentence("(a"), :text(") b c d")], with_room(12)) == ["<s>(a)</s>", "b c d"]
+  expect bodies([sentence("(a"), :text(") b c d")], with_room(12, Tag.all))
+    == ["<s>(a)</s>", "b c d"]
 }
 
 test "an empty sentence ends no sentence" {
   expect bodies([:text("a"), :sentence([]), :text("b")], accepting([])) == ["a b"]
   expect bodies([:number(20), sentence(" "), :number(1)], accepting([])) == ["twenty, one"]
   expect bodies([:text("a"), sentence("\n\n"), :text(", b")]) == ["a, b"]
-  expect bodies([:text("A. b"), :sentence([]), :text("c")], with_room(4)) == ["A.", "b c"]
+  expect bodies([:text("A. b"), :sentence([]), :text("c")], with_room(4, Tag.all)) == ["A.", "b c"]
 }
 
 test "a sentence isn't empty if it has a pause" {
@@ -123,13 +124,12 @@ test "a marked sentence that's too long is split just as unmarked text is" (
   spare: u8,
 ) {
   pieces = guessed(guesses) + [Piece.text("J. Lee, and so... on.")]
-  engine = Engine { ..with_room(22 + spare % 64), tags: each([], [:pause]) }
+  engine = with_room(22 + spare % 64, each([], [:pause]))
   expect bodies([:sentence(pieces)], engine) == bodies(pieces, engine)
 }
 
 test "a stop is inside a marked sentence after an inner one ends, but not after the outer one" {
   rest = Piece.text("Apt. 4 on Friday.")
-  expect bodies([:sentence([sentence("Hi."), rest])], limited(15 + 17))
-    == ["Hi.", "Apt. 4 on Friday."]
-  expect bodies([sentence("Hi."), rest], limited(15 + 17)) == ["Hi. Apt.", "4 on Friday."]
+  expect bodies([:sentence([sentence("Hi."), rest])], with_room(17)) == ["Hi.", "Apt. 4 on Friday."]
+  expect bodies([sentence("Hi."), rest], with_room(17)) == ["Hi. Apt.", "4 on Friday."]
 }

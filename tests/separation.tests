@@ -1,6 +1,6 @@
 // Checks that what a script keeps apart is heard apart, whichever tags the engine accepts.
 import speech { Engine, Lexicon, Piece, Pronunciation, Tag }
-import ./helpers { with_room }
+import ./helpers { no_limit, with_room }
 import ./reader
 
 const listed: List<Pronunciation> = [
@@ -131,11 +131,7 @@ fn expect_apart(step: Step, next: Step, heard: Heard, engine: Engine) {
 fn least_room(script: [Piece], tags: [Tag]) -> Int {
   var room = 0
   loop {
-    _ = speech.render(
-      script,
-      Engine { ..with_room(room), tags },
-      Lexicon(listed),
-    ) catch :too_large(size) {
+    _ = speech.render(script, with_room(room, tags), Lexicon(listed)) catch :too_large(size) {
       expect size.needed > size.max_bytes
       room += size.needed - size.max_bytes
       continue
@@ -153,7 +149,7 @@ test "each pause and sentence end leaves a tag or the right mark, however it's s
   separating: List<Tag> = each([], [:pause], [:sentence], [:pause, :sentence])
   tags = separating + others.filter(tag => tag is not :pause | :sentence)
   script = steps.flat_map(step => step.pieces())
-  engine = Engine { ..with_room(least_room(script, tags) + each(0, Int(spare), 1 << 40)), tags }
+  engine = with_room(least_room(script, tags) + each(0, Int(spare), no_limit), tags)
   heard = listen(speech.render(script, engine, Lexicon(listed)))
 
   expect heard.size == steps.size

@@ -1,6 +1,6 @@
 // Writes listed and unlisted things with no spaces, and checks where spaces are added.
-import speech { Engine, Lexicon, Pronunciation, Tag }
-import ./helpers { accepting, bodies }
+import speech { Lexicon, Pronunciation, Tag }
+import ./helpers { bodies, limited, no_limit }
 
 // What a listener finds at one end of a thing.
 type End = word | other
@@ -83,6 +83,6 @@ test "one space goes wherever a respelling would touch a word, and nowhere else"
   // These are no script at all, so they get no request.
   if things.all(thing => thing == :no_break_space) { expected = "" }
 
-  engine = Engine { ..accepting(tags), max_bytes: 1 << 40 }
+  engine = limited(no_limit, tags)
   expect bodies([:text(text)], engine, lexicon()).join("") == expected
 }

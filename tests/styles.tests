@@ -1,4 +1,4 @@
-import speech { Engine, Piece }
+import speech { Engine, Piece, Tag }
 import ./helpers { accepting, bodies, roomy, with_room }
 
 // Returns a word inside these rates, of which the first is the innermost.
@@ -67,7 +67,7 @@ test "each request resumes with the voice and rate then in force" {
     :voice("Ann", [:rate(50, [:text("One. Two."), :rate(150, [:text("Three.")])]), :text("Four.")]),
   ]
 
-  expect bodies(script, with_room(63)) == [
+  expect bodies(script, with_room(63, Tag.all)) == [
     `<voice name="Ann"><prosody rate="50%">One.</prosody></voice>`,
     `<voice name="Ann"><prosody rate="50%">Two.</prosody></voice>`,
     `<voice name="Ann"><prosody rate="75%">Three.</prosody></voice>`,

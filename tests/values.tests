@@ -87,12 +87,12 @@ test "an empty sentence, which gets no tag, doesn't let two values run together"
 }
 
 test "a spelled value moves to the next request whole" {
-  expect bodies([:text("It is"), :code("007"), :text(".")], Engine { ..with_room(20), tags: [] })
+  expect bodies([:text("It is"), :code("007"), :text(".")], with_room(20))
     == ["It is", "zero, zero, seven."]
 }
 
 test "a value that fits in no request is refused" {
-  expect bodies([:code("007")], Engine { ..with_room(16), tags: [] }) fails :too_large(TooLarge {
+  expect bodies([:code("007")], with_room(16)) fails :too_large(TooLarge {
     needed: 32,
     max_bytes: 31,
   })

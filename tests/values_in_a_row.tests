@@ -1,7 +1,7 @@
 // The mark that's added between two values, so that they aren't heard as one.
-import speech { Engine, Piece, Tag }
+import speech { Piece, Tag }
 import time { Date, TimeOfDay }
-import ./helpers { accepting, bodies, limited }
+import ./helpers { accepting, bodies, with_room }
 
 fn said(script: [Piece]) -> Text { bodies(script, accepting([])).join("|") }
 
@@ -56,10 +56,10 @@ test "any two values get an ellipsis if either is a code, and otherwise a comma 
 
 test "the ellipsis beside a code is split as a comma is" {
   codes: List<Piece> = [:code("1"), :pause(each(0ms, 400ms, 800ms)), :code("2")]
-  expect bodies([Piece.text("So... go")] + codes, limited(15 + 16)) == ["So...", "go one... two"]
-  expect bodies([Piece.text("So,")] + codes + [Piece.text("go on")], limited(15 + 17))
+  expect bodies([Piece.text("So... go")] + codes, with_room(16)) == ["So...", "go one... two"]
+  expect bodies([Piece.text("So,")] + codes + [Piece.text("go on")], with_room(17))
     == ["So, one...", "two go on"]
-  expect bodies(codes + [Piece.text(", go on")], limited(15 + 14)) == ["one... two,", "go on"]
+  expect bodies(codes + [Piece.text(", go on")], with_room(14)) == ["one... two,", "go on"]
 }
 
 test "a marked sentence's end between two codes is written as it is between words" {

@@ -1,19 +1,20 @@
 // Numbers that are written in digits, which a split would turn into other numbers.
 import speech { Lexicon, Pronunciation }
 import unicode
-import ./helpers { bodies, limited }
+import ./helpers { bodies, limited, with_room, with_root }
 
 test "a number with a full-width comma or colon stays whole" {
-  expect bodies([:text("ご請求額は１２，８００円です。")], limited(3000, 45))
+  expect bodies([:text("ご請求額は１２，８００円です。")], limited(3000, opening: 45))
     == ["ご請求額は", "１２，８００円です。"]
-  expect bodies([:text("会议在10：30开始。")], limited(3000, 30)) == ["会议在", "10：30开始。"]
+  expect bodies([:text("会议在10：30开始。")], limited(3000, opening: 30))
+    == ["会议在", "10：30开始。"]
   expect bodies([:text("はい、ご請求額は１２，８００円です。")], limited(60))
     == ["はい、", "ご請求額は１２，８００円です。"]
 }
 
 test "a number in Thai or Burmese digits stays whole" {
-  expect bodies([:text("ราคา๑๒๘๐๐บาท")], limited(3000, 33)) == ["ราคา", "๑๒๘๐๐บาท"]
-  expect bodies([:text("၁၂၈၀၀ ကျပ်")], limited(3000, 21)) == ["၁၂၈၀၀", "ကျပ်"]
+  expect bodies([:text("ราคา๑๒๘๐๐บาท")], limited(3000, opening: 33)) == ["ราคา", "๑๒๘๐๐บาท"]
+  expect bodies([:text("၁၂၈၀၀ ကျပ်")], limited(3000, opening: 21)) == ["၁၂၈၀၀", "ကျပ်"]
 }
 
 // Returns the digits 0 to 9 of each script in Unicode.
@@ -37,11 +38,12 @@ test "a number in any script's digits is whole at every size that it fits in" {
     number = "{digits[1]}{digits[2]}{separator}{digits[8]}{separator}{digits[0]}"
     for text in ["は{number}円。", "a {number} b"] {
       for room in number.size..text.size {
-        expect bodies([:text(text)], limited(15 + room)).any(body => body.contains(number))
+        expect bodies([:text(text)], with_room(room)).any(body => body.contains(number))
       }
 
       for room in 0..text.size {
-        expect bodies([:text(text)], limited(3000, 15 + room)).any(body => body.contains(number))
+        expect bodies([:text(text)], limited(3000, opening: with_root(room)))
+          .any(body => body.contains(number))
       }
     }
   }
@@ -66,14 +68,14 @@ test "a listed word isn't found where digits of any script touch it" {
 
 test "a number in any script's digits stays with the character after it" {
   number = "{each(digit_sets())[3]}"
-  expect bodies([:text("今は{number}月だ")], limited(3000, 15 + "今は{number}".size))
+  expect bodies([:text("今は{number}月だ")], limited(3000, opening: with_root("今は{number}".size)))
     == ["今は", "{number}月だ"]
 }
 
 test "a comma or a colon with a digit on just one side is still a place to split" {
   (first, second) =
     each(("１２，", "はい"), ("はい：", "１２円"), ("๑๒，", "บาท"), ("12，", "-5円"))
-  expect bodies([:text(first + second)], limited(14 + first.size + second.size)) == [first, second]
+  expect bodies([:text(first + second)], with_room(first.size + second.size - 1)) == [first, second]
 }
 
 test "a listed Burmese word is found right before a number" {
@@ -86,7 +88,7 @@ test "in Japanese, the size limit leaves a minus with its number, and a stop wit
     == ["明日の最低気温は", "-5度です。"]
   expect bodies([:text("明日の最低気温は-5度です。")], limited(50))
     == ["明日の最低気温は-5度で", "す。"]
-  expect bodies([:text("明日の東京の朝の最低気温は-5度です。")], limited(46, 25))
+  expect bodies([:text("明日の東京の朝の最低気温は-5度です。")], limited(46, opening: 25))
     == ["明日の", "東京の朝の最低気温は", "-5度です。"]
 }
 
@@ -113,7 +115,7 @@ test "no request parts things that touch while a gap between words is in reach" 
 ) {
   texts = phrases.map(phrase => Text(phrase.text))
   longest = texts.map(text => text.size).max() else 0
-  engine = limited(15 + longest + spare % 32, each(none, 1 + Int(opening) % 64))
+  engine = limited(with_root(longest + spare % 32), opening: each(none, 1 + Int(opening) % 64))
 
   var at = 0
   for body in bodies([:text(texts.join(""))], engine) {
