@@ -1,10 +1,6 @@
 // The periods around a marked sentence on an engine without <s>, next to the script's own marks.
 import speech { Lexicon, Piece, Pronunciation, Tag }
-import ./helpers { accepting, bodies, with_room }
-
-fn sentence(text: Str) -> Piece { :sentence([:text(text)]) }
-
-fn said(script: [Piece]) -> Text { bodies(script, accepting([])).join("|") }
+import ./helpers { accepting, bodies, said, sentence, with_room }
 
 test "a stop or a comma after a marked sentence takes the place of its period" {
   after = each("?", ".", ", she said", "”?", "\u{a0}!", "。次")

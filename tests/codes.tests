@@ -1,7 +1,7 @@
 // Draws codes of letters, digits, symbols and spaces, and checks what's said for each character.
 import speech { Lexicon, Piece, Pronunciation, Tag }
 import unicode
-import ./helpers { accepting, bodies, limited, no_limit, with_room }
+import ./helpers { accepting, bodies, having, limited, no_limit, with_room }
 import ./reader
 
 type Printable = u8 where ' ' <= it <= '~'
@@ -119,18 +119,6 @@ test "any code that's accepted can be written down from what's said" (code: Text
 
     expect noted.upper_ascii() == expected.upper_ascii()
   }
-}
-
-fn having(property: Str) -> List<Char> {
-  ranges = unicode.property_ranges(property) else panic("Unicode has this property")
-  var found = List<Char>()
-  for range in ranges.chunks(2) {
-    for code in range[0]..=range[1] {
-      found.push(Char.of(u32(code)) else panic("it's a character"))
-    }
-  }
-
-  found
 }
 
 // Returns what's said for a code, or none if it's refused as a bad one.

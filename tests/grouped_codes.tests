@@ -1,9 +1,7 @@
 import speech { Engine, Piece, Tag, TooLarge }
-import ./helpers { accepting, bodies, limited, no_limit, roomy }
+import ./helpers { accepting, bodies, limited, no_limit, roomy, said, too_large }
 
-fn spelled(code: Str, size: Int) -> Text {
-  bodies([:grouped_code(code, size)], accepting([])).join("|")
-}
+fn spelled(code: Str, size: Int) -> Text { said([:grouped_code(code, size)]) }
 
 test spelled {
   "0042917", 3                       => "zero, zero, four... two, nine, one... seven"
@@ -60,12 +58,7 @@ test "a refusal gives the size of the whole code, even if one gap is already too
   needed = speech.render(script, engine)[0].size
   max_bytes = each(0, 100, needed - 1)
   expect speech.render(script, Engine { ..engine, max_bytes: needed }) succeeds
-  _ = speech.render(script, Engine { ..engine, max_bytes }) catch :too_large(size) {
-    expect size == TooLarge { needed, max_bytes }
-    return
-  }
-
-  panic("a code that fits in no request is refused")
+  expect too_large(script, Engine { ..engine, max_bytes }) == TooLarge { needed, max_bytes }
 }
 
 test "a gap of thousands of years is refused before it's written, if a code needs one" {
@@ -107,15 +100,15 @@ test "each run is cut from the left, and each group is said as a code is" (
   tags: List<Tag> = each([], [:code], [:pause], Tag.all)
   engine = limited(no_limit, tags)
   runs = code.filter(c => c.role != :unseen).split_where(c => c.role == :separator)
-  said = runs.flat_map(run => run.chunks(size).map(group => {
+  groups = runs.flat_map(run => run.chunks(size).map(group => {
     bodies([:code(group.map(c => c.text).join(""))], engine).join("|")
   }))
 
   script: List<Piece> = [:grouped_code(code.map(c => c.text).join("") + "-", size)]
-  if said.is_empty() {
+  if groups.is_empty() {
     expect bodies(script, engine) fails :no_groups
   } else {
     gap = if tags.has(:pause) { ` <break time="300ms"/> ` } else { "... " }
-    expect bodies(script, engine) == [said.join(gap)]
+    expect bodies(script, engine) == [groups.join(gap)]
   }
 }

@@ -1,8 +1,11 @@
-import speech { Engine, Lexicon, Piece, Tag }
+import speech { Engine, Lexicon, Piece, Pronunciation, Tag, TooLarge }
+import unicode
 
 pub const roomy = Engine { tags: Tag.all, max_bytes: 10_000, has_bare_root: true }
 
 pub fn accepting(tags: [Tag]) -> Engine { Engine { ..roomy, tags } }
+
+pub fn all_but(tags: [Tag]) -> List<Tag> { Tag.all.filter(tag => not tags.has(tag)) }
 
 // Returns an engine with a bare root and this size limit. `opening` is its opening size.
 pub fn limited(max_bytes: Size, tags: [Tag] = [], opening: Size? = none) -> Engine {
@@ -28,4 +31,30 @@ pub fn bodies(
     rest = request.strip_prefix("<speak>") else panic("a request starts with its root")
     Text(rest.strip_suffix("</speak>") else panic("a request ends with its root"))
   })
+}
+
+// Returns those bodies as one text, with "|" between them, from a roomy engine with these tags.
+pub fn said(script: [Piece], listed: [Pronunciation] = [], tags: [Tag] = []) -> Text {
+  bodies(script, accepting(tags), Lexicon(listed)).join("|")
+}
+
+// Returns the sizes that a script is refused with, or none if it's accepted.
+pub fn too_large(script: [Piece], engine: Engine, lexicon: Lexicon = Lexicon.empty()) -> TooLarge? {
+  _ = speech.render(script, engine, lexicon) catch :too_large(size) { return size }
+  none
+}
+
+pub fn sentence(text: Str) -> Piece { :sentence([:text(text)]) }
+
+// Returns each character that has a Unicode property or category, in order.
+pub fn having(property: Str) -> List<Char> {
+  ranges = unicode.property_ranges(property) else panic("Unicode has this property")
+  var found = List<Char>()
+  for range in ranges.chunks(2) {
+    for code in range[0]..=range[1] {
+      found.push(Char.of(u32(code)) else panic("it's a character"))
+    }
+  }
+
+  found
 }

@@ -1,13 +1,13 @@
 import speech { Engine, Lexicon, Piece, Places, Pronunciation, Tag }
-import ./helpers { accepting, bodies, roomy }
+import ./helpers { accepting, all_but, bodies, roomy, said }
 import ./reader
 
 type Price = Decimal(4)
 
-const all_but_money = accepting(Tag.all.filter(tag => tag != :money))
+const all_but_money = accepting(all_but([:money]))
 
 fn in_words(currency: Str, units: Int, places: Places) -> Text {
-  bodies([:money(currency, units, places)], accepting([])).join("|")
+  said([:money(currency, units, places)])
 }
 
 test in_words {
@@ -127,11 +127,11 @@ fn expect_exact(units: Int, places: Places) {
     words = in_words(currency, units, places)
     expect heard(words) == asked
 
-    said = reader.leaves(speech.render([:money(currency, units, places)], roomy)[0])[0].text
+    sent = reader.leaves(speech.render([:money(currency, units, places)], roomy)[0])[0].text
     if asked % (one / 100) == 0 {
-      expect read_numeral(said.trim_suffix(" {currency}")) == asked
+      expect read_numeral(sent.trim_suffix(" {currency}")) == asked
     } else {
-      expect said == words
+      expect sent == words
     }
   }
 }

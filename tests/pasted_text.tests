@@ -1,31 +1,27 @@
 // Pronunciations in text that has invisible characters and no-break spaces, as pasted text does.
 import speech { Lexicon, Pronunciation, Tag }
 import unicode
-import ./helpers { accepting, bodies }
+import ./helpers { accepting, bodies, said }
 
 fn entry(written: Str, spoken: Str) -> Pronunciation { Pronunciation { written, spoken } }
-
-fn said(text: Str, listed: [Pronunciation], tags: [Tag] = []) -> Text {
-  bodies([:text(text)], accepting(tags), Lexicon(listed)).join("|")
-}
 
 test "a name is found through a byte order mark, a soft hyphen or a no-break space" {
   listed = [entry("ACME", "ack me"), entry("Worcester", "Wooster"), entry("St. John", "Sinjin")]
   text = each("\u{feff}", "") + "ACME is in Wor\u{ad}cester, near St.\u{a0}John."
-  expect said(text, listed) == "ack me is in Wooster, near Sinjin."
-  expect said(text, [entry("cester", "ster")]) == text
+  expect said([:text(text)], listed) == "ack me is in Wooster, near Sinjin."
+  expect said([:text(text)], [entry("cester", "ster")]) == text
 }
 
 test "an alias holds the text as it was written, whichever space its entry has" {
   space = each(" ", "\u{a0}", "\u{2007}", "\u{202f}", " \u{a0}")
   listed = [entry(each("St. John", "St.\u{a0}John"), "Sinjin")]
-  expect said("Go to St.{space}John", listed, [:alias])
+  expect said([:text("Go to St.{space}John")], listed, [:alias])
     == "Go to <sub alias=\"Sinjin\">St.{space}John</sub>"
 }
 
 test "a phoneme and its possessive keep their invisible characters" {
   listed = [Pronunciation { written: "ACME", spoken: "ack me", ipa: "ækmi" }]
-  expect said("\u{feff}AC\u{ad}ME\u{200e}’\u{ad}s\u{a0}van", listed, [:phoneme])
+  expect said([:text("\u{feff}AC\u{ad}ME\u{200e}’\u{ad}s\u{a0}van")], listed, [:phoneme])
     == "<phoneme alphabet=\"ipa\" ph=\"ækmi\">\u{feff}AC\u{ad}ME\u{200e}</phoneme>’\u{ad}s\u{a0}van"
 }
 

@@ -14,10 +14,7 @@ const listed: List<Pronunciation> = [
 ]
 
 fn pronounced(piece: Piece, engine: Engine) -> Text {
-  speech.render([piece], engine, Lexicon(listed))
-    .join("|")
-    .replace("<speak>", "")
-    .replace("</speak>", "")
+  bodies([piece], engine, Lexicon(listed)).join("|")
 }
 
 fn respelled(text: Str) -> Text { pronounced(:text(text), accepting([])) }

@@ -2,7 +2,9 @@
 import speech { Emphasis, Engine, Lexicon, Piece, Pronunciation, Tag, TooLarge }
 import time { Date, TimeOfDay }
 import unicode
-import ./helpers { accepting, bodies, limited, no_limit, roomy, with_room }
+import ./helpers {
+  accepting, all_but, bodies, limited, no_limit, roomy, sentence, too_large, with_room,
+}
 import ./reader { Leaf }
 
 // Enough for every tag to be open around a word.
@@ -176,12 +178,9 @@ fn expect_same_when_split(nodes: [Node], tags: [Tag], room: Room) {
   engine = with_room(room, tags)
   whole = speech.render(pieces(nodes), Engine { ..engine, max_bytes: no_limit }, lexicon)
   if pause_sizes(whole).first_where(size => size > engine.max_bytes) is some(needed) {
-    _ = speech.render(pieces(nodes), engine, lexicon) catch :too_large(size) {
-      expect size == TooLarge { needed, max_bytes: engine.max_bytes }
-      return
-    }
-
-    panic("a pause that fits in no request is refused")
+    expect too_large(pieces(nodes), engine, lexicon)
+      == TooLarge { needed, max_bytes: engine.max_bytes }
+    return
   }
 
   requests = speech.render(pieces(nodes), engine, lexicon)
@@ -195,7 +194,7 @@ test "a split script sounds like the whole one" (
   lacking: List<Tag>,
   room: Room,
 ) {
-  expect_same_when_split(nodes, each(lacking, Tag.all.filter(tag => not lacking.has(tag))), room)
+  expect_same_when_split(nodes, each(lacking, all_but(lacking)), room)
 }
 
 test "an opening size changes no word, style, pause or refusal" (
@@ -204,16 +203,12 @@ test "an opening size changes no word, style, pause or refusal" (
   room: Room,
   drawn: u8,
 ) {
-  tags = each(lacking, Tag.all.filter(tag => not lacking.has(tag)))
+  tags = each(lacking, all_but(lacking))
   usual = with_room(each(room, room % 60), tags)
   engine = Engine { ..usual, opening_bytes: 1 + Int(drawn) % usual.max_bytes }
   expected = speech.render(pieces(nodes), usual) catch :too_large(size) {
-    _ = speech.render(pieces(nodes), engine) catch :too_large(same) {
-      expect same == size
-      return
-    }
-
-    panic("what's refused without an opening size is refused with one")
+    expect too_large(pieces(nodes), engine) == size
+    return
   }
 
   requests = speech.render(pieces(nodes), engine)
@@ -390,7 +385,7 @@ test "a sentence that fits is never split, whatever values, pauses and styles it
   spare: u8,
 ) {
   lexicon = Lexicon([Pronunciation { written: "Inc.", spoken: "Incorporated" }])
-  wide = accepting(each(drawn, Tag.all.filter(tag => not drawn.has(tag))))
+  wide = accepting(each(drawn, all_but(drawn)))
   sizes = sentences.map(sentence => speech.render(sentence.pieces(), wide, lexicon)[0].size)
   engine = Engine { ..wide, max_bytes: (sizes.max() else 0) + spare }
 

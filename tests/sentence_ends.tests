@@ -1,8 +1,7 @@
 // Sentence ends as different languages and web pages write them.
 import speech { Lexicon, Piece, Pronunciation, Tag }
 import time { Date }
-import unicode
-import ./helpers { accepting, bodies, limited, with_room }
+import ./helpers { accepting, bodies, having, limited, with_room }
 
 // Returns the requests for a text that's just too long for one.
 fn halves(text: Str) -> List<Text> { bodies([:text(text)], with_room(text.size - 1, Tag.all)) }
@@ -27,15 +26,10 @@ test "a sentence may begin with a mark" {
 }
 
 test "each character that Unicode says ends a sentence does" {
-  ranges = unicode.property_ranges("Sentence_Terminal") else panic("Unicode has this property")
-  for range in ranges.chunks(2) {
-    for code in range[0]..=range[1] {
-      stop = Char.of(u32(code)) else panic("a stop is a character")
-
-      // Burmese uses this one as a comma.
-      if stop == '၊' { continue }
-      expect halves("Done{stop} Then, go home.") == ["Done{stop}", "Then, go home."]
-    }
+  for stop in having("Sentence_Terminal") {
+    // Burmese uses this one as a comma.
+    if stop == '၊' { continue }
+    expect halves("Done{stop} Then, go home.") == ["Done{stop}", "Then, go home."]
   }
 }
 

@@ -1,7 +1,5 @@
 import speech { Engine, Piece, Tag }
-import ./helpers { accepting, bodies, limited, with_room }
-
-fn sentence(text: Str) -> Piece { :sentence([:text(text)]) }
+import ./helpers { accepting, all_but, bodies, limited, sentence, with_room }
 
 test "each sentence gets an element of its own" {
   expect bodies([sentence("One"), :pause(1s), sentence("Two"), sentence("Two"), :sentence([])])
@@ -110,7 +108,7 @@ test "a marked sentence that fits is never split, whatever is guessed inside it"
   spare: u8,
 ) {
   sentences = insides.map(guesses => Piece.sentence(guessed(guesses)))
-  wide = accepting(each(drawn, Tag.all.filter(tag => not drawn.has(tag))))
+  wide = accepting(each(drawn, all_but(drawn)))
   size = (sentences.map(piece => speech.render([piece], wide)[0].size).max() else 1) + spare
   engine = each(Engine { ..wide, max_bytes: size }, Engine { ..wide, opening_bytes: size })
 

@@ -1,6 +1,6 @@
 // Checks that what a script keeps apart is heard apart, whichever tags the engine accepts.
 import speech { Engine, Lexicon, Piece, Pronunciation, Tag }
-import ./helpers { no_limit, with_room }
+import ./helpers { no_limit, too_large, with_room }
 import ./reader
 
 const listed: List<Pronunciation> = [
@@ -130,15 +130,12 @@ fn expect_apart(step: Step, next: Step, heard: Heard, engine: Engine) {
 // Returns the least room that a script isn't refused for. Even a mark may be split from its word.
 fn least_room(script: [Piece], tags: [Tag]) -> Int {
   var room = 0
-  loop {
-    _ = speech.render(script, with_room(room, tags), Lexicon(listed)) catch :too_large(size) {
-      expect size.needed > size.max_bytes
-      room += size.needed - size.max_bytes
-      continue
-    }
-
-    return room
+  while too_large(script, with_room(room, tags), Lexicon(listed)) is some(size) {
+    expect size.needed > size.max_bytes
+    room += size.needed - size.max_bytes
   }
+
+  room
 }
 
 test "each pause and sentence end leaves a tag or the right mark, however it's split" (

@@ -1,11 +1,11 @@
-import speech { Engine, Piece, TooLarge }
+import speech { Engine, Piece, Tag, TooLarge }
 import time { Date, TimeOfDay }
-import ./helpers { accepting, bodies, roomy, with_room }
+import ./helpers { accepting, bodies, roomy, said, with_room }
 
 type Kilograms = Decimal(3)
 
-fn tagged(piece: Piece) -> Text { bodies([piece]).join("|") }
-fn spelled(piece: Piece) -> Text { bodies([piece], accepting([])).join("|") }
+fn tagged(piece: Piece) -> Text { said([piece], tags: Tag.all) }
+fn spelled(piece: Piece) -> Text { said([piece]) }
 
 test "a code is said differently from a quantity" {
   expect tagged(:code("0042")) == `<say-as interpret-as="characters">0042</say-as>`

@@ -1,9 +1,7 @@
 // The mark that's added between two values, so that they aren't heard as one.
 import speech { Piece, Tag }
 import time { Date, TimeOfDay }
-import ./helpers { accepting, bodies, with_room }
-
-fn said(script: [Piece]) -> Text { bodies(script, accepting([])).join("|") }
+import ./helpers { accepting, all_but, bodies, said, with_room }
 
 test "two codes in a row get one ellipsis, with or without a pause" {
   expect said([:code("12"), :code("34")]) == "one, two... three, four"
@@ -45,7 +43,7 @@ test "any two values get an ellipsis if either is a code, and otherwise a comma 
   ms: Millis,
 ) {
   (first, second) = (each(Value.all), each(Value.all))
-  engine = accepting(if ms % 2 == 0 { drawn } else { Tag.all.filter(tag => not drawn.has(tag)) })
+  engine = accepting(if ms % 2 == 0 { drawn } else { all_but(drawn) })
   has_breaks = engine.tags.has(:pause)
   mark = if first.is_code or second.is_code or (ms >= 500 and not has_breaks) { "..." } else { "," }
   pause = if has_breaks and ms > 0 { " <break time=\"{ms}ms\"/>" } else { "" }

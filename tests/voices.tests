@@ -2,6 +2,7 @@
 // the engine has, and with a pronunciation list.
 import big { Integer }
 import speech { Emphasis, Engine, Lexicon, Piece, Pronunciation, Tag, TooLarge }
+import ./helpers { all_but, sentence, too_large }
 import ./reader
 
 const listed: List<Pronunciation> = [
@@ -229,12 +230,9 @@ fn expect_as_modeled(nodes: [Node], tags: [Tag], limits: Limits) {
   var model = Model { engine }
   model.add_all(nodes, Asked {})
   if model.group_sizes.first_where(size => size > engine.max_bytes) is some(needed) {
-    _ = speech.render(pieces(nodes), engine, Lexicon(listed)) catch :too_large(size) {
-      expect size == TooLarge { needed, max_bytes: engine.max_bytes }
-      return
-    }
-
-    panic("a grouped code that fits in no request is refused")
+    expect too_large(pieces(nodes), engine, Lexicon(listed))
+      == TooLarge { needed, max_bytes: engine.max_bytes }
+    return
   }
 
   expect heard(speech.render(pieces(nodes), engine, Lexicon(listed))) == model.sounds
@@ -245,7 +243,7 @@ test "all that's said has its own voice, rate and emphasis, on any engine" (
   drawn: List<Tag>,
   limits: Limits,
 ) {
-  expect_as_modeled(nodes, each(drawn, Tag.all.filter(tag => not drawn.has(tag))), limits)
+  expect_as_modeled(nodes, each(drawn, all_but(drawn)), limits)
 }
 
 test "a grouped code is only refused once the tags of its style outgrow a request" {

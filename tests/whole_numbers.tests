@@ -1,7 +1,6 @@
 // Numbers that are written in digits, which a split would turn into other numbers.
 import speech { Lexicon, Pronunciation }
-import unicode
-import ./helpers { bodies, limited, with_room, with_root }
+import ./helpers { bodies, having, limited, with_room, with_root }
 
 test "a number with a full-width comma or colon stays whole" {
   expect bodies([:text("ご請求額は１２，８００円です。")], limited(3000, opening: 45))
@@ -18,17 +17,7 @@ test "a number in Thai or Burmese digits stays whole" {
 }
 
 // Returns the digits 0 to 9 of each script in Unicode.
-fn digit_sets() -> List<List<Char>> {
-  ranges = unicode.category_ranges("Nd") else panic("Unicode has this category")
-  var sets = List<List<Char>>()
-  for range in ranges.chunks(2) {
-    for zero in range[0]..range[1] by 10 {
-      sets.push(List.filled_by(10, n => Char.of(u32(zero + n)) else panic("it's a character")))
-    }
-  }
-
-  sets
-}
+fn digit_sets() -> List<List<Char>> { having("Nd").chunks(10).map(digits => copy digits) }
 
 const separators: List<Text> = ["", ".", ",", ":", "．", "，", "："]
 
