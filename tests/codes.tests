@@ -200,3 +200,15 @@ test "all of any grouped code is said, unless it's refused as a code or has no g
     expect without_separators(said.join("")) == without_separators(code)
   }
 }
+
+type Digit = Int where 0 <= it <= 9
+
+test "a code is said digit by digit, whatever zeros lead it" (zeros: Digit, rest: List<Digit>) {
+  digits = List.filled(zeros + 1, 0) + rest.map(digit => Int(digit))
+  code = digits.map(digit => "{digit}").join("")
+  digit_names = "zero one two three four five six seven eight nine".words().list()
+
+  expect bodies([:code(code)], accepting([]))
+    == [digits.map(digit => digit_names[digit]).join(", ")]
+  expect bodies([:code(code)]) == ["<say-as interpret-as=\"characters\">{code}</say-as>"]
+}

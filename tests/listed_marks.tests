@@ -1,5 +1,5 @@
 // Listed words that have a mark in them, or are one.
-import speech { Lexicon, Piece, Pronunciation, Tag }
+import speech { Lexicon, Piece, Pronunciation }
 import ./helpers { accepting, bodies, said, sentence, with_room }
 
 const listed: List<Pronunciation> = [

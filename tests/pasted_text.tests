@@ -1,5 +1,5 @@
 // Pronunciations in text that has invisible characters and no-break spaces, as pasted text does.
-import speech { Lexicon, Pronunciation, Tag }
+import speech { Lexicon, Pronunciation }
 import unicode
 import ./helpers { accepting, bodies, said }
 

@@ -2,10 +2,9 @@
 import speech { Emphasis, Engine, Lexicon, Piece, Pronunciation, Tag, TooLarge }
 import time { Date, TimeOfDay }
 import unicode
-import ./helpers {
-  accepting, all_but, bodies, limited, no_limit, roomy, sentence, too_large, with_room,
-}
+import ./helpers { all_but, no_limit, roomy, sentence, too_large, with_room }
 import ./reader { Leaf }
+import ./validity { expect_valid }
 
 // Enough for every tag to be open around a word.
 type Room = Int where 170 <= it <= 500
@@ -39,61 +38,6 @@ fn characters(text: Str) -> List<Text> {
 }
 
 fn words(text: Str) -> List<Text> { text.words().map(word => Text(word)) }
-
-// Returns what an engine has to accept for an element, or none if no request should have it.
-fn tag_for(element: reader.Tag) -> Tag? {
-  match (element.name[..], element.attributes.get("interpret-as") else "") {
-    ("s", _) => :sentence
-    ("voice", _) => :voice
-    ("prosody", _) => :rate
-    ("emphasis", _) => :emphasis
-    ("break", _) => :pause
-    ("sub", _) => :alias
-    ("phoneme", _) => :phoneme
-    ("say-as", "characters") => :code
-    ("say-as", "cardinal") => :number
-    ("say-as", "ordinal") => :ordinal
-    ("say-as", "date") => :date
-    ("say-as", "time") => :time
-    ("say-as", "currency") => :money
-    ("say-as", "telephone") => :phone
-    else => none
-  }
-}
-
-fn expect_valid(request: Str, engine: Engine) {
-  expect request.size <= engine.max_bytes
-  for leaf in reader.leaves(request) {
-    expect Set.of(leaf.path.map(element => element.name)).size == leaf.path.size
-    for element in leaf.path[1..] {
-      expect tag_for(element) is some(tag) and engine.tags.has(tag)
-    }
-  }
-}
-
-test "any script at all is refused or gives valid requests" (script: List<Piece>, engine: Engine) {
-  // The limit is kept to what a machine could hold, since a pause of centuries fills any request.
-  real = Engine {
-    ..engine,
-    max_bytes: each(engine.max_bytes % 400, 100_000),
-    language: each(engine.language, "en"),
-  }
-
-  requests = speech.render(script, real) catch _ { return }
-  for request in requests { expect_valid(request, real) }
-}
-
-test "any listed word gives valid requests" (entry: Pronunciation, tags: List<Tag>) {
-  lexicon = Lexicon([entry]) catch :blank_pronunciation(_) { return }
-  script: List<Piece> = [:text("go {entry.written}{each("", "'s")}")]
-  engine = limited(no_limit, tags)
-  requests = speech.render(script, engine, lexicon) catch :bad_character(c) {
-    expect "{entry.spoken}{entry.ipa else ""}".contains("{c}")
-    return
-  }
-
-  for request in requests { expect_valid(request, engine) }
-}
 
 test "any text is accepted, and all that's audible in it is kept" (text: Text, has_room: Bool) {
   engine = if has_room { roomy } else { with_room(60, Tag.all) }
@@ -320,111 +264,4 @@ test "each word, value and pause is whole and in its own style" (nodes: List<Nod
 
   // The commas and ellipses between values are the package's own.
   expect heard(requests, text => words(text.replace(",", "").replace("...", ""))) == expected
-}
-
-type WordCount = Int where 1 <= it <= 8
-
-test "sentences that fit are never split, and each request is filled" (
-  counts: List<WordCount>,
-  spare: u8,
-) {
-  sentences = counts.map(count => "Go" + ", and on".repeat(count - 1) + ".")
-  room = 59 + Int(spare)
-
-  var expected = List<Text>()
-  for sentence in sentences {
-    if edit expected.last() is some(last) and last.size + 1 + sentence.size <= room {
-      last.add(" {sentence}")
-    } else {
-      expected.push(sentence)
-    }
-  }
-
-  expect bodies([:text(sentences.join(" "))], with_room(room, Tag.all)) == expected
-}
-
-type Part =
-  | word
-  | comma
-  | code
-  | grouped
-  | phone
-  | money
-  | decimal
-  | pause
-  | listed
-  | other_voice
-  | slow
-
-type Parts = List<Part> where it.size <= 6
-
-data Sentence { parts: Parts, is_marked: Bool }
-
-fn Sentence.pieces(self) -> List<Piece> {
-  middle = @parts.map(part => match part {
-    :word => Piece.text("and")
-    :comma => :text(",")
-    :code => :code("0. A!")
-    :grouped => :grouped_code("0. A!B", 2)
-    :phone => :phone("1.555.0100")
-    :money => :money("CHF", 25, 1)
-    :decimal => :decimal(25, 1)
-    :pause => :pause(600ms)
-    :listed => :text("Inc.")
-    :other_voice => :voice("Bob", [:text("Dr. Lee")])
-    :slow => :rate(50, [:number(7)])
-  })
-
-  said = [Piece.text("Begin")] + middle + [Piece.text("finish")]
-  if @is_marked { [:sentence(said)] } else { said + [Piece.text(".")] }
-}
-
-test "a sentence that fits is never split, whatever values, pauses and styles it has" (
-  sentences: List<Sentence>,
-  drawn: List<Tag>,
-  spare: u8,
-) {
-  lexicon = Lexicon([Pronunciation { written: "Inc.", spoken: "Incorporated" }])
-  wide = accepting(each(drawn, all_but(drawn)))
-  sizes = sentences.map(sentence => speech.render(sentence.pieces(), wide, lexicon)[0].size)
-  engine = Engine { ..wide, max_bytes: (sizes.max() else 0) + spare }
-
-  requests = speech.render(sentences.flat_map(sentence => sentence.pieces()), engine, lexicon)
-  expect requests.sum(request => request.count("Begin")) == sentences.size
-  for request in requests {
-    expect request.contains("Begin") and request.count("Begin") == request.count("finish")
-  }
-}
-
-test "a spelled value is whole at every limit that it fits in" {
-  spelled = "zero, zero, dot, seven"
-  engine = with_room(each(22..70))
-  requests = bodies([:text("Well, it is"), :code("00.7"), :text("or"), :code("00.7")], engine)
-  expect requests.sum(request => request.count(spelled)) == 2
-}
-
-test "money, a phone number or a grouped code is whole at every limit, or else refused" {
-  value = each(Piece.money("CHF", -1250, 2), Piece.phone("+1 555"), Piece.grouped_code("0.A!B", 2))
-  wide = accepting(each([], [:pause], [:code], Tag.all))
-  markup = bodies([value], wide)[0]
-  script: List<Piece> = [:text("Well, it is"), value, :pause(1s), value, value, :text(".")]
-  for room in markup.size - 20..markup.size * 2 + 40 {
-    engine = with_room(room, wide.tags)
-    if room < markup.size {
-      expect bodies(script, engine) fails :too_large(_)
-    } else {
-      expect bodies(script, engine).sum(request => request.count(markup)) == 3
-    }
-  }
-}
-
-type Digit = Int where 0 <= it <= 9
-
-test "a code is said digit by digit, whatever zeros lead it" (zeros: Digit, rest: List<Digit>) {
-  digits = List.filled(zeros + 1, 0) + rest.map(digit => Int(digit))
-  code = digits.map(digit => "{digit}").join("")
-  names = words("zero one two three four five six seven eight nine")
-
-  expect bodies([:code(code)], accepting([])) == [digits.map(digit => names[digit]).join(", ")]
-  expect bodies([:code(code)]) == ["<say-as interpret-as=\"characters\">{code}</say-as>"]
 }

@@ -1,5 +1,5 @@
-import speech { Tag, TooLarge }
-import ./helpers { bodies, limited, with_room }
+import speech { Engine, Lexicon, Piece, Pronunciation, Tag, TooLarge }
+import ./helpers { accepting, all_but, bodies, limited, with_room }
 
 // Returns the bodies for one text, with this much room for each.
 fn split(text: Str, room: Size) -> List<Text> { bodies([:text(text)], with_room(room, Tag.all)) }
@@ -86,4 +86,78 @@ test "a paragraph separator is a blank line" {
 test "Japanese is split at its sentence ends and commas, with no spaces to go by" {
   expect split("「はい。」今日は、晴れです。", 30) == ["「はい。」", "今日は、晴れです。"]
   expect split("今日は、晴れです。", 21) == ["今日は、", "晴れです。"]
+}
+
+type WordCount = Int where 1 <= it <= 8
+
+test "sentences that fit are never split, and each request is filled" (
+  counts: List<WordCount>,
+  spare: u8,
+) {
+  sentences = counts.map(count => "Go" + ", and on".repeat(count - 1) + ".")
+  room = 59 + Int(spare)
+
+  var expected = List<Text>()
+  for sentence in sentences {
+    if edit expected.last() is some(last) and last.size + 1 + sentence.size <= room {
+      last.add(" {sentence}")
+    } else {
+      expected.push(sentence)
+    }
+  }
+
+  expect bodies([:text(sentences.join(" "))], with_room(room, Tag.all)) == expected
+}
+
+type Part =
+  | word
+  | comma
+  | code
+  | grouped
+  | phone
+  | money
+  | decimal
+  | pause
+  | listed
+  | other_voice
+  | slow
+
+type Parts = List<Part> where it.size <= 6
+
+data Sentence { parts: Parts, is_marked: Bool }
+
+fn Sentence.pieces(self) -> List<Piece> {
+  middle = @parts.map(part => match part {
+    :word => Piece.text("and")
+    :comma => :text(",")
+    :code => :code("0. A!")
+    :grouped => :grouped_code("0. A!B", 2)
+    :phone => :phone("1.555.0100")
+    :money => :money("CHF", 25, 1)
+    :decimal => :decimal(25, 1)
+    :pause => :pause(600ms)
+    :listed => :text("Inc.")
+    :other_voice => :voice("Bob", [:text("Dr. Lee")])
+    :slow => :rate(50, [:number(7)])
+  })
+
+  said = [Piece.text("Begin")] + middle + [Piece.text("finish")]
+  if @is_marked { [:sentence(said)] } else { said + [Piece.text(".")] }
+}
+
+test "a sentence that fits is never split, whatever values, pauses and styles it has" (
+  sentences: List<Sentence>,
+  drawn: List<Tag>,
+  spare: u8,
+) {
+  lexicon = Lexicon([Pronunciation { written: "Inc.", spoken: "Incorporated" }])
+  wide = accepting(each(drawn, all_but(drawn)))
+  sizes = sentences.map(sentence => speech.render(sentence.pieces(), wide, lexicon)[0].size)
+  engine = Engine { ..wide, max_bytes: (sizes.max() else 0) + spare }
+
+  requests = speech.render(sentences.flat_map(sentence => sentence.pieces()), engine, lexicon)
+  expect requests.sum(request => request.count("Begin")) == sentences.size
+  for request in requests {
+    expect request.contains("Begin") and request.count("Begin") == request.count("finish")
+  }
 }

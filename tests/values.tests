@@ -104,3 +104,25 @@ test "a value isn't spelled in English for a listener in another language" {
   expect bodies([:number(1)], german) fails :needs_tag(:number)
   expect bodies([:number(1)], Engine { ..german, language: each("en", "EN-gb") }) == ["one"]
 }
+
+test "a spelled value is whole at every limit that it fits in" {
+  spelled = "zero, zero, dot, seven"
+  engine = with_room(each(22..70))
+  requests = bodies([:text("Well, it is"), :code("00.7"), :text("or"), :code("00.7")], engine)
+  expect requests.sum(request => request.count(spelled)) == 2
+}
+
+test "money, a phone number or a grouped code is whole at every limit, or else refused" {
+  value = each(Piece.money("CHF", -1250, 2), Piece.phone("+1 555"), Piece.grouped_code("0.A!B", 2))
+  wide = accepting(each([], [:pause], [:code], Tag.all))
+  markup = bodies([value], wide)[0]
+  script: List<Piece> = [:text("Well, it is"), value, :pause(1s), value, value, :text(".")]
+  for room in markup.size - 20..markup.size * 2 + 40 {
+    engine = with_room(room, wide.tags)
+    if room < markup.size {
+      expect bodies(script, engine) fails :too_large(_)
+    } else {
+      expect bodies(script, engine).sum(request => request.count(markup)) == 3
+    }
+  }
+}
