@@ -1,5 +1,8 @@
-import speech { Engine, Piece }
-import ./helpers { accepting, bodies }
+import speech { Engine, Piece, Tag }
+import unicode
+import ./helpers { accepting, bodies, roomy, with_room }
+import ./listener { Content, characters, heard }
+import ./validity { expect_valid }
 
 test "a request has the standard root, in the engine's language" {
   expect speech.render([:text("Bonjour")], Engine { tags: [], max_bytes: 500, language: "fr-FR" })
@@ -45,4 +48,17 @@ test "a text of no-break spaces or invisible characters says nothing" {
   expect bodies([:text("a"), :pause(300ms), blank, :pause(300ms), :text("b")], accepting([]))
     == ["a... b"]
   expect bodies([:sentence([blank])]).is_empty()
+}
+
+test "any text is accepted, and all that's audible in it is kept" (text: Text, has_room: Bool) {
+  engine = if has_room { roomy } else { with_room(60, Tag.all) }
+  requests = speech.render([:text(text)], engine)
+  for request in requests { expect_valid(request, engine) }
+
+  kept = characters(text).filter(c => c >= " " and c is not "\u{fffe}" | "\u{ffff}")
+  if kept.all(c => c.char_list().all(unicode.is_default_ignorable)) {
+    expect requests.is_empty()
+  } else {
+    expect heard(requests, characters).map(sound => sound.content) == kept.map(c => Content.text(c))
+  }
 }
