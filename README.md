@@ -65,7 +65,7 @@ An `Engine` describes the speech engine that you'll send the requests to. You ha
 | `tags` | | What the engine accepts. `speech.Tag.all` is everything. |
 | `max_bytes` | | The size of the largest request, in bytes of UTF-8, tags included. |
 | `opening_bytes` | none | The opening size: a smaller size for the first request, of one byte or more, counted as `max_bytes` is. Set it when a listener is waiting for a long script to start, since they hear nothing until the engine has finished that request. |
-| `language` | `"en-US"` | The root's `xml:lang`. Values are only spelled out in English, so other languages need their tags. |
+| `language` | `"en-US"` | The root's `xml:lang`. Values are only spelled out in English, so in another language one without its tag is refused. |
 | `slowest_rate`, `fastest_rate` | 20, 200 | A rate outside this range is spoken at the nearer end of it. |
 | `longest_break` | `10s` | A longer pause is written as several breaks. |
 | `group_gap` | `300ms` | The break between two groups of a code or a phone number. It's at least `1ms`, and is written as a pause is. |
